@@ -1,0 +1,40 @@
+// The messages. Each is a JSON object, sent after its size in four bytes, big-endian.
+import json { Json }
+
+pub const max_request_size = 16 << 20
+pub const max_chapters = 1_000
+
+// The name of a book, a chapter or a passage.
+pub type Name = Text where 1 <= it.size <= 200
+
+// ## Requests
+
+pub type Request = submit(Submission)
+pub Request is Json { tag = :member("type") }
+
+pub data Submission { book: Name, chapters: Chapters }
+pub type Chapters = List<Chapter> where 1 <= it.size <= max_chapters
+
+pub data Chapter {
+  name: Name,
+  source: Text,  // Only the workers give this a meaning.
+}
+
+// ## Replies
+
+pub type Reply = submitted | refused(Refusal)
+pub Reply is Json { tag = :member("type") }
+
+pub data Refusal { reason: Reason, detail: Text }
+pub type Reason = bad_message | book_exists | full
+
+// ## Frames
+
+// An unknown field is refused, since a misspelled one could otherwise spoil a book unnoticed.
+pub fn parse(body: [u8]) -> Request fails Refusal {
+  json.decode_strict<Request>(body) catch e { fail Refusal { reason: :bad_message, detail: "{e}" } }
+}
+
+pub fn frame(body: [u8]) -> List<u8> { concat([u32(body.size).be_bytes(), body]) }
+
+pub fn Reply.to_frame(self) -> List<u8> { frame(json.encode(self)) }

@@ -1,0 +1,63 @@
+// Handles one connection: it reads each request, carries it out, and sends the reply.
+import net
+import shared_state
+import tasks
+import server/config
+import server/listener
+import ./protocol { Refusal, Reply, Request, Submission, max_request_size }
+import ./state { Shared }
+
+pub const options: listener.Options = listener.Options {
+  shutdown_timeout: 4s,
+  request_read_timeout: 60s,
+  files_per_connection: 0,
+  limits: tasks.Limits { cpu: :per_slice(10s), memory: 32 * max_request_size },
+}
+
+pub fn handle_connection(edit connection: listener.Connection) {
+  loop {
+    connection.mark_idle()  // A shutdown doesn't wait for a connection that is between requests.
+    body = read_frame(edit connection)
+
+    // A bad message closes the connection, since the client may be speaking some other protocol.
+    request = protocol.parse(body) catch refusal {
+      return connection.send(Reply.refused(refusal).to_frame())
+    }
+
+    reply = respond(request) catch Refusal(refusal) { Reply.refused(refusal) }
+    connection.send(reply.to_frame())
+  }
+}
+
+fn read_frame(edit connection: listener.Connection) -> List<u8> {
+  size = connection.read_exact(4).be32(0) else panic("four bytes were read")
+  if size > max_request_size { fail listener.EndReason.too_long }
+  connection.read_exact(size)
+}
+
+fn respond(take request: Request) -> Reply {
+  match take request {
+    :submit(submission) => submit(submission)
+  }
+}
+
+fn submit(take submission: Submission) -> Reply {
+  if not config.has_memory_for_growth(3 * max_request_size) {
+    fail Refusal { reason: :full, detail: "there is no memory for another book" }
+  }
+
+  frozen = Frozen.of(submission)
+  shared_state.change(Shared, (state, _) => state.submit(frozen))
+  :submitted
+}
+
+// The listener calls this whenever a connection ends, unless handle_connection returned normally.
+pub fn send_goodbye(socket: net.Conn, reason: listener.EndReason) {
+  refusal = match reason {
+    :full => Refusal { reason: :full, detail: "the server is too busy" }
+    :too_long => Refusal { reason: :bad_message, detail: "the message is too large" }
+    :draining | :idle | :stopped(_) | :closed | :aborted => return
+  }
+
+  _ = Net.write(socket, Reply.refused(refusal).to_frame())
+}
