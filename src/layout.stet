@@ -1,0 +1,184 @@
+// Where each chapter and each cited passage of one book stands now. Chapters and passages go by
+// position here. Only `Layout.enter` can change a layout, and it refuses an outdated setting.
+
+pub const max_length = 100_000
+
+pub type Length = Int where 0 <= it <= max_length
+
+// A cited passage: its chapter, and its position among that chapter's cited passages.
+pub data Passage { chapter: Size, index: Size }
+
+// What's known of a chapter before any worker has seen it.
+pub data Outline { citations: List<Passage> = [], estimated_length: Length? = none }
+
+// The page numbers that a chapter is typeset with. `references` has the page of each passage that
+// it cites, or none for one whose chapter hasn't been set yet.
+pub data Basis { start: Int, references: List<Int?> }
+
+// A chapter as a worker typeset it. `pages` has the page that each of its cited passages landed on.
+pub data Setting { basis: Basis, length: Length, pages: List<Int> }
+
+pub type Layout {
+  pub readonly first_page: Int,
+  pub readonly outlines: Frozen<List<Outline>>,
+  pub readonly settings: List<Frozen<Setting>?>,
+  pub readonly lengths: List<Length>,  // An estimate, or 0, stands in until a chapter is set.
+  pub readonly starts: List<Int>,
+}
+  claim @settings.size == @outlines.size
+    and @lengths.size == @outlines.size
+    and @starts.size == @outlines.size
+  claim every chapter in 0..@settings.size {
+    if @settings[chapter] is some(setting) { @lengths.get(chapter) == setting.length }
+  }
+  claim are_starts(@starts, @first_page, @lengths)
+
+// Each chapter starts right after the one before it.
+spec fn are_starts(starts: [Int], first_page: Int, lengths: [Length]) -> Bool {
+  starts.size == lengths.size and every chapter in 0..starts.size {
+    starts[chapter]
+      == if chapter == 0 { first_page } else { starts[chapter - 1] + lengths[chapter - 1] }
+  }
+}
+
+fn starts_of(first_page: Int, lengths: [Length]) -> List<Int> {
+  claim are_starts(result, first_page, lengths)
+
+  var starts = List<Int>(), page = first_page
+  for length in lengths {
+    starts.push(page)
+    page += length
+  }
+
+  starts
+}
+
+pub fn Layout.new(first_page: Int, take outlines: List<Outline>) -> Layout {
+  lengths: List<Length> = outlines.map(outline => outline.estimated_length else 0)
+  Layout {
+    first_page,
+    settings: List.filled(outlines.size, none),
+    starts: starts_of(first_page, lengths),
+    lengths,
+    outlines: Frozen.of(outlines),
+  }
+}
+
+pub fn Layout.chapter_count(self) -> Size { @outlines.size }
+
+// A passage moves with its chapter, until that chapter is set again.
+fn Layout.page_of(self, passage: Passage) -> Int? {
+  setting = try @settings[passage.chapter]
+  @starts[passage.chapter] + (setting.pages[passage.index] - setting.basis.start)
+}
+
+// The page numbers that a chapter would have to be typeset with now.
+pub fn Layout.basis(self, chapter: Size) -> Basis {
+  claim @is_up_to_date(chapter, result)
+
+  Basis {
+    start: @starts[chapter],
+    references: @outlines[chapter].citations.map(passage => @page_of(passage)),
+  }
+}
+
+// Lets a setting into the layout, unless it's outdated. Returns whether it did.
+pub fn Layout.enter(edit self, chapter: Size, take setting: Frozen<Setting>) -> Bool {
+  // **Rule 1.** A setting enters exactly when its starting page and references are the current
+  // ones.
+  claim result == (old self).is_up_to_date(chapter, (old setting).basis)
+  claim if not result { identical(self, old self) }
+
+  // It takes the place of that chapter's setting, and of no other.
+  claim @outlines == old @outlines and @first_page == old @first_page
+  claim if result {
+    every other in 0..@settings.size {
+      @settings[other] == if other == chapter { old setting } else { (old @settings)[other] }
+    }
+  }
+
+  if setting.basis != @basis(chapter) { return false }
+  if setting.length != @lengths[chapter] {
+    @lengths[chapter] = setting.length
+    @starts = starts_of(@first_page, @lengths)
+  }
+
+  @settings[chapter] = setting
+  true
+}
+
+// Whether a chapter has been set, and with the page numbers that hold now.
+pub fn Layout.agrees(self, chapter: Size) -> Bool {
+  claim result == (@settings[chapter] is some(setting) and @is_up_to_date(chapter, setting.basis))
+
+  @settings[chapter] is some(setting) and setting.basis == @basis(chapter)
+}
+
+pub fn Layout.is_settled(self) -> Bool {
+  // **Rule 2.** A book has settled exactly when it would be right in print.
+  claim result == @is_right_in_print()
+
+  proof printed_starts_are_current(self, @settings.size)
+  for chapter in 0..@chapter_count() {
+    if not @agrees(chapter) { return false }
+  }
+
+  true
+}
+
+// ## What the claims mean
+
+pub spec fn Layout.is_up_to_date(self, chapter: Size, basis: Basis) -> Bool {
+  outline = @outlines.get(chapter) else return false
+  @starts.get(chapter) == basis.start
+    and basis.references.size == outline.citations.size
+    and every at in 0..outline.citations.size {
+      basis.references[at] == @current_page(outline.citations[at])
+    }
+}
+
+spec fn Layout.current_page(self, passage: Passage) -> Int? {
+  setting = try try @settings.get(passage.chapter)
+  shift = try @starts.get(passage.chapter) - setting.basis.start
+  try setting.pages.get(passage.index) + shift
+}
+
+// This is what a reader would check, with only the typeset chapters in hand: no page number is
+// skipped or used twice, and each reference leads to the page that its passage is printed on.
+pub spec fn Layout.is_right_in_print(self) -> Bool {
+  every chapter in 0..@settings.size { @follows_on(chapter) and @cites_rightly(chapter) }
+}
+
+spec fn Layout.follows_on(self, chapter: Int) -> Bool {
+  some(some(setting)) = @settings.get(chapter) else return false
+  if chapter == 0 { return setting.basis.start == @first_page }
+  some(some(previous)) = @settings.get(chapter - 1) else return false
+  setting.basis.start == previous.basis.start + previous.length
+}
+
+spec fn Layout.cites_rightly(self, chapter: Int) -> Bool {
+  some(some(setting)) = @settings.get(chapter) else return false
+  outline = @outlines.get(chapter) else return false
+  setting.basis.references.size == outline.citations.size
+    and every at in 0..outline.citations.size {
+      passage = outline.citations[at]
+      @settings.get(passage.chapter) is some(some(cited))
+        and cited.pages.get(passage.index) is some(page)
+        and setting.basis.references[at] == page
+    }
+}
+
+// If the chapters follow on in print, each of the first `count` was set at its current start.
+proof fn printed_starts_are_current(layout: Layout, count: Int) {
+  require 0 <= count <= layout.settings.size
+  claim if layout.is_right_in_print() {
+    every chapter in 0..count {
+      layout.settings[chapter] is some(setting) and setting.basis.start == layout.starts[chapter]
+    }
+  }
+
+  if count > 0 {
+    printed_starts_are_current(layout, count - 1)
+    prove if layout.is_right_in_print() { layout.follows_on(count - 1) }
+  }
+}
