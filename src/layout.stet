@@ -66,6 +66,16 @@ pub fn Layout.new(first_page: Int, take outlines: List<Outline>) -> Layout {
 
 pub fn Layout.chapter_count(self) -> Size { @outlines.size }
 
+pub fn Layout.has_length_or_estimate(self, chapter: Size) -> Bool {
+  @settings[chapter] is not none or @outlines[chapter].estimated_length is not none
+}
+
+pub fn Layout.cites_earlier_unset_chapter(self, chapter: Size) -> Bool {
+  @outlines[chapter].citations.any(passage => {
+    passage.chapter < chapter and @settings[passage.chapter] is none
+  })
+}
+
 // A passage moves with its chapter, until that chapter is set again.
 fn Layout.page_of(self, passage: Passage) -> Int? {
   setting = try @settings[passage.chapter]

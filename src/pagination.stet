@@ -1,0 +1,122 @@
+// Takes one book through passes until it settles.
+//
+// A pass gives each chapter a turn, in order. A chapter that agrees with the layout is skipped, and
+// any other waits for a worker's result. Workers may set later chapters ahead of their turns, but
+// those results are held until then, and dropped if the layout moves under them. So the layout goes
+// through the same states whatever the workers' number and speed.
+import ./layout { Basis, Layout, Length, Outline, Setting }
+
+pub type JobId = distinct Int
+
+// What's being done about a chapter whose turn is still to come in this pass.
+type Slot = idle | needs_worker | out(JobId, Frozen<Basis>) | held(Frozen<Setting>)
+
+pub type Verdict = finished
+
+pub type Pagination {
+  pub readonly layout: Layout,
+  pub readonly pass: Int = 1,
+  pub readonly turn: Size = 0,
+  pub readonly verdict: Verdict? = none,
+  slots: List<Slot>,
+}
+  // **Rule 2.** A book is never called finished unless it would be right in print.
+  claim if @verdict is some(:finished) { @layout.is_right_in_print() }
+
+pub fn Pagination.new(first_page: Int, take outlines: List<Outline>) -> Pagination {
+  slots = List.filled(outlines.size, Slot.idle)
+  var pagination = Pagination { layout: Layout(first_page, outlines), slots }
+  pagination.advance()
+  pagination
+}
+
+// ## Jobs
+
+pub data Job { id: JobId, chapter: Size, basis: Frozen<Basis> }
+
+pub fn Pagination.needs_worker(self) -> Bool { @slots.any(slot => slot is :needs_worker) }
+
+// Hands out the chapter whose turn is soonest. No earlier job may have had this `id`.
+pub fn Pagination.hand_out(edit self, id: JobId) -> Job? {
+  // A worker is given the page numbers that hold now.
+  claim if result is some(job) { @layout.is_up_to_date(job.chapter, job.basis.value) }
+
+  chapter = try @slots.find_where(slot => slot is :needs_worker)
+  basis = Frozen.of(@layout.basis(chapter))
+  @slots[chapter] = :out(id, basis)
+  Job { id, chapter, basis }
+}
+
+// A job stops being wanted once it has been reported or given back, or its page numbers move.
+pub fn Pagination.wants(self, job: Job) -> Bool {
+  @slots.get(job.chapter) is some(:out(id, _)) and id == job.id
+}
+
+// Lets another worker have the job's chapter. It's safe to repeat.
+pub fn Pagination.give_back(edit self, job: Job) {
+  if @wants(job) { @slots[job.chapter] = :needs_worker }
+}
+
+// Returns false if the result is stale.
+pub fn Pagination.report(edit self, job: Job, length: Length, take pages: List<Int>) -> Bool {
+  claim if not result { identical(self, old self) }
+
+  if not @wants(job) { return false }
+  @slots[job.chapter] = :held(Frozen.of(Setting { basis: job.basis.value, length, pages }))
+  if job.chapter == @turn { @advance() }
+  true
+}
+
+// ## Passes
+
+// Takes turns until one has to wait for a worker, or the book has a verdict.
+fn Pagination.advance(edit self) {
+  while @verdict is none {
+    if @turn == @slots.size {
+      @end_pass()
+      continue
+    }
+
+    if not @layout.agrees(@turn) {
+      :held(setting) = @slots[@turn] else return @plan_jobs()
+      if not @layout.enter(@turn, setting) { return @plan_jobs() }
+    }
+
+    @slots[@turn] = :idle
+    @turn += 1
+  }
+}
+
+fn Pagination.end_pass(edit self) {
+  if @layout.is_settled() {
+    @verdict = :finished
+    return
+  }
+
+  @pass += 1
+  @turn = 0
+}
+
+// Drops the jobs and results that the layout has outdated, and marks the chapters to hand out. It
+// leaves out a chapter whose job would be sure to go stale, as can happen in the first pass.
+fn Pagination.plan_jobs(edit self) {
+  var is_start_known = true
+  for chapter in @turn..@slots.size {
+    if not @is_slot_current(chapter) {
+      is_worth_setting = is_start_known
+        and not @layout.agrees(chapter)
+        and not @layout.cites_earlier_unset_chapter(chapter)
+      @slots[chapter] = if is_worth_setting { :needs_worker } else { :idle }
+    }
+
+    if not @layout.has_length_or_estimate(chapter) { is_start_known = false }
+  }
+}
+
+fn Pagination.is_slot_current(self, chapter: Size) -> Bool {
+  match @slots[chapter] {
+    :idle | :needs_worker => false
+    :out(_, basis) => basis.value == @layout.basis(chapter)
+    :held(setting) => setting.basis == @layout.basis(chapter)
+  }
+}
