@@ -1,9 +1,11 @@
-// Takes one book through passes until it settles.
+// Takes one book through passes until it settles, or is seen to cycle.
 //
 // A pass gives each chapter a turn, in order. A chapter that agrees with the layout is skipped, and
 // any other waits for a worker's result. Workers may set later chapters ahead of their turns, but
 // those results are held until then, and dropped if the layout moves under them. So the layout goes
 // through the same states whatever the workers' number and speed.
+import shared_state { Visitor }
+import ./history { Cycle, History }
 import ./layout { Basis, Layout, Length, Outline, Setting }
 
 pub type JobId = distinct Int
@@ -11,7 +13,7 @@ pub type JobId = distinct Int
 // What's being done about a chapter whose turn is still to come in this pass.
 type Slot = idle | needs_worker | out(JobId, Frozen<Basis>) | held(Frozen<Setting>)
 
-pub type Verdict = finished
+pub type Verdict = finished | flipping(Cycle)
 
 pub type Pagination {
   pub readonly layout: Layout,
@@ -19,15 +21,24 @@ pub type Pagination {
   pub readonly turn: Size = 0,
   pub readonly verdict: Verdict? = none,
   slots: List<Slot>,
+  history: History,
 }
   // **Rule 2.** A book is never called finished unless it would be right in print.
   claim if @verdict is some(:finished) { @layout.is_right_in_print() }
 
 pub fn Pagination.new(first_page: Int, take outlines: List<Outline>) -> Pagination {
-  slots = List.filled(outlines.size, Slot.idle)
-  var pagination = Pagination { layout: Layout(first_page, outlines), slots }
+  var pagination = Pagination {
+    slots: List.filled(outlines.size, Slot.idle),
+    history: History(outlines.size),
+    layout: Layout(first_page, outlines),
+  }
+
   pagination.advance()
   pagination
+}
+
+pub fn Pagination.visit_tables(edit self, edit visitor: Visitor) {
+  @history.visit_tables(edit visitor)
 }
 
 // ## Jobs
@@ -79,7 +90,9 @@ fn Pagination.advance(edit self) {
 
     if not @layout.agrees(@turn) {
       :held(setting) = @slots[@turn] else return @plan_jobs()
+      before = @layout.settings[@turn]
       if not @layout.enter(@turn, setting) { return @plan_jobs() }
+      @history.record_turn(@pass, @turn, before, setting.value)
     }
 
     @slots[@turn] = :idle
@@ -88,13 +101,17 @@ fn Pagination.advance(edit self) {
 }
 
 fn Pagination.end_pass(edit self) {
+  // A book that has settled is finished, whatever its history.
+  claim if @layout.is_right_in_print() { @verdict is some(:finished) }
+
   if @layout.is_settled() {
     @verdict = :finished
-    return
+  } else if @history.record_pass(@pass, @layout) is some(cycle) {
+    @verdict = :flipping(cycle)
+  } else {
+    @pass += 1
+    @turn = 0
   }
-
-  @pass += 1
-  @turn = 0
 }
 
 // Drops the jobs and results that the layout has outdated, and marks the chapters to hand out. It
