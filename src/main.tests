@@ -86,3 +86,10 @@ test "of editors who submit the same name at once, only one succeeds" {
     expect replies.count(reply => is_refusal(reply, "book_exists")) == 2
   })
 }
+
+test "a book with a citation that leads nowhere is refused, and can be sent again mended" {
+  with_server(() => {
+    expect is_refusal(send("editor", pamphlet.replace(`"Hi"`, `"Hi","cites":["x"]`)), "bad_book")
+    expect send("editor", pamphlet) == submitted
+  })
+}

@@ -1,5 +1,6 @@
 // The messages. Each is a JSON object, sent after its size in four bytes, big-endian.
 import json { Json }
+import ./layout { Length }
 
 pub const max_request_size = 16 << 20
 pub const max_chapters = 1_000
@@ -12,12 +13,16 @@ pub type Name = Text where 1 <= it.size <= 200
 pub type Request = submit(Submission)
 pub Request is Json { tag = :member("type") }
 
-pub data Submission { book: Name, chapters: Chapters }
+pub data Submission { book: Name, first_page: FirstPage = 1, chapters: Chapters }
+pub type FirstPage = Int where 1 <= it <= 1_000_000
 pub type Chapters = List<Chapter> where 1 <= it.size <= max_chapters
 
 pub data Chapter {
   name: Name,
   source: Text,  // Only the workers give this a meaning.
+  passages: List<Name> = [],
+  cites: List<Name> = [],
+  estimated_length: Length? = none,
 }
 
 // ## Replies
@@ -26,7 +31,7 @@ pub type Reply = submitted | refused(Refusal)
 pub Reply is Json { tag = :member("type") }
 
 pub data Refusal { reason: Reason, detail: Text }
-pub type Reason = bad_message | book_exists | full
+pub type Reason = bad_message | bad_book | book_exists | full
 
 // ## Frames
 

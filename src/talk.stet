@@ -4,6 +4,7 @@ import shared_state
 import tasks
 import server/config
 import server/listener
+import ./manuscript { Manuscript }
 import ./protocol { Refusal, Reply, Request, Submission, max_request_size }
 import ./state { Shared }
 
@@ -46,8 +47,8 @@ fn submit(take submission: Submission) -> Reply {
     fail Refusal { reason: :full, detail: "there is no memory for another book" }
   }
 
-  frozen = Frozen.of(submission)
-  shared_state.change(Shared, (state, _) => state.submit(frozen))
+  manuscript = Frozen.of(Manuscript(submission))
+  shared_state.change(Shared, (state, _) => state.submit(manuscript))
   :submitted
 }
 
