@@ -10,7 +10,14 @@ pub type Name = Text where 1 <= it.size <= 200
 
 // ## Requests
 
-pub type Request = submit(Submission)
+pub type Request =
+  // From editors.
+  | submit(Submission)
+  | status(BookName)
+  // From workers.
+  | next
+  | report(Report)
+
 pub Request is Json { tag = :member("type") }
 
 pub data Submission { book: Name, first_page: FirstPage = 1, chapters: Chapters }
@@ -25,13 +32,52 @@ pub data Chapter {
   estimated_length: Length? = none,
 }
 
+pub data BookName { book: Name }
+pub data Report { job: Int, length: Length, passages: Map<Text, Int> = Map() }
+
 // ## Replies
 
-pub type Reply = submitted | refused(Refusal)
+pub type Reply =
+  // To editors.
+  | submitted
+  | working(Working)
+  | finished(Finished)
+  | flipping(Flipping)
+  // To workers.
+  | job(JobOrder)
+  | no_job
+  | received
+  | stale
+  // To either.
+  | refused(Refusal)
+
 pub Reply is Json { tag = :member("type") }
 
+pub data Working { pass: Int, chapter: Name }
+pub data Finished { passes: Int, chapters: List<ChapterPages> }
+pub data ChapterPages { name: Name, start: Int, length: Int, passages: Map<Text, Int> }
+pub data Flipping { passes: Int, period: Int, chapters: List<Name> }
+
+pub data JobOrder {
+  job: Int,
+  book: Name,
+  chapter: Name,
+  start: Int,
+  references: Map<Text, Int?>,
+  passages: List<Name>,
+  source: Text,
+}
+
 pub data Refusal { reason: Reason, detail: Text }
-pub type Reason = bad_message | bad_book | book_exists | full
+
+pub type Reason =
+  | bad_message
+  | bad_book
+  | book_exists
+  | no_such_book
+  | not_your_job
+  | bad_report
+  | full
 
 // ## Frames
 

@@ -1,18 +1,39 @@
 // The books, which all connections share. A change runs on a draft, so if it fails or panics, the
 // state stays as it was and the other connections carry on.
-import shared_state { SharedState, Table, Visitor }
+import shared_state { KeyQueue, SharedState, Table, Visitor }
+import ./book { Assignment, Book }
+import ./layout { Length }
 import ./manuscript { Manuscript }
+import ./pagination { JobId }
 import ./protocol { Refusal }
 
 const max_books = 1_000
 
 pub shared port Shared = SharedState<State>
 
-pub type State { books: Table<Text, Frozen<Manuscript>> = Table() }
+pub type State {
+  books: Table<Text, Book> = Table(),
+  with_jobs: KeyQueue<Text> = KeyQueue(),  // The books that need a worker, which take turns.
+  jobs_handed_out: Int = 0,
+}
 
-fn State.visit_tables(edit self, edit visitor: Visitor) { @books.visit(edit visitor) }
+fn State.visit_tables(edit self, edit visitor: Visitor) {
+  @books.visit_with_rows(edit visitor, Book.visit_tables)
+  @with_jobs.visit(edit visitor)
+}
 
 pub fn new() -> SharedState<State> { shared_state.new(State {}, State.visit_tables) }
+
+// Every change to a book ends with this.
+fn State.update_queue(edit self, name: Str) {
+  if @books.get(name) is some(book) and book.pagination.needs_worker() {
+    @with_jobs.push_back(name)
+  } else {
+    @with_jobs.remove(name)
+  }
+}
+
+// ## For editors
 
 pub fn State.submit(edit self, manuscript: Frozen<Manuscript>) fails Refusal {
   name = manuscript.name
@@ -24,5 +45,30 @@ pub fn State.submit(edit self, manuscript: Frozen<Manuscript>) fails Refusal {
     fail Refusal { reason: :full, detail: "there are already {max_books} books" }
   }
 
-  @books.put(name, manuscript)
+  @books.put(name, Book(manuscript))
+  @update_queue(name)
+}
+
+pub fn State.book(self, name: Str) -> read Book fails Refusal {
+  @books.get(name) else fail Refusal { reason: :no_such_book, detail: "no book is named {name}" }
+}
+
+// ## For workers
+
+pub fn State.hand_out(edit self) -> Assignment? {
+  name = try @with_jobs.pop_front()
+  @jobs_handed_out += 1
+  assignment = @books.at_to_edit(name).hand_out(JobId(@jobs_handed_out))
+    else panic("a book in the queue has a job")
+  @update_queue(name)
+  assignment
+}
+
+// Returns false if the result is stale.
+pub fn State.report(edit self, assignment: Assignment, length: Length, pages: [Int]) -> Bool {
+  name = assignment.manuscript.name
+  edit book = @books.get_to_edit(name) else return false
+  was_wanted = book.pagination.report(assignment.job, length, copy pages)
+  @update_queue(name)
+  was_wanted
 }

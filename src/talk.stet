@@ -1,12 +1,10 @@
 // Handles one connection: it reads each request, carries it out, and sends the reply.
 import net
-import shared_state
 import tasks
-import server/config
 import server/listener
-import ./manuscript { Manuscript }
-import ./protocol { Refusal, Reply, Request, Submission, max_request_size }
-import ./state { Shared }
+import ./editors
+import ./protocol { Refusal, Reply, Request, max_request_size }
+import ./workers { Worker }
 
 pub const options: listener.Options = listener.Options {
   shutdown_timeout: 4s,
@@ -16,6 +14,7 @@ pub const options: listener.Options = listener.Options {
 }
 
 pub fn handle_connection(edit connection: listener.Connection) {
+  var worker = Worker()
   loop {
     connection.mark_idle()  // A shutdown doesn't wait for a connection that is between requests.
     body = read_frame(edit connection)
@@ -25,7 +24,7 @@ pub fn handle_connection(edit connection: listener.Connection) {
       return connection.send(Reply.refused(refusal).to_frame())
     }
 
-    reply = respond(request) catch Refusal(refusal) { Reply.refused(refusal) }
+    reply = respond(edit worker, request) catch Refusal(refusal) { Reply.refused(refusal) }
     connection.send(reply.to_frame())
   }
 }
@@ -36,20 +35,13 @@ fn read_frame(edit connection: listener.Connection) -> List<u8> {
   connection.read_exact(size)
 }
 
-fn respond(take request: Request) -> Reply {
+fn respond(edit worker: Worker, take request: Request) -> Reply {
   match take request {
-    :submit(submission) => submit(submission)
+    :submit(submission) => editors.submit(submission)
+    :status(about) => editors.status(about.book)
+    :next => worker.next_job()
+    :report(report) => worker.report(report)
   }
-}
-
-fn submit(take submission: Submission) -> Reply {
-  if not config.has_memory_for_growth(3 * max_request_size) {
-    fail Refusal { reason: :full, detail: "there is no memory for another book" }
-  }
-
-  manuscript = Frozen.of(Manuscript(submission))
-  shared_state.change(Shared, (state, _) => state.submit(manuscript))
-  :submitted
 }
 
 // The listener calls this whenever a connection ends, unless handle_connection returned normally.

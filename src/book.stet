@@ -1,0 +1,94 @@
+// One book on the server. Messages go by names and a pagination by positions, and this module
+// translates between them.
+import shared_state { Visitor }
+import ./manuscript { Manuscript }
+import ./pagination { Job, JobId, Pagination }
+import ./protocol { Chapter, Name, Refusal, Reply, Report }
+
+pub type Book { pub readonly manuscript: Frozen<Manuscript>, pub pagination: Pagination }
+
+pub fn Book.new(take manuscript: Frozen<Manuscript>) -> Book {
+  Book { pagination: Pagination(manuscript.first_page, manuscript.outlines), manuscript }
+}
+
+pub fn Book.visit_tables(edit self, edit visitor: Visitor) {
+  @pagination.visit_tables(edit visitor)
+}
+
+// ## For editors
+
+// Page numbers are only shown once they're final.
+pub fn Book.status(self) -> Reply {
+  chapters = @manuscript.chapters
+  pass = @pagination.pass
+  match @pagination.verdict {
+    none => :working(protocol.Working { pass, chapter: chapters[@pagination.turn].name })
+    some(:finished) => :finished(protocol.Finished { passes: pass, chapters: @final_pages() })
+    some(:flipping(cycle)) => :flipping(protocol.Flipping {
+      passes: pass,
+      period: cycle.period,
+      chapters: cycle.chapters.map(chapter => chapters[chapter].name),
+    })
+  }
+}
+
+fn Book.final_pages(self) -> List<protocol.ChapterPages> {
+  List.filled_by(@manuscript.chapters.size, at => {
+    chapter = @manuscript.chapters[at]
+    setting = @pagination.layout.settings[at] else panic("a finished book has every chapter set")
+    protocol.ChapterPages {
+      name: chapter.name,
+      start: setting.basis.start,
+      length: setting.length,
+      passages: by_name(chapter.passages, setting.pages),
+    }
+  })
+}
+
+fn by_name<T: Copy + Owned>(names: [Name], values: [T]) -> Map<Text, T> {
+  require names.size == values.size
+
+  var map = Map<Text, T>()
+  for at, name in names { map[name] = values[at] }
+  map
+}
+
+// ## For workers
+
+// A job, with the book that it's for.
+pub data Assignment { manuscript: Frozen<Manuscript>, job: Job }
+
+pub fn Book.hand_out(edit self, id: JobId) -> Assignment? {
+  Assignment { manuscript: @manuscript, job: try @pagination.hand_out(id) }
+}
+
+fn Assignment.chapter(self) -> read Chapter { @manuscript.chapters[@job.chapter] }
+
+pub fn Assignment.to_reply(self) -> Reply {
+  chapter = @chapter()
+  :job(protocol.JobOrder {
+    job: Int(@job.id),
+    book: @manuscript.name,
+    chapter: chapter.name,
+    start: @job.basis.start,
+    references: by_name(chapter.cites, @job.basis.references),
+    passages: chapter.passages,
+    source: chapter.source,
+  })
+}
+
+// Returns the pages of the chapter's cited passages, in order. A worker may report others too.
+pub fn Assignment.pages_in(self, report: Report) -> List<Int> fails Refusal {
+  @chapter().passages.map(name => {
+    page = report.passages.get(name)
+      else fail Refusal { reason: :bad_report, detail: "there is no page for {name}" }
+    if page < @job.basis.start or page - @job.basis.start >= report.length {
+      fail Refusal {
+        reason: :bad_report,
+        detail: "page {page}, for {name}, is outside the chapter",
+      }
+    }
+
+    page
+  })
+}
