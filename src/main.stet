@@ -1,4 +1,4 @@
-// paginator --listen HOST:PORT
+// paginator --listen HOST:PORT [--lease DURATION]
 //
 // Hands a book's chapters to typesetting workers until its page references settle. README.md
 // describes the messages.
@@ -11,19 +11,24 @@ import ./state { Shared }
 import ./talk
 
 data Options is cli.Cli {
-  listen: net.Address,  // where editors and workers connect
+  listen: net.Address,    // where editors and workers connect
+  lease: Duration = 60s,  // how long a worker that has a job may be silent
 }
 
 // The exit code is 2 for a bad option, and 1 for any other failure.
 fn main() {
-  Options { listen: address } = cli.read<Options>("paginator")
+  Options { listen: address, lease } = cli.read<Options>("paginator")
+  if lease <= 0s {
+    fail cli.invalid("paginator", "--lease has to be more than 0s")
+  }
+
   with Shared = state.new() {
     has_listened = listener.serve(
       address.host,
       address.port,
       talk.options,
       port => Console.line("listening on {address.line_with_port(port)}"),
-      connection => talk.handle_connection(edit connection),
+      connection => talk.handle_connection(edit connection, lease),
       talk.send_goodbye,
     )
     if not has_listened { tasks.quit(1) }

@@ -2,7 +2,7 @@
 // race can be repeated.
 import json
 import tasks
-import server/scenarios { checkpoint, send_sigterm, write_bytes }
+import server/scenarios { checkpoint, close, send_sigterm, start, wait, write_bytes }
 
 with scenarios
 
@@ -42,6 +42,11 @@ fn report(worker: Str, job: Str, length: Int, passages: Str = "\{}") -> Text {
   )
 }
 
+fn heartbeat(worker: Str, job: Str) -> Text {
+  send(worker, "\{\"type\":\"heartbeat\",\"job\":{id_of(job)}}")
+}
+
+const keep_going = `{"type":"keep_going"}`
 const received = `{"type":"received"}`
 const stale = `{"type":"stale"}`
 const no_job = `{"type":"no_job"}`
@@ -207,5 +212,81 @@ test "books take turns at the workers" {
     for book in [novel, pamphlet] { expect send("editor", book) == submitted }
     books = ["ann", "bob", "cy"].map(worker => json.parse(next(worker)).at("book").text())
     expect books == ["novel", "pamphlet", "novel"]
+  })
+}
+
+// ## Vanished workers
+
+const finished_pamphlet = `{"type":"finished","passes":1,"chapters":[`
+  + `{"name":"only","start":1,"length":4,"passages":{}}]}`
+
+test "a worker that leaves in any way loses its job to another" {
+  way = each(0..5)
+  with_server(() => {
+    expect send("editor", pamphlet) == submitted
+    lost = next("ann")
+    match way {
+      0 => close("ann")
+      1 => _ = send("ann", "nonsense")
+      2 => wait(61s)
+      3 => {
+        _ = write_bytes("ann", framed("half of a message")[..9], 1s)
+        wait(61s)
+      }
+      else => {
+        _ = write_bytes("ann", framed("half of a message")[..9], 1s)
+        close("ann")
+      }
+    }
+
+    job = next("bob")
+    expect is_refusal(report("ann again", lost, 99), "not_your_job")
+    expect report("bob", job, 4) == received
+    expect status("pamphlet") == finished_pamphlet
+  })
+}
+
+test "a worker that asks for another job gives back the one that it had" {
+  with_server(() => {
+    expect send("editor", pamphlet) == submitted
+    first = next("ann")
+    second = next("ann")
+    expect is_refusal(report("ann", first, 99), "not_your_job")
+    expect report("ann", second, 4) == received
+    expect status("pamphlet") == finished_pamphlet
+  })
+}
+
+test "heartbeats keep a slow worker's job, for as long as they come within the lease" {
+  with_server(() => {
+    send_sigterm()
+    start(["--listen", "127.0.0.1:8090", "--lease", "5s"])
+    expect send("editor", pamphlet) == submitted
+    job = next("ann")
+    for _ in 0..5 {
+      wait(4s)
+      expect heartbeat("ann", job) == keep_going
+    }
+
+    wait(6s)
+    expect write_bytes("ann", "", 1s).is_closed()
+    expect next("bob").contains(`"chapter":"only"`)
+  })
+}
+
+test "a heartbeat tells a worker that its job has gone stale" {
+  with_server(() => {
+    expect send("editor", novel) == submitted
+    preface = next("ann")
+    story = next("bob")
+    expect heartbeat("bob", story) == keep_going
+    expect report("ann", preface, 5) == received
+    expect heartbeat("bob", story) == stale
+
+    // When bob leaves, that mustn't take the chapter from its new worker.
+    again = next("ann")
+    close("bob")
+    wait(1s)
+    expect heartbeat("ann", again) == keep_going
   })
 }

@@ -16,6 +16,7 @@ pub type Request =
   | status(BookName)
   // From workers.
   | next
+  | heartbeat(Heartbeat)
   | report(Report)
 
 pub Request is Json { tag = :member("type") }
@@ -33,6 +34,7 @@ pub data Chapter {
 }
 
 pub data BookName { book: Name }
+pub data Heartbeat { job: Int }
 pub data Report { job: Int, length: Length, passages: Map<Text, Int> = Map() }
 
 // ## Replies
@@ -46,6 +48,7 @@ pub type Reply =
   // To workers.
   | job(JobOrder)
   | no_job
+  | keep_going
   | received
   | stale
   // To either.

@@ -64,6 +64,17 @@ pub fn State.hand_out(edit self) -> Assignment? {
   assignment
 }
 
+pub fn State.wants(self, assignment: Assignment) -> Bool {
+  @books.get(assignment.manuscript.name) is some(book) and book.pagination.wants(assignment.job)
+}
+
+pub fn State.give_back(edit self, assignment: Assignment) {
+  name = assignment.manuscript.name
+  edit book = @books.get_to_edit(name) else return
+  book.pagination.give_back(assignment.job)
+  @update_queue(name)
+}
+
 // Returns false if the result is stale.
 pub fn State.report(edit self, assignment: Assignment, length: Length, pages: [Int]) -> Bool {
   name = assignment.manuscript.name

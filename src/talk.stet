@@ -6,14 +6,18 @@ import ./editors
 import ./protocol { Refusal, Reply, Request, max_request_size }
 import ./workers { Worker }
 
+const idle_timeout = 10m  // for a client that has no job
+
 pub const options: listener.Options = listener.Options {
+  idle_timeout,
   shutdown_timeout: 4s,
   request_read_timeout: 60s,
   files_per_connection: 0,
   limits: tasks.Limits { cpu: :per_slice(10s), memory: 32 * max_request_size },
 }
 
-pub fn handle_connection(edit connection: listener.Connection) {
+// A worker that has a job is disconnected, and so loses it, once it has been silent for `lease`.
+pub fn handle_connection(edit connection: listener.Connection, lease: Duration) {
   var worker = Worker()
   loop {
     connection.mark_idle()  // A shutdown doesn't wait for a connection that is between requests.
@@ -25,6 +29,8 @@ pub fn handle_connection(edit connection: listener.Connection) {
     }
 
     reply = respond(edit worker, request) catch Refusal(refusal) { Reply.refused(refusal) }
+    connection.idle_timeout = if worker.has_job() { lease } else { idle_timeout }
+    connection.write_timeout = if worker.has_job() { lease } else { none }
     connection.send(reply.to_frame())
   }
 }
@@ -40,6 +46,7 @@ fn respond(edit worker: Worker, take request: Request) -> Reply {
     :submit(submission) => editors.submit(submission)
     :status(about) => editors.status(about.book)
     :next => worker.next_job()
+    :heartbeat(beat) => worker.heartbeat(beat.job)
     :report(report) => worker.report(report)
   }
 }

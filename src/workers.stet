@@ -4,14 +4,34 @@ import ./book { Assignment }
 import ./protocol { Refusal, Reply, Report }
 import ./state { Shared }
 
+// However a connection ends, even in a panic, its Lease is dropped and the job is given back.
+unique type Lease { assignment: Assignment } cleanup give_back(assignment)
+
+fn give_back(assignment: Assignment) {
+  shared_state.change(Shared, (state, _) => state.give_back(assignment))
+}
+
 // A connection's part as a worker. It has one job at a time.
-pub type Worker { assignment: Assignment? }
+pub type Worker { lease: Lease? }
 
-pub fn Worker.new() -> Worker { Worker { assignment: none } }
+pub fn Worker.new() -> Worker { Worker { lease: none } }
 
+pub fn Worker.has_job(self) -> Bool { @lease is not none }
+
+// A worker that already has a job gives that one back.
 pub fn Worker.next_job(edit self) -> Reply {
-  @assignment = shared_state.change(Shared, (state, _) => state.hand_out())
-  @assignment?.to_reply() else :no_job
+  @lease = none
+  @lease = take_job()
+  @lease?.assignment.to_reply() else :no_job
+}
+
+fn take_job() -> Lease? {
+  Lease { assignment: try shared_state.change(Shared, (state, _) => state.hand_out()) }
+}
+
+pub fn Worker.heartbeat(self, job: Int) -> Reply {
+  assignment = @assignment_for(job)
+  if shared_state.read(Shared, state => state.wants(assignment)) { :keep_going } else { :stale }
 }
 
 // If the report is refused, the worker still has the job.
@@ -20,11 +40,11 @@ pub fn Worker.report(edit self, report: Report) -> Reply {
   pages = assignment.pages_in(report)
   was_wanted =
     shared_state.change(Shared, (state, _) => state.report(assignment, report.length, pages))
-  @assignment = none
+  if @lease.take() is some(lease) { lease.cancel_cleanup() }
   if was_wanted { :received } else { :stale }
 }
 
 fn Worker.assignment_for(self, job: Int) -> Assignment fails Refusal {
-  if @assignment is some(assignment) and Int(assignment.job.id) == job { return assignment }
+  if @lease is some(lease) and Int(lease.assignment.job.id) == job { return lease.assignment }
   fail Refusal { reason: :not_your_job, detail: "this connection doesn't have job {job}" }
 }
