@@ -1,6 +1,7 @@
 // Carries out editors' requests.
 import shared_state
 import server/config
+import ./line
 import ./manuscript { Manuscript }
 import ./protocol { Refusal, Reply, Submission }
 import ./state { Shared }
@@ -12,6 +13,7 @@ pub fn submit(take submission: Submission) -> Reply {
 
   manuscript = Frozen.of(Manuscript(submission))
   shared_state.change(Shared, (state, _) => state.submit(manuscript))
+  line.wake_workers()
   :submitted
 }
 

@@ -7,6 +7,7 @@ import cli
 import net
 import tasks
 import server/listener
+import ./line { Line }
 import ./state { Shared }
 import ./talk
 
@@ -22,7 +23,7 @@ fn main() {
     fail cli.invalid("paginator", "--lease has to be more than 0s")
   }
 
-  with Shared = state.new() {
+  with Shared = state.new(), Line = line.new() {
     has_listened = listener.serve(
       address.host,
       address.port,

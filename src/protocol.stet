@@ -5,6 +5,9 @@ import ./layout { Length }
 pub const max_request_size = 16 << 20
 pub const max_chapters = 1_000
 
+// A request that waits is answered after this long anyway, so its client knows that we're alive.
+pub const max_wait = 30s
+
 // The name of a book, a chapter or a passage.
 pub type Name = Text where 1 <= it.size <= 200
 

@@ -55,6 +55,8 @@ pub fn State.book(self, name: Str) -> read Book fails Refusal {
 
 // ## For workers
 
+pub fn State.books_with_jobs(self) -> Size { @with_jobs.size() }
+
 pub fn State.hand_out(edit self) -> Assignment? {
   name = try @with_jobs.pop_front()
   @jobs_handed_out += 1

@@ -28,7 +28,10 @@ pub fn handle_connection(edit connection: listener.Connection, lease: Duration) 
       return connection.send(Reply.refused(refusal).to_frame())
     }
 
-    reply = respond(edit worker, request) catch Refusal(refusal) { Reply.refused(refusal) }
+    reply = respond(edit connection, edit worker, request) catch Refusal(refusal) {
+      Reply.refused(refusal)
+    }
+
     connection.idle_timeout = if worker.has_job() { lease } else { idle_timeout }
     connection.write_timeout = if worker.has_job() { lease } else { none }
     connection.send(reply.to_frame())
@@ -41,11 +44,15 @@ fn read_frame(edit connection: listener.Connection) -> List<u8> {
   connection.read_exact(size)
 }
 
-fn respond(edit worker: Worker, take request: Request) -> Reply {
+fn respond(
+  edit connection: listener.Connection,
+  edit worker: Worker,
+  take request: Request,
+) -> Reply {
   match take request {
     :submit(submission) => editors.submit(submission)
     :status(about) => editors.status(about.book)
-    :next => worker.next_job()
+    :next => worker.next_job(edit connection)
     :heartbeat(beat) => worker.heartbeat(beat.job)
     :report(report) => worker.report(report)
   }

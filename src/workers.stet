@@ -1,6 +1,8 @@
 // Carries out workers' requests. A job belongs to the connection that took it.
 import shared_state
+import server/listener
 import ./book { Assignment }
+import ./line
 import ./protocol { Refusal, Reply, Report }
 import ./state { Shared }
 
@@ -9,6 +11,7 @@ unique type Lease { assignment: Assignment } cleanup give_back(assignment)
 
 fn give_back(assignment: Assignment) {
   shared_state.change(Shared, (state, _) => state.give_back(assignment))
+  line.wake_workers()
 }
 
 // A connection's part as a worker. It has one job at a time.
@@ -19,14 +22,16 @@ pub fn Worker.new() -> Worker { Worker { lease: none } }
 pub fn Worker.has_job(self) -> Bool { @lease is not none }
 
 // A worker that already has a job gives that one back.
-pub fn Worker.next_job(edit self) -> Reply {
+pub fn Worker.next_job(edit self, edit connection: listener.Connection) -> Reply {
   @lease = none
-  @lease = take_job()
+  @lease = line.wait_for_job(edit connection, take_job)
   @lease?.assignment.to_reply() else :no_job
 }
 
 fn take_job() -> Lease? {
-  Lease { assignment: try shared_state.change(Shared, (state, _) => state.hand_out()) }
+  lease = Lease { assignment: try shared_state.change(Shared, (state, _) => state.hand_out()) }
+  line.wake_workers()
+  lease
 }
 
 pub fn Worker.heartbeat(self, job: Int) -> Reply {
@@ -41,6 +46,7 @@ pub fn Worker.report(edit self, report: Report) -> Reply {
   was_wanted =
     shared_state.change(Shared, (state, _) => state.report(assignment, report.length, pages))
   if @lease.take() is some(lease) { lease.cancel_cleanup() }
+  line.wake_workers()
   if was_wanted { :received } else { :stale }
 }
 
