@@ -1,8 +1,9 @@
 // One book on the server. Messages go by names and a pagination by positions, and this module
 // translates between them.
 import shared_state { Visitor }
+import ./layout { Length }
 import ./manuscript { Manuscript }
-import ./pagination { Job, JobId, Pagination }
+import ./pagination { Job, JobId, Outcome, Pagination }
 import ./protocol { Chapter, Name, Refusal, Reply, Report }
 
 pub type Book { pub readonly manuscript: Frozen<Manuscript>, pub pagination: Pagination }
@@ -29,6 +30,7 @@ pub fn Book.status(self) -> Reply {
       period: cycle.period,
       chapters: cycle.chapters.map(chapter => chapters[chapter].name),
     })
+    some(:failed(at, reason)) => :failed(protocol.Failed { chapter: chapters[at].name, reason })
   }
 }
 
@@ -77,8 +79,15 @@ pub fn Assignment.to_reply(self) -> Reply {
   })
 }
 
+pub fn Assignment.outcome_of(self, report: Report) -> Outcome fails Refusal {
+  // A book that keeps growing never cycles, so this is what ends it.
+  length = Length.of(report.length)
+    else return :failed("the chapter is over {layout.max_length} pages long")
+  :typeset(length, @pages_in(report))
+}
+
 // Returns the pages of the chapter's cited passages, in order. A worker may report others too.
-pub fn Assignment.pages_in(self, report: Report) -> List<Int> fails Refusal {
+fn Assignment.pages_in(self, report: Report) -> List<Int> fails Refusal {
   @chapter().passages.map(name => {
     page = report.passages.get(name)
       else fail Refusal { reason: :bad_report, detail: "there is no page for {name}" }

@@ -217,6 +217,31 @@ test "books take turns at the workers" {
   })
 }
 
+test "a worker that can't set a chapter stops the book, and the editor is told why" {
+  with_server(() => {
+    expect send("editor", novel) == submitted
+    _ = next("ann")
+    story = next("bob")
+    expect send("ann", `{"type":"give_up","job":1,"reason":"no font"}`) == received
+    expect status("novel") == `{"type":"failed","chapter":"preface","reason":"no font"}`
+    expect report("bob", story, 10, `{"storm":9}`) == stale
+  })
+}
+
+test "a book that grows without end is stopped" {
+  with_server(() => {
+    expect send("editor", novel) == submitted
+    for length in [2, 1_000, 100_000] {
+      expect report("ann", next("ann"), length) == received
+      expect report("ann", next("ann"), 1, "\{\"storm\":{length + 1}}") == received
+    }
+
+    expect report("ann", next("ann"), 100_001) == received
+    expect status("novel")
+      == `{"type":"failed","chapter":"preface","reason":"the chapter is over 100000 pages long"}`
+  })
+}
+
 // ## Vanished workers
 
 const finished_pamphlet = `{"type":"finished","passes":1,"chapters":[`

@@ -11,9 +11,14 @@ import ./layout { Basis, Layout, Length, Outline, Setting }
 pub type JobId = distinct Int
 
 // What's being done about a chapter whose turn is still to come in this pass.
-type Slot = idle | needs_worker | out(JobId, Frozen<Basis>) | held(Frozen<Setting>)
+type Slot =
+  | idle
+  | needs_worker
+  | out(JobId, Frozen<Basis>)
+  | held(Frozen<Setting>)
+  | failed(Frozen<Basis>, Text)
 
-pub type Verdict = finished | flipping(Cycle)
+pub type Verdict = finished | flipping(Cycle) | failed(chapter: Size, reason: Text)
 
 pub type Pagination {
   pub readonly layout: Layout,
@@ -45,6 +50,9 @@ pub fn Pagination.visit_tables(edit self, edit visitor: Visitor) {
 
 pub data Job { id: JobId, chapter: Size, basis: Frozen<Basis> }
 
+// What came of a job. `pages` has the page that each of the chapter's cited passages landed on.
+pub type Outcome = typeset(length: Length, pages: List<Int>) | failed(reason: Text)
+
 pub fn Pagination.needs_worker(self) -> Bool { @slots.any(slot => slot is :needs_worker) }
 
 // Hands out the chapter whose turn is soonest. No earlier job may have had this `id`.
@@ -69,11 +77,15 @@ pub fn Pagination.give_back(edit self, job: Job) {
 }
 
 // Returns false if the result is stale.
-pub fn Pagination.report(edit self, job: Job, length: Length, take pages: List<Int>) -> Bool {
+pub fn Pagination.report(edit self, job: Job, take outcome: Outcome) -> Bool {
   claim if not result { identical(self, old self) }
 
   if not @wants(job) { return false }
-  @slots[job.chapter] = :held(Frozen.of(Setting { basis: job.basis.value, length, pages }))
+  @slots[job.chapter] = match take outcome {
+    :typeset(length, pages) => :held(Frozen.of(Setting { basis: job.basis.value, length, pages }))
+    :failed(reason) => :failed(job.basis, reason)
+  }
+
   if job.chapter == @turn { @advance() }
   true
 }
@@ -89,6 +101,11 @@ fn Pagination.advance(edit self) {
     }
 
     if not @layout.agrees(@turn) {
+      // A failure waits for its turn too, since it may be down to page numbers that won't last.
+      if @slots[@turn] is :failed(_, reason) and @is_slot_current(@turn) {
+        return @stop_for_failure(reason)
+      }
+
       :held(setting) = @slots[@turn] else return @plan_jobs()
       before = @layout.settings[@turn]
       if not @layout.enter(@turn, setting) { return @plan_jobs() }
@@ -98,6 +115,11 @@ fn Pagination.advance(edit self) {
     @slots[@turn] = :idle
     @turn += 1
   }
+}
+
+fn Pagination.stop_for_failure(edit self, take reason: Text) {
+  @verdict = :failed(@turn, reason)
+  @slots = List.filled(@slots.size, Slot.idle)
 }
 
 fn Pagination.end_pass(edit self) {
@@ -133,7 +155,7 @@ fn Pagination.plan_jobs(edit self) {
 fn Pagination.is_slot_current(self, chapter: Size) -> Bool {
   match @slots[chapter] {
     :idle | :needs_worker => false
-    :out(_, basis) => basis.value == @layout.basis(chapter)
+    :out(_, basis) | :failed(basis, _) => basis.value == @layout.basis(chapter)
     :held(setting) => setting.basis == @layout.basis(chapter)
   }
 }

@@ -8,17 +8,21 @@ fn Pagination.take_job(edit self, id: Int) -> Job {
   @hand_out(JobId(id)) else panic("there's no job")
 }
 
+fn Pagination.report_set(edit self, job: Job, length: Length, pages: [Int]) -> Bool {
+  @report(job, :typeset(length, copy pages))
+}
+
 // ## Jobs
 
 test "a chapter isn't handed out before it has a starting page" {
   var book = Pagination(1, [Outline {}, Outline {}])
   first = book.take_job(1)
   expect not book.needs_worker()
-  expect book.report(first, 10, [])
+  expect book.report_set(first, 10, [])
 
   second = book.take_job(2)
   expect second.chapter == 1 and second.basis.start == 11
-  expect book.report(second, 5, [])
+  expect book.report_set(second, 5, [])
   expect book.verdict == :finished and book.pass == 1
 }
 
@@ -26,7 +30,7 @@ test "a chapter isn't handed out before the earlier chapters that it cites have 
   var book = Pagination(1, [estimated(10), cites(0)])
   first = book.take_job(1)
   expect not book.needs_worker()
-  expect book.report(first, 10, [4])
+  expect book.report_set(first, 10, [4])
   expect book.take_job(2).basis.references == [4]
 }
 
@@ -34,8 +38,8 @@ test "with right estimates, chapters are set side by side and only once" {
   var book = Pagination(1, [estimated(10), Outline {}])
   first = book.take_job(1)
   second = book.take_job(2)
-  expect book.report(second, 5, []) and book.verdict is none
-  expect book.report(first, 10, [])
+  expect book.report_set(second, 5, []) and book.verdict is none
+  expect book.report_set(first, 10, [])
   expect book.verdict == :finished
 }
 
@@ -44,23 +48,23 @@ test "a result for an outdated start is dropped, whether it comes before or afte
   first = book.take_job(1)
   second = book.take_job(2)
   comes_early = each(true, false)
-  if comes_early { expect book.report(second, 99, []) }
-  expect book.report(first, 12, [])
-  expect not book.report(second, 99, [])
+  if comes_early { expect book.report_set(second, 99, []) }
+  expect book.report_set(first, 12, [])
+  expect not book.report_set(second, 99, [])
   expect book.layout.settings[1] is none
   expect book.take_job(3).basis.start == 13
 }
 
 test "a passage that moves sends out the chapter that cites it, and no other" {
   var book = Pagination(1, [cites(2), cites(0), Outline {}])
-  expect book.report(book.take_job(1), 4, [2])
-  expect book.report(book.take_job(2), 4, [])
-  expect book.report(book.take_job(3), 4, [10])
+  expect book.report_set(book.take_job(1), 4, [2])
+  expect book.report_set(book.take_job(2), 4, [])
+  expect book.report_set(book.take_job(3), 4, [10])
 
   // Only the first chapter disagrees. Its passage then moves, though its length stays the same.
   again = book.take_job(4)
   expect again.basis.references == [10] and not book.needs_worker()
-  expect book.report(again, 4, [3])
+  expect book.report_set(again, 4, [3])
   expect book.take_job(5).basis.value == Basis { start: 5, references: [3] }
   expect not book.needs_worker()
 }
@@ -68,16 +72,16 @@ test "a passage that moves sends out the chapter that cites it, and no other" {
 test "a result for an outdated reference is dropped, whether it comes before or after the move" {
   second_cites = [Passage { chapter: 0, index: 0 }, Passage { chapter: 2, index: 0 }]
   var book = Pagination(1, [cites(2), Outline { citations: second_cites }, Outline {}])
-  expect book.report(book.take_job(1), 4, [2])
-  expect book.report(book.take_job(2), 4, [])
-  expect book.report(book.take_job(3), 4, [10])
+  expect book.report_set(book.take_job(1), 4, [2])
+  expect book.report_set(book.take_job(2), 4, [])
+  expect book.report_set(book.take_job(3), 4, [10])
 
   first = book.take_job(4)
   second = book.take_job(5)
   expect second.basis.references == [2, 10]
-  if each(true, false) { expect book.report(second, 99, []) }
-  expect book.report(first, 4, [3])
-  expect not book.report(second, 99, [])
+  if each(true, false) { expect book.report_set(second, 99, []) }
+  expect book.report_set(first, 4, [3])
+  expect not book.report_set(second, 99, [])
   expect book.layout.lengths == [4, 4, 4]
   expect book.take_job(6).basis.references == [3, 10]
 }
@@ -89,10 +93,25 @@ test "a job that was given back goes to another worker, and only that one's resu
   second_try = book.take_job(2)
   book.give_back(lost)
   expect not book.needs_worker()
-  expect not book.report(lost, 99, [])
-  expect book.report(second_try, 5, [])
-  expect not book.report(second_try, 99, [])
+  expect not book.report_set(lost, 99, [])
+  expect book.report_set(second_try, 5, [])
+  expect not book.report_set(second_try, 99, [])
   expect book.layout.lengths == [5]
+}
+
+test "a failure stops the book at its turn, unless its page numbers have moved by then" {
+  var book = Pagination(1, [estimated(10), estimated(10), Outline {}])
+  first = book.take_job(1)
+  expect book.report(book.take_job(2), :failed("no font")) and book.verdict is none
+  third = book.take_job(3)
+  if each(true, false) {
+    expect book.report_set(first, 10, [])
+    expect book.verdict == :failed(1, "no font")
+    expect not book.wants(third) and not book.needs_worker()
+  } else {
+    expect book.report_set(first, 11, []) and book.verdict is none
+    expect book.take_job(4).basis.start == 12
+  }
 }
 
 // ## Cycles
@@ -105,7 +124,7 @@ fn Pagination.run(edit self, typeset: fn(Size, Basis) -> (Length, List<Int>)) {
     id += 1
     job = @take_job(id)
     (length, offsets) = typeset(job.chapter, job.basis.value)
-    expect @report(job, length, offsets.map(offset => job.basis.start + offset))
+    expect @report_set(job, length, offsets.map(offset => job.basis.start + offset))
   }
 }
 
@@ -208,7 +227,7 @@ fn Pagination.report_toy(edit self, toys: ToyBook, job: Job) {
   shape = toys[job.chapter].typeset(job.basis.start, job.basis.references)
   was_wanted = @wants(job)
   if was_wanted { expect job.basis.value == @layout.basis(job.chapter) }
-  expect @report(job, shape.length, [job.basis.start + shape.offset]) == was_wanted
+  expect @report_set(job, shape.length, [job.basis.start + shape.offset]) == was_wanted
 }
 
 // Takes the steps over and over, with some honest work in between so that the book gets somewhere.

@@ -21,6 +21,7 @@ pub type Request =
   | next
   | heartbeat(Heartbeat)
   | report(Report)
+  | give_up(GiveUp)
 
 pub Request is Json { tag = :member("type") }
 
@@ -38,7 +39,9 @@ pub data Chapter {
 
 pub data BookName { book: Name }
 pub data Heartbeat { job: Int }
-pub data Report { job: Int, length: Length, passages: Map<Text, Int> = Map() }
+pub data Report { job: Int, length: Size, passages: Map<Text, Int> = Map() }
+pub data GiveUp { job: Int, reason: Explanation }
+pub type Explanation = Text where it.size <= 10_000
 
 // ## Replies
 
@@ -48,6 +51,7 @@ pub type Reply =
   | working(Working)
   | finished(Finished)
   | flipping(Flipping)
+  | failed(Failed)
   // To workers.
   | job(JobOrder)
   | no_job
@@ -63,6 +67,7 @@ pub data Working { pass: Int, chapter: Name }
 pub data Finished { passes: Int, chapters: List<ChapterPages> }
 pub data ChapterPages { name: Name, start: Int, length: Int, passages: Map<Text, Int> }
 pub data Flipping { passes: Int, period: Int, chapters: List<Name> }
+pub data Failed { chapter: Name, reason: Text }
 
 pub data JobOrder {
   job: Int,

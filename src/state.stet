@@ -2,9 +2,8 @@
 // state stays as it was and the other connections carry on.
 import shared_state { KeyQueue, SharedState, Table, Visitor }
 import ./book { Assignment, Book }
-import ./layout { Length }
 import ./manuscript { Manuscript }
-import ./pagination { JobId }
+import ./pagination { JobId, Outcome }
 import ./protocol { Refusal }
 
 const max_books = 1_000
@@ -78,10 +77,10 @@ pub fn State.give_back(edit self, assignment: Assignment) {
 }
 
 // Returns false if the result is stale.
-pub fn State.report(edit self, assignment: Assignment, length: Length, pages: [Int]) -> Bool {
+pub fn State.report(edit self, assignment: Assignment, outcome: Outcome) -> Bool {
   name = assignment.manuscript.name
   edit book = @books.get_to_edit(name) else return false
-  was_wanted = book.pagination.report(assignment.job, length, copy pages)
+  was_wanted = book.pagination.report(assignment.job, outcome)
   @update_queue(name)
   was_wanted
 }

@@ -55,6 +55,7 @@ fn respond(
     :next => worker.next_job(edit connection)
     :heartbeat(beat) => worker.heartbeat(beat.job)
     :report(report) => worker.report(report)
+    :give_up(notice) => worker.give_up(notice.job, notice.reason)
   }
 }
 

@@ -3,6 +3,7 @@ import shared_state
 import server/listener
 import ./book { Assignment }
 import ./line
+import ./pagination { Outcome }
 import ./protocol { Refusal, Reply, Report }
 import ./state { Shared }
 
@@ -42,9 +43,15 @@ pub fn Worker.heartbeat(self, job: Int) -> Reply {
 // If the report is refused, the worker still has the job.
 pub fn Worker.report(edit self, report: Report) -> Reply {
   assignment = @assignment_for(report.job)
-  pages = assignment.pages_in(report)
-  was_wanted =
-    shared_state.change(Shared, (state, _) => state.report(assignment, report.length, pages))
+  @end_job(assignment, assignment.outcome_of(report))
+}
+
+pub fn Worker.give_up(edit self, job: Int, reason: Str) -> Reply {
+  @end_job(@assignment_for(job), :failed(reason))
+}
+
+fn Worker.end_job(edit self, assignment: Assignment, outcome: Outcome) -> Reply {
+  was_wanted = shared_state.change(Shared, (state, _) => state.report(assignment, outcome))
   if @lease.take() is some(lease) { lease.cancel_cleanup() }
   line.wake_workers()
   if was_wanted { :received } else { :stale }
