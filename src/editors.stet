@@ -1,10 +1,11 @@
 // Carries out editors' requests.
 import shared_state
 import server/config
+import server/listener
 import ./line
 import ./manuscript { Manuscript }
 import ./protocol { Refusal, Reply, Submission }
-import ./state { Shared }
+import ./state { Shared, end_of }
 
 pub fn submit(take submission: Submission) -> Reply {
   if not config.has_memory_for_growth(3 * protocol.max_request_size) {
@@ -19,4 +20,30 @@ pub fn submit(take submission: Submission) -> Reply {
 
 pub fn status(name: Str) -> Reply {
   shared_state.read(Shared, state => state.book(name).status())
+}
+
+// Like `status`, but first waits a while for the book to end.
+pub fn wait(edit connection: listener.Connection, name: Str) -> Reply {
+  connection.flush()
+  deadline = Clock.monotonic() + protocol.max_wait
+  while Clock.monotonic() < deadline and not listener.is_draining() {
+    // A shutdown doesn't end this wait, so it's kept short.
+    woken_by = connection.wait_for(
+      end_of(name),
+      1s,
+      () => not shared_state.read(Shared, state => state.is_in_progress(name)),
+    )
+    if woken_by is :condition_met { break }
+  }
+
+  status(name)
+}
+
+pub fn list() -> Reply {
+  :books(protocol.Books { books: shared_state.read(Shared, state => state.book_names()) })
+}
+
+pub fn remove(name: Str) -> Reply {
+  shared_state.change(Shared, (state, tx) => state.remove(edit tx, name))
+  :removed
 }

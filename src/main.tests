@@ -397,3 +397,64 @@ test "a report that's sent together with a request for a job is answered before 
     expect unframed(write_bytes("ann", both, 1s).bytes()) == received
   })
 }
+
+// ## Following and removing books
+
+const wait_for_pamphlet = `{"type":"wait","book":"pamphlet"}`
+const remove_pamphlet = `{"type":"remove","book":"pamphlet"}`
+const removed = `{"type":"removed"}`
+
+test "an editor who waits hears as soon as the book is finished" {
+  with_server(() => {
+    expect send("editor", pamphlet) == submitted
+    job = next("ann")
+    expect send("editor", wait_for_pamphlet) == ""
+    expect report("ann", job, 4) == received
+    expect unframed(write_bytes("editor", "", 1ms).bytes()) == finished_pamphlet
+    expect send("editor", wait_for_pamphlet) == finished_pamphlet
+  })
+}
+
+test "a wait also ends after 30 seconds, at a shutdown, or when the book is removed" {
+  way = each(0..3)
+  with_server(() => {
+    expect send("editor", pamphlet) == submitted
+    expect send("editor", wait_for_pamphlet) == ""
+    match way {
+      0 => wait(29s)
+      1 => send_sigterm()
+      else => {
+        expect send("other editor", remove_pamphlet) == removed
+        expect is_refusal(receive("editor"), "no_such_book")
+        return
+      }
+    }
+
+    expect receive("editor") == `{"type":"working","pass":1,"chapter":"only"}`
+  })
+}
+
+test "books are listed until they're removed" {
+  with_server(() => {
+    for book in [pamphlet, novel] { expect send("editor", book) == submitted }
+    expect send("editor", `{"type":"list"}`) == `{"type":"books","books":["novel","pamphlet"]}`
+    expect send("editor", remove_pamphlet) == removed
+    expect is_refusal(send("editor", remove_pamphlet), "no_such_book")
+    expect send("editor", `{"type":"list"}`) == `{"type":"books","books":["novel"]}`
+    expect next("ann").contains(`"book":"novel"`)
+  })
+}
+
+test "a result for a removed book doesn't enter a new one with the same name" {
+  with_server(() => {
+    expect send("editor", pamphlet) == submitted
+    old_job = next("ann")
+    expect send("editor", remove_pamphlet) == removed
+    expect heartbeat("ann", old_job) == stale
+    expect send("editor", pamphlet) == submitted
+    new_job = next("bob")
+    expect report("ann", old_job, 99) == stale
+    expect report("bob", new_job, 4) == received
+    expect status("pamphlet") == finished_pamphlet
+  })
+}

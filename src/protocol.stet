@@ -17,6 +17,9 @@ pub type Request =
   // From editors.
   | submit(Submission)
   | status(BookName)
+  | wait(BookName)
+  | list
+  | remove(BookName)
   // From workers.
   | next
   | heartbeat(Heartbeat)
@@ -52,6 +55,8 @@ pub type Reply =
   | finished(Finished)
   | flipping(Flipping)
   | failed(Failed)
+  | books(Books)
+  | removed
   // To workers.
   | job(JobOrder)
   | no_job
@@ -68,6 +73,7 @@ pub data Finished { passes: Int, chapters: List<ChapterPages> }
 pub data ChapterPages { name: Name, start: Int, length: Int, passages: Map<Text, Int> }
 pub data Flipping { passes: Int, period: Int, chapters: List<Name> }
 pub data Failed { chapter: Name, reason: Text }
+pub data Books { books: List<Text> }
 
 pub data JobOrder {
   job: Int,

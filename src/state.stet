@@ -1,12 +1,14 @@
 // The books, which all connections share. A change runs on a draft, so if it fails or panics, the
 // state stays as it was and the other connections carry on.
-import shared_state { KeyQueue, SharedState, Table, Visitor }
+import shared_state { KeyQueue, SharedState, Table, Tx, Visitor }
+import tasks
 import ./book { Assignment, Book }
 import ./manuscript { Manuscript }
 import ./pagination { JobId, Outcome }
 import ./protocol { Refusal }
 
 const max_books = 1_000
+const book_ended = tasks.Notify.new()
 
 pub shared port Shared = SharedState<State>
 
@@ -49,7 +51,29 @@ pub fn State.submit(edit self, manuscript: Frozen<Manuscript>) fails Refusal {
 }
 
 pub fn State.book(self, name: Str) -> read Book fails Refusal {
-  @books.get(name) else fail Refusal { reason: :no_such_book, detail: "no book is named {name}" }
+  @books.get(name) else fail no_such_book(name)
+}
+
+pub fn State.book_names(self) -> List<Text> { @books.keys().sorted() }
+
+pub fn State.is_in_progress(self, name: Str) -> Bool {
+  @books.get(name) is some(book) and book.pagination.verdict is none
+}
+
+// This is woken when the book gets its verdict, or is removed.
+pub fn end_of(name: Str) -> tasks.Notify { book_ended.derive_from_text(name) }
+
+// The book's jobs go stale. No job id is used twice, so they can't pass for those of a later book
+// with the same name.
+pub fn State.remove(edit self, edit tx: Tx, name: Str) fails Refusal {
+  if not @books.has(name) { fail no_such_book(name) }
+  @books.remove(name)
+  @update_queue(name)
+  tx.wake_all(end_of(name))
+}
+
+fn no_such_book(name: Str) -> Refusal {
+  Refusal { reason: :no_such_book, detail: "no book is named {name}" }
 }
 
 // ## For workers
@@ -77,10 +101,11 @@ pub fn State.give_back(edit self, assignment: Assignment) {
 }
 
 // Returns false if the result is stale.
-pub fn State.report(edit self, assignment: Assignment, outcome: Outcome) -> Bool {
+pub fn State.report(edit self, edit tx: Tx, assignment: Assignment, outcome: Outcome) -> Bool {
   name = assignment.manuscript.name
   edit book = @books.get_to_edit(name) else return false
   was_wanted = book.pagination.report(assignment.job, outcome)
+  if book.pagination.verdict is not none { tx.wake_all(end_of(name)) }
   @update_queue(name)
   was_wanted
 }

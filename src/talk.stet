@@ -52,6 +52,9 @@ fn respond(
   match take request {
     :submit(submission) => editors.submit(submission)
     :status(about) => editors.status(about.book)
+    :wait(about) => editors.wait(edit connection, about.book)
+    :list => editors.list()
+    :remove(about) => editors.remove(about.book)
     :next => worker.next_job(edit connection)
     :heartbeat(beat) => worker.heartbeat(beat.job)
     :report(report) => worker.report(report)

@@ -51,7 +51,8 @@ pub fn Worker.give_up(edit self, job: Int, reason: Str) -> Reply {
 }
 
 fn Worker.end_job(edit self, assignment: Assignment, outcome: Outcome) -> Reply {
-  was_wanted = shared_state.change(Shared, (state, _) => state.report(assignment, outcome))
+  was_wanted =
+    shared_state.change(Shared, (state, tx) => state.report(edit tx, assignment, outcome))
   if @lease.take() is some(lease) { lease.cancel_cleanup() }
   line.wake_workers()
   if was_wanted { :received } else { :stale }
