@@ -67,13 +67,15 @@ pub fn Pagination.hand_out(edit self, id: JobId) -> Job? {
 }
 
 // A job stops being wanted once it has been reported or given back, or its page numbers move.
-pub fn Pagination.wants(self, job: Job) -> Bool {
-  @slots.get(job.chapter) is some(:out(id, _)) and id == job.id
+pub fn Pagination.wants(self, job: Job) -> Bool { @is_out(job.chapter, job.id) }
+
+fn Pagination.is_out(self, chapter: Size, id: JobId) -> Bool {
+  @slots.get(chapter) is some(:out(latest, _)) and latest == id
 }
 
 // Lets another worker have the job's chapter. It's safe to repeat.
-pub fn Pagination.give_back(edit self, job: Job) {
-  if @wants(job) { @slots[job.chapter] = :needs_worker }
+pub fn Pagination.give_back(edit self, chapter: Size, id: JobId) {
+  if @is_out(chapter, id) { @slots[chapter] = :needs_worker }
 }
 
 // Returns false if the result is stale.

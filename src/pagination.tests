@@ -89,9 +89,9 @@ test "a result for an outdated reference is dropped, whether it comes before or 
 test "a job that was given back goes to another worker, and only that one's result counts" {
   var book = Pagination(1, [Outline {}])
   lost = book.take_job(1)
-  book.give_back(lost)
+  book.give_back(lost.chapter, lost.id)
   second_try = book.take_job(2)
-  book.give_back(lost)
+  book.give_back(lost.chapter, lost.id)
   expect not book.needs_worker()
   expect not book.report_set(lost, 99, [])
   expect book.report_set(second_try, 5, [])
@@ -247,7 +247,7 @@ fn run_with_unruly_workers(toys: ToyBook, steps: [Step]) -> Pagination {
         :report(at) => if at < jobs.size { book.report_toy(toys, jobs.remove(at)) }
 
         // The job stays in the list, since its worker may yet turn up with a result.
-        :vanish(at) => if at < jobs.size { book.give_back(jobs[at]) }
+        :vanish(at) => if at < jobs.size { book.give_back(jobs[at].chapter, jobs[at].id) }
       }
     }
 

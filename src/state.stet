@@ -93,10 +93,9 @@ pub fn State.wants(self, assignment: Assignment) -> Bool {
   @books.get(assignment.manuscript.name) is some(book) and book.pagination.wants(assignment.job)
 }
 
-pub fn State.give_back(edit self, assignment: Assignment) {
-  name = assignment.manuscript.name
+pub fn State.give_back(edit self, name: Str, chapter: Size, id: JobId) {
   edit book = @books.get_to_edit(name) else return
-  book.pagination.give_back(assignment.job)
+  book.pagination.give_back(chapter, id)
   @update_queue(name)
 }
 

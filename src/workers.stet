@@ -3,15 +3,18 @@ import shared_state
 import server/listener
 import ./book { Assignment }
 import ./line
-import ./pagination { Outcome }
+import ./pagination { JobId, Outcome }
 import ./protocol { Refusal, Reply, Report }
 import ./state { Shared }
 
 // However a connection ends, even in a panic, its Lease is dropped and the job is given back.
-unique type Lease { assignment: Assignment } cleanup give_back(assignment)
+// The fields that a cleanup names are copied in full, so it mustn't name the assignment, which
+// holds the whole manuscript.
+unique type Lease { assignment: Assignment, book: Text, chapter: Size, id: JobId }
+  cleanup give_back(book, chapter, id)
 
-fn give_back(assignment: Assignment) {
-  shared_state.change(Shared, (state, _) => state.give_back(assignment))
+fn give_back(book: Str, chapter: Size, id: JobId) {
+  shared_state.change(Shared, (state, _) => state.give_back(book, chapter, id))
   line.wake_workers()
 }
 
@@ -30,7 +33,9 @@ pub fn Worker.next_job(edit self, edit connection: listener.Connection) -> Reply
 }
 
 fn take_job() -> Lease? {
-  lease = Lease { assignment: try shared_state.change(Shared, (state, _) => state.hand_out()) }
+  assignment = try shared_state.change(Shared, (state, _) => state.hand_out())
+  job = assignment.job
+  lease = Lease { book: assignment.manuscript.name, chapter: job.chapter, id: job.id, assignment }
   line.wake_workers()
   lease
 }

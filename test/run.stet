@@ -1,15 +1,148 @@
 // Checks the built server, for what a simulation can't show: real sockets, speed and memory.
 // It runs with the program's path in PROGRAM and a free port in PORT.
 import exec
-import json
+import json { Json }
 import net
 import settings
+import tasks
 import server/listener
+
+const max_request_size = 16 << 20
+const chapter_count = 1_000
+const passages_per_chapter = 100
+
+data Chapter { name: Text, source: Text, passages: List<Text>, cites: List<Text> }
+data Book { book: Text, chapters: List<Chapter> }
+data Report { job: Int, length: Int, passages: Map<Text, Int> }
+type Request = submit(Book) | next | report(Report)
+Request is Json { tag = :member("type") }
+
+data Job is Json {
+  job: Int,
+  book: Text,
+  start: Int,
+  references: Map<Text, Int?>,
+  passages: List<Text>,
+}
+
+data ChapterPages { start: Int, length: Int, passages: Map<Text, Int> }
+data Finished is Json { passes: Int, chapters: List<ChapterPages> }
 
 fn call(edit connection: listener.Connection, request: Str) -> json.Doc {
   connection.send(concat([u32(request.size).be_bytes(), request]))
   size = connection.read_exact(4).be32(0) else panic("four bytes were read")
   json.parse(connection.read_exact(size))
+}
+
+// ## The workers
+
+// Longer page numbers take more room.
+fn length_with(references: [Int?]) -> Int {
+  10 + references.sum(page => page.map(number => "{number}".size) else 0) / 25
+}
+
+// The slow book's first chapter grows by a page in each pass, until it has 5,000.
+fn typeset(job: Job) -> Report {
+  references = job.references.values()
+  length = if job.book == "slow" and references is [page] {
+    min(page else 1, 5_000)
+  } else {
+    length_with(references)
+  }
+
+  var passages = Map<Text, Int>()
+  for at, name in job.passages { passages[name] = job.start + at % 10 }
+  Report { job: job.job, length, passages }
+}
+
+// Does some jobs, and then takes one more and vanishes.
+fn work_a_shift(port: net.Port) {
+  socket = net.connect("127.0.0.1", port)
+  var connection = listener.wrap_outgoing(socket.id(), 60s)
+  for jobs_left in reverse 0..50 {
+    order = call(edit connection, json.encode(Request.next))
+    if order.at("type").text() == "no_job" or jobs_left == 0 { return }
+    report = typeset(order.root().decode<Job>())
+    reply = call(edit connection, json.encode(Request.report(report))).at("type").text()
+    if reply != "received" and reply != "stale" { panic("a report was refused") }
+  }
+}
+
+fn work(port: net.Port) {
+  while not tasks.is_canceled() {
+    work_a_shift(port) catch e {
+      if not tasks.is_canceled() { panic("a worker failed: {e}") }
+    }
+  }
+}
+
+// ## The editor
+
+// It has the most chapters, citations and bytes that a book may.
+fn largest_book() -> Book {
+  var chapters = List.filled_by(chapter_count, at => Chapter {
+    name: "chapter {at}",
+    source: "word ".repeat(2_000),
+    passages: List.filled_by(passages_per_chapter, i => "{at}.{i}"),
+    cites: List.filled_by(passages_per_chapter, i => "{(at + 37 * i) % chapter_count}.{i}"),
+  })
+
+  size = json.encode(Request.submit(Book { book: "largest", chapters })).size
+  chapters[0].source.add("x".repeat(max_request_size - size))
+  Book { book: "largest", chapters }
+}
+
+fn slow_book() -> Book {
+  Book {
+    book: "slow",
+    chapters: [
+      Chapter { name: "first", source: "", passages: [], cites: ["end"] },
+      Chapter { name: "last", source: "", passages: ["end"], cites: [] },
+    ],
+  }
+}
+
+fn paginate(port: net.Port, book: Book) -> Finished {
+  socket = net.connect("127.0.0.1", port)
+  var editor = listener.wrap_outgoing(socket.id(), 60s)
+  reply = call(edit editor, json.encode(Request.submit(book)))
+  if reply.at("type").text() != "submitted" { panic("the book was refused") }
+  for _ in 0..10 {
+    status = call(edit editor, `{"type":"wait","book":"` + book.book + `"}`)
+    if status.at("type").text() == "finished" { return status.root().decode<Finished>() }
+  }
+
+  panic("{book.book} didn't finish")
+}
+
+// Typesets the book once more with its final page numbers, which mustn't change anything.
+fn check_agrees(book: Book, finished: Finished) {
+  var pages = Map<Text, Int>(), start = 1
+  for chapter in finished.chapters {
+    for name, page in chapter.passages { pages[name] = page }
+  }
+
+  for at, chapter in book.chapters {
+    final = finished.chapters[at]
+    if final.start != start { panic("{chapter.name} starts on the wrong page") }
+    if final.length != length_with(chapter.cites.map(name => pages.get(name))) {
+      panic("{chapter.name} has the wrong length")
+    }
+
+    for i, name in chapter.passages {
+      if pages.get(name) != start + i % 10 { panic("{name} is on the wrong page") }
+    }
+
+    start += final.length
+  }
+}
+
+fn edit_books(port: net.Port) {
+  book = largest_book()
+  check_agrees(book, paginate(port, book))
+
+  slow = paginate(port, slow_book())
+  if slow.passes != 5_001 or slow.chapters[1].start != 5_001 { panic("the slow book ended early") }
 }
 
 fn main() {
@@ -20,10 +153,7 @@ fn main() {
     else panic("the server didn't start")
   if Exec.stream(server, :output)?.next() is none { panic("the server didn't start") }
 
-  socket = net.connect("127.0.0.1", port)
-  var editor = listener.wrap_outgoing(socket.id(), 60s)
-  reply = call(edit editor, `{"type":"submit","book":"b","chapters":[{"name":"a","source":""}]}`)
-  if reply.at("type").text() != "submitted" { panic("the book was refused") }
+  tasks.cancel_when(() => edit_books(port), () => { _ = tasks.map_index(8, _ => work(port)) })
 
   if exec.stop(server, :term, 10s) is not :exited(0) { panic("the server didn't stop cleanly") }
 }
