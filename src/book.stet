@@ -16,6 +16,11 @@ pub fn Book.visit_tables(edit self, edit visitor: Visitor) {
   @pagination.visit_tables(edit visitor)
 }
 
+// Roughly the most bytes that a book's settings, jobs and held results take.
+pub fn working_memory(manuscript: Manuscript) -> Int {
+  64 * manuscript.citation_count + 512 * manuscript.chapters.size
+}
+
 // ## For editors
 
 // Page numbers are only shown once they're final.

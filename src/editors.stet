@@ -2,17 +2,24 @@
 import shared_state
 import server/config
 import server/listener
+import ./book { working_memory }
 import ./line
 import ./manuscript { Manuscript }
 import ./protocol { Refusal, Reply, Submission }
 import ./state { Shared, end_of }
 
 pub fn submit(take submission: Submission) -> Reply {
-  if not config.has_memory_for_growth(3 * protocol.max_request_size) {
+  manuscript = Frozen.of(Manuscript(submission))
+
+  // Once memory runs out, even giving a job back can fail. So leave room for every book to finish,
+  // and for reading the next request.
+  needed = working_memory(manuscript.value)
+    + shared_state.read(Shared, state => state.memory_to_reserve())
+    + 3 * protocol.max_request_size
+  if not config.has_memory_for_growth(needed) {
     fail Refusal { reason: :full, detail: "there is no memory for another book" }
   }
 
-  manuscript = Frozen.of(Manuscript(submission))
   shared_state.change(Shared, (state, _) => state.submit(manuscript))
   line.wake_workers()
   :submitted

@@ -11,6 +11,7 @@ pub type Manuscript {
   // Here a chapter's `cites` has no repeats, and its `passages` are only those that are cited.
   pub readonly chapters: List<Chapter>,
   pub readonly outlines: List<Outline>,
+  pub readonly citation_count: Int,
 }
 
 pub fn Manuscript.new(take submission: Submission) -> Manuscript fails Refusal {
@@ -18,14 +19,15 @@ pub fn Manuscript.new(take submission: Submission) -> Manuscript fails Refusal {
   var chapters: List<Chapter> = submitted
   check_names(chapters)
   for edit chapter in chapters { chapter.cites = Set.of(chapter.cites).keys() }
-  if chapters.sum(chapter => chapter.cites.size) > max_citations {
+  citation_count = chapters.sum(chapter => chapter.cites.size)
+  if citation_count > max_citations {
     fail bad_book("a book may have {max_citations} citations at most")
   }
 
   cited = Set.of(chapters.flat_map(chapter => chapter.cites))
   for edit chapter in chapters { chapter.passages.retain(passage => cited.has(passage)) }
   outlines = outline(chapters)
-  Manuscript { name, first_page, chapters, outlines }
+  Manuscript { name, first_page, chapters, outlines, citation_count }
 }
 
 fn check_names(chapters: [Chapter]) fails Refusal {

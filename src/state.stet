@@ -2,7 +2,7 @@
 // state stays as it was and the other connections carry on.
 import shared_state { KeyQueue, SharedState, Table, Tx, Visitor }
 import tasks
-import ./book { Assignment, Book }
+import ./book { Assignment, Book, working_memory }
 import ./manuscript { Manuscript }
 import ./pagination { JobId, Outcome }
 import ./protocol { Refusal }
@@ -58,6 +58,12 @@ pub fn State.book_names(self) -> List<Text> { @books.keys().sorted() }
 
 pub fn State.is_in_progress(self, name: Str) -> Bool {
   @books.get(name) is some(book) and book.pagination.verdict is none
+}
+
+// How much more memory the books in progress may need.
+pub fn State.memory_to_reserve(self) -> Int {
+  names = @books.keys_where((_, book) => book.pagination.verdict is none)
+  names.sum(name => working_memory(@books.at(name).manuscript.value))
 }
 
 // This is woken when the book gets its verdict, or is removed.

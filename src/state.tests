@@ -12,3 +12,15 @@ test "there's room for 1,000 books, and removing one makes room for another" {
   state.submit(pamphlet("one more"))
   expect state.books_with_jobs() == 1_000
 }
+
+test "memory is reserved for a book only until it ends" {
+  var state = State {}, tx = Tx.for_test()
+  state.submit(pamphlet("one"))
+  for_one = state.memory_to_reserve()
+  state.submit(pamphlet("two"))
+  expect for_one > 0 and state.memory_to_reserve() == 2 * for_one
+
+  assignment = state.hand_out() else panic("there's no job")
+  expect state.report(edit tx, assignment, :typeset(1, []))
+  expect state.memory_to_reserve() == for_one
+}
