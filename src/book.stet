@@ -25,6 +25,9 @@ pub fn working_memory(manuscript: Manuscript) -> Int {
 
 // Page numbers are only shown once they're final.
 pub fn Book.status(self) -> Reply {
+  // **Rule 2.** An editor is only told that a book is finished if it would be right in print.
+  claim if result is :finished(_) { @pagination.layout.is_right_in_print() }
+
   chapters = @manuscript.chapters
   pass = @pagination.pass
   match @pagination.verdict {

@@ -30,8 +30,18 @@ pub type Pagination {
 }
   // **Rule 2.** A book is never called finished unless it would be right in print.
   claim if @verdict is some(:finished) { @layout.is_right_in_print() }
+  claim @turn <= @slots.size and @slots.size == @layout.settings.size
+  claim every chapter in 0..@turn { @layout.settings.get(chapter) is some(some(_)) }
+
+// **Rule 5.** A book is never left waiting for nothing. Until it has a verdict, the chapter whose
+// turn it is is either on offer or with a worker.
+spec fn Pagination.is_attended(self) -> Bool {
+  @verdict is not none or @slots.get(@turn) is some(:needs_worker | :out(_, _))
+}
 
 pub fn Pagination.new(first_page: Int, take outlines: List<Outline>) -> Pagination {
+  claim result.is_attended()
+
   var pagination = Pagination {
     slots: List.filled(outlines.size, Slot.idle),
     history: History(outlines.size),
@@ -59,6 +69,7 @@ pub fn Pagination.needs_worker(self) -> Bool { @slots.any(slot => slot is :needs
 pub fn Pagination.hand_out(edit self, id: JobId) -> Job? {
   // A worker is given the page numbers that hold now.
   claim if result is some(job) { @layout.is_up_to_date(job.chapter, job.basis.value) }
+  claim if (old self).is_attended() { @is_attended() }
 
   chapter = try @slots.find_where(slot => slot is :needs_worker)
   basis = Frozen.of(@layout.basis(chapter))
@@ -75,12 +86,19 @@ fn Pagination.is_out(self, chapter: Size, id: JobId) -> Bool {
 
 // Lets another worker have the job's chapter. It's safe to repeat.
 pub fn Pagination.give_back(edit self, chapter: Size, id: JobId) {
+  // **Rule 5.** If the book was counting on this job, it now asks for another worker.
+  claim if (old self).is_out(chapter, id) { @needs_worker() }
+  claim if not (old self).is_out(chapter, id) { identical(self, old self) }
+  claim if (old self).is_attended() { @is_attended() }
+
   if @is_out(chapter, id) { @slots[chapter] = :needs_worker }
 }
 
 // Returns false if the result is stale.
 pub fn Pagination.report(edit self, job: Job, take outcome: Outcome) -> Bool {
+  claim result == (old self).wants(job)
   claim if not result { identical(self, old self) }
+  claim if (old self).is_attended() { @is_attended() }
 
   if not @wants(job) { return false }
   @slots[job.chapter] = match take outcome {
@@ -96,6 +114,8 @@ pub fn Pagination.report(edit self, job: Job, take outcome: Outcome) -> Bool {
 
 // Takes turns until one has to wait for a worker, or the book has a verdict.
 fn Pagination.advance(edit self) {
+  claim @is_attended()
+
   while @verdict is none {
     if @turn == @slots.size {
       @end_pass()
@@ -141,8 +161,18 @@ fn Pagination.end_pass(edit self) {
 // Drops the jobs and results that the layout has outdated, and marks the chapters to hand out. It
 // leaves out a chapter whose job would be sure to go stale, as can happen in the first pass.
 fn Pagination.plan_jobs(edit self) {
+  proved require @turn < @slots.size and not @layout.agrees(@turn)
+  proved require @slots[@turn] is not (:held(_) | :failed(_, _)) or not @is_slot_current(@turn)
+  claim @is_attended()
+
   var is_start_known = true
   for chapter in @turn..@slots.size {
+    invariant if chapter == @turn {
+      is_start_known and identical(self, old self)
+    } else {
+      @is_attended()
+    }
+
     if not @is_slot_current(chapter) {
       is_worth_setting = is_start_known
         and not @layout.agrees(chapter)
