@@ -21,3 +21,19 @@
 4. A book that's only slow to settle gets to finish, however many passes it takes.
 5. A worker that vanishes never holds a book up for good. Its chapter goes to another.
 6. How a book ends doesn't depend on how many workers there are, or on which of them answers first.
+
+## Other rules
+- A book that keeps growing never cycles. It fails once a chapter is reported at over 100,000 pages.
+- A chapter may have no pages, but then no cited passage can be in it.
+- A chapter may cite itself, and a repeated citation counts once.
+- A passage that nobody cites is left out of jobs and of the finished book. A page that's reported
+  for one is ignored.
+- Until a shifted chapter is set again, its passages are taken to have moved with it.
+- `received` doesn't mean that a result has entered the layout. It may still be dropped.
+- A book stays until it's removed. To change one, remove it and submit it again. The removed book's
+  jobs are stale.
+- Books take turns at the workers, and waiting workers are served in the order that they asked.
+- Any request renews a worker's lease. A chapter is offered again however many workers it has lost.
+- A client with no job is disconnected after 10 minutes of silence, and any client if one request
+  takes over a minute to arrive.
+- A shutdown answers `next` with `no_job`, and `wait` with the book's status.

@@ -42,6 +42,17 @@ pub fn Book.status(self) -> Reply {
   }
 }
 
+// Roughly the bytes that it takes to build and send the status.
+pub fn Book.status_memory(self) -> Int {
+  if @pagination.verdict is not some(:finished) { return 0 }
+  @manuscript.chapters.sum(chapter => reply_memory(chapter.passages))
+}
+
+// A reply is held as values, as JSON and as a frame, and each name has a page beside it.
+fn reply_memory(names: [Name], text: Str = "") -> Int {
+  4 * (text.size + names.sum(name => name.size + 32))
+}
+
 fn Book.final_pages(self) -> List<protocol.ChapterPages> {
   List.filled_by(@manuscript.chapters.size, at => {
     chapter = @manuscript.chapters[at]
@@ -85,6 +96,12 @@ pub fn Assignment.to_reply(self) -> Reply {
     passages: chapter.passages,
     source: chapter.source,
   })
+}
+
+// Roughly the bytes that it takes to build and send the job.
+pub fn Assignment.job_memory(self) -> Int {
+  chapter = @chapter()
+  reply_memory(chapter.cites, chapter.source) + reply_memory(chapter.passages)
 }
 
 pub fn Assignment.outcome_of(self, report: Report) -> Outcome fails Refusal {

@@ -25,7 +25,8 @@ pub fn submit(take submission: Submission) -> Reply {
   :submitted
 }
 
-pub fn status(name: Str) -> Reply {
+pub fn status(edit connection: listener.Connection, name: Str) -> Reply {
+  connection.reserve_memory(shared_state.read(Shared, state => state.book(name).status_memory()))
   shared_state.read(Shared, state => state.book(name).status())
 }
 
@@ -43,7 +44,7 @@ pub fn wait(edit connection: listener.Connection, name: Str) -> Reply {
     if woken_by is :condition_met { break }
   }
 
-  status(name)
+  status(edit connection, name)
 }
 
 pub fn list() -> Reply {

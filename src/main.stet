@@ -1,4 +1,4 @@
-// paginator --listen HOST:PORT [--lease DURATION]
+// paginator --listen HOST:PORT [--lease TIME]
 //
 // Hands a book's chapters to typesetting workers until its page references settle. README.md
 // describes the messages.

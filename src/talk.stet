@@ -51,7 +51,7 @@ fn respond(
 ) -> Reply {
   match take request {
     :submit(submission) => editors.submit(submission)
-    :status(about) => editors.status(about.book)
+    :status(about) => editors.status(edit connection, about.book)
     :wait(about) => editors.wait(edit connection, about.book)
     :list => editors.list()
     :remove(about) => editors.remove(about.book)

@@ -29,7 +29,9 @@ pub fn Worker.has_job(self) -> Bool { @lease is not none }
 pub fn Worker.next_job(edit self, edit connection: listener.Connection) -> Reply {
   @lease = none
   @lease = line.wait_for_job(edit connection, take_job)
-  @lease?.assignment.to_reply() else :no_job
+  some(lease) = @lease else return :no_job
+  connection.reserve_memory(lease.assignment.job_memory())
+  lease.assignment.to_reply()
 }
 
 fn take_job() -> Lease? {
