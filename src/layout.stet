@@ -187,8 +187,5 @@ proof fn printed_starts_are_current(layout: Layout, count: Int) {
     }
   }
 
-  if count > 0 {
-    printed_starts_are_current(layout, count - 1)
-    prove if layout.is_right_in_print() { layout.follows_on(count - 1) }
-  }
+  if count > 0 { printed_starts_are_current(layout, count - 1) }
 }
