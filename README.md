@@ -104,11 +104,13 @@ Proved, for every book and whatever the workers report:
 - Until a book ends, the chapter whose turn it is is on offer or with a worker. A job that the book
   still wants goes back on offer when it's given back.
 
-Those proofs go by chapters' and passages' positions. Looking up their names, and writing the page
-numbers into messages, is only tested. So are:
+Those proofs go by chapters' and passages' positions. These are only tested:
+- Looking up their names, writing page numbers into messages, and pairing a report with the page
+  numbers that its job was sent with.
 - Spotting a cycle, naming its chapters, and ending the same way however the workers behave. These
   are compared with a plain one-typesetter model on generated books. Layouts are compared by SHA-256.
-- Noticing a vanished worker, waiting, and races between clients, on a simulated network.
+- Noticing a vanished worker, getting a job that's on offer to a worker, and races between clients,
+  on a simulated network.
 - The largest book, and one that takes 5,001 passes, on the built server with workers that keep
   vanishing.
 
