@@ -10,6 +10,10 @@ fn with_server(scenario: fn()) {
   scenarios.run(main, settings: ["--listen", "127.0.0.1:8090"], scenario)
 }
 
+fn with_lease(lease: Str, scenario: fn()) {
+  scenarios.run(main, settings: ["--listen", "127.0.0.1:8090", "--lease", lease], scenario)
+}
+
 fn framed(message: Str) -> List<u8> { concat([u32(message.size).be_bytes(), message]) }
 
 // Returns the message in a single frame, or "" if nothing came.
@@ -315,6 +319,83 @@ test "a heartbeat tells a worker that its job has gone stale" {
     close("bob")
     wait(1s)
     expect heartbeat("ann", again) == keep_going
+  })
+}
+
+// Its job is more than the network will hold for a worker who isn't reading.
+fn thick_pamphlet() -> Text { pamphlet.replace("Hi", "x".repeat(200_000)) }
+
+test "a worker that stops reading a large job loses it when the lease is up" {
+  with_lease("5s", () => {
+    expect next("ann") == ""
+    expect send("editor", thick_pamphlet()) == submitted
+    wait(3s)
+    expect next("bob") == ""
+    wait(2s)
+    job = receive("bob")
+    expect job.contains(`"chapter":"only"`)
+    expect report("bob", job, 4) == received
+    expect status("pamphlet") == finished_pamphlet
+  })
+}
+
+test "a worker may take all of a long lease to read its job, and again to set it" {
+  with_lease("20m", () => {
+    expect next("ann") == ""
+    expect send("editor", thick_pamphlet()) == submitted
+    wait(19m)
+    job = receive("ann")
+    wait(19m)
+    expect report("ann", job, 4) == received
+  })
+}
+
+test "any request renews a lease, even one that's refused, and the lease still runs out" {
+  request = each(`{"type":"list"}`, `{"type":"heartbeat","job":99}`)
+  with_lease("5s", () => {
+    expect send("editor", pamphlet) == submitted
+    _ = next("ann")
+    wait(4s)
+    expect send("ann", request) != ""
+    wait(3s)
+    expect next("bob") == ""
+    wait(2s)
+    expect receive("bob").contains(`"chapter":"only"`)
+  })
+}
+
+test "a worker can't keep its job past a minute by sending a request a byte at a time" {
+  with_lease("15s", () => {
+    expect send("editor", pamphlet) == submitted
+    _ = next("ann")
+    for byte in framed(`{"type":"list"}`)[..6] {
+      expect not write_bytes("ann", [byte], 9s).is_closed()
+    }
+
+    expect next("bob") == ""
+    expect write_bytes("ann", "y", 7s).is_closed()
+    expect receive("bob").contains(`"chapter":"only"`)
+  })
+}
+
+test "a client with no job may be silent for 10 minutes, even if it has had one" {
+  way = each(0..5)
+  with_lease("5s", () => {
+    expect send("ann", pamphlet) == submitted
+    if way > 0 { expect id_of(next("ann")) == 1 }
+    if way > 2 { expect send("editor", remove_pamphlet) == removed }
+    match way {
+      0 => {}
+      1 => expect send("ann", `{"type":"report","job":1,"length":4}`) == received
+      2 => expect send("ann", `{"type":"give_up","job":1,"reason":"no font"}`) == received
+      3 => expect send("ann", `{"type":"report","job":1,"length":4}`) == stale
+      else => expect unframed(write_bytes("ann", framed(`{"type":"next"}`), 31s).bytes()) == no_job
+    }
+
+    wait(10m - 3s)
+    expect not write_bytes("ann", "", 1s).is_closed()
+    wait(3s)
+    expect write_bytes("ann", "", 1s).is_closed()
   })
 }
 
