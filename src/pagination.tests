@@ -1,4 +1,5 @@
 import ./layout { Passage }
+import ./toys { Small, ToyBook, excuse }
 
 fn cites(chapter: Size) -> Outline { Outline { citations: [Passage { chapter, index: 0 }] } }
 
@@ -145,6 +146,24 @@ test "a passage that flips between pages is a cycle, even if no length changes" 
   expect book.verdict == :flipping(Cycle { period: 2, chapters: [0] })
 }
 
+test "each of a chapter's passages counts, whether it flips or is only slow to settle" {
+  moving = each(0..3)
+  comes_round = each(false, true)
+  var book = Pagination(7, [Outline { citations: [Passage { chapter: 0, index: moving }] }])
+
+  // The passage creeps from the chapter's first page to its last, and the others stay put.
+  book.run((_, basis) => {
+    page = basis.references[0] else 6
+    var offsets: List<Int> = [0, 0, 0]
+    offsets[moving] = if page < 306 { page - 6 } else if comes_round { 0 } else { 299 }
+    (300, offsets)
+  })
+
+  cycle = Cycle { period: 300, chapters: [0] }
+  expect book.verdict == if comes_round { :flipping(cycle) } else { :finished }
+  expect book.pass == 301
+}
+
 test "a chapter that changed only on the way into the cycle isn't named" {
   var book = Pagination(1, [cites(2), cites(1), Outline {}])
   book.run((chapter, basis) => match chapter {
@@ -183,58 +202,26 @@ test "two chapters that would swap forever if they changed together get to finis
 
 // ## Against a model
 
-type Small = Int where 0 <= it <= 3
-
-// A made-up chapter with one passage. Its page numbers pick one of its shapes.
-data ToyChapter { cites: [Small?; 2], shapes: [ToyShape; 5], estimate: Small?, minds_start: Bool }
-data ToyShape { length: Small, offset: Small }
-type ToyBook = List<ToyChapter> where 1 <= it.size <= 4
-
-fn ToyChapter.cited(self, chapter_count: Size) -> List<Size> {
-  @cites.filter_map(cited => cited.map(chapter => chapter % chapter_count))
-}
-
-fn ToyChapter.typeset(self, start: Int, references: [Int?]) -> ToyShape {
-  @shapes[(references.sum(page => page else 0) + if @minds_start { start } else { 0 }) % 5]
-}
-
-fn model_start(shapes: [ToyShape?], chapter: Size) -> Int {
-  1 + shapes[..chapter].sum(shape => Int(shape?.length else 0))
-}
-
-fn model_typeset(toys: ToyBook, shapes: [ToyShape?], chapter: Size) -> ToyShape {
-  references = toys[chapter].cited(toys.size).map(cited => {
-    shapes[cited].map(shape => model_start(shapes, cited) + shape.offset)
-  })
-
-  toys[chapter].typeset(model_start(shapes, chapter), references)
-}
-
-// One typesetter does every chapter in order, again and again, until a layout comes up twice.
-// Returns the layouts from the first of those on, which are just one if the book settles.
-fn model_final_layouts(toys: ToyBook) -> List<List<ToyShape?>> {
-  var shapes: List<ToyShape?> = List.filled(toys.size, none), layouts = List<List<ToyShape?>>()
-  loop {
-    for chapter in 0..toys.size { shapes[chapter] = model_typeset(toys, shapes, chapter) }
-    if layouts.find(shapes) is some(first) { return layouts.split_off(first) }
-    layouts.push(shapes)
-  }
-}
-
 type Step = take_job | report(Small) | vanish(Small)
 
-fn Pagination.report_toy(edit self, toys: ToyBook, job: Job) {
-  shape = toys[job.chapter].typeset(job.basis.start, job.basis.references)
+fn Pagination.report_toy(edit self, toy: ToyBook, job: Job) {
+  Basis { start, references } = job.basis.value
+  outcome: Outcome = match toy.chapters[job.chapter].typeset(start, references) {
+    some(shape) => :typeset(shape.length, shape.offsets.map(offset => start + offset))
+    none => :failed(excuse(start, references))
+  }
+
   was_wanted = @wants(job)
   if was_wanted { expect job.basis.value == @layout.basis(job.chapter) }
-  expect @report_set(job, shape.length, [job.basis.start + shape.offset]) == was_wanted
+  expect @report(job, outcome) == was_wanted
 }
 
 // Takes the steps over and over, with some honest work in between so that the book gets somewhere.
-fn run_with_unruly_workers(toys: ToyBook, steps: [Step]) -> Pagination {
-  var book = Pagination(1, toys.map(toy => Outline {
-    citations: toy.cited(toys.size).map(chapter => Passage { chapter, index: 0 }),
-    estimated_length: toy.estimate.map(pages => Length(pages)),
+fn run_with_unruly_workers(toy: ToyBook, steps: [Step]) -> Pagination {
+  var book = Pagination(toy.first_page, List.filled_by(toy.chapters.size, at => Outline {
+    citations: toy.cited_by(at)
+      .map(cited => Passage { chapter: cited.chapter, index: cited.index }),
+    estimated_length: toy.chapters[at].estimate.map(pages => Length(pages)),
   }))
 
   var jobs = List<Job>(), id = 0
@@ -244,14 +231,14 @@ fn run_with_unruly_workers(toys: ToyBook, steps: [Step]) -> Pagination {
       id += 1
       match step {
         :take_job => if book.hand_out(JobId(id)) is some(job) { jobs.push(job) }
-        :report(at) => if at < jobs.size { book.report_toy(toys, jobs.remove(at)) }
+        :report(at) => if at < jobs.size { book.report_toy(toy, jobs.remove(at)) }
 
         // The job stays in the list, since its worker may yet turn up with a result.
         :vanish(at) => if at < jobs.size { book.give_back(jobs[at].chapter, jobs[at].id) }
       }
     }
 
-    for job in jobs.split_off(0) { book.report_toy(toys, job) }
+    for job in jobs.split_off(0) { book.report_toy(toy, job) }
   }
 
   expect not book.needs_worker()
@@ -259,25 +246,31 @@ fn run_with_unruly_workers(toys: ToyBook, steps: [Step]) -> Pagination {
 }
 
 test "however the workers behave, a book ends as it would with one plain typesetter" (
-  toys: ToyBook,
+  drawn: ToyBook,
   steps: List<Step>,
 ) {
-  book = run_with_unruly_workers(toys, steps)
-  layouts = model_final_layouts(toys)
-  if layouts is [settled] {
-    expect book.verdict == :finished
-    for chapter, shape in settled {
-      start = model_start(settled, chapter)
-      setting = book.layout.settings[chapter] else panic("a chapter wasn't set")
-      expect setting.basis.start == start and setting.length == shape?.length
-      expect setting.pages[0] - start == shape?.offset
-    }
-  } else {
-    var flipping = List<Size>()
-    for chapter in 0..toys.size {
-      if layouts.any(shapes => shapes[chapter] != layouts[0][chapter]) { flipping.push(chapter) }
-    }
+  // These workers take every job that's on offer, and answer the last one first.
+  backward = List.filled(4, Step.take_job) + [Step.report(3), :report(2), :report(1)]
+  for toy in [drawn, drawn.without_giving_up()] {
+    expect_plain_ending(toy, run_with_unruly_workers(toy, steps))
+    expect_plain_ending(toy, run_with_unruly_workers(toy, backward))
+  }
+}
 
-    expect book.verdict == :flipping(Cycle { period: layouts.size, chapters: flipping })
+fn expect_plain_ending(toy: ToyBook, book: Pagination) {
+  ending = toy.plain_ending()
+  expect book.pass == ending.passes
+  match ending.verdict {
+    :finished(chapters) => {
+      expect book.verdict == :finished
+      for chapter, printed in chapters {
+        setting = book.layout.settings[chapter] else panic("a chapter wasn't set")
+        expect setting.basis == Basis { start: printed.start, references: printed.references }
+        expect setting.length == printed.shape.length
+        expect setting.pages == printed.shape.offsets.map(offset => printed.start + offset)
+      }
+    }
+    :flipping(period, chapters) => expect book.verdict == :flipping(Cycle { period, chapters })
+    :failed(chapter, reason) => expect book.verdict == :failed(chapter, reason)
   }
 }
