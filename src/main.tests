@@ -3,6 +3,8 @@
 import json
 import tasks
 import server/scenarios { checkpoint, close, send_sigterm, start, wait, write_bytes }
+import ./protocol { Chapter, JobOrder, Name, Reply, Request }
+import ./toys { Printed, ToyBook, ToyPassage, ToyShape, excuse }
 
 with scenarios
 
@@ -537,5 +539,112 @@ test "a result for a removed book doesn't enter a new one with the same name" {
     expect report("ann", old_job, 99) == stale
     expect report("bob", new_job, 4) == received
     expect status("pamphlet") == finished_pamphlet
+  })
+}
+
+// ## Against a model
+
+fn name_of(passage: ToyPassage) -> Name { "{passage.chapter}.{passage.index}" }
+
+fn passages_in(chapter: Size) -> List<ToyPassage> {
+  List.filled_by(3, index => ToyPassage { chapter, index })
+}
+
+fn is_cited(toy: ToyBook, passage: ToyPassage) -> Bool {
+  List.filled_by(toy.chapters.size, at => toy.cited_by(at)).any(cited => cited.has(passage))
+}
+
+// The server refuses a cited passage that's outside its chapter, and ignores one that isn't cited.
+// So this lengthens the chapters to hold the first kind, and keeps the second kind still.
+fn fit_to_print(drawn: ToyBook) -> ToyBook {
+  var toy = copy drawn
+  for at in 0..toy.chapters.size {
+    for edit shape in toy.chapters[at].shapes {
+      for passage in passages_in(at) {
+        edit offset = shape.offsets[passage.index]
+        offset = if is_cited(drawn, passage) { offset % 3 } else { 0 }
+        if is_cited(drawn, passage) { shape.length = max(shape.length, offset + 1) }
+      }
+    }
+  }
+
+  toy
+}
+
+fn submission(book: Name, toy: ToyBook) -> Request {
+  chapters = List.filled_by(toy.chapters.size, at => Chapter {
+    name: "chapter {at}",
+    source: "{at}",
+    passages: passages_in(at).map(name_of),
+    cites: toy.cited_by(at).map(name_of),
+    estimated_length: toy.chapters[at].estimate.map(pages => pages),
+  })
+
+  :submit(protocol.Submission { book, first_page: toy.first_page, chapters })
+}
+
+fn answer(toy: ToyBook, order: JobOrder) -> Request {
+  at = order.source.to_int() else panic("a toy's source is its position")
+  references = toy.cited_by(at).map(passage => order.references[name_of(passage)])
+  shape = toy.chapters[at].typeset(order.start, references) else return :give_up(protocol.GiveUp {
+    job: order.job,
+    reason: excuse(order.start, references),
+  })
+
+  passages = pages_by_name(passages_in(at).reversed(), order.start, shape)
+  :report(protocol.Report { job: order.job, length: shape.length, passages })
+}
+
+fn pages_by_name(passages: [ToyPassage], start: Int, shape: ToyShape) -> Map<Text, Int> {
+  Map.of(passages, passage => (Text(name_of(passage)), start + shape.offsets[passage.index]))
+}
+
+fn plain_status(toy: ToyBook) -> Reply {
+  toys.Ending { passes, verdict } = toy.plain_ending()
+  match verdict {
+    :finished(printed) => :finished(protocol.Finished {
+      passes,
+      chapters: List.filled_by(printed.size, at => {
+        Printed { start, shape, .. } = printed[at]
+        cited = passages_in(at).filter(passage => is_cited(toy, passage))
+        passages = pages_by_name(cited, start, shape)
+        protocol.ChapterPages { name: "chapter {at}", start, length: shape.length, passages }
+      }),
+    })
+    :flipping(period, flips) => {
+      :flipping(protocol.Flipping { passes, period, chapters: flips.map(at => "chapter {at}") })
+    }
+    :failed(at, reason) => :failed(protocol.Failed { chapter: "chapter {at}", reason })
+  }
+}
+
+fn call(connection: Str, request: Request) -> Reply {
+  json.decode<Reply>(unframed(write_bytes(connection, framed(json.encode(request)), 31s).bytes()))
+}
+
+// Works until there are no more jobs, and vanishes with one after every `stamina` that it does.
+fn work(worker: Str, books: Map<Name, ToyBook>, stamina: Int) {
+  var taken = 0
+  while call(worker, :next) is :job(order) {
+    taken += 1
+    if taken % (stamina + 1) == 0 {
+      close(worker)
+    } else {
+      expect call(worker, answer(books[order.book], order)) is :received | :stale
+    }
+  }
+}
+
+test "with workers who race and vanish, editors are told what one plain typesetter would find" (
+  first: ToyBook,
+  second: ToyBook,
+) {
+  var books = Map<Name, ToyBook>()
+  books["first"] = fit_to_print(first)
+  books["second"] = fit_to_print(second).without_giving_up()
+  with_server(() => {
+    for name, toy in books { expect call("editor", submission(name, toy)) == :submitted }
+    _ = simulate(only: [], () => tasks.map_index(3, i => work("worker-{i}", books, i + 1)))
+    for name, toy in books { expect json.decode<Reply>(status(name)) == plain_status(toy) }
   })
 }
