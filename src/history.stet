@@ -1,7 +1,7 @@
 // The layouts that a book's passes have ended with, which show when it's going round in circles.
-import sha256
 import shared_state { Table, Visitor }
 import ./layout { Layout, Setting }
+import ./shapes { fingerprint, shape }
 
 // The passes repeat every `period`, and these chapters change along the way.
 pub data Cycle { period: Int, chapters: List<Size> }
@@ -26,9 +26,9 @@ pub fn History.record_turn(
   pass: Int,
   chapter: Size,
   before: Frozen<Setting>?,
-  after: Setting,
+  after: Frozen<Setting>,
 ) {
-  if before.map(setting => shape(setting.value)) != shape(after) { @last_changed[chapter] = pass }
+  if before.map(shape) != shape(after) { @last_changed[chapter] = pass }
 }
 
 // Call this when a pass ends without settling. The shapes that one pass ends with decide all of the
@@ -46,22 +46,4 @@ pub fn History.record_pass(edit self, pass: Int, layout: Layout) -> Cycle? {
   }
 
   Cycle { period: pass - earlier, chapters }
-}
-
-// A chapter's length, and how far into it each cited passage is. A shift doesn't change those.
-fn shape(setting: Setting) -> List<Int> {
-  var numbers: List<Int> = [setting.length]
-  for page in setting.pages { numbers.push(page - setting.basis.start) }
-  numbers
-}
-
-// Each chapter's shape is always the same size, so the shapes need nothing between them.
-fn fingerprint(layout: Layout) -> [u8; 32] {
-  var bytes = List<u8>()
-  for entry in layout.settings {
-    setting = entry else panic("a pass sets every chapter")
-    for number in shape(setting.value) { bytes.put_be32(u32(number)) }
-  }
-
-  sha256.sha256(bytes)
 }

@@ -131,7 +131,7 @@ fn Pagination.advance(edit self) {
       :held(setting) = @slots[@turn] else return @plan_jobs()
       before = @layout.settings[@turn]
       if not @layout.enter(@turn, setting) { return @plan_jobs() }
-      @history.record_turn(@pass, @turn, before, setting.value)
+      @history.record_turn(@pass, @turn, before, setting)
     }
 
     @slots[@turn] = :idle
