@@ -5,6 +5,7 @@
 // those results are held until then, and dropped if the layout moves under them. So the layout goes
 // through the same states whatever the workers' number and speed.
 import shared_state { Visitor }
+import ./answers { Answer, was_given_up, was_reported }
 import ./history { Cycle, History }
 import ./layout { Basis, Layout, Length, Outline, Setting }
 
@@ -27,11 +28,38 @@ pub type Pagination {
   pub readonly verdict: Verdict? = none,
   slots: List<Slot>,
   history: History,
+  pub readonly answers: ProofOnly<List<Answer>> = proof_only([]),  // All that `report` has taken.
 }
+  // **Rule 1.** Each setting is just as a worker reported it, with its job's page numbers. So those
+  // are the numbers that `Layout.enter` found to be up to date.
+  claim every chapter, entry in @layout.settings {
+    if entry is some(setting) { was_reported(@answers, chapter, setting.value) }
+  }
+  claim every chapter, slot in @slots {
+    match slot {
+      :idle | :needs_worker | :out(_, _) => true
+      :held(setting) => was_reported(@answers, chapter, setting.value)
+      :failed(basis, reason) => @answers.has(:gave_up(chapter, basis.value, reason))
+    }
+  }
+
+  // **Rule 6.** A stale `give_up` never fails a book, and nor does one ahead of its turn.
+  claim if @verdict is some(:failed(chapter, reason)) {
+    chapter == @turn and was_given_up(@answers, @layout, chapter, reason)
+  }
+
   // **Rule 2.** A book is never called finished unless it would be right in print.
   claim if @verdict is some(:finished) { @layout.is_right_in_print() }
   claim @turn <= @slots.size and @slots.size == @layout.settings.size
   claim every chapter in 0..@turn { @layout.settings.get(chapter) is some(some(_)) }
+  claim every method except [report] { @answers == old @answers }
+
+  // A verdict is final.
+  claim every method {
+    if old @verdict is not none {
+      @verdict == old @verdict and @pass == old @pass and identical(@layout, old @layout)
+    }
+  }
 
 // **Rule 5.** A book is never left waiting for nothing. Until it has a verdict, the chapter whose
 // turn it is is either on offer or with a worker.
@@ -40,7 +68,7 @@ spec fn Pagination.is_attended(self) -> Bool {
 }
 
 pub fn Pagination.new(first_page: Int, take outlines: List<Outline>) -> Pagination {
-  claim result.is_attended()
+  claim result.is_attended() and result.answers.size == 0
 
   var pagination = Pagination {
     slots: List.filled(outlines.size, Slot.idle),
@@ -58,10 +86,22 @@ pub fn Pagination.visit_tables(edit self, edit visitor: Visitor) {
 
 // ## Jobs
 
-pub data Job { id: JobId, chapter: Size, basis: Frozen<Basis> }
+// Only `hand_out` makes one, and nothing can change its page numbers.
+pub type Job {
+  pub readonly id: JobId,
+  pub readonly chapter: Size,
+  pub readonly basis: Frozen<Basis>,
+}
 
 // What came of a job. `pages` has the page that each of the chapter's cited passages landed on.
 pub type Outcome = typeset(length: Length, pages: List<Int>) | failed(reason: Text)
+
+pub spec fn Job.answer(self, outcome: Outcome) -> Answer {
+  match outcome {
+    :typeset(length, pages) => :typeset(@chapter, Setting { basis: @basis.value, length, pages })
+    :failed(reason) => :gave_up(@chapter, @basis.value, reason)
+  }
+}
 
 pub fn Pagination.needs_worker(self) -> Bool { @slots.any(slot => slot is :needs_worker) }
 
@@ -97,10 +137,12 @@ pub fn Pagination.give_back(edit self, chapter: Size, id: JobId) {
 // Returns false if the result is stale.
 pub fn Pagination.report(edit self, job: Job, take outcome: Outcome) -> Bool {
   claim result == (old self).wants(job)
+  claim if result { @answers == old @answers + [job.answer(old outcome)] }
   claim if not result { identical(self, old self) }
   claim if (old self).is_attended() { @is_attended() }
 
   if not @wants(job) { return false }
+  @answers = proof_only(@answers + [job.answer(outcome)])
   @slots[job.chapter] = match take outcome {
     :typeset(length, pages) => :held(Frozen.of(Setting { basis: job.basis.value, length, pages }))
     :failed(reason) => :failed(job.basis, reason)
@@ -140,11 +182,15 @@ fn Pagination.advance(edit self) {
 }
 
 fn Pagination.stop_for_failure(edit self, take reason: Text) {
+  proved require @verdict is none and was_given_up(@answers, @layout, @turn, reason)
+
   @verdict = :failed(@turn, reason)
   @slots = List.filled(@slots.size, Slot.idle)
 }
 
 fn Pagination.end_pass(edit self) {
+  proved require @verdict is none and @turn == @slots.size
+
   // A book that has settled is finished, whatever its history.
   claim if @layout.is_right_in_print() { @verdict is some(:finished) }
 

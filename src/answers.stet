@@ -1,0 +1,23 @@
+// What workers have said about a book, for claims to refer to. The program doesn't store it.
+import ./layout { Basis, Layout, Setting }
+
+// Each answer has the page numbers that its job was handed out with.
+pub type Answer =
+  | typeset(chapter: Size, setting: Setting)
+  | gave_up(chapter: Size, basis: Basis, reason: Text)
+
+pub spec fn was_reported(answers: [Answer], chapter: Int, setting: Setting) -> Bool {
+  any answer in answers {
+    answer is :typeset(at, reported) and at == chapter and reported == setting
+  }
+}
+
+// Whether a worker gave up on the chapter when it had the page numbers that hold in `layout`.
+pub spec fn was_given_up(answers: [Answer], layout: Layout, chapter: Size, reason: Str) -> Bool {
+  any answer in answers {
+    answer is :gave_up(at, basis, why)
+      and at == chapter
+      and why == reason
+      and layout.is_up_to_date(chapter, basis)
+  }
+}
