@@ -6,7 +6,7 @@
 // through the same states whatever the workers' number and speed.
 import shared_state { Visitor }
 import ./answers { Answer, was_given_up, was_reported }
-import ./history { Cycle, History }
+import ./history { Cycle, History, is_cycle, is_new }
 import ./layout { Basis, Layout, Length, Outline, Setting }
 
 pub type JobId = distinct Int
@@ -50,6 +50,22 @@ pub type Pagination {
 
   // **Rule 2.** A book is never called finished unless it would be right in print.
   claim if @verdict is some(:finished) { @layout.is_right_in_print() }
+
+  // **Rule 3.** A book never goes on after a pass that ends with an earlier pass's layout.
+  claim every pass, ended in @history.layouts { is_new(@history.layouts[..pass], ended) }
+
+  // **Rules 3 and 4.** It's only called flipping after such a pass, which hasn't settled it, and
+  // exactly the chapters that flip are named.
+  claim if @verdict is some(:flipping(cycle)) {
+    @turn == @slots.size
+      and not @layout.is_right_in_print()
+      and is_cycle(cycle, @history.layouts, @layout)
+  }
+
+  claim @pass >= 1 and @pass == @history.layouts.size and @history.leads_to(@layout)
+  claim every chapter in @turn..@slots.size {
+    @history.layouts[@pass - 1].settings.get(chapter) == @layout.settings.get(chapter)
+  }
   claim @turn <= @slots.size and @slots.size == @layout.settings.size
   claim every chapter in 0..@turn { @layout.settings.get(chapter) is some(some(_)) }
   claim every method except [report] { @answers == old @answers }
@@ -70,10 +86,11 @@ spec fn Pagination.is_attended(self) -> Bool {
 pub fn Pagination.new(first_page: Int, take outlines: List<Outline>) -> Pagination {
   claim result.is_attended() and result.answers.size == 0
 
+  layout = Layout(first_page, outlines)
   var pagination = Pagination {
-    slots: List.filled(outlines.size, Slot.idle),
-    history: History(outlines.size),
-    layout: Layout(first_page, outlines),
+    slots: List.filled(layout.chapter_count(), Slot.idle),
+    history: History(layout),
+    layout,
   }
 
   pagination.advance()
@@ -172,8 +189,9 @@ fn Pagination.advance(edit self) {
 
       :held(setting) = @slots[@turn] else return @plan_jobs()
       before = @layout.settings[@turn]
+      spec was = @layout
       if not @layout.enter(@turn, setting) { return @plan_jobs() }
-      @history.record_turn(@pass, @turn, before, setting)
+      @history.record_turn(@pass, @turn, before, proof_only(was), @layout)
     }
 
     @slots[@turn] = :idle
