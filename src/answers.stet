@@ -12,6 +12,12 @@ pub spec fn was_reported(answers: [Answer], chapter: Int, setting: Setting) -> B
   }
 }
 
+pub spec fn is_all_reported(answers: [Answer], layout: Layout) -> Bool {
+  every chapter, entry in layout.settings {
+    if entry is some(setting) { was_reported(answers, chapter, setting.value) }
+  }
+}
+
 // Whether a worker gave up on the chapter when it had the page numbers that hold in `layout`.
 pub spec fn was_given_up(answers: [Answer], layout: Layout, chapter: Size, reason: Str) -> Bool {
   any answer in answers {

@@ -29,7 +29,8 @@ pub type Layout {
     and @lengths.size == @outlines.size
     and @starts.size == @outlines.size
   claim every chapter in 0..@settings.size {
-    if @settings[chapter] is some(setting) { @lengths.get(chapter) == setting.length }
+    @lengths[chapter]
+      == (@settings[chapter]?.length else @outlines[chapter].estimated_length else 0)
   }
   claim are_starts(@starts, @first_page, @lengths)
 
@@ -147,7 +148,7 @@ pub spec fn Layout.is_up_to_date(self, chapter: Size, basis: Basis) -> Bool {
     }
 }
 
-spec fn Layout.current_page(self, passage: Passage) -> Int? {
+pub spec fn Layout.current_page(self, passage: Passage) -> Int? {
   setting = try try @settings.get(passage.chapter)
   shift = try @starts.get(passage.chapter) - setting.basis.start
   try setting.pages.get(passage.index) + shift

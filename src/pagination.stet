@@ -5,9 +5,10 @@
 // those results are held until then, and dropped if the layout moves under them. So the layout goes
 // through the same states whatever the workers' number and speed.
 import shared_state { Visitor }
-import ./answers { Answer, was_given_up, was_reported }
+import ./answers { Answer, is_all_reported, was_given_up, was_reported }
 import ./history { Cycle, History, is_cycle, is_new }
 import ./layout { Basis, Layout, Length, Outline, Setting }
+import ./passes { are_passes, are_same_book, is_pass_so_far }
 
 pub type JobId = distinct Int
 
@@ -32,9 +33,7 @@ pub type Pagination {
 }
   // **Rule 1.** Each setting is just as a worker reported it, with its job's page numbers. So those
   // are the numbers that `Layout.enter` found to be up to date.
-  claim every chapter, entry in @layout.settings {
-    if entry is some(setting) { was_reported(@answers, chapter, setting.value) }
-  }
+  claim is_all_reported(@answers, @layout)
   claim every chapter, slot in @slots {
     match slot {
       :idle | :needs_worker | :out(_, _) => true
@@ -42,6 +41,12 @@ pub type Pagination {
       :failed(basis, reason) => @answers.has(:gave_up(chapter, basis.value, reason))
     }
   }
+
+  // **Rule 6.** The layout only goes through the states that one plain typesetter's would.
+  claim are_passes(@history.layouts, @answers)
+  claim @history.layouts.last() is some(before)
+    and are_same_book(before, @layout)
+    and is_pass_so_far(before, @layout, @turn)
 
   // **Rule 6.** A stale `give_up` never fails a book, and nor does one ahead of its turn.
   claim if @verdict is some(:failed(chapter, reason)) {
@@ -63,9 +68,6 @@ pub type Pagination {
   }
 
   claim @pass >= 1 and @pass == @history.layouts.size and @history.leads_to(@layout)
-  claim every chapter in @turn..@slots.size {
-    @history.layouts[@pass - 1].settings.get(chapter) == @layout.settings.get(chapter)
-  }
   claim @turn <= @slots.size and @slots.size == @layout.settings.size
   claim every chapter in 0..@turn { @layout.settings.get(chapter) is some(some(_)) }
   claim every method except [report] { @answers == old @answers }
@@ -178,25 +180,38 @@ fn Pagination.advance(edit self) {
   while @verdict is none {
     if @turn == @slots.size {
       @end_pass()
-      continue
-    }
-
-    if not @layout.agrees(@turn) {
+    } else if not @take_turn() {
       // A failure waits for its turn too, since it may be down to page numbers that won't last.
       if @slots[@turn] is :failed(_, reason) and @is_slot_current(@turn) {
         return @stop_for_failure(reason)
       }
 
-      :held(setting) = @slots[@turn] else return @plan_jobs()
-      before = @layout.settings[@turn]
-      spec was = @layout
-      if not @layout.enter(@turn, setting) { return @plan_jobs() }
-      @history.record_turn(@pass, @turn, before, proof_only(was), @layout)
+      return @plan_jobs()
     }
-
-    @slots[@turn] = :idle
-    @turn += 1
   }
+}
+
+// Returns false if the chapter has to be set again, and no up-to-date result is held for it.
+fn Pagination.take_turn(edit self) -> Bool {
+  proved require @verdict is none and @turn < @slots.size
+  claim if not result {
+    identical(self, old self)
+      and not @layout.agrees(@turn)
+      and (@slots[@turn] is not :held(_) or not @is_slot_current(@turn))
+  }
+
+  spec was = @layout
+  if not @layout.agrees(@turn) {
+    :held(setting) = @slots[@turn] else return false
+    before = @layout.settings[@turn]
+    if not @layout.enter(@turn, setting) { return false }
+    @history.record_turn(@pass, @turn, before, proof_only(was), @layout)
+  }
+
+  proof passes.turn_extends_pass(@history.layouts[@pass - 1], was, @layout, @turn)
+  @slots[@turn] = :idle
+  @turn += 1
+  true
 }
 
 fn Pagination.stop_for_failure(edit self, take reason: Text) {
