@@ -27,3 +27,19 @@ pub spec fn was_given_up(answers: [Answer], layout: Layout, chapter: Size, reaso
       and layout.is_up_to_date(chapter, basis)
   }
 }
+
+// Whether any job that's in both lists got the same answer in each.
+pub spec fn are_consistent(these: [Answer], those: [Answer]) -> Bool {
+  every this in these {
+    every that in those {
+      if this.job() == that.job() { this == that }
+    }
+  }
+}
+
+spec fn Answer.job(self) -> (Size, Basis) {
+  match self {
+    :typeset(chapter, setting) => (chapter, setting.basis)
+    :gave_up(chapter, basis, _) => (chapter, basis)
+  }
+}

@@ -88,8 +88,7 @@ pub fn History.record_pass(edit self, pass: Int, layout: Layout) -> Cycle? {
 
   var chapters = List<Size>()
   for chapter, changed in @last_changed {
-    invariant chapters
-      == range_list(0, chapter).filter(at => changes(at, @layouts, earlier, layout))
+    invariant chapters == changing(chapter, @layouts, earlier, layout)
 
     prove (changed > earlier) == changes(chapter, @layouts, earlier, layout)
     if changed > earlier { chapters.push(chapter) }
@@ -111,8 +110,12 @@ pub spec fn is_cycle(cycle: Cycle, layouts: [Layout], latest: Layout) -> Bool {
   earlier = layouts.size - cycle.period
   1 <= earlier < layouts.size
     and (have_same_shapes(layouts[earlier], latest) or break_sha256(layouts[earlier], latest))
-    and cycle.chapters
-      == range_list(0, latest.settings.size).filter(at => changes(at, layouts, earlier, latest))
+    and cycle.chapters == changing(latest.settings.size, layouts, earlier, latest)
+}
+
+// Those of the first `count` chapters that change, in order.
+pub spec fn changing(count: Int, layouts: [Layout], since: Int, latest: Layout) -> [Int] {
+  range_list(0, count).filter(chapter => changes(chapter, layouts, since, latest))
 }
 
 // Whether any pass, from `since` on, left the chapter with another shape than its latest.

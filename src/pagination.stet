@@ -28,7 +28,7 @@ pub type Pagination {
   pub readonly turn: Size = 0,
   pub readonly verdict: Verdict? = none,
   slots: List<Slot>,
-  history: History,
+  pub readonly history: History,
   pub readonly answers: ProofOnly<List<Answer>> = proof_only([]),  // All that `report` has taken.
 }
   // **Rule 1.** Each setting is just as a worker reported it, with its job's page numbers. So those
@@ -50,11 +50,14 @@ pub type Pagination {
 
   // **Rule 6.** A stale `give_up` never fails a book, and nor does one ahead of its turn.
   claim if @verdict is some(:failed(chapter, reason)) {
-    chapter == @turn and was_given_up(@answers, @layout, chapter, reason)
+    chapter == @turn and @turn < @slots.size and was_given_up(@answers, @layout, chapter, reason)
   }
 
   // **Rule 2.** A book is never called finished unless it would be right in print.
-  claim if @verdict is some(:finished) { @layout.is_right_in_print() }
+  claim if @verdict is some(:finished) { @turn == @slots.size and @layout.is_right_in_print() }
+
+  // **Rule 4.** It never goes on after a pass that has settled it.
+  claim every pass in 1..@history.layouts.size { not @history.layouts[pass].is_right_in_print() }
 
   // **Rule 3.** A book never goes on after a pass that ends with an earlier pass's layout.
   claim every pass, ended in @history.layouts { is_new(@history.layouts[..pass], ended) }
