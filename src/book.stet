@@ -1,12 +1,16 @@
 // One book on the server. Messages go by names and a pagination by positions, and this module
 // translates between them.
 import shared_state { Visitor }
-import ./layout { Length }
-import ./manuscript { Manuscript }
+import ./answers { was_reported }
+import ./layout { Length, Setting }
+import ./manuscript { Manuscript, are_distinct }
 import ./pagination { Job, JobId, Outcome, Pagination }
-import ./protocol { Chapter, Name, Refusal, Reply, Report }
+import ./protocol { Chapter, ChapterPages, JobOrder, Name, Refusal, Reply, Report }
 
-pub type Book { pub readonly manuscript: Frozen<Manuscript>, pub pagination: Pagination }
+pub type Book { pub readonly manuscript: Frozen<Manuscript>, pub readonly pagination: Pagination }
+  claim @pagination.layout.first_page == @manuscript.first_page
+    and @pagination.layout.outlines.value == @manuscript.outlines
+  claim @pagination.is_attended()
 
 pub fn Book.new(take manuscript: Frozen<Manuscript>) -> Book {
   Book { pagination: Pagination(manuscript.first_page, manuscript.outlines), manuscript }
@@ -25,8 +29,14 @@ pub fn working_memory(manuscript: Manuscript) -> Int {
 
 // Page numbers are only shown once they're final.
 pub fn Book.status(self) -> Reply {
-  // **Rule 2.** An editor is only told that a book is finished if it would be right in print.
+  // **Rule 2.** An editor is only told that a book is finished if it would be right in print, and
+  // so are the page numbers that they're sent.
   claim if result is :finished(_) { @pagination.layout.is_right_in_print() }
+  claim if result is :finished(told) { @are_final_pages(told.chapters) } by {
+    if result is :finished(told) { pages_are_final(self, told.chapters) }
+  }
+
+  claim @is_told_by(result)
 
   chapters = @manuscript.chapters
   pass = @pagination.pass
@@ -53,11 +63,13 @@ fn reply_memory(names: [Name], text: Str = "") -> Int {
   4 * (text.size + names.sum(name => name.size + 32))
 }
 
-fn Book.final_pages(self) -> List<protocol.ChapterPages> {
+fn Book.final_pages(self) -> List<ChapterPages> {
+  claim @are_pages_of_layout(result)
+
   List.filled_by(@manuscript.chapters.size, at => {
     chapter = @manuscript.chapters[at]
     setting = @pagination.layout.settings[at] else panic("a finished book has every chapter set")
-    protocol.ChapterPages {
+    ChapterPages {
       name: chapter.name,
       start: setting.basis.start,
       length: setting.length,
@@ -68,6 +80,8 @@ fn Book.final_pages(self) -> List<protocol.ChapterPages> {
 
 fn by_name<T: Copy + Owned>(names: [Name], values: [T]) -> Map<Text, T> {
   require names.size == values.size
+  proved require are_distinct(names)
+  claim is_by_name(result, names, values)
 
   var map = Map<Text, T>()
   for at, name in names { map[name] = values[at] }
@@ -77,17 +91,27 @@ fn by_name<T: Copy + Owned>(names: [Name], values: [T]) -> Map<Text, T> {
 // ## For workers
 
 // A job, with the book that it's for.
-pub data Assignment { manuscript: Frozen<Manuscript>, job: Job }
+pub type Assignment { pub readonly manuscript: Frozen<Manuscript>, pub readonly job: Job }
 
 pub fn Book.hand_out(edit self, id: JobId) -> Assignment? {
   Assignment { manuscript: @manuscript, job: try @pagination.hand_out(id) }
 }
 
+pub fn Book.give_back(edit self, chapter: Size, id: JobId) { @pagination.give_back(chapter, id) }
+
+// Returns false if the result is stale.
+pub fn Book.report(edit self, job: Job, take outcome: Outcome) -> Bool {
+  @pagination.report(job, outcome)
+}
+
 fn Assignment.chapter(self) -> read Chapter { @manuscript.chapters[@job.chapter] }
 
 pub fn Assignment.to_reply(self) -> Reply {
+  // **Rule 1.** A worker is sent the page numbers that its result will be judged by.
+  claim result is :job(order) and @is_sent_as(order)
+
   chapter = @chapter()
-  :job(protocol.JobOrder {
+  :job(JobOrder {
     job: Int(@job.id),
     book: @manuscript.name,
     chapter: chapter.name,
@@ -105,6 +129,15 @@ pub fn Assignment.job_memory(self) -> Int {
 }
 
 pub fn Assignment.outcome_of(self, report: Report) -> Outcome fails Refusal {
+  claim if succeeds { @is_reported_as(result, report) }
+
+  // Only a report that leaves out a cited passage, or puts one outside the chapter, is refused.
+  claim succeeds
+    == (report.length > layout.max_length or every name in @chapter().passages {
+      report.passages.get(name) is some(page)
+        and @job.basis.start <= page < @job.basis.start + report.length
+    })
+
   // A book that keeps growing never cycles, so this is what ends it.
   length = Length.of(report.length)
     else return :failed("the chapter is over {layout.max_length} pages long")
@@ -125,4 +158,99 @@ fn Assignment.pages_in(self, report: Report) -> List<Int> fails Refusal {
 
     page
   })
+}
+
+// ## What the claims mean
+
+// This is what an editor would check. The chapters follow on from the book's first page, and each
+// is as a worker set it, given that start and the pages that this same list has for its citations.
+spec fn Book.are_final_pages(self, told: [ChapterPages]) -> Bool {
+  told.size == @manuscript.chapters.size and every at, chapter in @manuscript.chapters {
+    told[at].start
+        == if at == 0 { @manuscript.first_page } else { told[at - 1].start + told[at - 1].length }
+      and @pagination.layout.settings[at] is some(setting)
+      and was_reported(@pagination.answers, at, setting.value)
+      and are_pages_of(told[at], chapter, setting.value)
+      and every index, name in chapter.cites {
+        setting.basis.references.get(index) is some(some(page))
+          and is_only_page_for(name, page, told)
+      }
+  }
+}
+
+spec fn is_only_page_for(name: Name, page: Int, told: [ChapterPages]) -> Bool {
+  any pages in told { pages.passages.has(name) } and every pages in told {
+    not pages.passages.has(name) or pages.passages.get(name) == page
+  }
+}
+
+spec fn Book.are_pages_of_layout(self, told: [ChapterPages]) -> Bool {
+  told.size == @manuscript.chapters.size and every at, chapter in @manuscript.chapters {
+    @pagination.layout.settings[at] is some(setting)
+      and are_pages_of(told[at], chapter, setting.value)
+  }
+}
+
+spec fn are_pages_of(pages: ChapterPages, chapter: Chapter, setting: Setting) -> Bool {
+  pages.name == chapter.name
+    and pages.start == setting.basis.start
+    and pages.length == setting.length
+    and is_by_name(pages.passages, chapter.passages, setting.pages)
+}
+
+spec fn is_by_name<T: Copy + Owned>(map: Map<Text, T>, names: [Name], values: [T]) -> Bool {
+  names.size == values.size
+    and every at, name in names { identical(map.get(name), some(values[at])) }
+    and every key, _ in map {
+      any name in names { name == key }
+    }
+}
+
+// Whether this reply gives the book's verdict, or says that it has none yet.
+spec fn Book.is_told_by(self, reply: Reply) -> Bool {
+  names = @manuscript.chapters.map(chapter => chapter.name)
+  pass = @pagination.pass
+  match @pagination.verdict {
+    none =>
+      reply is :working(told) and told.pass == pass and names.get(@pagination.turn) == told.chapter
+    some(:finished) => reply is :finished(told) and told.passes == pass
+    some(:flipping(cycle)) => reply is :flipping(told)
+      and told.passes == pass
+      and told.period == cycle.period
+      and told.chapters.size == cycle.chapters.size
+      and every at, name in told.chapters { names.get(cycle.chapters[at]) == name }
+    some(:failed(at, reason)) =>
+      reply is :failed(told) and names.get(at) == told.chapter and told.reason == reason
+  }
+}
+
+pub spec fn Assignment.is_sent_as(self, order: JobOrder) -> Bool {
+  chapter = @manuscript.chapters.get(@job.chapter) else return false
+  order.job == Int(@job.id)
+    and order.book == @manuscript.name
+    and order.chapter == chapter.name
+    and order.start == @job.basis.start
+    and is_by_name(order.references, chapter.cites, @job.basis.references)
+    and order.passages == chapter.passages
+    and order.source == chapter.source
+}
+
+pub spec fn Assignment.is_reported_as(self, outcome: Outcome, report: Report) -> Bool {
+  :typeset(length, pages) = outcome else return report.length > layout.max_length
+  chapter = @manuscript.chapters.get(@job.chapter) else return false
+  length == report.length
+    and pages.size == chapter.passages.size
+    and every at, name in chapter.passages { report.passages.get(name) == pages[at] }
+}
+
+proof fn pages_are_final(book: Book, told: [ChapterPages]) {
+  require book.pagination.layout.is_right_in_print(), book.are_pages_of_layout(told)
+  claim book.are_final_pages(told)
+
+  prove every at, chapter in book.manuscript.chapters {
+    every index, name in chapter.passages {
+      book.pagination.layout.settings[at] is some(setting)
+        and is_only_page_for(name, setting.pages[index], told)
+    }
+  }
 }

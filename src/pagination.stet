@@ -73,6 +73,7 @@ pub type Pagination {
   claim @pass >= 1 and @pass == @history.layouts.size and @history.leads_to(@layout)
   claim @turn <= @slots.size and @slots.size == @layout.settings.size
   claim every chapter in 0..@turn { @layout.settings.get(chapter) is some(some(_)) }
+  claim every method { are_same_book(@layout, old @layout) }
   claim every method except [report] { @answers == old @answers }
 
   // A verdict is final.
@@ -84,12 +85,13 @@ pub type Pagination {
 
 // **Rule 5.** A book is never left waiting for nothing. Until it has a verdict, the chapter whose
 // turn it is is either on offer or with a worker.
-spec fn Pagination.is_attended(self) -> Bool {
+pub spec fn Pagination.is_attended(self) -> Bool {
   @verdict is not none or @slots.get(@turn) is some(:needs_worker | :out(_, _))
 }
 
 pub fn Pagination.new(first_page: Int, take outlines: List<Outline>) -> Pagination {
   claim result.is_attended() and result.answers.size == 0
+  claim result.layout.first_page == first_page and result.layout.outlines.value == old outlines
 
   layout = Layout(first_page, outlines)
   var pagination = Pagination {

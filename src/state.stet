@@ -101,7 +101,7 @@ pub fn State.wants(self, assignment: Assignment) -> Bool {
 
 pub fn State.give_back(edit self, name: Str, chapter: Size, id: JobId) {
   edit book = @books.get_to_edit(name) else return
-  book.pagination.give_back(chapter, id)
+  book.give_back(chapter, id)
   @update_queue(name)
 }
 
@@ -109,7 +109,7 @@ pub fn State.give_back(edit self, name: Str, chapter: Size, id: JobId) {
 pub fn State.report(edit self, edit tx: Tx, assignment: Assignment, outcome: Outcome) -> Bool {
   name = assignment.manuscript.name
   edit book = @books.get_to_edit(name) else return false
-  was_wanted = book.pagination.report(assignment.job, outcome)
+  was_wanted = book.report(assignment.job, outcome)
   if book.pagination.verdict is not none { tx.wake_all(end_of(name)) }
   @update_queue(name)
   was_wanted
