@@ -11,12 +11,15 @@ pub type Book { pub readonly manuscript: Frozen<Manuscript>, pub readonly pagina
   claim @pagination.layout.first_page == @manuscript.first_page
     and @pagination.layout.outlines.value == @manuscript.outlines
   claim @pagination.is_attended()
+  claim every method { identical(@manuscript, old @manuscript) }
 
 pub fn Book.new(take manuscript: Frozen<Manuscript>) -> Book {
   Book { pagination: Pagination(manuscript.first_page, manuscript.outlines), manuscript }
 }
 
 pub fn Book.visit_tables(edit self, edit visitor: Visitor) {
+  claim @pagination.needs_worker() == (old @pagination).needs_worker()
+
   @pagination.visit_tables(edit visitor)
 }
 
@@ -94,6 +97,13 @@ fn by_name<T: Copy + Owned>(names: [Name], values: [T]) -> Map<Text, T> {
 pub type Assignment { pub readonly manuscript: Frozen<Manuscript>, pub readonly job: Job }
 
 pub fn Book.hand_out(edit self, id: JobId) -> Assignment? {
+  claim (result is not none) == (old @pagination).needs_worker()
+  claim if result is some(assignment) {
+    identical(assignment.manuscript, @manuscript)
+      and assignment.job.id == id
+      and @pagination.wants(assignment.job)
+  }
+
   Assignment { manuscript: @manuscript, job: try @pagination.hand_out(id) }
 }
 

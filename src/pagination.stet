@@ -105,6 +105,8 @@ pub fn Pagination.new(first_page: Int, take outlines: List<Outline>) -> Paginati
 }
 
 pub fn Pagination.visit_tables(edit self, edit visitor: Visitor) {
+  claim identical(@slots, old @slots)
+
   @history.visit_tables(edit visitor)
 }
 
@@ -133,6 +135,8 @@ pub fn Pagination.needs_worker(self) -> Bool { @slots.any(slot => slot is :needs
 pub fn Pagination.hand_out(edit self, id: JobId) -> Job? {
   // A worker is given the page numbers that hold now.
   claim if result is some(job) { @layout.is_up_to_date(job.chapter, job.basis.value) }
+  claim (result is not none) == (old self).needs_worker()
+  claim if result is some(job) { job.id == id and @wants(job) }
   claim if (old self).is_attended() { @is_attended() }
 
   chapter = try @slots.find_where(slot => slot is :needs_worker)
@@ -144,7 +148,7 @@ pub fn Pagination.hand_out(edit self, id: JobId) -> Job? {
 // A job stops being wanted once it has been reported or given back, or its page numbers move.
 pub fn Pagination.wants(self, job: Job) -> Bool { @is_out(job.chapter, job.id) }
 
-fn Pagination.is_out(self, chapter: Size, id: JobId) -> Bool {
+pub fn Pagination.is_out(self, chapter: Size, id: JobId) -> Bool {
   @slots.get(chapter) is some(:out(latest, _)) and latest == id
 }
 

@@ -17,26 +17,66 @@ pub type State {
   with_jobs: KeyQueue<Text> = KeyQueue(),  // The books that need a worker, which take turns.
   jobs_handed_out: Int = 0,
 }
+  // **Rule 5.** A book is in the queue for workers exactly when it has a job on offer.
+  claim every name: Text { @with_jobs.has(name) == has_job_on_offer(@books, name) }
+  claim every name: Text {
+    if @books.get(name) is some(book) { book.manuscript.name == name }
+  }
+
+spec fn has_job_on_offer(books: Table<Text, Book>, name: Text) -> Bool {
+  books.get(name) is some(book) and book.pagination.needs_worker()
+}
 
 fn State.visit_tables(edit self, edit visitor: Visitor) {
-  @books.visit_with_rows(edit visitor, Book.visit_tables)
+  visit_books(edit @books, edit visitor)
   @with_jobs.visit(edit visitor)
+}
+
+// This and `pop_queue` are here for their claims, which the library doesn't make.
+fn visit_books(edit books: Table<Text, Book>, edit visitor: Visitor) {
+  claim every name: Text {
+    has_job_on_offer(books, name) == has_job_on_offer(old books, name)
+  }
+
+  claim every name: Text {
+    books.get(name)?.manuscript.name == (old books).get(name)?.manuscript.name
+  }
+
+  books.visit_with_rows(edit visitor, Book.visit_tables)
 }
 
 pub fn new() -> SharedState<State> { shared_state.new(State {}, State.visit_tables) }
 
 // Every change to a book ends with this.
-fn State.update_queue(edit self, name: Str) {
-  if @books.get(name) is some(book) and book.pagination.needs_worker() {
-    @with_jobs.push_back(name)
-  } else {
-    @with_jobs.remove(name)
+fn update_queue(edit with_jobs: KeyQueue<Text>, books: Table<Text, Book>, name: Str) {
+  claim with_jobs.has(name) == has_job_on_offer(books, name)
+  claim every other: Text {
+    other == name or with_jobs.has(other) == (old with_jobs).has(other)
   }
+
+  if books.get(name) is some(book) and book.pagination.needs_worker() {
+    with_jobs.push_back(name)
+  } else {
+    with_jobs.remove(name)
+  }
+}
+
+fn pop_queue(edit with_jobs: KeyQueue<Text>) -> Text? {
+  claim every other: Text {
+    result == other or with_jobs.has(other) == (old with_jobs).has(other)
+  }
+
+  with_jobs.pop_front()
 }
 
 // ## For editors
 
 pub fn State.submit(edit self, manuscript: Frozen<Manuscript>) fails Refusal {
+  claim succeeds == (not (old @books).has(manuscript.name) and (old @books).size() < max_books)
+  claim if succeeds {
+    @books.get(manuscript.name) is some(book) and identical(book.manuscript, manuscript)
+  }
+
   name = manuscript.name
   if @books.has(name) {
     fail Refusal { reason: :book_exists, detail: "there is already a book named {name}" }
@@ -47,7 +87,7 @@ pub fn State.submit(edit self, manuscript: Frozen<Manuscript>) fails Refusal {
   }
 
   @books.put(name, Book(manuscript))
-  @update_queue(name)
+  update_queue(edit @with_jobs, @books, name)
 }
 
 pub fn State.book(self, name: Str) -> read Book fails Refusal {
@@ -74,7 +114,7 @@ pub fn end_of(name: Str) -> tasks.Notify { book_ended.derive_from_text(name) }
 pub fn State.remove(edit self, edit tx: Tx, name: Str) fails Refusal {
   if not @books.has(name) { fail no_such_book(name) }
   @books.remove(name)
-  @update_queue(name)
+  update_queue(edit @with_jobs, @books, name)
   tx.wake_all(end_of(name))
 }
 
@@ -87,11 +127,11 @@ fn no_such_book(name: Str) -> Refusal {
 pub fn State.books_with_jobs(self) -> Size { @with_jobs.size() }
 
 pub fn State.hand_out(edit self) -> Assignment? {
-  name = try @with_jobs.pop_front()
+  name = try pop_queue(edit @with_jobs)
   @jobs_handed_out += 1
   assignment = @books.at_to_edit(name).hand_out(JobId(@jobs_handed_out))
     else panic("a book in the queue has a job")
-  @update_queue(name)
+  update_queue(edit @with_jobs, @books, name)
   assignment
 }
 
@@ -100,9 +140,14 @@ pub fn State.wants(self, assignment: Assignment) -> Bool {
 }
 
 pub fn State.give_back(edit self, name: Str, chapter: Size, id: JobId) {
+  // **Rule 5.** If a book was counting on this job, it's now in the queue.
+  claim if (old @books).get(name) is some(book) and book.pagination.is_out(chapter, id) {
+    @with_jobs.has(name)
+  }
+
   edit book = @books.get_to_edit(name) else return
   book.give_back(chapter, id)
-  @update_queue(name)
+  update_queue(edit @with_jobs, @books, name)
 }
 
 // Returns false if the result is stale.
@@ -111,6 +156,6 @@ pub fn State.report(edit self, edit tx: Tx, assignment: Assignment, outcome: Out
   edit book = @books.get_to_edit(name) else return false
   was_wanted = book.report(assignment.job, outcome)
   if book.pagination.verdict is not none { tx.wake_all(end_of(name)) }
-  @update_queue(name)
+  update_queue(edit @with_jobs, @books, name)
   was_wanted
 }
