@@ -12,6 +12,11 @@ pub type Book { pub readonly manuscript: Frozen<Manuscript>, pub readonly pagina
     and @pagination.layout.outlines.value == @manuscript.outlines
   claim @pagination.is_attended()
   claim every method { identical(@manuscript, old @manuscript) }
+  claim every method except [hand_out] {
+    every id: JobId {
+      if @pagination.awaits(id) { (old @pagination).awaits(id) }
+    }
+  }
 
 pub fn Book.new(take manuscript: Frozen<Manuscript>) -> Book {
   Book { pagination: Pagination(manuscript.first_page, manuscript.outlines), manuscript }

@@ -542,6 +542,19 @@ test "a result for a removed book doesn't enter a new one with the same name" {
   })
 }
 
+test "a removed book's worker who leaves doesn't take a job from the new book's worker" {
+  with_server(() => {
+    expect send("editor", pamphlet) == submitted
+    _ = next("ann")
+    expect send("editor", remove_pamphlet) == removed
+    expect send("editor", pamphlet) == submitted
+    job = next("bob")
+    close("ann")
+    expect next("cy") == ""
+    expect report("bob", job, 4) == received
+  })
+}
+
 // ## Against a model
 
 fn name_of(passage: ToyPassage) -> Name { "{passage.chapter}.{passage.index}" }

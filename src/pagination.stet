@@ -76,6 +76,13 @@ pub type Pagination {
   claim every method { are_same_book(@layout, old @layout) }
   claim every method except [report] { @answers == old @answers }
 
+  // Only `hand_out` sends a job out, so no other call can revive one that has gone stale.
+  claim every method except [hand_out] {
+    every id: JobId {
+      if @awaits(id) { (old self).awaits(id) }
+    }
+  }
+
   // A verdict is final.
   claim every method {
     if old @verdict is not none {
@@ -91,6 +98,7 @@ pub spec fn Pagination.is_attended(self) -> Bool {
 
 pub fn Pagination.new(first_page: Int, take outlines: List<Outline>) -> Pagination {
   claim result.is_attended() and result.answers.size == 0
+  claim every id: JobId { not result.awaits(id) }
   claim result.layout.first_page == first_page and result.layout.outlines.value == old outlines
 
   layout = Layout(first_page, outlines)
@@ -137,6 +145,10 @@ pub fn Pagination.hand_out(edit self, id: JobId) -> Job? {
   claim if result is some(job) { @layout.is_up_to_date(job.chapter, job.basis.value) }
   claim (result is not none) == (old self).needs_worker()
   claim if result is some(job) { job.id == id and @wants(job) }
+  claim every other: JobId {
+    if @awaits(other) { other == id or (old self).awaits(other) }
+  }
+
   claim if (old self).is_attended() { @is_attended() }
 
   chapter = try @slots.find_where(slot => slot is :needs_worker)
@@ -146,7 +158,16 @@ pub fn Pagination.hand_out(edit self, id: JobId) -> Job? {
 }
 
 // A job stops being wanted once it has been reported or given back, or its page numbers move.
-pub fn Pagination.wants(self, job: Job) -> Bool { @is_out(job.chapter, job.id) }
+pub fn Pagination.wants(self, job: Job) -> Bool {
+  claim if result { @awaits(job.id) }
+
+  @is_out(job.chapter, job.id)
+}
+
+pub spec fn Pagination.awaits(self, id: JobId) -> Bool {
+  opaque
+  any slot in @slots { slot is :out(latest, _) and latest == id }
+}
 
 pub fn Pagination.is_out(self, chapter: Size, id: JobId) -> Bool {
   @slots.get(chapter) is some(:out(latest, _)) and latest == id

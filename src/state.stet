@@ -23,6 +23,22 @@ pub type State {
     if @books.get(name) is some(book) { book.manuscript.name == name }
   }
 
+  // **Rule 1.** Once a job has gone stale, no book ever wants it again, not even a new one with the
+  // same name as its own.
+  claim every method {
+    @jobs_handed_out >= old @jobs_handed_out and every title: Text {
+      every job: JobId {
+        if awaits(@books, title, job) and Int(job) <= old @jobs_handed_out {
+          awaits(old @books, title, job)
+        }
+      }
+    }
+  }
+
+spec fn awaits(books: Table<Text, Book>, name: Text, id: JobId) -> Bool {
+  books.get(name) is some(book) and book.pagination.awaits(id)
+}
+
 spec fn has_job_on_offer(books: Table<Text, Book>, name: Text) -> Bool {
   books.get(name) is some(book) and book.pagination.needs_worker()
 }
@@ -40,6 +56,12 @@ fn visit_books(edit books: Table<Text, Book>, edit visitor: Visitor) {
 
   claim every name: Text {
     books.get(name)?.manuscript.name == (old books).get(name)?.manuscript.name
+  }
+
+  claim every name: Text {
+    every id: JobId {
+      if awaits(books, name, id) { awaits(old books, name, id) }
+    }
   }
 
   books.visit_with_rows(edit visitor, Book.visit_tables)
@@ -112,6 +134,8 @@ pub fn end_of(name: Str) -> tasks.Notify { book_ended.derive_from_text(name) }
 // The book's jobs go stale. No job id is used twice, so they can't pass for those of a later book
 // with the same name.
 pub fn State.remove(edit self, edit tx: Tx, name: Str) fails Refusal {
+  claim not @books.has(name)
+
   if not @books.has(name) { fail no_such_book(name) }
   @books.remove(name)
   update_queue(edit @with_jobs, @books, name)
@@ -127,6 +151,13 @@ fn no_such_book(name: Str) -> Refusal {
 pub fn State.books_with_jobs(self) -> Size { @with_jobs.size() }
 
 pub fn State.hand_out(edit self) -> Assignment? {
+  // No id is used twice, since the count never falls.
+  claim if result is some(assignment) {
+    old @jobs_handed_out < Int(assignment.job.id) <= @jobs_handed_out
+  }
+
+  claim if result is some(assignment) { @wants(assignment) }
+
   name = try pop_queue(edit @with_jobs)
   @jobs_handed_out += 1
   assignment = @books.at_to_edit(name).hand_out(JobId(@jobs_handed_out))
@@ -152,6 +183,16 @@ pub fn State.give_back(edit self, name: Str, chapter: Size, id: JobId) {
 
 // Returns false if the result is stale.
 pub fn State.report(edit self, edit tx: Tx, assignment: Assignment, outcome: Outcome) -> Bool {
+  claim result == (old self).wants(assignment)
+  claim if result {
+    awaits(old @books, assignment.manuscript.name, assignment.job.id)
+  }
+
+  claim if result {
+    @books.get(assignment.manuscript.name) is some(book)
+      and book.pagination.answers.last() == assignment.job.answer(outcome)
+  }
+
   name = assignment.manuscript.name
   edit book = @books.get_to_edit(name) else return false
   was_wanted = book.report(assignment.job, outcome)
