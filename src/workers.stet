@@ -5,13 +5,16 @@ import ./book { Assignment }
 import ./line
 import ./pagination { JobId, Outcome }
 import ./protocol { Refusal, Reply, Report }
-import ./state { Shared }
+import ./state { Shared, State }
 
 // However a connection ends, even in a panic, its Lease is dropped and the job is given back.
 // The fields that a cleanup names are copied in full, so it mustn't name the assignment, which
 // holds the whole manuscript.
 unique type Lease { assignment: Assignment, book: Text, chapter: Size, id: JobId }
   cleanup give_back(book, chapter, id)
+  claim @book == @assignment.manuscript.name
+    and @chapter == @assignment.job.chapter
+    and @id == @assignment.job.id
 
 fn give_back(book: Str, chapter: Size, id: JobId) {
   shared_state.change(Shared, (state, _) => state.give_back(book, chapter, id))
@@ -27,6 +30,14 @@ pub fn Worker.has_job(self) -> Bool { @lease is not none }
 
 // A worker that already has a job gives that one back.
 pub fn Worker.next_job(edit self, edit connection: listener.Connection) -> Reply {
+  // The job that the worker is sent is the one that the connection keeps.
+  claim if succeeds {
+    match @lease {
+      some(lease) => result is :job(order) and lease.assignment.is_sent_as(order)
+      none => result is :no_job
+    }
+  }
+
   @lease = none
   @lease = line.wait_for_job(edit connection, take_job)
   some(lease) = @lease else return :no_job
@@ -49,11 +60,20 @@ pub fn Worker.heartbeat(self, job: Int) -> Reply {
 
 // If the report is refused, the worker still has the job.
 pub fn Worker.report(edit self, report: Report) -> Reply {
+  // **Rule 1.** A report counts for the job that its worker was sent, and for no other.
+  claim before State.report(_, _, assignment, outcome) {
+    (old self).holds(assignment, report.job) and assignment.is_reported_as(outcome, report)
+  }
+
   assignment = @assignment_for(report.job)
   @end_job(assignment, assignment.outcome_of(report))
 }
 
 pub fn Worker.give_up(edit self, job: Int, reason: Str) -> Reply {
+  claim before State.report(_, _, assignment, outcome) {
+    (old self).holds(assignment, job) and outcome is :failed(why) and why == reason
+  }
+
   @end_job(@assignment_for(job), :failed(reason))
 }
 
@@ -68,4 +88,10 @@ fn Worker.end_job(edit self, assignment: Assignment, outcome: Outcome) -> Reply 
 fn Worker.assignment_for(self, job: Int) -> Assignment fails Refusal {
   if @lease is some(lease) and Int(lease.assignment.job.id) == job { return lease.assignment }
   fail Refusal { reason: :not_your_job, detail: "this connection doesn't have job {job}" }
+}
+
+spec fn Worker.holds(self, assignment: Assignment, job: Int) -> Bool {
+  @lease is some(lease)
+    and identical(lease.assignment, assignment)
+    and Int(assignment.job.id) == job
 }
