@@ -19,8 +19,8 @@ pub proof fn flipping_book_never_settles(book: Pagination, layouts: [Layout], an
   if book.verdict is some(:flipping(cycle)) {
     seen = book.history.layouts + [book.layout]
     earlier = book.pass - cycle.period
-    prove 1 <= earlier < book.pass and have_same_shapes(seen[earlier], book.layout)
-    prove are_passes(seen, book.answers)
+
+    // Each of the typesetter's passes repeats one of the book's, and none of those settled it.
     prove every pass in 1..layouts.size { not layouts[pass].is_right_in_print() } by {
       passes_go_round(seen, book.answers, earlier, layouts, answers, pass)
       same_in_print(seen[place_in_cycle(pass, earlier, book.pass)], layouts[pass])

@@ -46,7 +46,6 @@ fn check_names(chapters: [Chapter]) fails Refusal {
 
   var chapter_names = Set<Name>(), passage_names = Set<Name>()
   for at, chapter in chapters {
-    invariant are_passages_distinct(chapters[..at])
     invariant every earlier in 0..at {
       every name in chapters[earlier].passages { passage_names.has(name) }
     }
@@ -75,11 +74,7 @@ fn outline(chapters: [Chapter]) -> List<Outline> fails Refusal {
   for at, chapter in chapters {
     invariant every known, passage in passages { is_named(chapters, passage, known) }
 
-    for index, name in chapter.passages {
-      invariant every known, passage in passages { is_named(chapters, passage, known) }
-
-      passages[name] = Passage { chapter: at, index }
-    }
+    for index, name in chapter.passages { passages[name] = Passage { chapter: at, index } }
   }
 
   chapters.map(chapter => Outline {

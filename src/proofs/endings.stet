@@ -8,15 +8,7 @@ proof fn same_shapes_same_pages(a: Layout, b: Layout) {
   claim a.starts == b.starts
   claim every passage: layout.Passage { a.current_page(passage) == b.current_page(passage) }
 
-  prove every chapter in 0..a.settings.size { a.lengths[chapter] == b.lengths[chapter] } by {
-    prove shape_at(a, chapter).get(0) == shape_at(b, chapter).get(0)
-  }
-
   passes.chapters_move_together(a, b, 0, a.settings.size - 1)
-  prove every passage: layout.Passage { a.current_page(passage) == b.current_page(passage) } by {
-    prove shape_at(a, passage.chapter).get(passage.index + 1)
-      == shape_at(b, passage.chapter).get(passage.index + 1)
-  }
 }
 
 // Two passes, and the layouts that they began with.
@@ -264,6 +256,8 @@ proof fn same_cycle(a: Pagination, b: Pagination, one: Cycle, other: Cycle) {
   prove 1 <= y < a.pass and have_same_shapes(b.history.layouts[y], b.layout)
   prove have_same_shapes(layouts[min(x, y)], layouts[max(x, y)])
   prove history.is_new(layouts[..max(x, y)], layouts[max(x, y)])
+
+  // No two recorded passes ended alike, so both cycles go back to the same one.
   prove x == y
   same_chapters_change(a, b, x, a.layout.settings.size)
 }

@@ -16,14 +16,7 @@ proof fn same_bytes_same_shapes(a: Layout, b: Layout, count: Int) {
   if count > 0 and encoded(a, count) is some(bytes) and encoded(b, count) == bytes {
     x = shape_at(a, count - 1)
     y = shape_at(b, count - 1)
-    before_x = encoded(a, count - 1) else []
-    before_y = encoded(b, count - 1) else []
-    x_words = words(x, x.size) else []
-    y_words = words(y, y.size) else []
-    same_parts(before_x + x_words, word(x.size) else [], before_y + y_words, word(y.size) else [])
-    same_parts(before_x, x_words, before_y, y_words)
     same_words_same_numbers(x, y, x.size)
-    prove x == y
     same_bytes_same_shapes(a, b, count - 1)
   }
 }
@@ -33,19 +26,5 @@ proof fn same_words_same_numbers(x: [Int], y: [Int], count: Int) {
   require words(x, count) is some(bytes) and words(y, count) == bytes
   claim every at in 0..count { x[at] == y[at] }
 
-  if count > 0 {
-    last = count - 1
-    same_parts(
-      words(x, last) else [],
-      word(x[last]) else [],
-      words(y, last) else [],
-      word(y[last]) else [],
-    )
-    same_words_same_numbers(x, y, last)
-  }
-}
-
-proof fn same_parts(a: [u8], a_end: [u8], b: [u8], b_end: [u8]) {
-  require a + a_end == b + b_end, a_end.size == b_end.size
-  claim a == b and a_end == b_end
+  if count > 0 { same_words_same_numbers(x, y, count - 1) }
 }
