@@ -137,7 +137,12 @@ pub spec fn Job.answer(self, outcome: Outcome) -> Answer {
   }
 }
 
-pub fn Pagination.needs_worker(self) -> Bool { @slots.any(slot => slot is :needs_worker) }
+pub fn Pagination.needs_worker(self) -> Bool {
+  // The claim about the workers' queue goes by this, so it mustn't overlook a chapter.
+  claim result == any slot in @slots { slot is :needs_worker }
+
+  @slots.any(slot => slot is :needs_worker)
+}
 
 // Hands out the chapter whose turn is soonest. No earlier job may have had this `id`.
 pub fn Pagination.hand_out(edit self, id: JobId) -> Job? {
@@ -170,6 +175,9 @@ pub spec fn Pagination.awaits(self, id: JobId) -> Bool {
 }
 
 pub fn Pagination.is_out(self, chapter: Size, id: JobId) -> Bool {
+  // The claims about `give_back` and `report` go by this, so it mustn't disown a job.
+  claim result == (chapter < @slots.size and @slots[chapter] is :out(sent, _) and sent == id)
+
   @slots.get(chapter) is some(:out(latest, _)) and latest == id
 }
 
