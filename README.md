@@ -95,27 +95,52 @@ chapters and 100,000 citations, and start on any page from 1 to 1,000,000. A cha
 100,000 pages. The server holds up to 1,000 books.
 
 ## What's proved, and what's tested
-Proved, for every book and whatever the workers report:
-- A result enters the layout only if its starting page and references are the layout's current
-  ones, and a job is handed out with the current ones.
-- An editor is told that a book is finished only if each chapter was set to start right after the
-  one before it, and with each reference equal to the page reported for its passage. A pass that
-  ends that way finishes the book.
-- Until a book ends, the chapter whose turn it is is on offer or with a worker. A job that the book
-  still wants goes back on offer when it's given back.
+These are proved for every book, whatever the workers report and in whatever order. The numbers are
+those of the rules in NOTES.md.
+1. A result enters the layout only if the starting page and references that its job was sent with
+   are the layout's current ones. A report counts only for the job that its connection has. No job
+   id is used twice, and a stale job is never wanted again, even by a new book with the same name.
+2. An editor is told that a book is finished only if, in that reply, each chapter starts right after
+   the one before it, and is as a worker set it with that start and with the pages that the reply
+   gives for the passages that it cites. Each submitted citation leads to the passage that it names.
+3. A book never goes on after a pass that ends with an earlier pass's layout. It's only called
+   flipping after such a pass, and exactly the chapters that changed in between are named.
+4. A pass that settles a book finishes it. A book that's called flipping wouldn't have settled in
+   any number of further passes. The only other way to end is to fail, which takes a `give_up` or a
+   chapter of over 100,000 pages, for the page numbers that hold at that chapter's turn.
+5. Until a book ends, the chapter whose turn it is is on offer or handed out. A job that the book
+   still wants goes back on offer when it's given back. A book is in the queue for workers exactly
+   when it has a job on offer.
+6. If a book is paginated twice and ends both times, it has the same verdict and pages, after the
+   same number of passes.
 
-Those proofs go by chapters' and passages' positions. These are only tested:
-- Looking up their names, writing page numbers into messages, and pairing a report with the page
-  numbers that its job was sent with.
-- Spotting a cycle, naming its chapters, and ending the same way however the workers behave. These
-  are compared with a plain one-typesetter model on generated books. Layouts are compared by SHA-256.
-- Noticing a vanished worker, getting a job that's on offer to a worker, and races between clients,
-  on a simulated network.
+Where those proofs stop:
+- That a flipping book would never settle, and all of 6, take workers to give the same result for
+  the same job. The server doesn't check that.
+- Layouts are compared by SHA-256. Different layouts are proved to be hashed as different bytes, but
+  6, and what's said of a book that's called flipping, take those bytes to have different hashes.
+- They're about requests and replies as values, and not their JSON. They don't rule out a panic,
+  which would end one connection, and they don't say that a book ever ends.
+
+These are only tested:
+- Frames and JSON, passing each request to the right code and book, and which books are accepted.
+- Noticing a worker that has vanished, gone silent or stopped reading, and the other timeouts.
+  Getting a book that's in the queue to a waiting worker, and races between clients. These run on a
+  simulated network.
+- That books do end, and that the parts work together. Both one book's pagination and the whole
+  server are compared with a plain one-typesetter model. Its books are generated, with several
+  passages in a chapter and any first page, and the workers race, vanish and give up.
 - The largest book, and one that takes 5,001 passes, on the built server with workers that keep
   vanishing.
 
+Refusing a book for lack of memory, and a client for lack of room, are neither proved nor tested.
+
 ## The code
 src/layout.stet has the page numbers, pagination.stet the passes and jobs, and history.stet the
-cycles. manuscript.stet and book.stet translate names, and state.stet holds the books. protocol.stet
-has the messages, which talk.stet reads and passes to editors.stet and workers.stet. line.stet keeps
-the workers who are waiting.
+cycles, which it finds by the fingerprints in shapes.stet. manuscript.stet and book.stet translate
+names, and state.stet holds the books. protocol.stet has the messages, which talk.stet reads and
+passes to editors.stet and workers.stet. line.stet keeps the workers who are waiting.
+
+Three modules are only for proofs. answers.stet says what workers have reported, passes.stet says
+what a pass is, and endings.stet derives rules 4 and 6. The longer lemmas are in src/proofs/, and
+the tests' model is toys.tests.
