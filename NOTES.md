@@ -34,6 +34,7 @@
   jobs are stale.
 - Books take turns at the workers, and waiting workers are served in the order that they asked.
 - Any request renews a worker's lease. A chapter is offered again however many workers it has lost.
+- A worker that stops reading a large job for as long as the lease loses it, as a silent one does.
 - A client with no job is disconnected after 10 minutes of silence, and any client if one request
   takes over a minute to arrive.
 - A shutdown answers `next` with `no_job`, and `wait` with the book's status.

@@ -8,8 +8,13 @@ import net
 import tasks
 import server/listener
 import ./line { Line }
+import ./pagination { Pagination }
 import ./state { Shared }
 import ./talk
+import ./workers { Worker }
+
+// A book only hears what workers have really said, and these two claim that it's about their job.
+claim never uses Pagination.report except [Worker.report, Worker.give_up]
 
 data Options is cli.Cli {
   listen: net.Address,    // where editors and workers connect
