@@ -1,38 +1,16 @@
 // Checks the built server, for what a simulation can't show: real sockets, speed and memory.
-// It runs with the program's path in PROGRAM and a free port in PORT.
 import exec
 import json { Json }
 import net
-import settings
 import tasks
 import server/listener
+import ./client { Book, Chapter, Job, Report, Request, call, max_request_size, with_server }
 
-const max_request_size = 16 << 20
 const chapter_count = 1_000
 const passages_per_chapter = 100
 
-data Chapter { name: Text, source: Text, passages: List<Text>, cites: List<Text> }
-data Book { book: Text, chapters: List<Chapter> }
-data Report { job: Int, length: Int, passages: Map<Text, Int> }
-type Request = submit(Book) | next | report(Report)
-Request is Json { tag = :member("type") }
-
-data Job is Json {
-  job: Int,
-  book: Text,
-  start: Int,
-  references: Map<Text, Int?>,
-  passages: List<Text>,
-}
-
 data ChapterPages { start: Int, length: Int, passages: Map<Text, Int> }
 data Finished is Json { passes: Int, chapters: List<ChapterPages> }
-
-fn call(edit connection: listener.Connection, request: Str) -> json.Doc {
-  connection.send(concat([u32(request.size).be_bytes(), request]))
-  size = connection.read_exact(4).be32(0) else panic("four bytes were read")
-  json.parse(connection.read_exact(size))
-}
 
 // ## The workers
 
@@ -146,14 +124,7 @@ fn edit_books(port: net.Port) {
 }
 
 fn main() {
-  program = Env.get("PROGRAM") else panic("PROGRAM isn't set")
-  port = settings.port("PORT") else panic("PORT isn't set")
-  command = exec.any_program(program, ["--listen", "127.0.0.1:{port}"])
-  :started(server) = exec.start(command, exec.Start { output: :pipe, error: :inherit })
-    else panic("the server didn't start")
-  if Exec.stream(server, :output)?.next() is none { panic("the server didn't start") }
-
-  tasks.cancel_when(() => edit_books(port), () => { _ = tasks.map_index(8, _ => work(port)) })
-
-  if exec.stop(server, :term, 10s) is not :exited(0) { panic("the server didn't stop cleanly") }
+  with_server(exec.Start {}, port => {
+    tasks.cancel_when(() => edit_books(port), () => { _ = tasks.map_index(8, _ => work(port)) })
+  })
 }
