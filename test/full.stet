@@ -5,19 +5,45 @@ import net
 import server/listener
 import ./client { Book, Chapter, Job, Report, Request, call, with_server }
 
-// Submits copies of a book until there's no room for another, and returns their names.
-fn fill(edit editor: listener.Connection, title: Str, chapters: List<Chapter>) -> List<Text> {
-  var names = List<Text>()
-  loop {
-    book = Book { book: "{title} {names.size}", chapters }
-    reply = call(edit editor, json.encode(Request.submit(book)))
-    if reply.at("type").text() != "submitted" {
-      if reply.at("reason").text() != "full" { panic("{book.book} is a bad book") }
-      return names
-    }
+// ## The books
 
-    names.push(book.book)
-  }
+type Chapters = List<Chapter>
+
+fn chapter(name: Str, source_size: Size = 0, passages: [Text] = [], cites: [Text] = []) -> Chapter {
+  Chapter { name, source: "x".repeat(source_size), passages: copy passages, cites: copy cites }
+}
+
+// As many passages as a book may cite.
+fn most_passages(name_size: Size) -> List<Text> {
+  List.filled_by(100_000, i => i.zero_pad(name_size))
+}
+
+// Each is nearly as large as a request may be, with its bulk in a different part of the replies.
+fn large_books() -> List<Chapters> {
+  long = most_passages(78)
+  short = most_passages(5)
+  [
+    [chapter("source", source_size: 16_700_000)],
+    [chapter("names", passages: long, cites: long)],
+    [chapter("source and names", source_size: 15_000_000, passages: short, cites: short)],
+    [chapter("index", cites: long), chapter("story", passages: long)],
+  ]
+}
+
+// This one takes much more memory once it has been set.
+fn dense_book() -> Chapters {
+  names = most_passages(5)
+  [chapter("dense", passages: names, cites: names)]
+}
+
+// ## The editor and the worker
+
+// Returns false if the server is full.
+fn submit(edit editor: listener.Connection, book: Str, chapters: Chapters) -> Bool {
+  reply = call(edit editor, json.encode(Request.submit(Book { book, chapters })))
+  if reply.at("type").text() == "submitted" { return true }
+  if reply.at("reason").text() != "full" { panic("{book} is a bad book") }
+  false
 }
 
 fn do_a_job(edit worker: listener.Connection) {
@@ -41,14 +67,26 @@ fn finish(edit connection: listener.Connection, book: Str) {
   }
 }
 
+// Whatever is submitted after a book mustn't take the room that it needs.
+fn check_finishes_all(port: net.Port, first: Chapters, filler: Chapters) {
+  socket = net.connect("127.0.0.1", port)
+  var connection = listener.wrap_outgoing(socket.id(), 60s)
+  if not submit(edit connection, "0", first) { panic("an empty server refused a book") }
+
+  // The thin books take up whatever room the others leave.
+  var count = 1
+  for chapters in [filler, [chapter("thin", source_size: 1_000_000)]] {
+    while submit(edit connection, "{count}", chapters) { count += 1 }
+  }
+
+  for book in 0..count { finish(edit connection, "{book}") }
+}
+
 fn main() {
-  limit = exec.EnvVar { name: "STET_MEMORY", value: "256M" }
-  with_server(exec.Start { settings: [limit] }, port => {
-    socket = net.connect("127.0.0.1", port)
-    var connection = listener.wrap_outgoing(socket.id(), 60s)
-    chapter = Chapter { name: "only", source: "x".repeat(16_000_000), passages: [], cites: [] }
-    books = fill(edit connection, "thick", [chapter])
-    if books.is_empty() { panic("no book was taken") }
-    for book in books { finish(edit connection, book) }
-  })
+  start = exec.Start { settings: [exec.EnvVar { name: "STET_MEMORY", value: "256M" }] }
+  for large in large_books() {
+    for filler in [large, dense_book()] {
+      with_server(start, port => check_finishes_all(port, large, filler))
+    }
+  }
 }
