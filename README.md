@@ -94,6 +94,10 @@ A request may take 16 MiB, a name 200 bytes, and a `give_up` reason 10,000. A bo
 chapters and 100,000 citations, and start on any page from 1 to 1,000,000. A chapter may have
 100,000 pages. The server holds up to 1,000 books.
 
+A book is only taken if there's memory to finish it and those already held. The limit is the
+container's or the machine's, unless you set one, as in `STET_MEMORY=2G`. It takes about 70 MB for
+the server to accept any book, and 256 MB is enough for the largest.
+
 ## What's proved, and what's tested
 These are proved for every book, whatever the workers report and in whatever order. The numbers are
 those of the rules in NOTES.md.
@@ -132,8 +136,9 @@ These are only tested:
   passages in a chapter and any first page, and the workers race, vanish and give up.
 - The largest book, and one that takes 5,001 passes, on the built server with workers that keep
   vanishing.
+- That a server which is filled until it has no memory for another book can finish those it took.
 
-Refusing a book for lack of memory, and a client for lack of room, are neither proved nor tested.
+Refusing a client for lack of room is neither proved nor tested.
 
 ## The code
 src/layout.stet has the page numbers, pagination.stet the passes and jobs, and history.stet the

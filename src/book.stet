@@ -7,7 +7,11 @@ import ./manuscript { Manuscript, are_distinct }
 import ./pagination { Job, JobId, Outcome, Pagination }
 import ./protocol { Chapter, ChapterPages, JobOrder, Name, Refusal, Reply, Report }
 
-pub type Book { pub readonly manuscript: Frozen<Manuscript>, pub readonly pagination: Pagination }
+pub type Book {
+  pub readonly manuscript: Frozen<Manuscript>,
+  pub readonly pagination: Pagination,
+  pub readonly largest_reply_memory: Int,
+}
   claim @pagination.layout.first_page == @manuscript.first_page
     and @pagination.layout.outlines.value == @manuscript.outlines
   claim @pagination.is_attended()
@@ -19,7 +23,11 @@ pub type Book { pub readonly manuscript: Frozen<Manuscript>, pub readonly pagina
   }
 
 pub fn Book.new(take manuscript: Frozen<Manuscript>) -> Book {
-  Book { pagination: Pagination(manuscript.first_page, manuscript.outlines), manuscript }
+  Book {
+    pagination: Pagination(manuscript.first_page, manuscript.outlines),
+    largest_reply_memory: largest_reply_memory(manuscript.value),
+    manuscript,
+  }
 }
 
 pub fn Book.visit_tables(edit self, edit visitor: Visitor) {
@@ -28,9 +36,30 @@ pub fn Book.visit_tables(edit self, edit visitor: Visitor) {
   @pagination.visit_tables(edit visitor)
 }
 
+// ## Memory
+
 // Roughly the most bytes that a book's settings, jobs and held results take.
 pub fn working_memory(manuscript: Manuscript) -> Int {
   64 * manuscript.citation_count + 512 * manuscript.chapters.size
+}
+
+// The most that any one of a book's jobs, or its status, has to reserve.
+pub fn largest_reply_memory(manuscript: Manuscript) -> Int {
+  largest_job = manuscript.chapters.map(order_memory).max() else 0
+  max(largest_job, final_pages_memory(manuscript))
+}
+
+fn order_memory(chapter: Chapter) -> Int {
+  reply_memory(chapter.cites, chapter.source) + reply_memory(chapter.passages)
+}
+
+fn final_pages_memory(manuscript: Manuscript) -> Int {
+  manuscript.chapters.sum(chapter => reply_memory(chapter.passages))
+}
+
+// A reply is held as values, as JSON and as a frame, and each name has a page beside it.
+fn reply_memory(names: [Name], text: Str = "") -> Int {
+  4 * (text.size + names.sum(name => name.size + 32))
 }
 
 // ## For editors
@@ -62,13 +91,7 @@ pub fn Book.status(self) -> Reply {
 
 // Roughly the bytes that it takes to build and send the status.
 pub fn Book.status_memory(self) -> Int {
-  if @pagination.verdict is not some(:finished) { return 0 }
-  @manuscript.chapters.sum(chapter => reply_memory(chapter.passages))
-}
-
-// A reply is held as values, as JSON and as a frame, and each name has a page beside it.
-fn reply_memory(names: [Name], text: Str = "") -> Int {
-  4 * (text.size + names.sum(name => name.size + 32))
+  if @pagination.verdict is some(:finished) { final_pages_memory(@manuscript.value) } else { 0 }
 }
 
 fn Book.final_pages(self) -> List<ChapterPages> {
@@ -138,10 +161,7 @@ pub fn Assignment.to_reply(self) -> Reply {
 }
 
 // Roughly the bytes that it takes to build and send the job.
-pub fn Assignment.job_memory(self) -> Int {
-  chapter = @chapter()
-  reply_memory(chapter.cites, chapter.source) + reply_memory(chapter.passages)
-}
+pub fn Assignment.job_memory(self) -> Int { order_memory(@chapter()) }
 
 pub fn Assignment.outcome_of(self, report: Report) -> Outcome fails Refusal {
   claim if succeeds { @is_reported_as(result, report) }

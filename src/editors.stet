@@ -2,20 +2,15 @@
 import shared_state
 import server/config
 import server/listener
-import ./book { working_memory }
+import ./book { largest_reply_memory, working_memory }
 import ./line
 import ./manuscript { Manuscript }
 import ./protocol { Refusal, Reply, Submission }
-import ./state { Shared, end_of }
+import ./state { Shared, State, end_of }
 
 pub fn submit(take submission: Submission) -> Reply {
   manuscript = Frozen.of(Manuscript(submission))
-
-  // Once memory runs out, even giving a job back can fail. So leave room for every book to finish,
-  // and for reading the next request.
-  needed = working_memory(manuscript.value)
-    + shared_state.read(Shared, state => state.memory_to_reserve())
-    + 3 * protocol.max_request_size
+  needed = shared_state.read(Shared, state => room_to_take(manuscript.value, state))
   if not config.has_memory_for_growth(needed) {
     fail Refusal { reason: :full, detail: "there is no memory for another book" }
   }
@@ -23,6 +18,14 @@ pub fn submit(take submission: Submission) -> Reply {
   shared_state.change(Shared, (state, _) => state.submit(manuscript))
   line.wake_workers()
   :submitted
+}
+
+// Once memory runs out, no job can be sent, and even giving one back can fail. So leave room for
+// every book to finish, and for the largest message. Large messages take turns at that room.
+fn room_to_take(manuscript: Manuscript, state: State) -> Int {
+  request = 3 * protocol.max_request_size
+  reply = max(largest_reply_memory(manuscript), state.largest_reply_memory())
+  working_memory(manuscript) + state.memory_to_reserve() + max(request, reply)
 }
 
 pub fn status(edit connection: listener.Connection, name: Str) -> Reply {

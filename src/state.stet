@@ -128,6 +128,11 @@ pub fn State.memory_to_reserve(self) -> Int {
   names.sum(name => working_memory(@books.at(name).manuscript.value))
 }
 
+// The most memory that a reply about any of the books may need.
+pub fn State.largest_reply_memory(self) -> Int {
+  @books.keys().map(name => @books.at(name).largest_reply_memory).max() else 0
+}
+
 // This is woken when the book gets its verdict, or is removed.
 pub fn end_of(name: Str) -> tasks.Notify { book_ended.derive_from_text(name) }
 
