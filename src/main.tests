@@ -279,6 +279,16 @@ test "a worker that leaves in any way loses its job to another" {
   })
 }
 
+test "a worker that leaves while it's waiting for a book loses its job at once" {
+  with_lease("5s", () => {
+    expect send("editor", pamphlet) == submitted
+    _ = next("ann")
+    expect send("ann", wait_for_pamphlet) == ""
+    close("ann")
+    expect next("bob").contains(`"chapter":"only"`)
+  })
+}
+
 test "a worker that asks for another job gives back the one that it had" {
   with_server(() => {
     expect send("editor", pamphlet) == submitted
