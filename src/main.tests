@@ -289,6 +289,42 @@ test "a worker that leaves while it's waiting for a book loses its job at once" 
   })
 }
 
+// One of each kind of request. None of them ends the pamphlet.
+table Errand | request: Str {
+  submit     | `{"type":"submit","book":"pamphlet","chapters":[{"name":"again","source":""}]}`
+  status     | `{"type":"status","book":"pamphlet"}`
+  wait       | `{"type":"wait","book":"pamphlet"}`
+  list       | `{"type":"list"}`
+  remove     | `{"type":"remove","book":"novel"}`
+  next       | `{"type":"next"}`
+  heartbeat  | `{"type":"heartbeat","job":1}`
+  report     | `{"type":"report","job":0,"length":4}`
+  give_up    | `{"type":"give_up","job":0,"reason":"no font"}`
+}
+
+type Errands = List<Errand> where it.size <= 8
+
+test "whatever a worker has asked for, its job goes to another as soon as it leaves" (
+  errands: Errands,
+  sends_all_at_once: Bool,
+) {
+  with_server(() => {
+    expect send("editor", pamphlet) == submitted
+    _ = next("ann")
+    frames = errands.map(errand => framed(errand.request))
+    if sends_all_at_once {
+      _ = write_bytes("ann", frames.flatten(), 1s)
+    } else {
+      for frame in frames { _ = write_bytes("ann", frame, 1s) }
+    }
+
+    close("ann")
+    job = next("bob")
+    expect job.contains(`"chapter":"only"`)
+    expect report("bob", job, 4) == received
+  })
+}
+
 test "a worker that asks for another job gives back the one that it had" {
   with_server(() => {
     expect send("editor", pamphlet) == submitted
