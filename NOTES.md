@@ -33,7 +33,9 @@
 - A book stays until it's removed. To change one, remove it and submit it again. The removed book's
   jobs are stale.
 - Books take turns at the workers, and waiting workers are served in the order that they asked.
-- Any request renews a worker's lease. A chapter is offered again however many workers it has lost.
+- Any request renews a worker's lease, which runs from the reply. A chapter is offered again however
+  many workers it has lost.
+- A worker that closes just its sending side has left. An editor that does so still gets its replies.
 - A worker that stops reading a large job for as long as the lease loses it, as a silent one does.
 - A client with no job is disconnected after 10 minutes of silence, and any client if one request
   takes over a minute to arrive.

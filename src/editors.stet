@@ -33,8 +33,9 @@ pub fn status(edit connection: listener.Connection, name: Str) -> Reply {
   shared_state.read(Shared, state => state.book(name).status())
 }
 
-// Like `status`, but first waits a while for the book to end.
-pub fn wait(edit connection: listener.Connection, name: Str) -> Reply {
+// Like `status`, but first waits a while for the book to end. If the client stops sending, this
+// calls `on_close` and goes on, since it may still be listening.
+pub fn wait(edit connection: listener.Connection, name: Str, on_close: fn()) -> Reply {
   connection.flush()
   deadline = Clock.monotonic() + protocol.max_wait
   while Clock.monotonic() < deadline and not listener.is_draining() {
@@ -44,7 +45,11 @@ pub fn wait(edit connection: listener.Connection, name: Str) -> Reply {
       1s,
       () => not shared_state.read(Shared, state => state.is_in_progress(name)),
     )
-    if woken_by is :condition_met { break }
+    match woken_by {
+      :condition_met => break
+      :peer_closed => on_close()
+      :timed_out => {}
+    }
   }
 
   status(edit connection, name)

@@ -289,6 +289,17 @@ test "a worker that leaves while it's waiting for a book loses its job at once" 
   })
 }
 
+test "a worker that has left isn't given a job by a request that it sent before" {
+  with_server(() => {
+    expect send("editor", pamphlet) == submitted
+    requests = [wait_for_pamphlet, `{"type":"next"}`, wait_for_pamphlet]
+    _ = write_bytes("ann", requests.map(request => framed(request)).flatten(), 1s)
+    close("ann")
+    wait(31s)
+    expect id_of(next("bob")) == 1
+  })
+}
+
 // One of each kind of request. None of them ends the pamphlet.
 table Errand | request: Str {
   submit     | `{"type":"submit","book":"pamphlet","chapters":[{"name":"again","source":""}]}`

@@ -52,7 +52,7 @@ fn respond(
   match take request {
     :submit(submission) => editors.submit(submission)
     :status(about) => editors.status(edit connection, about.book)
-    :wait(about) => editors.wait(edit connection, about.book)
+    :wait(about) => editors.wait(edit connection, about.book, () => worker.leave())
     :list => editors.list()
     :remove(about) => editors.remove(about.book)
     :next => worker.next_job(edit connection)

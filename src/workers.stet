@@ -22,11 +22,17 @@ fn give_back(book: Str, chapter: Size, id: JobId) {
 }
 
 // A connection's part as a worker. It has one job at a time.
-pub type Worker { lease: Lease? }
+pub type Worker { lease: Lease?, has_left: Bool = false }
 
 pub fn Worker.new() -> Worker { Worker { lease: none } }
 
 pub fn Worker.has_job(self) -> Bool { @lease is not none }
+
+// A worker that has stopped sending can't report, so it gives its job back and gets no other.
+pub fn Worker.leave(edit self) {
+  @lease = none
+  @has_left = true
+}
 
 // A worker that already has a job gives that one back.
 pub fn Worker.next_job(edit self, edit connection: listener.Connection) -> Reply {
@@ -38,6 +44,7 @@ pub fn Worker.next_job(edit self, edit connection: listener.Connection) -> Reply
     }
   }
 
+  if @has_left { fail listener.EndReason.closed }
   @lease = none
   @lease = line.wait_for_job(edit connection, take_job)
   some(lease) = @lease else return :no_job
