@@ -112,9 +112,9 @@ those of the rules in NOTES.md.
 4. A pass that settles a book finishes it. A book that's called flipping wouldn't have settled in
    any number of further passes. The only other way to end is to fail, which takes a `give_up` or a
    chapter of over 100,000 pages, for the page numbers that hold at that chapter's turn.
-5. Until a book ends, the chapter whose turn it is is on offer or handed out. A job that the book
-   still wants goes back on offer when it's given back. A book is in the queue for workers exactly
-   when it has a job on offer.
+5. Until a book ends, the chapter whose turn it is is on offer or handed out. A book never waits for
+   a job that has already been reported. If a job that it's waiting for is given back, that chapter
+   goes back on offer. A book is in the queue for workers exactly when it has a job on offer.
 6. If a book is paginated twice and ends both times, it has the same verdict and pages, after the
    same number of passes.
 

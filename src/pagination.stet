@@ -83,6 +83,13 @@ pub type Pagination {
     }
   }
 
+  // **Rule 5.** Nor can one leave a chapter waiting for a job that was never sent out for it.
+  claim every method except [hand_out] {
+    every chapter, slot in @slots {
+      if slot is :out(id, _) { (old self).is_out(chapter, id) }
+    }
+  }
+
   // A verdict is final.
   claim every method {
     if old @verdict is not none {
@@ -144,6 +151,10 @@ pub fn Pagination.needs_worker(self) -> Bool {
   @slots.any(slot => slot is :needs_worker)
 }
 
+pub spec fn Pagination.is_on_offer(self, chapter: Size) -> Bool {
+  @slots.get(chapter) is some(:needs_worker)
+}
+
 // Hands out the chapter whose turn is soonest. No earlier job may have had this `id`.
 pub fn Pagination.hand_out(edit self, id: JobId) -> Job? {
   // A worker is given the page numbers that hold now.
@@ -152,6 +163,13 @@ pub fn Pagination.hand_out(edit self, id: JobId) -> Job? {
   claim if result is some(job) { job.id == id and @wants(job) }
   claim every other: JobId {
     if @awaits(other) { other == id or (old self).awaits(other) }
+  }
+
+  // **Rule 5.** No other chapter starts to wait for a worker's result.
+  claim every chapter, slot in @slots {
+    if slot is :out(sent, _) and not (old self).is_out(chapter, sent) {
+      result is some(job) and job.chapter == chapter
+    }
   }
 
   claim if (old self).is_attended() { @is_attended() }
@@ -183,8 +201,9 @@ pub fn Pagination.is_out(self, chapter: Size, id: JobId) -> Bool {
 
 // Lets another worker have the job's chapter. It's safe to repeat.
 pub fn Pagination.give_back(edit self, chapter: Size, id: JobId) {
-  // **Rule 5.** If the book was counting on this job, it now asks for another worker.
-  claim if (old self).is_out(chapter, id) { @needs_worker() }
+  // **Rule 5.** If the book was counting on this job, it now asks for another worker for that
+  // very chapter.
+  claim if (old self).is_out(chapter, id) { @needs_worker() and @is_on_offer(chapter) }
   claim if not (old self).is_out(chapter, id) { identical(self, old self) }
   claim if (old self).is_attended() { @is_attended() }
 
@@ -197,6 +216,9 @@ pub fn Pagination.report(edit self, job: Job, take outcome: Outcome) -> Bool {
   claim if result { @answers == old @answers + [job.answer(old outcome)] }
   claim if not result { identical(self, old self) }
   claim if (old self).is_attended() { @is_attended() }
+
+  // **Rule 5.** Its worker has done with it, so the book mustn't go on waiting for it.
+  claim not @wants(job)
 
   if not @wants(job) { return false }
   @answers = proof_only(@answers + [job.answer(outcome)])

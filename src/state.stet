@@ -176,9 +176,9 @@ pub fn State.wants(self, assignment: Assignment) -> Bool {
 }
 
 pub fn State.give_back(edit self, name: Str, chapter: Size, id: JobId) {
-  // **Rule 5.** If a book was counting on this job, it's now in the queue.
+  // **Rule 5.** If a book was counting on this job, it's now in the queue with that chapter.
   claim if (old @books).get(name) is some(book) and book.pagination.is_out(chapter, id) {
-    @with_jobs.has(name)
+    @with_jobs.has(name) and @books.get(name) is some(now) and now.pagination.is_on_offer(chapter)
   }
 
   edit book = @books.get_to_edit(name) else return
@@ -189,6 +189,7 @@ pub fn State.give_back(edit self, name: Str, chapter: Size, id: JobId) {
 // Returns false if the result is stale.
 pub fn State.report(edit self, edit tx: Tx, assignment: Assignment, outcome: Outcome) -> Bool {
   claim result == (old self).wants(assignment)
+  claim not @wants(assignment)
   claim if result {
     awaits(old @books, assignment.manuscript.name, assignment.job.id)
   }
