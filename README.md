@@ -136,9 +136,8 @@ These are only tested:
   passages in a chapter and any first page, and the workers race, vanish and give up.
 - The largest book, and one that takes 5,001 passes, on the built server with workers that keep
   vanishing.
-- That a server which is filled until it has no memory for another book can finish those it took.
-
-Refusing a client for lack of room is neither proved nor tested.
+- That a server which is filled until it has no memory for another book can finish those it took,
+  and that one with no room for another client still serves those it has.
 
 ## The code
 src/layout.stet has the page numbers, pagination.stet the passes and jobs, and history.stet the

@@ -22,7 +22,15 @@ pub data Job is Json {
 }
 
 pub fn call(edit connection: listener.Connection, request: Str) -> json.Doc {
+  send(edit connection, request)
+  receive(edit connection)
+}
+
+pub fn send(edit connection: listener.Connection, request: Str) {
   connection.send(concat([u32(request.size).be_bytes(), request]))
+}
+
+pub fn receive(edit connection: listener.Connection) -> json.Doc {
   size = connection.read_exact(4).be32(0) else panic("four bytes were read")
   json.parse(connection.read_exact(size))
 }

@@ -1,4 +1,4 @@
-// Checks the built server, for what a simulation can't show: real sockets, speed and memory.
+// Runs the largest book, and a very slow one, through the built server.
 import exec
 import json { Json }
 import net
