@@ -11,6 +11,17 @@
   compared. This takes a worker to give the same result whenever it's given the same job.
 - **Which chapters "keep flipping"?** Those whose length, or the place of a cited passage within
   them, changes during the cycle. One that's only pushed back and forth by others isn't named.
+- **Might two workers set the same job differently,** say with different versions of a font? Nothing
+  notices, and a book that would settle can then be called flipping. The server could set a cycle
+  once more before it says so, which costs more passes and would catch only some cases.
+- **Should a chapter that no worker can finish fail its book?** It may crash each worker, draw a
+  report or a `give_up` that's always refused, or hang one that goes on sending heartbeats. The book
+  then stays `working` until it's removed, and the editor isn't told why. A limit on tries or time
+  would end it, but could also fail a sound book whose workers are slow or keep restarting.
+- **Should there be a limit on passes?** There's none, so that a slow book gets to finish. But a
+  book that grows by a page in each pass takes 100,000 of them to fail, and six chapters that flip
+  with different periods can take 30,000 to repeat together. Each pass keeps about 60 bytes until
+  the book is removed, and no memory is set aside for that.
 
 ## Rules that must always hold
 1. A result that was based on an outdated starting page or outdated references never enters the
@@ -35,7 +46,7 @@
 - Books take turns at the workers, and waiting workers are served in the order that they asked.
 - Any request renews a worker's lease, which runs from the reply. A chapter is offered again however
   many workers it has lost.
-- A worker that closes just its sending side has left. An editor that does so still gets its replies.
+- A worker that closes just its sending side has left. An editor that does so is still answered.
 - A worker that stops reading a large job for as long as the lease loses it, as a silent one does.
 - A client with no job is disconnected after 10 minutes of silence, and any client if one request
   takes over a minute to arrive.
