@@ -612,6 +612,50 @@ test "a removed book's worker who leaves doesn't take a job from the new book's 
   })
 }
 
+// ## Giving up
+
+const atlas = `{"type":"submit","book":"atlas","chapters":[`
+  + `{"name":"text","source":"t","cites":["map"],"estimated_length":2},`
+  + `{"name":"maps","source":"m","passages":["map"]}]}`
+
+// The scenario is given two jobs: ann has the text at page 1, and bob has the maps at page 3.
+fn with_atlas(scenario: fn(Str, Str)) {
+  with_lease("2s", () => {
+    expect send("editor", atlas) == submitted
+    text = next("ann")
+    maps = next("bob")
+    expect text.contains(`"chapter":"text","start":1,`)
+    expect maps.contains(`"chapter":"maps","start":3,`)
+    scenario(text, maps)
+  })
+}
+
+fn give_up(worker: Str, job: Str, reason: Str) -> Text {
+  send(worker, "\{\"type\":\"give_up\",\"job\":{id_of(job)},\"reason\":{json.quote(reason)}}")
+}
+
+fn expect_reason_told_as(reason: Str, told: Str) {
+  with_atlas((text, _) => {
+    expect give_up("ann", text, reason) == received
+    expect status("atlas") == `{"type":"failed","chapter":"text","reason":` + json.quote(told) + "}"
+  })
+}
+
+test "a long reason fails the book, and the editor gets its two ends" {
+  expect_reason_told_as(
+    "a".repeat(6_000) + "z".repeat(6_000),
+    "a".repeat(4_000) + "[...]" + "z".repeat(4_000),
+  )
+}
+
+test "a reason of 10,000 bytes is kept whole" {
+  expect_reason_told_as("a".repeat(10_000), "a".repeat(10_000))
+}
+
+test "a long reason isn't cut inside a character" {
+  expect_reason_told_as("€".repeat(4_000), "€".repeat(1_333) + "[...]" + "€".repeat(1_333))
+}
+
 // ## Against a model
 
 fn name_of(passage: ToyPassage) -> Name { "{passage.chapter}.{passage.index}" }
