@@ -74,6 +74,9 @@ to report. Given the same job, a worker has to give the same result.
 | `{"type":"give_up","job":1,"reason":"no font"}` | The same. The book fails, unless the job's page numbers move before its turn |
 | `{"type":"heartbeat","job":2}` | `{"type":"keep_going"}`, or `{"type":"stale"}` if the work can be abandoned |
 
+A `give_up` reason of up to 10,000 bytes is kept whole. A longer one becomes its first 4,000 bytes,
+`[...]` and its last 4,000, with each part shortened where needed so that no code point is split.
+
 A length is in pages, and a passage's page is the book's own page number, which has to be within
 the chapter. A connection has one job at a time. The job goes back on offer if the connection
 closes, sends `next` again, or is silent for the lease, which also closes it.
@@ -90,9 +93,9 @@ A refusal looks like `{"type":"refused","reason":"no_such_book","detail":"no boo
 | `bad_report` | A passage's page is missing or outside the chapter. The worker still has the job |
 | `full` | The server has no room for another book or client |
 
-A request may take 16 MiB, a name 200 bytes, and a `give_up` reason 10,000. A book may have 1,000
-chapters and 100,000 citations, and start on any page from 1 to 1,000,000. A chapter may have
-100,000 pages. The server holds up to 1,000 books.
+A request may take 16 MiB, and a name 200 bytes. A book may have 1,000 chapters and 100,000
+citations, and start on any page from 1 to 1,000,000. A chapter may have 100,000 pages. The server
+holds up to 1,000 books.
 
 A book is only taken if there's memory to finish it and those already held. The limit is the
 container's or the machine's, unless you set one, as in `STET_MEMORY=2G`. It takes about 70 MB for

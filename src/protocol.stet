@@ -43,8 +43,7 @@ pub data Chapter {
 pub data BookName { book: Name }
 pub data Heartbeat { job: Int }
 pub data Report { job: Int, length: Size, passages: Map<Text, Int> = Map() }
-pub data GiveUp { job: Int, reason: Explanation }
-pub type Explanation = Text where it.size <= 10_000
+pub data GiveUp { job: Int, reason: Text }
 
 // ## Replies
 

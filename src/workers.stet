@@ -78,10 +78,19 @@ pub fn Worker.report(edit self, report: Report) -> Reply {
 
 pub fn Worker.give_up(edit self, job: Int, reason: Str) -> Reply {
   claim before State.report(_, _, assignment, outcome) {
-    (old self).holds(assignment, job) and outcome is :failed(why) and why == reason
+    (old self).holds(assignment, job) and outcome is :failed(why) and why == shortened(reason)
   }
 
-  @end_job(@assignment_for(job), :failed(reason))
+  @end_job(@assignment_for(job), :failed(shortened(reason)))
+}
+
+// A long reason is likely to be a log, which says the most at its two ends.
+fn shortened(reason: Str) -> Text {
+  claim if reason.size <= 10_000 { result == reason }
+  claim result.size <= 10_000
+
+  if reason.size <= 10_000 { return reason }
+  "{reason.first_bytes(4_000)}[...]{reason.last_bytes(4_000)}"
 }
 
 fn Worker.end_job(edit self, assignment: Assignment, outcome: Outcome) -> Reply {

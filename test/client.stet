@@ -10,7 +10,8 @@ pub const max_request_size = 16 << 20
 pub data Chapter { name: Text, source: Text, passages: List<Text>, cites: List<Text> }
 pub data Book { book: Text, chapters: List<Chapter> }
 pub data Report { job: Int, length: Int, passages: Map<Text, Int> }
-pub type Request = submit(Book) | next | report(Report)
+pub data GiveUp { job: Int, reason: Text }
+pub type Request = submit(Book) | next | report(Report) | give_up(GiveUp)
 pub Request is Json { tag = :member("type") }
 
 pub data Job is Json {

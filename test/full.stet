@@ -3,7 +3,7 @@ import exec
 import json
 import net
 import server/listener
-import ./client { Book, Chapter, Job, Report, Request, call, with_server }
+import ./client { Book, Chapter, GiveUp, Job, Report, Request, call, max_request_size, with_server }
 
 // ## The books
 
@@ -57,9 +57,13 @@ fn do_a_job(edit worker: listener.Connection) {
   }
 }
 
+fn status(edit editor: listener.Connection, book: Str) -> json.Doc {
+  call(edit editor, `{"type":"status","book":"` + book + `"}`)
+}
+
 fn finish(edit connection: listener.Connection, book: Str) {
   loop {
-    match call(edit connection, `{"type":"status","book":"` + book + `"}`).at("type").text() {
+    match status(edit connection, book).at("type").text() {
       "finished" => return
       "working" => do_a_job(edit connection)
       else => panic("{book} didn't finish")
@@ -82,8 +86,26 @@ fn check_finishes_all(port: net.Port, first: Chapters, filler: Chapters) {
   for book in 0..count { finish(edit connection, "{book}") }
 }
 
+// A reason may fill a whole request, and none of the part that's cut out stays in memory.
+fn check_takes_longest_reasons(port: net.Port) {
+  socket = net.connect("127.0.0.1", port)
+  var connection = listener.wrap_outgoing(socket.id(), 60s)
+  var count = 0
+  while submit(edit connection, "{count}", [chapter("thin", source_size: 1_000_000)]) { count += 1 }
+
+  for _ in 0..16 {
+    job = call(edit connection, json.encode(Request.next)).root().decode<Job>()
+    room = max_request_size - json.encode(Request.give_up(GiveUp { job: job.job, reason: "" })).size
+    notice = GiveUp { job: job.job, reason: "a".repeat(room - 4_000) + "z".repeat(4_000) }
+    _ = call(edit connection, json.encode(Request.give_up(notice)))
+    told = status(edit connection, job.book).at("reason").text()
+    if told != "a".repeat(4_000) + "[...]" + "z".repeat(4_000) { panic("a reason was cut wrongly") }
+  }
+}
+
 fn main() {
   start = exec.Start { settings: [exec.EnvVar { name: "STET_MEMORY", value: "256M" }] }
+  with_server(start, check_takes_longest_reasons)
   for large in large_books() {
     for filler in [large, dense_book()] {
       with_server(start, port => check_finishes_all(port, large, filler))
