@@ -701,6 +701,95 @@ test "whatever reason a worker gives, the book fails and the editor is told it" 
   }
 }
 
+// ## Trouble
+
+const untroubled = `{"type":"working","pass":1,"chapter":"text"}`
+
+fn troubled(turn: Str, trouble: Str) -> Text {
+  `{"type":"working","pass":1,"chapter":"` + turn + `","trouble":[` + trouble + "]}"
+}
+
+test "a job counts as lost if its worker closes, asks for another or goes silent" {
+  with_atlas((text, _) => {
+    expect status("atlas") == untroubled
+    close("bob")
+    for _ in 0..2 { expect next("cy").contains(`"chapter":"maps"`) }
+    for _ in 0..3 {
+      expect heartbeat("ann", text) == keep_going
+      wait(1s)
+    }
+
+    expect write_bytes("cy", "", 1ms).is_closed()
+    expect status("atlas") == troubled("text", `{"chapter":"maps","lost":3,"refusal":null}`)
+  })
+}
+
+test "a chapter's latest refusal shows until a report for it is received" {
+  with_atlas((_, maps) => {
+    expect is_refusal(report("bob", maps, 4, `{"map":9}`), "bad_report")
+    expect is_refusal(report("bob", maps, 4), "bad_report")
+    expect status("atlas")
+      == troubled("text", `{"chapter":"maps","lost":0,"refusal":"there is no page for map"}`)
+    expect report("bob", maps, 4, `{"map":4}`) == received
+    expect status("atlas") == untroubled
+  })
+}
+
+test "a stale job is no trouble, whatever becomes of it" {
+  with_atlas((text, maps) => {
+    expect report("ann", text, 3) == received
+    expect is_refusal(report("bob", maps, 4), "bad_report")
+    close("bob")
+    wait(100ms)
+    expect status("atlas") == `{"type":"working","pass":1,"chapter":"maps"}`
+  })
+}
+
+test "trouble is in chapter order, stays when pages move, and doesn't change the ending" {
+  lost_text = `{"chapter":"text","lost":1,"refusal":null}`
+  lost_maps = `{"chapter":"maps","lost":1,"refusal":null}`
+  with_atlas((_, _) => {
+    for worker in ["bob", "ann"] {
+      close(worker)
+      wait(100ms)
+    }
+
+    expect status("atlas") == troubled("text", "{lost_text},{lost_maps}")
+    expect report("cy", next("cy"), 3) == received
+    expect status("atlas") == troubled("maps", lost_maps)
+    expect report("cy", next("cy"), 4, `{"map":5}`) == received
+    expect report("cy", next("cy"), 3) == received
+    expect status("atlas")
+      == `{"type":"finished","passes":2,"chapters":[`
+        + `{"name":"text","start":1,"length":3,"passages":{}},`
+        + `{"name":"maps","start":4,"length":4,"passages":{"map":5}}]}`
+  })
+}
+
+test "a book that's submitted again starts with no trouble" {
+  with_atlas((_, _) => {
+    close("bob")
+    expect send("editor", `{"type":"remove","book":"atlas"}`) == removed
+    expect send("editor", atlas) == submitted
+    close("ann")
+    wait(100ms)
+    expect status("atlas") == untroubled
+  })
+}
+
+test "trouble doesn't end a wait, and is in its reply" {
+  with_atlas((_, _) => {
+    expect send("editor", `{"type":"wait","book":"atlas"}`) == ""
+    wait(27s)
+    expect receive("editor") == ""
+    wait(1s)
+    expect receive("editor") == troubled(
+      "text",
+      `{"chapter":"text","lost":1,"refusal":null},{"chapter":"maps","lost":1,"refusal":null}`,
+    )
+  })
+}
+
 // ## Against a model
 
 fn name_of(passage: ToyPassage) -> Name { "{passage.chapter}.{passage.index}" }
