@@ -896,3 +896,147 @@ test "with workers who race and vanish, editors are told what one plain typesett
     for name, toy in books { expect json.decode<Reply>(status(name)) == plain_status(toy) }
   })
 }
+
+// ## Trouble, against a model
+
+type Move =
+  | answer
+  | leave_out_passages
+  | misplace_passages
+  | ask_again
+  | close
+  | close_during_wait
+  | talk_nonsense
+  | go_silent
+  | submit_again
+
+type Seat = Int where 0 <= it < 3
+type Moves = List<(Seat, Move)> where it.size <= 30
+
+// Three workers, and the tally that they'd keep of one book from the replies that they get.
+type Crew {
+  toy: ToyBook,
+  jobs: List<JobOrder?> = List.filled(3, none),
+  lost: Map<Name, Int> = Map(),
+  refusals: Map<Name, Text> = Map(),
+}
+
+fn worker_at(seat: Int) -> Text { "worker-{seat}" }
+
+fn keep_alive(seat: Int) { expect call(worker_at(seat), :list) is :books(_) }
+
+fn Crew.ask(edit self, seat: Seat) {
+  @jobs[seat] = if call(worker_at(seat), :next) is :job(order) { order } else { none }
+}
+
+fn Crew.make(edit self, seat: Seat, move: Move) {
+  worker = worker_at(seat)
+  if @jobs[seat] is none { @ask(seat) }
+  order = @jobs[seat] else return
+  is_wanted = call(worker, :heartbeat(protocol.Heartbeat { job: order.job })) == :keep_going
+  match move {
+    :answer => {
+      @jobs[seat] = none
+      if call(worker, answer(@toy, order)) == :received {
+        @lost.swap_remove(order.chapter)
+        @refusals.swap_remove(order.chapter)
+      }
+    }
+    :leave_out_passages | :misplace_passages => if not order.passages.is_empty() {
+      pages = Map.of(order.passages, name => (Text(name), -order.job))
+      passages = if move is :misplace_passages { pages } else { Map() }
+      reply = call(worker, :report(protocol.Report { job: order.job, length: 1, passages }))
+      :refused(refusal) = reply else panic("a bad report wasn't refused")
+      if is_wanted { @refusals[order.chapter] = refusal.detail }
+    }
+    :ask_again | :close | :close_during_wait | :talk_nonsense | :go_silent => {
+      if is_wanted { @lost.increment(order.chapter) }
+      @drop_job(seat, move)
+    }
+    :submit_again => {
+      expect call("editor", :remove(protocol.BookName { book: "toy" })) == :removed
+      expect call("editor", submission("toy", @toy)) == :submitted
+      @lost = Map()
+      @refusals = Map()
+    }
+  }
+}
+
+fn Crew.drop_job(edit self, seat: Seat, move: Move) {
+  worker = worker_at(seat)
+  match move {
+    :ask_again => return @ask(seat)
+    :close_during_wait => _ = send(worker, `{"type":"wait","book":"toy"}`)
+    :talk_nonsense => _ = send(worker, "nonsense")
+    :go_silent => {
+      for _ in 0..2 {
+        for other in 0..3 {
+          if other != seat { keep_alive(other) }
+        }
+
+        wait(40s)
+      }
+
+      expect write_bytes(worker, "", 1s).is_closed()
+    }
+    else => {}
+  }
+
+  @jobs[seat] = none
+  close(worker)
+  wait(100ms)
+}
+
+// The tally as it has to be written, or none if it's to be left out.
+fn Crew.plain_trouble(self) -> Text? {
+  var entries = List<Text>()
+  for at in 0..@toy.chapters.size {
+    name = "chapter {at}"
+    if not @lost.has(name) and not @refusals.has(name) { continue }
+    refusal = if @refusals.get(name) is some(detail) { json.quote(detail) } else { "null" }
+    entries.push(
+      "\{\"chapter\":\"{name}\",\"lost\":{@lost.get(name) else 0},\"refusal\":{refusal}}"
+    )
+  }
+
+  if entries.is_empty() { none } else { "[" + entries.join(",") + "]" }
+}
+
+test "whatever befalls the jobs, the editor is told just that, and the book ends the same" (
+  drawn: ToyBook,
+  moves: Moves,
+) {
+  toy = fit_to_print(drawn)
+  with_lease("75s", () => {
+    var crew = Crew { toy }
+    expect call("editor", submission("toy", toy)) == :submitted
+    for (seat, move) in moves {
+      for other in 0..3 { keep_alive(other) }
+      crew.make(seat, move)
+      told = json.parse(status("toy"))
+      if told.at("type").text() == "working" {
+        expect told.root().get("trouble").map(trouble => trouble.json()) == crew.plain_trouble()
+      }
+    }
+
+    for seat, job in crew.jobs {
+      if job is not none { close(worker_at(seat)) }
+    }
+
+    work("finisher", Map.of_pairs([(Name("toy"), toy)]), 3)
+    expect json.decode<Reply>(status("toy")) == plain_status(toy)
+  })
+}
+
+test "when workers take a chapter and vanish all at once, each lost job counts once" {
+  with_server(() => {
+    expect send("editor", pamphlet) == submitted
+    _ = simulate(only: [], () => tasks.map_index(3, seat => {
+      for _ in 0..2 { expect call(worker_at(seat), :next) is :job(_) }
+      close(worker_at(seat))
+    }))
+
+    wait(1s)
+    expect status("pamphlet") == troubled("only", `{"chapter":"only","lost":6,"refusal":null}`)
+  })
+}
