@@ -32,6 +32,9 @@
 4. A book that's only slow to settle gets to finish, however many passes it takes.
 5. A worker that vanishes never holds a book up for good. Its chapter goes to another.
 6. How a book ends doesn't depend on how many workers there are, or on which of them answers first.
+7. A chapter's `lost` is exactly the number of its wanted jobs that have been lost since a result
+   for it was last answered `received`, or since the book was submitted.
+8. However much trouble a book has, it ends as it would have with none.
 
 ## Other rules
 - A book that keeps growing never cycles. It fails once a chapter is reported at over 100,000 pages.

@@ -57,6 +57,18 @@ or say where to find it. `first_page`, `passages`, `cites` and `estimated_length
 
 `working` names the chapter whose turn it is. `period` is the number of passes in the cycle.
 
+A `working` reply also lists the chapters that are in trouble, if there are any, in chapter order:
+
+    {"type":"working","pass":1,"chapter":"preface","trouble":[
+      {"chapter":"story","lost":3,"refusal":"there is no page for storm"}]}
+
+A chapter is listed once a job of it is lost or draws a `bad_report`, whether or not it's that
+chapter's turn. `lost` counts its jobs that went back on offer because the connection ended, the
+lease ran out or the worker sent `next` again. `refusal` is the `detail` of its latest `bad_report`,
+or null. A job that was already stale counts for nothing. The entry stays when the chapter's page
+numbers move, and goes when a `report` or a `give_up` for it is answered `received`. Trouble doesn't
+end a `wait`.
+
 ### Workers
 `{"type":"next"}` waits for a job, and is answered by `{"type":"no_job"}` after 30 s without one.
 

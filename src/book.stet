@@ -1,16 +1,22 @@
 // One book on the server. Messages go by names and a pagination by positions, and this module
 // translates between them.
-import shared_state { Visitor }
+import shared_state { Table, Visitor }
 import ./answers { was_reported }
 import ./layout { Length, Setting }
 import ./manuscript { Manuscript, are_distinct }
 import ./pagination { Job, JobId, Outcome, Pagination }
-import ./protocol { Chapter, ChapterPages, JobOrder, Name, Refusal, Reply, Report }
+import ./protocol { Chapter, ChapterPages, ChapterTrouble, JobOrder, Name, Refusal, Reply, Report }
+
+// What has gone wrong with a chapter's wanted jobs since a result for it was last received.
+pub data Trouble { lost: Int = 0, refusal: Text? = none }
 
 pub type Book {
   pub readonly manuscript: Frozen<Manuscript>,
   pub readonly pagination: Pagination,
   pub readonly largest_reply_memory: Int,
+
+  // This is only for the editor to read. It's kept out of the pagination, which mustn't go by it.
+  pub readonly troubles: Table<Size, Trouble> = Table(),
 }
   claim @pagination.layout.first_page == @manuscript.first_page
     and @pagination.layout.outlines.value == @manuscript.outlines
@@ -34,6 +40,7 @@ pub fn Book.visit_tables(edit self, edit visitor: Visitor) {
   claim @pagination.needs_worker() == (old @pagination).needs_worker()
 
   @pagination.visit_tables(edit visitor)
+  @troubles.visit(edit visitor)
 }
 
 // ## Memory
@@ -78,7 +85,11 @@ pub fn Book.status(self) -> Reply {
   chapters = @manuscript.chapters
   pass = @pagination.pass
   match @pagination.verdict {
-    none => :working(protocol.Working { pass, chapter: chapters[@pagination.turn].name })
+    none => :working(protocol.Working {
+      pass,
+      chapter: chapters[@pagination.turn].name,
+      trouble: @trouble_by_name(),
+    })
     some(:finished) => :finished(protocol.Finished { passes: pass, chapters: @final_pages() })
     some(:flipping(cycle)) => :flipping(protocol.Flipping {
       passes: pass,
@@ -92,6 +103,20 @@ pub fn Book.status(self) -> Reply {
 // Roughly the bytes that it takes to build and send the status.
 pub fn Book.status_memory(self) -> Int {
   if @pagination.verdict is some(:finished) { final_pages_memory(@manuscript.value) } else { 0 }
+}
+
+fn Book.trouble_by_name(self) -> List<ChapterTrouble> {
+  var told = List<ChapterTrouble>()
+  for at, chapter in @manuscript.chapters {
+    trouble = @troubles.get(at) else continue
+    told.push(ChapterTrouble {
+      chapter: chapter.name,
+      lost: trouble.lost,
+      refusal: trouble.refusal,
+    })
+  }
+
+  told
 }
 
 fn Book.final_pages(self) -> List<ChapterPages> {
@@ -135,11 +160,22 @@ pub fn Book.hand_out(edit self, id: JobId) -> Assignment? {
   Assignment { manuscript: @manuscript, job: try @pagination.hand_out(id) }
 }
 
-pub fn Book.give_back(edit self, chapter: Size, id: JobId) { @pagination.give_back(chapter, id) }
+pub fn Book.give_back(edit self, chapter: Size, id: JobId) {
+  if @pagination.is_out(chapter, id) { @troubles.get_or_insert(chapter, Trouble {}).lost += 1 }
+  @pagination.give_back(chapter, id)
+}
+
+pub fn Book.note_refusal(edit self, job: Job, detail: Str) {
+  if @pagination.wants(job) {
+    @troubles.get_or_insert(job.chapter, Trouble {}).refusal = detail
+  }
+}
 
 // Returns false if the result is stale.
 pub fn Book.report(edit self, job: Job, take outcome: Outcome) -> Bool {
-  @pagination.report(job, outcome)
+  was_wanted = @pagination.report(job, outcome)
+  if was_wanted { @troubles.remove(job.chapter) }
+  was_wanted
 }
 
 fn Assignment.chapter(self) -> read Chapter { @manuscript.chapters[@job.chapter] }

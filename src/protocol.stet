@@ -67,7 +67,12 @@ pub type Reply =
 
 pub Reply is Json { tag = :member("type") }
 
-pub data Working { pass: Int, chapter: Name }
+pub data Working { pass: Int, chapter: Name, trouble: List<ChapterTrouble> = [] }
+pub Working is Json { omits_defaults = true }
+
+pub data ChapterTrouble { chapter: Name, lost: Int, refusal: Text? }
+pub ChapterTrouble is Json { writes_null = true }
+
 pub data Finished { passes: Int, chapters: List<ChapterPages> }
 pub data ChapterPages { name: Name, start: Int, length: Int, passages: Map<Text, Int> }
 pub data Flipping { passes: Int, period: Int, chapters: List<Name> }

@@ -186,6 +186,13 @@ pub fn State.give_back(edit self, name: Str, chapter: Size, id: JobId) {
   update_queue(edit @with_jobs, @books, name)
 }
 
+pub fn State.note_refusal(edit self, assignment: Assignment, detail: Str) {
+  name = assignment.manuscript.name
+  edit book = @books.get_to_edit(name) else return
+  book.note_refusal(assignment.job, detail)
+  update_queue(edit @with_jobs, @books, name)
+}
+
 // Returns false if the result is stale.
 pub fn State.report(edit self, edit tx: Tx, assignment: Assignment, outcome: Outcome) -> Bool {
   claim result == (old self).wants(assignment)

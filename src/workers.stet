@@ -73,7 +73,12 @@ pub fn Worker.report(edit self, report: Report) -> Reply {
   }
 
   assignment = @assignment_for(report.job)
-  @end_job(assignment, assignment.outcome_of(report))
+  outcome = assignment.outcome_of(report) catch refusal {
+    shared_state.change(Shared, (state, _) => state.note_refusal(assignment, refusal.detail))
+    fail refusal
+  }
+
+  @end_job(assignment, outcome)
 }
 
 pub fn Worker.give_up(edit self, job: Int, reason: Str) -> Reply {
