@@ -45,15 +45,22 @@ pub fn Book.visit_tables(edit self, edit visitor: Visitor) {
 
 // ## Memory
 
-// Roughly the most bytes that a book's settings, jobs and held results take.
+// A `bad_report`'s detail has a name and a page in it, and an entry of `trouble` has another name.
+const refusal_size = 270
+const trouble_reply_memory = 4 * (200 + refusal_size + 64)
+
+// Roughly the most bytes that a book's settings, jobs, held results and trouble take.
 pub fn working_memory(manuscript: Manuscript) -> Int {
-  64 * manuscript.citation_count + 512 * manuscript.chapters.size
+  // Only a chapter with a cited passage can draw a `bad_report`.
+  refusals = min(manuscript.chapters.size, manuscript.citation_count)
+  64 * manuscript.citation_count + 640 * manuscript.chapters.size + refusal_size * refusals
 }
 
 // The most that any one of a book's jobs, or its status, has to reserve.
 pub fn largest_reply_memory(manuscript: Manuscript) -> Int {
   largest_job = manuscript.chapters.map(order_memory).max() else 0
-  max(largest_job, final_pages_memory(manuscript))
+  all_in_trouble = trouble_reply_memory * manuscript.chapters.size
+  max(largest_job, max(all_in_trouble, final_pages_memory(manuscript)))
 }
 
 fn order_memory(chapter: Chapter) -> Int {
@@ -102,7 +109,11 @@ pub fn Book.status(self) -> Reply {
 
 // Roughly the bytes that it takes to build and send the status.
 pub fn Book.status_memory(self) -> Int {
-  if @pagination.verdict is some(:finished) { final_pages_memory(@manuscript.value) } else { 0 }
+  match @pagination.verdict {
+    none => trouble_reply_memory * @troubles.size()
+    some(:finished) => final_pages_memory(@manuscript.value)
+    some(:flipping(_) | :failed(_, _)) => 0
+  }
 }
 
 fn Book.trouble_by_name(self) -> List<ChapterTrouble> {
