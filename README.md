@@ -132,6 +132,15 @@ those of the rules in NOTES.md.
    goes back on offer. A book is in the queue for workers exactly when it has a job on offer.
 6. If a book is paginated twice and ends both times, it has the same verdict and pages, after the
    same number of passes.
+7. A book starts with no trouble. A wanted job that's given back adds one to its chapter's `lost`,
+   and is then stale. A wanted job's refusal replaces its chapter's `refusal`, and a result that's
+   taken clears its chapter's entry. Nothing else changes a book's trouble. A `working` reply has
+   exactly those entries, in chapter order.
+8. A lost job or a refused report leaves the book's verdict, pass, turn and layout as they were. And
+   6 holds however many of them there are.
+
+It's also proved that a `give_up` reason of up to 10,000 bytes is kept whole, and that none is kept
+at more than that.
 
 Where those proofs stop:
 - That a flipping book would never settle, and all of 6, take workers to give the same result for
@@ -143,6 +152,9 @@ Where those proofs stop:
 
 These are only tested:
 - Frames and JSON, passing each request to the right code and book, and which books are accepted.
+- Where a long `give_up` reason is cut.
+- That every lost job and every `bad_report` reaches its book. The `trouble` that an editor is sent
+  is compared with the workers' own tally, after each move of a generated run.
 - Noticing a worker that has vanished, gone silent or stopped reading, and the other timeouts.
   Getting a book that's in the queue to a waiting worker, and races between clients. These run on a
   simulated network.
@@ -152,13 +164,15 @@ These are only tested:
 - The largest book, and one that takes 5,001 passes, on the built server with workers that keep
   vanishing.
 - That a server which is filled until it has no memory for another book can finish those it took,
-  and that one with no room for another client still serves those it has.
+  and take a reason that fills a request. That one with no room for another client still serves
+  those it has.
 
 ## The code
 src/layout.stet has the page numbers, pagination.stet the passes and jobs, and history.stet the
 cycles, which it finds by the fingerprints in shapes.stet. manuscript.stet and book.stet translate
-names, and state.stet holds the books. protocol.stet has the messages, which talk.stet reads and
-passes to editors.stet and workers.stet. line.stet keeps the workers who are waiting.
+names, book.stet also keeps the trouble, and state.stet holds the books. protocol.stet has the
+messages, which talk.stet reads and passes to editors.stet and workers.stet. line.stet keeps the
+workers who are waiting.
 
 Three modules are only for proofs. answers.stet says what workers have reported, passes.stet says
 what a pass is, and endings.stet derives rules 4 and 6. The longer lemmas are in src/proofs/, and

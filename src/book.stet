@@ -28,7 +28,14 @@ pub type Book {
     }
   }
 
+  // **Rule 7.** Only these three change a book's trouble, and each of them claims how.
+  claim every method except [give_back, note_refusal, report] {
+    every chapter: Size { @troubles.get(chapter) == (old @troubles).get(chapter) }
+  }
+
 pub fn Book.new(take manuscript: Frozen<Manuscript>) -> Book {
+  claim every chapter: Size { not result.troubles.has(chapter) }
+
   Book {
     pagination: Pagination(manuscript.first_page, manuscript.outlines),
     largest_reply_memory: largest_reply_memory(manuscript.value),
@@ -88,6 +95,7 @@ pub fn Book.status(self) -> Reply {
   }
 
   claim @is_told_by(result)
+  claim if result is :working(told) { @is_all_trouble(told.trouble, @manuscript.chapters.size) }
 
   chapters = @manuscript.chapters
   pass = @pagination.pass
@@ -117,8 +125,12 @@ pub fn Book.status_memory(self) -> Int {
 }
 
 fn Book.trouble_by_name(self) -> List<ChapterTrouble> {
+  claim @is_all_trouble(result, @manuscript.chapters.size)
+
   var told = List<ChapterTrouble>()
   for at, chapter in @manuscript.chapters {
+    invariant @is_all_trouble(told, at)
+
     trouble = @troubles.get(at) else continue
     told.push(ChapterTrouble {
       chapter: chapter.name,
@@ -172,11 +184,40 @@ pub fn Book.hand_out(edit self, id: JobId) -> Assignment? {
 }
 
 pub fn Book.give_back(edit self, chapter: Size, id: JobId) {
+  // **Rule 7.** A wanted job adds one to its chapter's count. Then it's stale, so it adds no more.
+  claim not @pagination.is_out(chapter, id)
+  claim every at: Size {
+    if at == chapter and (old @pagination).is_out(chapter, id) {
+      @troubles.get(at) is some(now)
+        and now.lost == (old self).lost(at) + 1
+        and now.refusal == (old self).refusal(at)
+    } else {
+      @troubles.get(at) == (old @troubles).get(at)
+    }
+  }
+
+  // **Rule 8.** Losing a job neither ends a book nor moves it on.
+  claim @pagination.verdict == old @pagination.verdict
+    and @pagination.pass == old @pagination.pass
+    and @pagination.turn == old @pagination.turn
+    and identical(@pagination.layout, old @pagination.layout)
+
   if @pagination.is_out(chapter, id) { @troubles.get_or_insert(chapter, Trouble {}).lost += 1 }
   @pagination.give_back(chapter, id)
 }
 
 pub fn Book.note_refusal(edit self, job: Job, detail: Str) {
+  claim every at: Size {
+    if at == job.chapter and (old @pagination).wants(job) {
+      @troubles.get(at) is some(now) and now.lost == (old self).lost(at) and now.refusal == detail
+    } else {
+      @troubles.get(at) == (old @troubles).get(at)
+    }
+  }
+
+  // **Rule 8.**
+  claim identical(@pagination, old @pagination)
+
   if @pagination.wants(job) {
     @troubles.get_or_insert(job.chapter, Trouble {}).refusal = detail
   }
@@ -184,6 +225,11 @@ pub fn Book.note_refusal(edit self, job: Job, detail: Str) {
 
 // Returns false if the result is stale.
 pub fn Book.report(edit self, job: Job, take outcome: Outcome) -> Bool {
+  // **Rule 7.** A result that's received clears its own chapter's trouble, and no other's.
+  claim every at: Size {
+    @troubles.get(at) == if result and at == job.chapter { none } else { (old @troubles).get(at) }
+  }
+
   was_wanted = @pagination.report(job, outcome)
   if was_wanted { @troubles.remove(job.chapter) }
   was_wanted
@@ -303,6 +349,23 @@ spec fn Book.is_told_by(self, reply: Reply) -> Bool {
       and every at, name in told.chapters { names.get(cycle.chapters[at]) == name }
     some(:failed(at, reason)) =>
       reply is :failed(told) and names.get(at) == told.chapter and told.reason == reason
+  }
+}
+
+spec fn Book.lost(self, chapter: Size) -> Int { @troubles.get(chapter)?.lost else 0 }
+
+spec fn Book.refusal(self, chapter: Size) -> Text? { (try @troubles.get(chapter)).refusal }
+
+// Whether this has an entry for just those of the first `count` chapters that have trouble, in
+// order.
+spec fn Book.is_all_trouble(self, told: [ChapterTrouble], count: Int) -> Bool {
+  troubled =
+    range_list(0, count).filter(at => Size.of(at) is some(chapter) and @troubles.has(chapter))
+  told.size == troubled.size and every index, entry in told {
+    Size.of(troubled[index]) is some(at)
+      and @manuscript.chapters.get(at)?.name == entry.chapter
+      and entry.lost == @lost(at)
+      and entry.refusal == @refusal(at)
   }
 }
 

@@ -72,6 +72,8 @@ pub fn Worker.report(edit self, report: Report) -> Reply {
     (old self).holds(assignment, report.job) and assignment.is_reported_as(outcome, report)
   }
 
+  claim before State.note_refusal(_, assignment, _) { (old self).holds(assignment, report.job) }
+
   assignment = @assignment_for(report.job)
   outcome = assignment.outcome_of(report) catch refusal {
     shared_state.change(Shared, (state, _) => state.note_refusal(assignment, refusal.detail))
