@@ -129,6 +129,7 @@ fn Book.trouble_by_name(self) -> List<ChapterTrouble> {
 
   var told = List<ChapterTrouble>()
   for at, chapter in @manuscript.chapters {
+    // The list is right for the chapters so far.
     invariant @is_all_trouble(told, at)
 
     trouble = @troubles.get(at) else continue

@@ -255,6 +255,8 @@ proof fn same_cycle(a: Pagination, b: Pagination, one: Cycle, other: Cycle) {
   prove 1 <= x < a.pass and have_same_shapes(layouts[x], a.layout)
   prove 1 <= y < a.pass and have_same_shapes(b.history.layouts[y], b.layout)
   prove have_same_shapes(layouts[min(x, y)], layouts[max(x, y)])
+
+  // But the later of those was new when it was recorded.
   prove history.is_new(layouts[..max(x, y)], layouts[max(x, y)])
 
   // No two recorded passes ended alike, so both cycles go back to the same one.
