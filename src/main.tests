@@ -766,6 +766,30 @@ test "trouble is in chapter order, stays when pages move, and doesn't change the
   })
 }
 
+test "a `give_up` that's received clears a chapter's trouble, and later trouble starts afresh" {
+  with_atlas((text, maps) => {
+    expect is_refusal(report("bob", maps, 4), "bad_report")
+    expect give_up("bob", next("bob"), "no font") == received
+    expect status("atlas") == untroubled
+
+    // The maps move, so they're tried again.
+    expect report("ann", text, 3) == received
+    for _ in 0..2 { expect next("bob").contains(`"chapter":"maps","start":4,`) }
+    expect status("atlas") == troubled("maps", `{"chapter":"maps","lost":1,"refusal":null}`)
+  })
+}
+
+test "a stale result doesn't clear a chapter's trouble" {
+  gives_up = each(false, true)
+  with_atlas((text, _) => {
+    maps = next("bob")
+    expect report("ann", text, 3) == received
+    reply = if gives_up { give_up("bob", maps, "") } else { report("bob", maps, 4, `{"map":4}`) }
+    expect reply == stale
+    expect status("atlas") == troubled("maps", `{"chapter":"maps","lost":1,"refusal":null}`)
+  })
+}
+
 test "a book that's submitted again starts with no trouble" {
   with_atlas((_, _) => {
     close("bob")
