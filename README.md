@@ -8,8 +8,11 @@ whose layout cycles.
     tmp/main --listen 127.0.0.1:7700 --lease 60s
 
 `--lease` is how long a worker that has a job may be silent, and is 60s by default. Books are kept
-in memory only, and there's no sign-in. With the server running, this plays an editor and three toy
-workers, on one book that settles and one that never will:
+in memory only, so submit them again after a restart. There's no sign-in, and whoever can reach the
+port may act as an editor or a worker, so listen on the team's own network.
+
+With the server running, this plays an editor and three toy workers, on one book that settles and
+one that never will:
 
     $ python3 examples/demo.py 7700
     {"type": "finished", "passes": 3, "chapters": [{"name": "preface", "start": 6, "length": 2, "passages": {}}, {"name": "story", "start": 8, "length": 2, "passages": {"storm": 8}}]}
@@ -22,7 +25,14 @@ dropped if its starting page or references have moved by then. So a book ends th
 one worker or fifty.
 
 When a pass ends with every chapter in agreement, the book is finished. When it ends with the same
-layout as an earlier pass, the book is flipping. There's no limit on the number of passes.
+layout as an earlier pass, the book is flipping. Cycles are only judged at the ends of passes. The
+chapters that are named are those whose length, or the place of a cited passage within them, changes
+during the cycle. One that's only pushed about by others isn't named.
+
+There's no limit on passes, tries or time. A chapter is offered again however many workers it loses,
+and a worker that sends heartbeats is taken to be working. So a book that no worker can finish stays
+`working`, and goes on taking workers from other books, until the editor removes it. Its `trouble`
+shows the jobs that were lost or refused.
 
 In the first pass, a chapter isn't handed out until each earlier one has a length or an
 `estimated_length`, and the earlier ones that it cites have been set. So without estimates, that
@@ -78,7 +88,10 @@ end a `wait`.
       "references":{},"passages":["storm"],"source":"It rained."}
 
 A reference is null until its chapter has been set, so print a placeholder. `passages` lists those
-to report. Given the same job, a worker has to give the same result.
+to report.
+
+**Every worker has to give the same result for the same job,** and the server doesn't check. Workers
+with different fonts or versions can get a sound book called flipping.
 
 | Request | Reply |
 |-|-|
@@ -112,6 +125,10 @@ holds up to 1,000 books.
 A book is only taken if there's memory to finish it and those already held. The limit is the
 container's or the machine's, unless you set one, as in `STET_MEMORY=2G`. It takes about 70 MB for
 the server to accept any book, and 256 MB is enough for the largest.
+
+Two things are outside the memory that's set aside. One is the history of a book's passes, which
+takes about 60 bytes a pass until the book is removed. The other is `give_up` reasons, which take up
+to 10,000 bytes for each chapter that's given up on ahead of its turn.
 
 ## What's proved, and what's tested
 These are proved for every book, whatever the workers report and in whatever order. The numbers are
