@@ -28,7 +28,7 @@ None.
   jobs are stale.
 - Books take turns at the workers, and waiting workers are served in the order that they asked.
 - Any request renews a worker's lease, which runs from the reply.
-- A job counts as lost once it has been handed out, even if its worker never read it.
+- A job that goes back on offer counts in `lost` even if its worker never read it.
 - A `report` of over 100,000 pages is `received`, so it clears its chapter's trouble too.
 - A worker that closes just its sending side has left. An editor that does so is still answered.
 - A worker that stops reading a large job for as long as the lease loses it, as a silent one does.
