@@ -1,7 +1,9 @@
 # Notes
 
 ## Open questions
-None.
+- Which names count toward a revised book's 16 MiB? For now it's those of its chapters, of all their
+  passages, cited or not, and of their citations. A repeated citation counts once, and the book's
+  own name doesn't count.
 
 ## Rules that must always hold
 1. A result that was based on an outdated starting page or outdated references never enters the
@@ -13,8 +15,13 @@ None.
 5. A worker that vanishes never holds a book up for good. Its chapter goes to another.
 6. How a book ends doesn't depend on how many workers there are, or on which of them answers first.
 7. A chapter's `lost` is exactly the number of its wanted jobs that have been lost since a result
-   for it was last answered `received`, or since the book was submitted.
+   for it was last answered `received`, or since the book was submitted or revised.
 8. However much trouble a book has, it ends as it would have with none.
+9. In a finished revision, every chapter was set from its current source, with its final start and
+   references. No result for a replaced source ever passes for a new one.
+10. How far an unfinished revision got never affects how a later one ends.
+11. `changed` names exactly the edited chapters, and those whose start or references differ from the
+    base's.
 
 ## Other rules
 - A book that keeps growing never cycles. It fails once a chapter is reported at over 100,000 pages.
@@ -24,8 +31,12 @@ None.
   for one is ignored.
 - Until a shifted chapter is set again, its passages are taken to have moved with it.
 - `received` doesn't mean that a result has entered the layout. It may still be dropped.
-- A book stays until it's removed. To change one, remove it and submit it again. The removed book's
-  jobs are stale.
+- A book stays until it's removed. The removed book's jobs are stale, and a new book with its name
+  begins at revision 1.
+- A `revise` with no chapters or over 1,000 is a `bad_message`, as such a `submit` is. Any whole
+  number but the current `revision` is `out_of_date`.
+- A `revise` without `first_page` keeps the latest revision's, whether or not that one finished.
+- The base has pages only for the passages that it cites, whatever an earlier revision knew.
 - Books take turns at the workers, and waiting workers are served in the order that they asked.
 - Any request renews a worker's lease, which runs from the reply.
 - A job that goes back on offer counts in `lost` even if its worker never read it.
