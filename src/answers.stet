@@ -1,5 +1,5 @@
 // What workers have said about a book, for claims to refer to. The program doesn't store it.
-import ./layout { Basis, Layout, Setting }
+import ./layout { Basis, Layout, Outline, Setting }
 
 // Each answer has the page numbers that its job was handed out with.
 pub type Answer =
@@ -10,6 +10,14 @@ pub spec fn was_reported(answers: [Answer], chapter: Int, setting: Setting) -> B
   any answer in answers {
     answer is :typeset(at, reported) and at == chapter and reported == setting
   }
+}
+
+// What workers said of the first `count` chapters in earlier revisions.
+pub spec fn inherited_answers(outlines: [Outline], count: Int) -> [Answer] {
+  last = Size.of(count - 1) else return []
+  earlier = inherited_answers(outlines, last)
+  setting = outlines.get(last)?.inherited else return earlier
+  earlier + [:typeset(last, setting.value)]
 }
 
 pub spec fn is_all_reported(answers: [Answer], layout: Layout) -> Bool {

@@ -9,7 +9,7 @@ import ./shapes {
 pub data Cycle { period: Int, chapters: List<Size> }
 
 pub type History {
-  // The blank layout, and then the one that each recorded pass ended with.
+  // The layout that the book began with, and then the one that each recorded pass ended with.
   pub readonly layouts: ProofOnly<List<Layout>>,
 
   // A slow book may take any number of passes, so only a hash of each layout is kept.
@@ -26,10 +26,10 @@ pub type History {
   }
   claim every layout in @layouts { layout.settings.size == @last_changed.size }
 
-pub fn History.new(blank: Layout) -> History {
-  claim result.layouts == [blank] and result.leads_to(blank)
+pub fn History.new(first: Layout) -> History {
+  claim result.layouts == [first] and result.leads_to(first)
 
-  History { layouts: proof_only([blank]), last_changed: List.filled(blank.chapter_count(), 0) }
+  History { layouts: proof_only([first]), last_changed: List.filled(first.chapter_count(), 0) }
 }
 
 pub fn History.visit_tables(edit self, edit visitor: Visitor) {

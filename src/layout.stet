@@ -8,11 +8,20 @@ pub type Length = Int where 0 <= it <= max_length
 // A cited passage: its chapter, and its position among that chapter's cited passages.
 pub data Passage { chapter: Size, index: Size }
 
-// What's known of a chapter before any worker has seen it.
-pub data Outline { citations: List<Passage> = [], estimated_length: Length? = none }
+// What's known of a chapter before its first pass.
+pub data Outline {
+  citations: List<Passage> = [],
+  estimated_length: Length? = none,
+
+  // How far into the chapter each cited passage is taken to lie until it's set, if that's known.
+  estimated_offsets: List<Int?> = [],
+
+  // A setting from an earlier revision, which serves for as long as its page numbers hold.
+  inherited: Frozen<Setting>? = none,
+}
 
 // The page numbers that a chapter is typeset with. `references` has the page of each passage that
-// it cites, or none for one whose chapter hasn't been set yet.
+// it cites, or none for one that has no page yet.
 pub data Basis { start: Int, references: List<Int?> }
 
 // A chapter as a worker typeset it. `pages` has the page that each of its cited passages landed on.
@@ -55,10 +64,11 @@ fn starts_of(first_page: Int, lengths: [Length]) -> List<Int> {
 }
 
 pub fn Layout.new(first_page: Int, take outlines: List<Outline>) -> Layout {
-  lengths: List<Length> = outlines.map(outline => outline.estimated_length else 0)
+  lengths: List<Length> =
+    outlines.map(outline => outline.inherited?.length else outline.estimated_length else 0)
   Layout {
     first_page,
-    settings: List.filled(outlines.size, none),
+    settings: outlines.map(outline => outline.inherited),
     starts: starts_of(first_page, lengths),
     lengths,
     outlines: Frozen.of(outlines),
@@ -71,16 +81,20 @@ pub fn Layout.has_length_or_estimate(self, chapter: Size) -> Bool {
   @settings[chapter] is not none or @outlines[chapter].estimated_length is not none
 }
 
-pub fn Layout.cites_earlier_unset_chapter(self, chapter: Size) -> Bool {
+pub fn Layout.cites_earlier_unplaced_passage(self, chapter: Size) -> Bool {
   @outlines[chapter].citations.any(passage => {
-    passage.chapter < chapter and @settings[passage.chapter] is none
+    passage.chapter < chapter and @settings[passage.chapter] is none and @page_of(passage) is none
   })
 }
 
 // A passage moves with its chapter, until that chapter is set again.
 fn Layout.page_of(self, passage: Passage) -> Int? {
-  setting = try @settings[passage.chapter]
-  @starts[passage.chapter] + (setting.pages[passage.index] - setting.basis.start)
+  offset = match @settings[passage.chapter] {
+    some(setting) => setting.pages[passage.index] - setting.basis.start
+    none => try try @outlines[passage.chapter].estimated_offsets.get(passage.index)
+  }
+
+  @starts[passage.chapter] + offset
 }
 
 // The page numbers that a chapter would have to be typeset with now.
@@ -149,9 +163,12 @@ pub spec fn Layout.is_up_to_date(self, chapter: Size, basis: Basis) -> Bool {
 }
 
 pub spec fn Layout.current_page(self, passage: Passage) -> Int? {
-  setting = try try @settings.get(passage.chapter)
-  shift = try @starts.get(passage.chapter) - setting.basis.start
-  try setting.pages.get(passage.index) + shift
+  start = try @starts.get(passage.chapter)
+  match try @settings.get(passage.chapter) {
+    some(setting) => try setting.pages.get(passage.index) + (start - setting.basis.start)
+    none =>
+      start + try try (try @outlines.get(passage.chapter)).estimated_offsets.get(passage.index)
+  }
 }
 
 // This is what a reader would check, with only the typeset chapters in hand: no page number is

@@ -22,6 +22,20 @@ test "an estimate stands in for a length until the chapter is set" {
   expect layout.starts == [7, 7]
 }
 
+test "an estimated offset stands in for a passage's page until its chapter is set" {
+  citations = [Passage { chapter: 1, index: 0 }, Passage { chapter: 1, index: 1 }]
+  var layout = Layout(1, [
+    Outline { citations, estimated_length: 2 },
+    Outline { estimated_length: 5, estimated_offsets: [4, none] },
+  ])
+
+  expect layout.basis(0).references == [7, none]
+  expect layout.offer(0, layout.basis(0), 3)
+  expect layout.basis(0).references == [8, none] and not layout.agrees(1)
+  expect layout.offer(1, layout.basis(1), 5, [4, 5])
+  expect layout.basis(0).references == [4, 5]
+}
+
 test "a changed length shifts later chapters and their passages" {
   var layout = after_one_pass()
   expect layout.basis(0) == Basis { start: 1, references: [14] }

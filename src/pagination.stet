@@ -5,7 +5,7 @@
 // those results are held until then, and dropped if the layout moves under them. So the layout goes
 // through the same states whatever the workers' number and speed.
 import shared_state { Visitor }
-import ./answers { Answer, is_all_reported, was_given_up, was_reported }
+import ./answers { Answer, inherited_answers, is_all_reported, was_given_up, was_reported }
 import ./history { Cycle, History, is_cycle, is_new }
 import ./layout { Basis, Layout, Length, Outline, Setting }
 import ./passes { are_passes, are_same_book, is_pass_so_far }
@@ -29,7 +29,9 @@ pub type Pagination {
   pub readonly verdict: Verdict? = none,
   slots: List<Slot>,
   pub readonly history: History,
-  pub readonly answers: ProofOnly<List<Answer>> = proof_only([]),  // All that `report` has taken.
+
+  // The settings that were inherited, and all that `report` has taken.
+  pub readonly answers: ProofOnly<List<Answer>>,
 }
   // **Rule 1.** Each setting is just as a worker reported it, with its job's page numbers. So those
   // are the numbers that `Layout.enter` found to be up to date.
@@ -104,7 +106,8 @@ pub spec fn Pagination.is_attended(self) -> Bool {
 }
 
 pub fn Pagination.new(first_page: Int, take outlines: List<Outline>) -> Pagination {
-  claim result.is_attended() and result.answers.size == 0
+  claim result.is_attended()
+    and result.answers == inherited_answers(old outlines, (old outlines).size)
   claim every id: JobId { not result.awaits(id) }
   claim result.layout.first_page == first_page and result.layout.outlines.value == old outlines
 
@@ -112,6 +115,7 @@ pub fn Pagination.new(first_page: Int, take outlines: List<Outline>) -> Paginati
   var pagination = Pagination {
     slots: List.filled(layout.chapter_count(), Slot.idle),
     history: History(layout),
+    answers: proof_only(inherited_answers(layout.outlines.value, layout.outlines.size)),
     layout,
   }
 
@@ -315,7 +319,7 @@ fn Pagination.plan_jobs(edit self) {
     if not @is_slot_current(chapter) {
       is_worth_setting = is_start_known
         and not @layout.agrees(chapter)
-        and not @layout.cites_earlier_unset_chapter(chapter)
+        and not @layout.cites_earlier_unplaced_passage(chapter)
       @slots[chapter] = if is_worth_setting { :needs_worker } else { :idle }
     }
 

@@ -115,6 +115,43 @@ test "a failure stops the book at its turn, unless its page numbers have moved b
   }
 }
 
+// ## Inherited settings
+
+fn inherited(
+  start: Int,
+  length: Length,
+  references: List<Int?> = [],
+  pages: List<Int> = [],
+) -> Frozen<Setting> {
+  Frozen.of(Setting { basis: Basis { start, references }, length, pages })
+}
+
+test "a chapter with an inherited setting is handed out only if its page numbers move" {
+  var book = Pagination(1, [
+    Outline { ..cites(2), inherited: inherited(1, 2, references: [10]) },
+    estimated(5),
+    Outline { inherited: inherited(8, 3, pages: [10]) },
+  ])
+
+  middle = book.take_job(1)
+  expect middle.chapter == 1 and middle.basis.start == 3 and not book.needs_worker()
+  if each(true, false) {
+    expect book.report_set(middle, 5, [])
+    expect book.verdict == :finished and book.pass == 1
+  } else {
+    expect book.report_set(middle, 6, [])
+    expect book.report_set(book.take_job(2), 3, [11])
+    expect book.take_job(3).basis.value == Basis { start: 1, references: [11] }
+  }
+}
+
+test "a chapter needn't wait for an earlier one if the passage that it cites has an estimate" {
+  offset: Int? = each(some(3), none)
+  var book = Pagination(1, [Outline { ..estimated(10), estimated_offsets: [offset] }, cites(0)])
+  _ = book.take_job(1)
+  expect book.needs_worker() == (offset is not none)
+}
+
 // ## Cycles
 
 // Plays one worker until the book has a verdict. `typeset` returns a length, and how far into the
@@ -162,6 +199,15 @@ test "each of a chapter's passages counts, whether it flips or is only slow to s
   cycle = Cycle { period: 300, chapters: [0] }
   expect book.verdict == if comes_round { :flipping(cycle) } else { :finished }
   expect book.pass == 301
+}
+
+test "a pass that ends as the book began isn't a cycle" {
+  var book = Pagination(1, [
+    Outline { ..cites(0), inherited: inherited(1, 2, references: [none], pages: [1]) },
+  ])
+
+  book.run((_, basis) => (2, [if basis.references == [1] { 1 } else { 0 }]))
+  expect book.verdict == :flipping(Cycle { period: 2, chapters: [0] }) and book.pass == 3
 }
 
 test "a chapter that changed only on the way into the cycle isn't named" {

@@ -7,14 +7,16 @@ pub spec fn are_same_book(a: Layout, b: Layout) -> Bool {
   a.first_page == b.first_page and a.outlines == b.outlines
 }
 
-// Whether these are a blank layout, and then those that one pass after another ended with.
+// Whether these are the layout that a book begins with, and then those that one pass after another
+// ended with.
 pub spec fn are_passes(layouts: [Layout], answers: [Answer]) -> Bool {
-  blank = layouts.first() else return false
-  blank.settings.all(entry => entry is none) and every pass in 1..layouts.size {
-    are_same_book(blank, layouts[pass])
-      and is_pass_so_far(layouts[pass - 1], layouts[pass], blank.settings.size)
-      and is_all_reported(answers, layouts[pass])
-  }
+  first = layouts.first() else return false
+  every chapter, entry in first.settings { entry == first.outlines[chapter].inherited }
+    and every pass in 1..layouts.size {
+      are_same_book(first, layouts[pass])
+        and is_pass_so_far(layouts[pass - 1], layouts[pass], first.settings.size)
+        and is_all_reported(answers, layouts[pass])
+    }
 }
 
 // Whether `now` can come of `before` by setting the first `count` chapters in order.
