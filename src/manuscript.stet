@@ -1,8 +1,13 @@
-// A submitted book, checked and with its citations looked up. It never changes afterward.
+// A submitted book, checked and with its citations looked up. It never changes afterward, so a
+// revision is a new manuscript.
+import bytes
 import ./layout { Outline, Passage }
-import ./protocol { Chapter, Name, Refusal, Submission }
+import ./protocol { Chapter, Name, Refusal, Revision, Submission }
 
 const max_citations = 100_000
+
+// Of sources and names. Only a revision can go over this, since a submission has to fit a request.
+const max_size = 16 << 20
 
 pub type Manuscript {
   pub readonly name: Name,
@@ -12,6 +17,10 @@ pub type Manuscript {
   pub readonly chapters: List<Chapter>,
   pub readonly outlines: List<Outline>,
   pub readonly citation_count: Int,
+
+  // Each chapter's passages, cited or not, for a revision that keeps it. They're packed, since
+  // there may be millions.
+  all_passages: List<List<u8>>,
 }
   claim are_passages_distinct(@chapters)
   claim every chapter in @chapters { are_distinct(chapter.cites) }
@@ -28,17 +37,56 @@ pub fn Manuscript.new(take submission: Submission) -> Manuscript fails Refusal {
 
   Submission { book: name, first_page, chapters: submitted } = take submission
   var chapters: List<Chapter> = submitted
-  check_names(chapters)
   for edit chapter in chapters { chapter.cites = Set.of(chapter.cites).keys() }
+  if chapters.sum(size_of) > max_size {
+    fail bad_book("a book's sources and names may take {max_size} bytes at most")
+  }
+
+  check_names(chapters)
   citation_count = chapters.sum(chapter => chapter.cites.size)
   if citation_count > max_citations {
     fail bad_book("a book may have {max_citations} citations at most")
   }
 
+  all_passages = chapters.map(chapter => bytes.encode(chapter.passages))
   cited = Set.of(chapters.flat_map(chapter => chapter.cites))
   for edit chapter in chapters { chapter.passages.retain(passage => cited.has(passage)) }
   outlines = outline(chapters)
-  Manuscript { name, first_page, chapters, outlines, citation_count }
+  Manuscript { name, first_page, chapters, outlines, citation_count, all_passages }
+}
+
+pub fn Manuscript.revised(self, take revision: Revision) -> Manuscript fails Refusal {
+  // A chapter can only be kept once, so a small request can't have a large one copied many times.
+  var unkept = Map<Name, Size>()
+  for at, chapter in @chapters { unkept[chapter.name] = at }
+
+  var chapters = List<Chapter>()
+  for entry in take revision.chapters {
+    chapters.push(match take entry {
+      :whole(chapter) => chapter
+      :keep(name) => @whole_chapter(unkept.swap_remove(name) else fail @cant_keep(name))
+    })
+  }
+
+  first_page = revision.first_page else @first_page
+  Manuscript(Submission { book: @name, first_page, chapters })
+}
+
+fn Manuscript.whole_chapter(self, at: Size) -> Chapter {
+  passages = bytes.try_decode<List<Name>>(@all_passages[at]) else panic("these were packed here")
+  Chapter { ..@chapters[at], passages }
+}
+
+fn Manuscript.cant_keep(self, name: Name) -> Refusal {
+  if @chapters.any(chapter => chapter.name == name) { return bad_book("{name} is kept twice") }
+  bad_book("there is no chapter named {name} to keep")
+}
+
+fn size_of(chapter: Chapter) -> Int {
+  chapter.name.size
+    + chapter.source.size
+    + chapter.passages.sum(name => name.size)
+    + chapter.cites.sum(name => name.size)
 }
 
 fn check_names(chapters: [Chapter]) fails Refusal {

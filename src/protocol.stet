@@ -40,6 +40,11 @@ pub data Chapter {
   estimated_length: Length? = none,
 }
 
+// The whole of a book's next revision. `revision` is the one that it replaces.
+pub data Revision { book: Name, revision: Int, first_page: FirstPage? = none, chapters: Entries }
+pub type Entries = List<Entry> where 1 <= it.size <= max_chapters
+pub type Entry = keep(Name) | whole(Chapter)
+
 pub data BookName { book: Name }
 pub data Heartbeat { job: Int }
 pub data Report { job: Int, length: Size, passages: Map<Text, Int> = Map() }
