@@ -3,7 +3,7 @@
 import shared_state { Table, Visitor }
 import ./answers { was_reported }
 import ./layout { Length, Setting }
-import ./manuscript { Manuscript, are_distinct }
+import ./manuscript { Manuscript, by_name, is_by_name }
 import ./pagination { Job, JobId, Outcome, Pagination }
 import ./protocol { Chapter, ChapterPages, ChapterTrouble, JobOrder, Name, Refusal, Reply, Report }
 
@@ -148,7 +148,7 @@ fn Book.final_pages(self) -> List<ChapterPages> {
 
   List.filled_by(@manuscript.chapters.size, at => {
     chapter = @manuscript.chapters[at]
-    setting = @pagination.layout.settings[at] else panic("a finished book has every chapter set")
+    setting = @pagination.layout.final_setting(at)
     ChapterPages {
       name: chapter.name,
       start: setting.basis.start,
@@ -156,16 +156,6 @@ fn Book.final_pages(self) -> List<ChapterPages> {
       passages: by_name(chapter.passages, setting.pages),
     }
   })
-}
-
-fn by_name<T: Copy + Owned>(names: [Name], values: [T]) -> Map<Text, T> {
-  require names.size == values.size
-  proved require are_distinct(names)
-  claim is_by_name(result, names, values)
-
-  var map = Map<Text, T>()
-  for at, name in names { map[name] = values[at] }
-  map
 }
 
 // ## For workers
@@ -325,14 +315,6 @@ spec fn are_pages_of(pages: ChapterPages, chapter: Chapter, setting: Setting) ->
     and pages.start == setting.basis.start
     and pages.length == setting.length
     and is_by_name(pages.passages, chapter.passages, setting.pages)
-}
-
-spec fn is_by_name<T: Copy + Owned>(map: Map<Text, T>, names: [Name], values: [T]) -> Bool {
-  names.size == values.size
-    and every at, name in names { identical(map.get(name), some(values[at])) }
-    and every key, _ in map {
-      any name in names { name == key }
-    }
 }
 
 // Whether this reply gives the book's verdict, or says that it has none yet.

@@ -151,6 +151,10 @@ pub fn Layout.is_settled(self) -> Bool {
   true
 }
 
+pub fn Layout.final_setting(self, chapter: Size) -> Frozen<Setting> {
+  @settings[chapter] else panic("a finished book has every chapter set")
+}
+
 // ## What the claims mean
 
 pub spec fn Layout.is_up_to_date(self, chapter: Size, basis: Basis) -> Bool {

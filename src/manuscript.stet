@@ -135,12 +135,30 @@ fn outline(chapters: [Chapter]) -> List<Outline> fails Refusal {
 
 fn bad_book(take detail: Text) -> Refusal { Refusal { reason: :bad_book, detail } }
 
+pub fn by_name<T: Copy + Owned>(names: [Name], values: [T]) -> Map<Text, T> {
+  require names.size == values.size
+  proved require are_distinct(names)
+  claim is_by_name(result, names, values)
+
+  var map = Map<Text, T>()
+  for at, name in names { map[name] = values[at] }
+  map
+}
+
 // ## What the claims mean
 
 pub spec fn are_distinct(names: [Name]) -> Bool {
   every later in 0..names.size {
     every earlier in 0..later { names[earlier] != names[later] }
   }
+}
+
+pub spec fn is_by_name<T: Copy + Owned>(map: Map<Text, T>, names: [Name], values: [T]) -> Bool {
+  names.size == values.size
+    and every at, name in names { identical(map.get(name), some(values[at])) }
+    and every key, _ in map {
+      any name in names { name == key }
+    }
 }
 
 spec fn are_passages_distinct(chapters: [Chapter]) -> Bool {
