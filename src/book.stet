@@ -1,17 +1,21 @@
-// One book on the server. Messages go by names and a pagination by positions, and this module
-// translates between them.
+// One book on the server, as of its latest revision. Messages go by names and a pagination by
+// positions, and this module translates between them.
 import shared_state { Table, Visitor }
 import ./answers { was_reported }
 import ./layout { Length, Setting }
+import ./lineage { Lineage }
 import ./manuscript { Manuscript, by_name, is_by_name }
 import ./pagination { Job, JobId, Outcome, Pagination }
-import ./protocol { Chapter, ChapterPages, ChapterTrouble, JobOrder, Name, Refusal, Reply, Report }
+import ./protocol {
+  Chapter, ChapterPages, ChapterTrouble, JobOrder, Name, Refusal, Reply, Report, Revision,
+}
 
 // What has gone wrong with a chapter's wanted jobs since a result for it was last received.
 pub data Trouble { lost: Int = 0, refusal: Text? = none }
 
 pub type Book {
   pub readonly manuscript: Frozen<Manuscript>,
+  pub readonly lineage: Frozen<Lineage>,
   pub readonly pagination: Pagination,
   pub readonly largest_reply_memory: Int,
 
@@ -19,9 +23,11 @@ pub type Book {
   pub readonly troubles: Table<Size, Trouble> = Table(),
 }
   claim @pagination.layout.first_page == @manuscript.first_page
-    and @pagination.layout.outlines.value == @manuscript.outlines
+    and @pagination.layout.outlines.value == @lineage.outlines(@manuscript.value)
   claim @pagination.is_attended()
-  claim every method { identical(@manuscript, old @manuscript) }
+  claim every method {
+    identical(@manuscript, old @manuscript) and identical(@lineage, old @lineage)
+  }
   claim every method except [hand_out] {
     every id: JobId {
       if @pagination.awaits(id) { (old @pagination).awaits(id) }
@@ -33,13 +39,14 @@ pub type Book {
     every chapter: Size { @troubles.get(chapter) == (old @troubles).get(chapter) }
   }
 
-pub fn Book.new(take manuscript: Frozen<Manuscript>) -> Book {
+pub fn Book.new(take manuscript: Frozen<Manuscript>, take lineage: Frozen<Lineage>) -> Book {
   claim every chapter: Size { not result.troubles.has(chapter) }
 
   Book {
-    pagination: Pagination(manuscript.first_page, manuscript.outlines),
+    pagination: Pagination(manuscript.first_page, lineage.outlines(manuscript.value)),
     largest_reply_memory: largest_reply_memory(manuscript.value),
     manuscript,
+    lineage,
   }
 }
 
@@ -85,6 +92,23 @@ fn reply_memory(names: [Name], text: Str = "") -> Int {
 
 // ## For editors
 
+// All that a book's next revision is made from.
+pub data Draft { manuscript: Frozen<Manuscript>, lineage: Frozen<Lineage> }
+
+pub fn Book.draft(self, take request: Revision) -> Draft fails Refusal {
+  if request.revision != @lineage.revision {
+    fail Refusal { reason: :out_of_date, detail: "the book is at revision {@lineage.revision}" }
+  }
+
+  lineage = if @pagination.verdict is some(:finished) {
+    @lineage.rebased(@manuscript.value, @pagination.layout).next(request.chapters)
+  } else {
+    @lineage.next(request.chapters)
+  }
+
+  Draft { manuscript: Frozen.of(@manuscript.revised(request)), lineage: Frozen.of(lineage) }
+}
+
 // Page numbers are only shown once they're final.
 pub fn Book.status(self) -> Reply {
   // **Rule 2.** An editor is only told that a book is finished if it would be right in print, and
@@ -99,19 +123,28 @@ pub fn Book.status(self) -> Reply {
 
   chapters = @manuscript.chapters
   pass = @pagination.pass
+  revision: Int? = if @lineage.revision > 1 { @lineage.revision } else { none }
   match @pagination.verdict {
     none => :working(protocol.Working {
       pass,
       chapter: chapters[@pagination.turn].name,
+      revision,
       trouble: @trouble_by_name(),
     })
-    some(:finished) => :finished(protocol.Finished { passes: pass, chapters: @final_pages() })
+    some(:finished) => :finished(protocol.Finished {
+      passes: pass,
+      revision,
+      changed: revision.map(_ => @lineage.changed(@manuscript.value, @pagination.layout)),
+      chapters: @final_pages(),
+    })
     some(:flipping(cycle)) => :flipping(protocol.Flipping {
       passes: pass,
       period: cycle.period,
       chapters: cycle.chapters.map(chapter => chapters[chapter].name),
+      revision,
     })
-    some(:failed(at, reason)) => :failed(protocol.Failed { chapter: chapters[at].name, reason })
+    some(:failed(at, reason)) =>
+      :failed(protocol.Failed { chapter: chapters[at].name, reason, revision })
   }
 }
 

@@ -5,7 +5,7 @@ import server/listener
 import ./book { largest_reply_memory, working_memory }
 import ./line
 import ./manuscript { Manuscript }
-import ./protocol { Refusal, Reply, Submission }
+import ./protocol { Refusal, Reply, Revision, Submission }
 import ./state { Shared, State, end_of }
 
 pub fn submit(take submission: Submission) -> Reply {
@@ -18,6 +18,14 @@ pub fn submit(take submission: Submission) -> Reply {
   shared_state.change(Shared, (state, _) => state.submit(manuscript))
   line.wake_workers()
   :submitted
+}
+
+// Nothing here waits, so the book can't change between the draft and its taking effect.
+pub fn revise(take request: Revision) -> Reply {
+  draft = shared_state.read(Shared, state => state.book(request.book).draft(request))
+  shared_state.change(Shared, (state, tx) => state.revise(edit tx, draft))
+  line.wake_workers()
+  :revised(protocol.Revised { revision: draft.lineage.revision, base: draft.lineage.base })
 }
 
 // Once memory runs out, no job can be sent, and even giving one back can fail. So leave room for

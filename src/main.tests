@@ -814,6 +814,250 @@ test "trouble doesn't end a wait, and is in its reply" {
   })
 }
 
+// ## Revisions
+
+const contents = `{"name":"contents","source":"2","cites":["map"]}`
+const keep_contents = `{"keep":"contents"}`
+const keep_text = `{"keep":"text"}`
+const keep_maps = `{"keep":"maps"}`
+const keep_all: List<Text> = [keep_contents, keep_text, keep_maps]
+
+fn text_from(source: Str) -> Text {
+  `{"name":"text","source":"` + source + `","passages":["storm"]}`
+}
+
+fn maps_from(source: Str) -> Text {
+  `{"name":"maps","source":"` + source + `","passages":["map"]}`
+}
+
+fn submit_atlas() {
+  chapters = [Text(contents), text_from("5"), maps_from("3")].join(",")
+  expect send("editor", `{"type":"submit","book":"atlas","chapters":[` + chapters + "]}")
+    == submitted
+}
+
+// Its chapters are at pages 1, 3 and 8, and `map` is on page 10.
+fn with_finished_atlas(scenario: fn()) {
+  with_server(() => {
+    submit_atlas()
+    _ = do_jobs()
+    scenario()
+  })
+}
+
+fn revision_of(revision: Int, entries: List<Text>, more_fields: Str = "") -> Text {
+  `{"type":"revise","book":"atlas",`
+    + "{more_fields}\"revision\":{revision},\"chapters\":[{entries.join(",")}]}"
+}
+
+fn revise(revision: Int, entries: List<Text>, more_fields: Str = "") -> Text {
+  send("editor", revision_of(revision, entries, more_fields))
+}
+
+fn revised(revision: Int, base: Int) -> Text {
+  "\{\"type\":\"revised\",\"revision\":{revision},\"base\":{base}}"
+}
+
+// Takes the source as the chapter's length, and puts each passage on its last page. Returns the job
+// in a few words.
+fn do_job(worker: Str) -> Text {
+  :job(order) = call(worker, :next) else panic("there's no job")
+  if order.source == "x" {
+    expect call(worker, :give_up(protocol.GiveUp { job: order.job, reason: "no font" }))
+      == :received
+  } else {
+    length = match order.source {
+      "f" => if order.references["map"] == 10 { 3 } else { 2 }
+      else => order.source.to_int() else panic("a source is a length")
+    }
+
+    passages = Map.of(order.passages, name => (Text(name), order.start + length - 1))
+    expect call(worker, :report(protocol.Report { job: order.job, length, passages })) == :received
+  }
+
+  var words = "{order.chapter} at {order.start}"
+  for name, page in order.references { words.add(", {name} {json.encode(page).utf8_lossy()}") }
+  for name in order.passages { words.add(", find {name}") }
+  words
+}
+
+fn do_jobs() -> List<Text> {
+  var jobs = List<Text>()
+  while status("atlas").starts_with(`{"type":"working"`) { jobs.push(do_job("ann")) }
+  jobs
+}
+
+fn expect_finished(passes: Int, changed: List<Name>, starts: List<Int>, passages: Str) {
+  :finished(told) = json.decode<Reply>(status("atlas")) else panic("the atlas hasn't finished")
+  expect told.passes == passes and told.changed == changed
+  expect told.chapters.map(chapter => chapter.start) == starts
+  pages = told.chapters.flat_map(chapter => chapter.passages.map((name, page) => "{name} {page}"))
+  expect pages.join(", ") == passages
+}
+
+fn only_text_changed(revision: Int) -> Text {
+  `{"type":"finished","passes":1,"revision":`
+    + "{revision}"
+    + `,"changed":["text"],"chapters":[`
+    + `{"name":"contents","start":1,"length":2,"passages":{}},`
+    + `{"name":"text","start":3,"length":5,"passages":{}},`
+    + `{"name":"maps","start":8,"length":3,"passages":{"map":10}}]}`
+}
+
+test "an edit that moves nothing takes one job, and a revision with no edit takes none" {
+  with_finished_atlas(() => {
+    expect revise(1, [keep_contents, text_from("5"), keep_maps])
+      == `{"type":"revised","revision":2,"base":1}`
+    expect do_jobs() == ["text at 3"]
+    expect status("atlas") == only_text_changed(2)
+
+    expect revise(2, keep_all) == revised(3, 2)
+    expect status("atlas") == only_text_changed(3).replace(`["text"]`, "[]")
+    expect next("ann") == ""
+  })
+}
+
+test "a kept chapter is set again if its references or its start move" {
+  with_finished_atlas(() => {
+    expect revise(1, [keep_contents, keep_text, maps_from("4")]) == revised(2, 1)
+    expect do_jobs() == ["maps at 8, find map", "contents at 1, map 11"]
+    expect_finished(2, ["contents", "maps"], [1, 3, 8], "map 11")
+
+    expect revise(2, keep_all, `"first_page":11,`) == revised(3, 2)
+    expect do_jobs() == ["contents at 11, map 21", "text at 13", "maps at 18, find map"]
+    expect_finished(1, ["contents", "text", "maps"], [11, 13, 18], "map 21")
+  })
+}
+
+test "a kept chapter is set again to find a newly cited passage, but that isn't a change" {
+  with_finished_atlas(() => {
+    cites_both = contents.replace(`"map"`, `"map","storm"`)
+    expect revise(1, [cites_both, keep_text, keep_maps]) == revised(2, 1)
+    expect do_jobs() == [
+      "contents at 1, map 10, storm null",
+      "text at 3, find storm",
+      "contents at 1, map 10, storm 7",
+    ]
+    expect_finished(2, ["contents"], [1, 3, 8], "storm 7, map 10")
+  })
+}
+
+test "chapters may be added, dropped and put in another order" {
+  with_finished_atlas(() => {
+    notes = `{"name":"notes","source":"1","estimated_length":4}`
+    expect revise(1, [keep_contents, notes, keep_maps]) == revised(2, 1)
+    expect do_jobs()
+      == ["contents at 1, map 9", "notes at 3", "maps at 4, find map", "contents at 1, map 6"]
+    expect_finished(2, ["contents", "notes", "maps"], [1, 3, 4], "map 6")
+
+    expect revise(2, [keep_maps, `{"keep":"notes"}`, keep_contents]) == revised(3, 2)
+    _ = do_jobs()
+    expect_finished(1, ["maps", "notes", "contents"], [1, 4, 5], "map 3")
+  })
+}
+
+test "a revision that's refused changes nothing" {
+  with_finished_atlas(() => {
+    before = status("atlas")
+    expect not before.contains("revision") and not before.contains("changed")
+    for (request, reason) in [
+      (revision_of(2, keep_all).replace("atlas", "globe"), "no_such_book"),
+      (revision_of(2, keep_all), "out_of_date"),
+      (revision_of(0, keep_all), "out_of_date"),
+      (revision_of(2, [`{"keep":"index"}`]), "out_of_date"),
+      (revision_of(1, [`{"keep":"index"}`]), "bad_book"),
+      (revision_of(1, [keep_contents, keep_text, keep_text, keep_maps]), "bad_book"),
+      (revision_of(1, [keep_contents, keep_text]), "bad_book"),
+      (revision_of(1, [keep_contents, `{"keep":"text","source":"5"}`, keep_maps]), "bad_message"),
+    ] {
+      expect is_refusal(send("other editor", request), reason)
+      expect status("atlas") == before
+    }
+  })
+}
+
+test "an entry is a chapter as in `submit`, or `keep` alone" {
+  request = each(
+    revision_of(1, [`{"keep":"text","name":"text"}`]),
+    revision_of(1, [`{"keep":"text","passages":[]}`]),
+    revision_of(1, [`{"keep":"text","cites":null}`]),
+    revision_of(1, [`{"keep":"text","estimated_length":null}`]),
+    revision_of(1, [`{"keep":"text","keap":"text"}`]),
+    revision_of(1, [`{"keep":""}`]),
+    revision_of(1, [`{"keep":null,"name":"a","source":"1"}`]),
+    revision_of(1, [`{"name":"a","source":"1","passages":null}`]),
+    revision_of(1, [`{"name":"a","source":"1","estimated_length":100001}`]),
+    revision_of(1, [`{"name":"a"}`]),
+    revision_of(1, [`{"source":"1"}`]),
+    revision_of(1, []),
+    revision_of(1, List.filled(1_001, keep_text)),
+    revision_of(1, keep_all, `"first_page":0,`),
+    revision_of(1, keep_all, `"first_page":null,`),
+    revision_of(1, keep_all).replace(`"revision":1,`, ""),
+  )
+  with_finished_atlas(() => {
+    expect is_refusal(send("other editor", request), "bad_message")
+    expect revise(1, [`{"name":"a","source":"1","estimated_length":null}`]) == revised(2, 1)
+  })
+}
+
+const wait_for_atlas = `{"type":"wait","book":"atlas"}`
+
+test "an unfinished revision's jobs, trouble and pages are forgotten, and a wait carries on" {
+  with_finished_atlas(() => {
+    expect revise(1, [keep_contents, text_from("9"), keep_maps]) == revised(2, 1)
+    expect send("reader", wait_for_atlas) == ""
+    expect do_job("a") == "text at 3"
+    expect next("a").contains(`"chapter":"maps","start":12,`)
+    close("a")
+    maps = next("b")
+    expect status("atlas")
+      == `{"type":"working","pass":1,"chapter":"maps","revision":2,`
+        + `"trouble":[{"chapter":"maps","lost":1,"refusal":null}]}`
+
+    expect revise(2, [keep_contents, text_from("5"), keep_maps]) == revised(3, 1)
+    expect status("atlas") == `{"type":"working","pass":1,"chapter":"text","revision":3}`
+    expect report("b", maps, 3, `{"map":14}`) == stale
+    expect receive("reader") == ""
+    expect do_jobs() == ["text at 3"]
+    expect receive("reader") == only_text_changed(3)
+  })
+}
+
+test "a revision that fails or flips can be revised, and is never a base" {
+  with_finished_atlas(() => {
+    expect revise(1, [keep_contents, text_from("x"), keep_maps]) == revised(2, 1)
+    expect do_jobs() == ["text at 3"]
+    expect status("atlas") == `{"type":"failed","chapter":"text","reason":"no font","revision":2}`
+
+    expect revise(2, keep_all) == revised(3, 1)
+    expect do_jobs() == ["text at 3"]
+    expect status("atlas") == `{"type":"failed","chapter":"text","reason":"no font","revision":3}`
+
+    expect revise(3, [contents.replace("2", "f"), text_from("5"), keep_maps]) == revised(4, 1)
+    _ = do_jobs()
+    expect status("atlas")
+      == `{"type":"flipping","passes":3,"period":2,"chapters":["contents"],"revision":4}`
+
+    expect revise(4, [contents, keep_text, keep_maps]) == revised(5, 1)
+    expect do_jobs() == ["contents at 1, map 10", "text at 3"]
+    expect_finished(1, ["contents", "text"], [1, 3, 8], "map 10")
+  })
+}
+
+test "a book that has never finished is revised as if it were new" {
+  with_server(() => {
+    submit_atlas()
+    job = next("ann")
+    expect revise(1, [keep_contents, text_from("6"), keep_maps])
+      == `{"type":"revised","revision":2,"base":null}`
+    expect report("ann", job, 2) == stale
+    expect do_jobs()
+      == ["contents at 1, map null", "text at 3", "maps at 9, find map", "contents at 1, map 11"]
+    expect_finished(2, ["contents", "text", "maps"], [1, 3, 9], "map 11")
+  })
+}
+
 // ## Against a model
 
 fn name_of(passage: ToyPassage) -> Name { "{passage.chapter}.{passage.index}" }

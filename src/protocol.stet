@@ -16,6 +16,7 @@ pub type Name = Text where 1 <= it.size <= 200
 pub type Request =
   // From editors.
   | submit(Submission)
+  | revise(Revision)
   | status(BookName)
   | wait(BookName)
   | list
@@ -42,8 +43,54 @@ pub data Chapter {
 
 // The whole of a book's next revision. `revision` is the one that it replaces.
 pub data Revision { book: Name, revision: Int, first_page: FirstPage? = none, chapters: Entries }
+pub Revision is Json { null_is_none = false }
+
 pub type Entries = List<Entry> where 1 <= it.size <= max_chapters
 pub type Entry = keep(Name) | whole(Chapter)
+
+// An entry has no tag. Its fields say which kind it is.
+pub data EntryFields {
+  keep: Name? = none,
+  name: Name? = none,
+  source: Text? = none,
+  passages: List<Name>? = none,
+  cites: List<Name>? = none,
+  estimated_length: Length?? = none,
+}
+
+pub EntryFields is Json { null_is_none = false }
+
+pub Entry is StandIn {
+  rejection = "must be a chapter with a name and a source, or have keep alone"
+
+  fn from_stand_in(take fields: EntryFields) -> Entry? {
+    if fields.keep is some(keep) {
+      return if fields == (EntryFields { keep }) { :keep(keep) } else { none }
+    }
+
+    EntryFields { name, source, passages, cites, estimated_length, .. } = take fields
+    :whole(Chapter {
+      name: try name,
+      source: try source,
+      passages: passages else [],
+      cites: cites else [],
+      estimated_length: estimated_length else none,
+    })
+  }
+
+  fn stand_in(self) -> EntryFields {
+    match self {
+      :keep(keep) => EntryFields { keep }
+      :whole(Chapter { name, source, passages, cites, estimated_length }) => EntryFields {
+        name,
+        source,
+        passages,
+        cites,
+        estimated_length: some(estimated_length),
+      }
+    }
+  }
+}
 
 pub data BookName { book: Name }
 pub data Heartbeat { job: Int }
@@ -55,6 +102,7 @@ pub data GiveUp { job: Int, reason: Text }
 pub type Reply =
   // To editors.
   | submitted
+  | revised(Revised)
   | working(Working)
   | finished(Finished)
   | flipping(Flipping)
@@ -72,16 +120,32 @@ pub type Reply =
 
 pub Reply is Json { tag = :member("type") }
 
-pub data Working { pass: Int, chapter: Name, trouble: List<ChapterTrouble> = [] }
+pub data Revised { revision: Int, base: Int? }
+pub Revised is Json { writes_null = true }
+
+// A status has `revision`, and `finished` has `changed`, only once the book has been revised.
+pub data Working {
+  pass: Int,
+  chapter: Name,
+  revision: Int? = none,
+  trouble: List<ChapterTrouble> = [],
+}
+
 pub Working is Json { omits_defaults = true }
 
 pub data ChapterTrouble { chapter: Name, lost: Int, refusal: Text? }
 pub ChapterTrouble is Json { writes_null = true }
 
-pub data Finished { passes: Int, chapters: List<ChapterPages> }
+pub data Finished {
+  passes: Int,
+  revision: Int? = none,
+  changed: List<Name>? = none,
+  chapters: List<ChapterPages>,
+}
+
 pub data ChapterPages { name: Name, start: Int, length: Int, passages: Map<Text, Int> }
-pub data Flipping { passes: Int, period: Int, chapters: List<Name> }
-pub data Failed { chapter: Name, reason: Text }
+pub data Flipping { passes: Int, period: Int, chapters: List<Name>, revision: Int? = none }
+pub data Failed { chapter: Name, reason: Text, revision: Int? = none }
 pub data Books { books: List<Text> }
 
 pub data JobOrder {
@@ -101,6 +165,7 @@ pub type Reason =
   | bad_book
   | book_exists
   | no_such_book
+  | out_of_date
   | not_your_job
   | bad_report
   | full

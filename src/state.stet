@@ -2,7 +2,8 @@
 // state stays as it was and the other connections carry on.
 import shared_state { KeyQueue, SharedState, Table, Tx, Visitor }
 import tasks
-import ./book { Assignment, Book, working_memory }
+import ./book { Assignment, Book, Draft, working_memory }
+import ./lineage { Lineage }
 import ./manuscript { Manuscript }
 import ./pagination { JobId, Outcome }
 import ./protocol { Refusal }
@@ -108,7 +109,18 @@ pub fn State.submit(edit self, manuscript: Frozen<Manuscript>) fails Refusal {
     fail Refusal { reason: :full, detail: "there are already {max_books} books" }
   }
 
-  @books.put(name, Book(manuscript))
+  @books.put(name, Book(manuscript, Frozen.of(Lineage())))
+  update_queue(edit @with_jobs, @books, name)
+}
+
+// The book is replaced whole, so its jobs go stale, and its trouble and its passes are forgotten.
+pub fn State.revise(edit self, edit tx: Tx, draft: Draft) {
+  require @books.get(draft.manuscript.name) is some(book)
+    and book.lineage.revision == draft.lineage.revision - 1
+
+  name = draft.manuscript.name
+  @books.put(name, Book(draft.manuscript, draft.lineage))
+  if not @is_in_progress(name) { tx.wake_all(end_of(name)) }
   update_queue(edit @with_jobs, @books, name)
 }
 

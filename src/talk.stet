@@ -51,6 +51,7 @@ fn respond(
 ) -> Reply {
   match take request {
     :submit(submission) => editors.submit(submission)
+    :revise(revision) => editors.revise(revision)
     :status(about) => editors.status(edit connection, about.book)
     :wait(about) => editors.wait(edit connection, about.book, () => worker.leave())
     :list => editors.list()
