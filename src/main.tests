@@ -303,6 +303,7 @@ test "a worker that has left isn't given a job by a request that it sent before"
 // One of each kind of request. None of them ends the pamphlet.
 table Errand | request: Str {
   submit     | `{"type":"submit","book":"pamphlet","chapters":[{"name":"again","source":""}]}`
+  revise     | `{"type":"revise","book":"pamphlet","revision":1,"chapters":[{"keep":"only"}]}`
   status     | `{"type":"status","book":"pamphlet"}`
   wait       | `{"type":"wait","book":"pamphlet"}`
   list       | `{"type":"list"}`
@@ -1055,6 +1056,87 @@ test "a book that has never finished is revised as if it were new" {
     expect do_jobs()
       == ["contents at 1, map null", "text at 3", "maps at 9, find map", "contents at 1, map 11"]
     expect_finished(2, ["contents", "text", "maps"], [1, 3, 9], "map 11")
+  })
+}
+
+test "a job for a replaced source counts for nothing, though its page numbers still hold" {
+  way = each(0..4)
+  with_finished_atlas(() => {
+    expect revise(1, [keep_contents, text_from("9"), keep_maps]) == revised(2, 1)
+    old_job = next("ann")
+    expect revise(2, [keep_contents, text_from("5"), keep_maps]) == revised(3, 1)
+    new_job = next("bob")
+    expect heartbeat("ann", old_job) == stale
+    match way {
+      0 => expect report("ann", old_job, 9) == stale
+      1 => expect give_up("ann", old_job, "no font") == stale
+      2 => expect next("ann") == ""
+      else => close("ann")
+    }
+
+    wait(100ms)
+    expect status("atlas") == `{"type":"working","pass":1,"chapter":"text","revision":3}`
+    expect report("bob", new_job, 5) == received
+    expect status("atlas") == only_text_changed(3)
+  })
+}
+
+test "a revision wakes a waiting worker, and a waiting editor if it needs no job" {
+  with_finished_atlas(() => {
+    expect next("bob") == ""
+    expect revise(1, keep_all, `"first_page":11,`) == revised(2, 1)
+    expect receive("bob").contains(`"chapter":"contents","start":11,`)
+
+    expect send("reader", wait_for_atlas) == ""
+    _ = write_bytes("editor", framed(revision_of(2, keep_all, `"first_page":1,`)), 1ms)
+    expect unframed(write_bytes("reader", "", 1ms).bytes())
+      == only_text_changed(3).replace(`["text"]`, "[]")
+    expect next("cy") == ""
+  })
+}
+
+test "of editors who revise at once, only one succeeds" {
+  with_finished_atlas(() => {
+    replies = simulate(only: [], () => tasks.map_index(3, i => {
+      send("editor-{i}", revision_of(1, [keep_contents, keep_text, maps_from("{4 + i}")]))
+    }))
+
+    winner = replies.find(revised(2, 1)) else panic("nobody succeeded")
+    expect replies.count(reply => is_refusal(reply, "out_of_date")) == 2
+    _ = do_jobs()
+    expect_finished(2, ["contents", "maps"], [1, 3, 8], "map {11 + winner}")
+  })
+}
+
+test "when a revision races the last report, the worker, the editor and a wait hear one story" {
+  with_finished_atlas(() => {
+    edit_text: List<Text> = [keep_contents, text_from("5"), keep_maps]
+    expect revise(1, edit_text) == revised(2, 1)
+    job = next("bob")
+    expect send("reader", wait_for_atlas) == ""
+    (to_worker, to_editor) =
+      simulate(only: [], () => tasks.all(() => report("bob", job, 5), () => revise(2, edit_text)))
+    expect (to_worker, to_editor) == (received, revised(3, 2))
+      or (to_worker, to_editor) == (stale, revised(3, 1))
+
+    // The wait may have been answered while revision 2 was the newest. Otherwise it carries on.
+    early = receive("reader")
+    expect do_jobs() == ["text at 3"]
+    if early == "" {
+      expect receive("reader") == only_text_changed(3)
+    } else {
+      expect to_worker == received and early == only_text_changed(2)
+    }
+  })
+}
+
+test "a revised book that's removed and submitted again starts afresh" {
+  with_finished_atlas(() => {
+    first_ending = status("atlas")
+    expect revise(1, keep_all) == revised(2, 1)
+    expect send("editor", `{"type":"remove","book":"atlas"}`) == removed
+    submit_atlas()
+    expect do_jobs().size == 4 and status("atlas") == first_ending
   })
 }
 
