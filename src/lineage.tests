@@ -1,7 +1,7 @@
 import ./protocol { Revision, Submission }
 
 fn chapter(name: Name, passages: List<Name> = [], cites: List<Name> = []) -> Chapter {
-  Chapter { name, source: "", passages, cites, estimated_length: 50 }
+  Chapter { name, source: Frozen.of(""), passages, cites, estimated_length: 50 }
 }
 
 fn index(cites: List<Name>) -> Chapter { chapter("index", cites: cites) }

@@ -1172,7 +1172,7 @@ fn fit_to_print(drawn: ToyBook) -> ToyBook {
 fn submission(book: Name, toy: ToyBook) -> Request {
   chapters = List.filled_by(toy.chapters.size, at => Chapter {
     name: "chapter {at}",
-    source: "{at}",
+    source: Frozen.of("{at}"),
     passages: passages_in(at).map(name_of),
     cites: toy.cited_by(at).map(name_of),
     estimated_length: toy.chapters[at].estimate.map(pages => pages),

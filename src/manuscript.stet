@@ -1,6 +1,6 @@
 // A submitted book, checked and with its citations looked up. It never changes afterward, so a
 // revision is a new manuscript.
-import bytes
+import json
 import ./layout { Outline, Passage }
 import ./protocol { Chapter, Name, Refusal, Revision, Submission }
 
@@ -18,9 +18,9 @@ pub type Manuscript {
   pub readonly outlines: List<Outline>,
   pub readonly citation_count: Int,
 
-  // Each chapter's passages, cited or not, for a revision that keeps it. They're packed, since
-  // there may be millions.
-  all_passages: List<List<u8>>,
+  // Each chapter's passages, cited or not, for a revision that keeps it. They're packed as
+  // JSON, since there may be millions.
+  all_passages: List<Text>,
 }
   claim are_passages_distinct(@chapters)
   claim every chapter in @chapters { are_distinct(chapter.cites) }
@@ -48,7 +48,7 @@ pub fn Manuscript.new(take submission: Submission) -> Manuscript fails Refusal {
     fail bad_book("a book may have {max_citations} citations at most")
   }
 
-  all_passages = chapters.map(chapter => bytes.encode(chapter.passages))
+  all_passages = chapters.map(chapter => json.encode(chapter.passages))
   cited = Set.of(chapters.flat_map(chapter => chapter.cites))
   for edit chapter in chapters { chapter.passages.retain(passage => cited.has(passage)) }
   outlines = outline(chapters)
@@ -73,7 +73,7 @@ pub fn Manuscript.revised(self, take revision: Revision) -> Manuscript fails Ref
 }
 
 fn Manuscript.whole_chapter(self, at: Size) -> Chapter {
-  passages = bytes.try_decode<List<Name>>(@all_passages[at]) else panic("these were packed here")
+  passages = json.try_decode<List<Name>>(@all_passages[at]) else panic("these were packed here")
   Chapter { ..@chapters[at], passages }
 }
 

@@ -1,7 +1,7 @@
 import ./protocol { Entry }
 
 fn chapter(name: Name, passages: List<Name> = [], cites: List<Name> = []) -> Chapter {
-  Chapter { name, source: "", passages, cites }
+  Chapter { name, source: Frozen.of(""), passages, cites }
 }
 
 fn manuscript(chapters: List<Chapter>) -> Manuscript {
@@ -60,7 +60,7 @@ fn Manuscript.with_entries(self, entries: List<Entry>) -> Manuscript {
 test "a kept chapter has all its passages, in order, however long they have gone uncited" {
   story = Chapter {
     ..chapter("story", passages: ["a", "b", "c"]),
-    source: "s",
+    source: Frozen.of("s"),
     estimated_length: 7,
   }
 
@@ -96,12 +96,17 @@ test "a revision keeps only current chapters, and is held to the rules of a subm
 }
 
 test "a revised book's sources and names may total 16 MiB, and no more" {
-  book =
-    manuscript([Chapter { ..chapter("one", passages: ["a", "bb"]), source: "x".repeat(8 << 20) }])
+  book = manuscript([
+    Chapter { ..chapter("one", passages: ["a", "bb"]), source: Frozen.of("x".repeat(8 << 20)) },
+  ])
 
   // The names take 10 bytes, since a repeated citation counts once.
-  var two = Chapter { ..chapter("two", cites: ["a", "a"]), source: "x".repeat((8 << 20) - 10) }
+  var two = Chapter {
+    ..chapter("two", cites: ["a", "a"]),
+    source: Frozen.of("x".repeat((8 << 20) - 10)),
+  }
+
   expect book.with_entries([:keep("one"), :whole(two)]).chapters.size == 2
-  two.source.add("x")
+  two.source.edit_value(source => source.add("x"))
   expect book.with_entries([:keep("one"), :whole(two)]) fails Refusal { reason: :bad_book, .. }
 }

@@ -35,7 +35,7 @@ pub type Chapters = List<Chapter> where 1 <= it.size <= max_chapters
 
 pub data Chapter {
   name: Name,
-  source: Text,  // Only the workers give this a meaning.
+  source: Frozen<Text>,  // Only the workers give this a meaning. Revisions that keep it share it.
   passages: List<Name> = [],
   cites: List<Name> = [],
   estimated_length: Length? = none,
@@ -52,7 +52,7 @@ pub type Entry = keep(Name) | whole(Chapter)
 pub data EntryFields {
   keep: Name? = none,
   name: Name? = none,
-  source: Text? = none,
+  source: Frozen<Text>? = none,
   passages: List<Name>? = none,
   cites: List<Name>? = none,
   estimated_length: Length?? = none,

@@ -1,7 +1,10 @@
 import ./protocol { Chapter, Name, Report, Submission }
 
 fn pamphlet(name: Name) -> Frozen<Manuscript> {
-  Frozen.of(Manuscript(Submission { book: name, chapters: [Chapter { name: "only", source: "" }] }))
+  Frozen.of(Manuscript(Submission {
+    book: name,
+    chapters: [Chapter { name: "only", source: Frozen.of("") }],
+  }))
 }
 
 test "there's room for 1,000 books, and removing one makes room for another" {
@@ -28,7 +31,7 @@ test "memory is reserved for a book only until it ends" {
 test "memory is reserved for the most trouble that a book can have, and for telling of it" {
   chapters = List.filled_by(1_000, at => {
     name: Name = at.zero_pad(200)
-    Chapter { name, source: "", passages: [name], cites: [name], estimated_length: 1 }
+    Chapter { name, source: Frozen.of(""), passages: [name], cites: [name], estimated_length: 1 }
   })
 
   var state = State {}
