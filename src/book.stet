@@ -70,6 +70,11 @@ pub fn working_memory(manuscript: Manuscript) -> Int {
   64 * manuscript.citation_count + 640 * manuscript.chapters.size + refusal_size * refusals
 }
 
+// Roughly the bytes that a revision's outlines take for the pages and settings that it inherits.
+pub fn inherited_memory(manuscript: Manuscript) -> Int {
+  40 * manuscript.citation_count + 256 * manuscript.chapters.size
+}
+
 // The most that any one of a book's jobs, or its status, has to reserve.
 pub fn largest_reply_memory(manuscript: Manuscript) -> Int {
   largest_job = manuscript.chapters.map(order_memory).max() else 0
@@ -81,8 +86,9 @@ fn order_memory(chapter: Chapter) -> Int {
   reply_memory(chapter.cites, chapter.source) + reply_memory(chapter.passages)
 }
 
+// A chapter's name may be there twice, since it may be in `changed`.
 fn final_pages_memory(manuscript: Manuscript) -> Int {
-  manuscript.chapters.sum(chapter => reply_memory(chapter.passages))
+  manuscript.chapters.sum(chapter => reply_memory(chapter.passages) + 8 * (chapter.name.size + 32))
 }
 
 // A reply is held as values, as JSON and as a frame, and each name has a page beside it.
@@ -95,10 +101,25 @@ fn reply_memory(names: [Name], text: Str = "") -> Int {
 // All that a book's next revision is made from.
 pub data Draft { manuscript: Frozen<Manuscript>, lineage: Frozen<Lineage> }
 
-pub fn Book.draft(self, take request: Revision) -> Draft fails Refusal {
-  if request.revision != @lineage.revision {
+pub fn Book.check_is_at(self, revision: Int) fails Refusal {
+  if revision != @lineage.revision {
     fail Refusal { reason: :out_of_date, detail: "the book is at revision {@lineage.revision}" }
   }
+}
+
+// Roughly the most bytes that it takes to make the draft. A new base has the final pages by name.
+pub fn Book.draft_memory(self, request: Revision) -> Int {
+  base = if @pagination.verdict is some(:finished) {
+    final_pages_memory(@manuscript.value) / 2
+  } else {
+    0
+  }
+
+  base + @manuscript.memory_to_revise(request.chapters)
+}
+
+pub fn Book.draft(self, take request: Revision) -> Draft fails Refusal {
+  require request.revision == @lineage.revision
 
   lineage = if @pagination.verdict is some(:finished) {
     @lineage.rebased(@manuscript.value, @pagination.layout).next(request.chapters)

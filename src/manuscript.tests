@@ -1,5 +1,3 @@
-import ./protocol { Entry }
-
 fn chapter(name: Name, passages: List<Name> = [], cites: List<Name> = []) -> Chapter {
   Chapter { name, source: Frozen.of(""), passages, cites }
 }

@@ -140,6 +140,11 @@ pub fn State.memory_to_reserve(self) -> Int {
   names.sum(name => working_memory(@books.at(name).manuscript.value))
 }
 
+// How much of that is for this book.
+pub fn State.memory_reserved_for(self, name: Str) -> Int {
+  if @is_in_progress(name) { working_memory(@books.at(name).manuscript.value) } else { 0 }
+}
+
 // The most memory that a reply about any of the books may need.
 pub fn State.largest_reply_memory(self) -> Int {
   @books.keys().map(name => @books.at(name).largest_reply_memory).max() else 0

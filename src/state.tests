@@ -1,4 +1,4 @@
-import ./protocol { Chapter, Name, Report, Submission }
+import ./protocol { Chapter, Name, Report, Revision, Submission }
 
 fn pamphlet(name: Name) -> Frozen<Manuscript> {
   Frozen.of(Manuscript(Submission {
@@ -16,16 +16,28 @@ test "there's room for 1,000 books, and removing one makes room for another" {
   expect state.books_with_jobs() == 1_000
 }
 
+test "a book can be revised when there's no room for another" {
+  var state = State {}, tx = Tx.for_test()
+  for i in 0..1_000 { state.submit(pamphlet("book {i}")) }
+  reserved = state.memory_to_reserve()
+  draft =
+    state.book("book 0").draft(Revision { book: "book 0", revision: 1, chapters: [:keep("only")] })
+  state.revise(edit tx, draft)
+  expect state.book("book 0").lineage.revision == 2 and state.books_with_jobs() == 1_000
+  expect state.memory_to_reserve() == reserved
+}
+
 test "memory is reserved for a book only until it ends" {
   var state = State {}, tx = Tx.for_test()
   state.submit(pamphlet("one"))
   for_one = state.memory_to_reserve()
   state.submit(pamphlet("two"))
   expect for_one > 0 and state.memory_to_reserve() == 2 * for_one
+  expect state.memory_reserved_for("one") == for_one
 
   assignment = state.hand_out() else panic("there's no job")
   expect state.report(edit tx, assignment, :typeset(1, []))
-  expect state.memory_to_reserve() == for_one
+  expect state.memory_to_reserve() == for_one and state.memory_reserved_for("one") == 0
 }
 
 test "memory is reserved for the most trouble that a book can have, and for telling of it" {

@@ -11,7 +11,8 @@ pub data Chapter { name: Text, source: Text, passages: List<Text>, cites: List<T
 pub data Book { book: Text, chapters: List<Chapter> }
 pub data Report { job: Int, length: Int, passages: Map<Text, Int> }
 pub data GiveUp { job: Int, reason: Text }
-pub type Request = submit(Book) | next | report(Report) | give_up(GiveUp)
+pub data Revision { book: Text, revision: Int, first_page: Int, chapters: List<json.RawJson> }
+pub type Request = submit(Book) | revise(Revision) | next | report(Report) | give_up(GiveUp)
 pub Request is Json { tag = :member("type") }
 
 pub data Job is Json {
@@ -21,6 +22,16 @@ pub data Job is Json {
   references: Map<Text, Int?>,
   passages: List<Text>,
 }
+
+data Keep is Json { keep: Text }
+Chapter is Json
+
+// These two are the entries of a revision.
+pub fn Chapter.kept(self) -> json.RawJson {
+  json.decode<json.RawJson>(json.encode(Keep { keep: @name }))
+}
+
+pub fn Chapter.whole(self) -> json.RawJson { json.decode<json.RawJson>(json.encode(self)) }
 
 pub fn call(edit connection: listener.Connection, request: Str) -> json.Doc {
   send(edit connection, request)

@@ -3,7 +3,9 @@ import exec
 import json
 import net
 import server/listener
-import ./client { Book, Chapter, GiveUp, Job, Report, Request, call, max_request_size, with_server }
+import ./client {
+  Book, Chapter, GiveUp, Job, Report, Request, Revision, call, max_request_size, with_server,
+}
 
 // ## The books
 
@@ -34,6 +36,11 @@ fn large_books() -> List<Chapters> {
 fn dense_book() -> Chapters {
   names = most_passages(5)
   [chapter("dense", passages: names, cites: names)]
+}
+
+// This one takes little memory to hold, but much to check.
+fn uncited_book() -> Chapters {
+  [chapter("uncited", passages: List.filled_by(1_000_000, i => "{i}"))]
 }
 
 // ## The editor and the worker
@@ -86,6 +93,56 @@ fn check_finishes_all(port: net.Port, first: Chapters, filler: Chapters) {
   for book in 0..count { finish(edit connection, "{book}") }
 }
 
+// Every revision moves the first page, so that each chapter has to be set again.
+fn revise(edit editor: listener.Connection, revision: Int, entries: List<json.RawJson>) -> Text {
+  request = Revision { book: "0", revision, first_page: revision + 1, chapters: entries }
+  reply = call(edit editor, json.encode(Request.revise(request)))
+  reply.at("reason").opt_text() else reply.at("type").text()
+}
+
+// As the server fills up, a revision is either finished, or refused with nothing changed.
+fn check_revises_until_full(port: net.Port, chapters: Chapters) {
+  socket = net.connect("127.0.0.1", port)
+  var connection = listener.wrap_outgoing(socket.id(), 60s)
+  if not submit(edit connection, "0", chapters) { panic("an empty server refused a book") }
+  finish(edit connection, "0")
+
+  var revision = 1, count = 1, has_room = true
+  while has_room {
+    for entries in [chapters.map(part => part.kept()), chapters.map(part => part.whole())] {
+      match revise(edit connection, revision, entries) {
+        "revised" => revision += 1
+        "full" => {}
+        else => panic("a sound revision was refused")
+      }
+
+      finish(edit connection, "0")
+      told = status(edit connection, "0")
+      if told.at("chapters").item(0).at("start").int() != revision {
+        panic("the wrong revision is held")
+      }
+    }
+
+    for _ in 0..24 {
+      has_room = submit(edit connection, "{count}", [chapter("thin", source_size: 1_000_000)])
+      if not has_room { break }
+      finish(edit connection, "{count}")
+      count += 1
+    }
+  }
+
+  if revision == 1 { panic("an empty server refused a revision") }
+  entries = chapters.map(part => part.whole())
+  if revise(edit connection, revision, entries) != "full" {
+    panic("a full server took a large revision")
+  }
+
+  if revise(edit connection, revision + 1, entries) != "out_of_date" { panic("`full` came first") }
+  if revise(edit connection, revision, [chapter("absent").kept()]) != "bad_book" {
+    panic("`full` came first")
+  }
+}
+
 // A reason may fill a whole request, and none of the part that's cut out stays in memory.
 fn check_takes_longest_reasons(port: net.Port) {
   socket = net.connect("127.0.0.1", port)
@@ -106,7 +163,9 @@ fn check_takes_longest_reasons(port: net.Port) {
 fn main() {
   start = exec.Start { settings: [exec.EnvVar { name: "STET_MEMORY", value: "256M" }] }
   with_server(start, check_takes_longest_reasons)
+  with_server(start, port => check_revises_until_full(port, uncited_book()))
   for large in large_books() {
+    with_server(start, port => check_revises_until_full(port, large))
     for filler in [large, dense_book()] {
       with_server(start, port => check_finishes_all(port, large, filler))
     }

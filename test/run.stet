@@ -1,16 +1,18 @@
-// Runs the largest book, and a very slow one, through the built server.
+// Runs the largest book, two revisions of it and a very slow book through the built server.
 import exec
 import json { Json }
 import net
 import tasks
 import server/listener
-import ./client { Book, Chapter, Job, Report, Request, call, max_request_size, with_server }
+import ./client {
+  Book, Chapter, Job, Report, Request, Revision, call, max_request_size, with_server,
+}
 
 const chapter_count = 1_000
 const passages_per_chapter = 100
 
 data ChapterPages { start: Int, length: Int, passages: Map<Text, Int> }
-data Finished is Json { passes: Int, chapters: List<ChapterPages> }
+data Finished is Json { passes: Int, changed: List<Text>?, chapters: List<ChapterPages> }
 
 // ## The workers
 
@@ -85,17 +87,21 @@ fn paginate(port: net.Port, book: Book) -> Finished {
   var editor = listener.wrap_outgoing(socket.id(), 60s)
   reply = call(edit editor, json.encode(Request.submit(book)))
   if reply.at("type").text() != "submitted" { panic("the book was refused") }
+  wait_for(edit editor, book.book)
+}
+
+fn wait_for(edit editor: listener.Connection, book: Str) -> Finished {
   for _ in 0..10 {
-    status = call(edit editor, `{"type":"wait","book":"` + book.book + `"}`)
+    status = call(edit editor, `{"type":"wait","book":"` + book + `"}`)
     if status.at("type").text() == "finished" { return status.root().decode<Finished>() }
   }
 
-  panic("{book.book} didn't finish")
+  panic("{book} didn't finish")
 }
 
 // Typesets the book once more with its final page numbers, which mustn't change anything.
-fn check_agrees(book: Book, finished: Finished) {
-  var pages = Map<Text, Int>(), start = 1
+fn check_agrees(book: Book, finished: Finished, first_page: Int = 1) {
+  var pages = Map<Text, Int>(), start = first_page
   for chapter in finished.chapters {
     for name, page in chapter.passages { pages[name] = page }
   }
@@ -115,9 +121,34 @@ fn check_agrees(book: Book, finished: Finished) {
   }
 }
 
+fn revise(port: net.Port, revision: Revision) -> Finished {
+  socket = net.connect("127.0.0.1", port)
+  var editor = listener.wrap_outgoing(socket.id(), 60s)
+  reply = call(edit editor, json.encode(Request.revise(revision)))
+  if reply.at("type").text() != "revised" { panic("the revision was refused") }
+  wait_for(edit editor, revision.book)
+}
+
+fn check_revisions(port: net.Port, book: Book) {
+  var chapters = book.chapters.map(chapter => chapter.kept())
+  chapters[500] = book.chapters[500].whole()
+  typo = revise(port, Revision { book: book.book, revision: 1, first_page: 1, chapters })
+  check_agrees(book, typo)
+  if typo.passes != 1 or typo.changed != ["chapter 500"] { panic("a typo changed too much") }
+
+  backward = Book { ..book, chapters: book.chapters.reversed() }
+  chapters.reverse()
+  moved = revise(port, Revision { book: book.book, revision: 2, first_page: 900_000, chapters })
+  check_agrees(backward, moved, first_page: 900_000)
+  if moved.changed != backward.chapters.map(chapter => chapter.name) {
+    panic("a change was missed")
+  }
+}
+
 fn edit_books(port: net.Port) {
   book = largest_book()
   check_agrees(book, paginate(port, book))
+  check_revisions(port, book)
 
   slow = paginate(port, slow_book())
   if slow.passes != 5_001 or slow.chapters[1].start != 5_001 { panic("the slow book ended early") }
