@@ -1,3 +1,5 @@
+import random { Rng }
+import ./editions { Edition, Order, chapter_for, draw_entries, typeset }
 import ./protocol { Chapter, Name, Report, Revision, Submission }
 
 fn pamphlet(name: Name) -> Frozen<Manuscript> {
@@ -67,4 +69,87 @@ test "memory is reserved for the most trouble that a book can have, and for tell
   refusals = told.trouble.sum(trouble => trouble.refusal?.size else 0)
   expect state.memory_to_reserve() >= 512 * 1_000 + refusals
   expect 3 * book.status().to_frame().size <= book.status_memory() <= state.largest_reply_memory()
+}
+
+// ## Revisions, against a model
+
+// Workers who hold up to `size` jobs between them, and keep them when the book is revised.
+type Crew { size: Int, held: List<Assignment> = [], orders: List<Order> = [] }
+
+fn Crew.do_a_job(edit self, edit state: State, edit rng: Rng) {
+  while @held.size < @size and state.hand_out() is some(assignment) { @held.push(assignment) }
+  assignment = @held.remove(rng.below(@held.size))
+  job = assignment.job
+  if rng.below(10) == 0 { return state.give_back("b", job.chapter, job.id) }
+
+  :job(sent) = assignment.to_reply() else panic("that isn't a job")
+  order = Order {
+    chapter: sent.chapter,
+    start: sent.start,
+    references: sent.references,
+    passages: sent.passages,
+  }
+
+  outcome: Outcome = match typeset(sent.source, order) {
+    some(shape) => assignment.outcome_of(Report {
+      job: sent.job,
+      length: shape.length,
+      passages: Map.of(sent.passages, name => (Text(name), sent.start + shape.offsets[name])),
+    })
+    none => :failed("no")
+  }
+
+  var tx = Tx.for_test()
+  if state.report(edit tx, assignment, outcome) { @orders.push(order) }
+}
+
+// Sets a finished book from scratch with its final page numbers, which mustn't change anything.
+fn expect_right_in_print(edition: Edition, told: protocol.Finished) {
+  var start = edition.first_page
+  for at, chapter in edition.chapters {
+    var references = Map<Text, Int?>()
+    for name in chapter.cites {
+      references[name] = told.chapters.filter_map(pages => pages.passages.get(name))[0]
+    }
+
+    order = Order { chapter: chapter.name, start, references, passages: chapter.passages }
+    shape = typeset(chapter.source, order) else panic("a worker would give up")
+    expect told.chapters[at].start == start and told.chapters[at].length == shape.length
+    expect told.chapters[at].passages.all((name, page) => page == start + shape.offsets[name])
+    start += shape.length
+  }
+}
+
+test "however far each revision gets, the next settles as the plain model says" (seed: u64) {
+  var rng = random.new(seed), state = State {}, tx = Tx.for_test()
+  var crew = Crew { size: 1 + rng.below(3) }
+  chapters = draw_entries(edit rng, []).map(entry => chapter_for(entry, []))
+  var edition = Edition { first_page: 1, chapters }
+  state.submit(Frozen.of(Manuscript(Submission { book: "b", chapters })))
+  for _ in 0..10 {
+    crew.orders = []
+    var jobs_left = if rng.below(3) == 0 { rng.below(6) } else { 1_000_000 }
+    while state.is_in_progress("b") and jobs_left > 0 {
+      crew.do_a_job(edit state, edit rng)
+      jobs_left -= 1
+    }
+
+    status = state.book("b").status()
+    if status is not :working(_) {
+      ending = edition.ending()
+      expect status == ending.status
+      if crew.size == 1 { expect crew.orders == ending.jobs }
+    }
+
+    if status is :finished(told) { expect_right_in_print(edition, told) }
+
+    entries = draw_entries(edit rng, edition.chapters)
+    first_page: protocol.FirstPage? = if rng.below(6) == 0 { 1 + rng.below(3) } else { none }
+    request = Revision { book: "b", revision: edition.revision, first_page, chapters: entries }
+    draft = state.book("b").draft(request)
+    state.revise(edit tx, draft)
+    edition = edition.revised(entries, first_page, status is :finished(_))
+    expect draft.lineage.base == edition.base
+    expect not crew.held.any(assignment => state.wants(assignment))
+  }
 }
