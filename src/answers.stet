@@ -14,6 +14,8 @@ pub spec fn was_reported(answers: [Answer], chapter: Int, setting: Setting) -> B
 
 // What workers said of the first `count` chapters in earlier revisions.
 pub spec fn inherited_answers(outlines: [Outline], count: Int) -> [Answer] {
+  decreases max(count, 0)
+
   last = Size.of(count - 1) else return []
   earlier = inherited_answers(outlines, last)
   setting = outlines.get(last)?.inherited else return earlier

@@ -23,7 +23,7 @@ pub type Book {
   pub readonly troubles: Table<Size, Trouble> = Table(),
 }
   claim @pagination.layout.first_page == @manuscript.first_page
-    and @pagination.layout.outlines.value == @lineage.outlines(@manuscript.value)
+    and @lineage.are_outlines_for(@manuscript.value, @pagination.layout.outlines.value)
   claim @pagination.is_attended()
   claim every method {
     identical(@manuscript, old @manuscript) and identical(@lineage, old @lineage)

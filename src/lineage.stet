@@ -44,12 +44,16 @@ pub fn Lineage.next(self, entries: [Entry]) -> Lineage {
 
 // What this revision's pagination starts from.
 pub fn Lineage.outlines(self, manuscript: Manuscript) -> List<Outline> {
+  claim @are_outlines_for(manuscript, result)
+
   List.filled_by(manuscript.chapters.size, at => {
     @outline(manuscript.chapters[at], manuscript.outlines[at])
   })
 }
 
 fn Lineage.outline(self, chapter: Chapter, submitted: Outline) -> Outline {
+  claim result.citations == submitted.citations and @is_outline_for(chapter, submitted, result)
+
   printed = @printed.get(chapter.name) else return submitted
   Outline {
     citations: submitted.citations,
@@ -63,6 +67,9 @@ fn Printed.offset_of(self, passage: Name) -> Int? { try @pages.get(passage) - @b
 
 // Returns none if a passage has come to be cited, since only a worker can say where it is.
 fn Printed.setting_for(self, chapter: Chapter) -> Frozen<Setting>? {
+  claim (result is not none) == every name in chapter.passages { @pages.has(name) }
+  claim if result is some(setting) { @is_set_as(chapter, setting.value) }
+
   var pages = List<Int>()
   for name in chapter.passages { pages.push(try @pages.get(name)) }
   Frozen.of(Setting { basis: @basis, length: @length, pages })
@@ -79,4 +86,43 @@ pub fn Lineage.changed(self, manuscript: Manuscript, layout: Layout) -> List<Nam
   }
 
   names
+}
+
+// ## What the claims mean
+
+pub spec fn Lineage.are_outlines_for(self, manuscript: Manuscript, outlines: [Outline]) -> Bool {
+  outlines.size == manuscript.chapters.size and every at, outline in outlines {
+    outline.citations == manuscript.outlines[at].citations
+      and @is_outline_for(manuscript.chapters[at], manuscript.outlines[at], outline)
+  }
+}
+
+spec fn Lineage.is_outline_for(
+  self,
+  chapter: Chapter,
+  submitted: Outline,
+  outline: Outline,
+) -> Bool {
+  opaque
+  printed = @printed.get(chapter.name) else return outline == submitted
+  outline.estimated_length == printed.length
+    and outline.estimated_offsets.size == chapter.passages.size
+    and every at, name in chapter.passages {
+      match printed.pages.get(name) {
+        some(page) =>
+          outline.estimated_offsets[at] is some(offset) and offset == page - printed.basis.start
+        none => outline.estimated_offsets[at] is none
+      }
+    }
+    and (outline.inherited is not none)
+      == (@unedited.has(chapter.name)
+        and every name in chapter.passages { printed.pages.has(name) })
+    and (outline.inherited is not some(setting) or printed.is_set_as(chapter, setting.value))
+}
+
+spec fn Printed.is_set_as(self, chapter: Chapter, setting: Setting) -> Bool {
+  setting.basis == @basis
+    and setting.length == @length
+    and setting.pages.size == chapter.passages.size
+    and every at, name in chapter.passages { @pages.get(name) == setting.pages[at] }
 }

@@ -120,8 +120,8 @@ pub fn State.revise(edit self, edit tx: Tx, draft: Draft) {
 
   name = draft.manuscript.name
   @books.put(name, Book(draft.manuscript, draft.lineage))
-  if not @is_in_progress(name) { tx.wake_all(end_of(name)) }
   update_queue(edit @with_jobs, @books, name)
+  if not @is_in_progress(name) { tx.wake_all(end_of(name)) }
 }
 
 pub fn State.book(self, name: Str) -> read Book fails Refusal {
