@@ -7,7 +7,7 @@ import ./lineage { Lineage }
 import ./manuscript { Manuscript, by_name, is_by_name }
 import ./pagination { Job, JobId, Outcome, Pagination }
 import ./protocol {
-  Chapter, ChapterPages, ChapterTrouble, JobOrder, Name, Refusal, Reply, Report, Revision,
+  Chapter, ChapterPages, ChapterTrouble, Entry, JobOrder, Name, Refusal, Reply, Report, Revision,
 }
 
 // What has gone wrong with a chapter's wanted jobs since a result for it was last received.
@@ -24,6 +24,9 @@ pub type Book {
 }
   claim @pagination.layout.first_page == @manuscript.first_page
     and @lineage.are_outlines_for(@manuscript.value, @pagination.layout.outlines.value)
+
+  // **Rule 9.** Only an unedited chapter inherits a setting, and its source is still the base's.
+  claim @lineage.fits(@manuscript.value)
   claim @pagination.is_attended()
   claim every method {
     identical(@manuscript, old @manuscript) and identical(@lineage, old @lineage)
@@ -40,6 +43,7 @@ pub type Book {
   }
 
 pub fn Book.new(take manuscript: Frozen<Manuscript>, take lineage: Frozen<Lineage>) -> Book {
+  proved require lineage.fits(manuscript.value)
   claim every chapter: Size { not result.troubles.has(chapter) }
 
   Book {
@@ -99,7 +103,11 @@ fn reply_memory(names: [Name], text: Str = "") -> Int {
 // ## For editors
 
 // All that a book's next revision is made from.
-pub data Draft { manuscript: Frozen<Manuscript>, lineage: Frozen<Lineage> }
+pub type Draft {
+  pub readonly manuscript: Frozen<Manuscript>,
+  pub readonly lineage: Frozen<Lineage>,
+}
+  claim @lineage.fits(@manuscript.value)
 
 pub fn Book.check_is_at(self, revision: Int) fails Refusal {
   if revision != @lineage.revision {
@@ -120,6 +128,10 @@ pub fn Book.draft_memory(self, request: Revision) -> Int {
 
 pub fn Book.draft(self, take request: Revision) -> Draft fails Refusal {
   require request.revision == @lineage.revision
+  claim if succeeds {
+    result.manuscript.is_revision_of(@manuscript.value, old request)
+      and @is_followed_by(result.lineage.value, (old request).chapters)
+  }
 
   lineage = if @pagination.verdict is some(:finished) {
     @lineage.rebased(@manuscript.value, @pagination.layout).next(request.chapters)
@@ -137,6 +149,17 @@ pub fn Book.status(self) -> Reply {
   claim if result is :finished(_) { @pagination.layout.is_right_in_print() }
   claim if result is :finished(told) { @are_final_pages(told.chapters) } by {
     if result is :finished(told) { pages_are_final(self, told.chapters) }
+  }
+
+  // **Rule 11.**
+  claim if result is :finished(told) {
+    match told.changed {
+      none => @lineage.revision <= 1
+      some(names) => @lineage.revision > 1
+        and @lineage.are_changed(
+          names, @manuscript.value, @pagination.layout, @manuscript.chapters.size,
+        )
+    }
   }
 
   claim @is_told_by(result)
@@ -387,6 +410,23 @@ spec fn Book.is_told_by(self, reply: Reply) -> Bool {
     some(:failed(at, reason)) =>
       reply is :failed(told) and names.get(at) == told.chapter and told.reason == reason
   }
+}
+
+// The next revision's base is this one if it has finished, and otherwise this one's base. A chapter
+// is unedited if that base has it, and every revision since has kept it.
+spec fn Book.is_followed_by(self, next: Lineage, entries: [Entry]) -> Bool {
+  next.revision == @lineage.revision + 1
+    and if @pagination.verdict is some(:finished) {
+      next.base == @lineage.revision
+        and next.has_as_base(@manuscript.value, @pagination.layout)
+        and every name: Name {
+          next.is_unedited(name) == (next.has_in_base(name) and entries.has(:keep(name)))
+        }
+    } else {
+      next.has_same_base(@lineage.value) and every name: Name {
+        next.is_unedited(name) == (@lineage.is_unedited(name) and entries.has(:keep(name)))
+      }
+    }
 }
 
 spec fn Book.lost(self, chapter: Size) -> Int { @troubles.get(chapter)?.lost else 0 }

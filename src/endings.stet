@@ -2,10 +2,12 @@
 part proofs/endings
 
 import ./answers { Answer, are_consistent, is_all_reported }
+import ./book { Book }
 import ./history { Cycle, changes, changing }
 import ./layout { Basis, Layout }
 import ./pagination { Pagination }
 import ./passes { are_passes, are_same_book, is_basis_at_turn, is_pass_so_far }
+import ./protocol { Revision }
 import ./shapes { break_sha256, have_same_shapes, shape_at }
 
 // **Rule 4.** A book that's called flipping wasn't just slow. If one plain typesetter were to go
@@ -56,6 +58,29 @@ pub proof fn book_gets_no_further(ended: Pagination, other: Pagination) {
     if ended.verdict is some(:failed(_, _)) { fails_at_same_turn(ended, other) }
     if ended.verdict is some(:flipping(_)) { flips_in_same_pass(ended, other) }
   }
+}
+
+// **Rule 10.** However far a revision got without finishing, a request makes the same draft of it.
+pub proof fn progress_is_forgotten(a: Book, b: Book, request: Revision) {
+  require identical(a.manuscript, b.manuscript), identical(a.lineage, b.lineage)
+  require a.pagination.verdict is not some(:finished), b.pagination.verdict is not some(:finished)
+  require request.revision == a.lineage.revision
+  claim if a.draft(request) returns for_a and b.draft(request) returns for_b {
+    identical(for_a, for_b)
+  }
+}
+
+// **Rule 10.** And two books that are made from the same draft end the same way.
+pub proof fn revision_ends_the_same_way(a: Book, b: Book) {
+  require identical(a.manuscript, b.manuscript), identical(a.lineage, b.lineage)
+  require are_consistent(a.pagination.answers, b.pagination.answers)
+  require a.pagination.verdict is not none, b.pagination.verdict is not none
+  require not has_broken_sha256(a.pagination), not has_broken_sha256(b.pagination)
+  claim a.pagination.verdict == b.pagination.verdict
+    and a.pagination.pass == b.pagination.pass
+    and a.pagination.layout.settings == b.pagination.layout.settings
+
+  book_ends_the_same_way(a.pagination, b.pagination)
 }
 
 spec fn has_broken_sha256(book: Pagination) -> Bool {

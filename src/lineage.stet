@@ -1,11 +1,11 @@
 // What a revision takes over from those before it. Its *base* is the latest revision that finished.
 // Of the revisions since then, only which chapters they kept is remembered.
 import ./layout { Basis, Layout, Length, Outline, Setting }
-import ./manuscript { Manuscript, by_name }
+import ./manuscript { Manuscript, by_name, have_same_text, is_by_name }
 import ./protocol { Chapter, Entry, Name }
 
 // A chapter of the base. `pages` has only the passages that the base cites.
-data Printed { basis: Basis, length: Length, pages: Map<Text, Int> }
+data Printed { chapter: ProofOnly<Chapter>, basis: Basis, length: Length, pages: Map<Text, Int> }
 
 pub type Lineage {
   pub readonly revision: Int,
@@ -16,16 +16,34 @@ pub type Lineage {
 
 // That of a book that has just been submitted.
 pub fn Lineage.new() -> Lineage {
+  claim result.revision == 1 and result.base is none
+  claim every name: Name {
+    not result.has_in_base(name) and not result.is_unedited(name)
+  }
+
   Lineage { revision: 1, base: none, printed: Frozen.of(Map()), unedited: Set() }
 }
 
 // Makes this revision the base of those to come. It has to have finished, with this layout.
 pub fn Lineage.rebased(self, manuscript: Manuscript, layout: Layout) -> Lineage {
+  claim result.revision == @revision and result.base == @revision
+  claim result.has_as_base(manuscript, layout) and result.fits(manuscript)
+  claim every name: Name { result.is_unedited(name) == result.has_in_base(name) }
+
   var printed = Map<Name, Printed>(), unedited = Set<Name>()
   for at, chapter in manuscript.chapters {
+    invariant are_printed(printed, manuscript.chapters[..at], layout)
+    invariant every name: Name { unedited.has(name) == printed.has(name) }
+
     setting = layout.final_setting(at)
     pages = by_name(chapter.passages, setting.pages)
-    printed[chapter.name] = Printed { basis: setting.basis, length: setting.length, pages }
+    printed[chapter.name] = Printed {
+      chapter: proof_only(chapter),
+      basis: setting.basis,
+      length: setting.length,
+      pages,
+    }
+
     unedited.add(chapter.name)
   }
 
@@ -34,6 +52,11 @@ pub fn Lineage.rebased(self, manuscript: Manuscript, layout: Layout) -> Lineage 
 
 // That of the next revision, which has these chapters.
 pub fn Lineage.next(self, entries: [Entry]) -> Lineage {
+  claim result.revision == @revision + 1 and result.has_same_base(self)
+  claim every name: Name {
+    result.is_unedited(name) == (@is_unedited(name) and entries.has(:keep(name)))
+  }
+
   var unedited = Set<Name>()
   for entry in entries {
     if entry is :keep(name) and @unedited.has(name) { unedited.add(name) }
@@ -77,8 +100,12 @@ fn Printed.setting_for(self, chapter: Chapter) -> Frozen<Setting>? {
 
 // The chapters to proofread again, once this revision has finished with this layout.
 pub fn Lineage.changed(self, manuscript: Manuscript, layout: Layout) -> List<Name> {
+  claim @are_changed(result, manuscript, layout, manuscript.chapters.size)
+
   var names = List<Name>()
   for at, chapter in manuscript.chapters {
+    invariant @are_changed(names, manuscript, layout, at)
+
     is_as_in_base = @unedited.has(chapter.name)
       and @printed.get(chapter.name) is some(printed)
       and printed.basis == layout.final_setting(at).basis
@@ -89,6 +116,64 @@ pub fn Lineage.changed(self, manuscript: Manuscript, layout: Layout) -> List<Nam
 }
 
 // ## What the claims mean
+
+pub spec fn Lineage.is_unedited(self, name: Name) -> Bool { @unedited.has(name) }
+
+pub spec fn Lineage.has_in_base(self, name: Name) -> Bool { @printed.has(name) }
+
+pub spec fn Lineage.has_same_base(self, other: Lineage) -> Bool {
+  @base == other.base and identical(@printed, other.printed)
+}
+
+// Whether the base has just these chapters, as they're set in this layout.
+pub spec fn Lineage.has_as_base(self, manuscript: Manuscript, layout: Layout) -> Bool {
+  are_printed(@printed.value, manuscript.chapters, layout)
+}
+
+spec fn are_printed(printed: Map<Name, Printed>, chapters: [Chapter], layout: Layout) -> Bool {
+  every name, _ in printed {
+    any chapter in chapters { chapter.name == name }
+  }
+    and every at, chapter in chapters {
+      printed.get(chapter.name) is some(entry)
+        and layout.settings.get(at) is some(some(setting))
+        and have_same_text(entry.chapter, chapter)
+        and entry.basis == setting.basis
+        and entry.length == setting.length
+        and is_by_name(entry.pages, chapter.passages, setting.pages)
+    }
+}
+
+// Whether each unedited chapter has the source and the citations that the base set it from.
+pub spec fn Lineage.fits(self, manuscript: Manuscript) -> Bool {
+  every chapter in manuscript.chapters {
+    not @unedited.has(chapter.name)
+      or (@printed.get(chapter.name) is some(printed) and have_same_text(printed.chapter, chapter))
+  }
+}
+
+// Whether these are the names of just those of the first `count` chapters that have changed, in
+// order.
+pub spec fn Lineage.are_changed(
+  self,
+  names: [Name],
+  manuscript: Manuscript,
+  layout: Layout,
+  count: Int,
+) -> Bool {
+  changed = range_list(0, count).filter(at => @has_changed(at, manuscript, layout))
+  names.size == changed.size
+    and every index, name in names { manuscript.chapters.get(changed[index])?.name == name }
+}
+
+spec fn Lineage.has_changed(self, at: Int, manuscript: Manuscript, layout: Layout) -> Bool {
+  chapter = manuscript.chapters.get(at) else return false
+  printed = @printed.get(chapter.name) else return true
+  some(some(setting)) = layout.settings.get(at) else return true
+  not @is_unedited(chapter.name)
+    or setting.basis.start != printed.basis.start
+    or setting.basis.references != printed.basis.references
+}
 
 pub spec fn Lineage.are_outlines_for(self, manuscript: Manuscript, outlines: [Outline]) -> Bool {
   outlines.size == manuscript.chapters.size and every at, outline in outlines {

@@ -23,7 +23,7 @@ pub type Manuscript {
   all_passages: List<Text>,
   memory_to_keep: List<Int>,  // Each chapter's `memory_to_check`, with all those passages.
 }
-  claim are_passages_distinct(@chapters)
+  claim are_chapters_distinct(@chapters) and are_passages_distinct(@chapters)
   claim every chapter in @chapters { are_distinct(chapter.cites) }
   claim are_looked_up(@chapters, @outlines)
 
@@ -58,12 +58,22 @@ pub fn Manuscript.new(take submission: Submission) -> Manuscript fails Refusal {
 }
 
 pub fn Manuscript.revised(self, take revision: Revision) -> Manuscript fails Refusal {
+  claim if succeeds { result.is_revision_of(self, old revision) }
+
   // A chapter can only be kept once, so a small request can't have a large one copied many times.
   var unkept = Map<Name, Size>()
   for at, chapter in @chapters { unkept[chapter.name] = at }
 
   var chapters = List<Chapter>()
-  for entry in take revision.chapters {
+  for at, entry in take revision.chapters {
+    invariant every name, position in unkept { @chapters.get(position)?.name == name }
+    invariant chapters.size == at and every done in 0..at {
+      match (old revision).chapters[done] {
+        :whole(given) => chapters[done] == given
+        :keep(name) => chapters[done].name == name and @has_text_of(chapters[done])
+      }
+    }
+
     chapters.push(match take entry {
       :whole(chapter) => chapter
       :keep(name) => @whole_chapter(unkept.swap_remove(name) else fail @cant_keep(name))
@@ -114,10 +124,14 @@ fn size_of(chapter: Chapter) -> Int {
 }
 
 fn check_names(chapters: [Chapter]) fails Refusal {
-  claim if succeeds { are_passages_distinct(chapters) }
+  claim if succeeds {
+    are_chapters_distinct(chapters) and are_passages_distinct(chapters)
+  }
 
   var chapter_names = Set<Name>(), passage_names = Set<Name>()
   for at, chapter in chapters {
+    invariant are_chapters_distinct(chapters[..at])
+    invariant every earlier in chapters[..at] { chapter_names.has(earlier.name) }
     invariant every earlier in 0..at {
       every name in chapters[earlier].passages { passage_names.has(name) }
     }
@@ -185,6 +199,12 @@ pub spec fn is_by_name<T: Copy + Owned>(map: Map<Text, T>, names: [Name], values
     }
 }
 
+spec fn are_chapters_distinct(chapters: [Chapter]) -> Bool {
+  every later in 0..chapters.size {
+    every earlier in 0..later { chapters[earlier].name != chapters[later].name }
+  }
+}
+
 spec fn are_passages_distinct(chapters: [Chapter]) -> Bool {
   every at, chapter in chapters {
     are_distinct(chapter.passages) and every earlier in 0..at {
@@ -209,7 +229,30 @@ spec fn is_named(chapters: [Chapter], passage: Passage, name: Name) -> Bool {
 spec fn is_tidied(chapter: Chapter, submitted: Chapter) -> Bool {
   chapter.name == submitted.name
     and chapter.source == submitted.source
+    and (not are_distinct(submitted.cites) or chapter.cites == submitted.cites)
     and every name in submitted.cites { chapter.cites.has(name) }
     and every name in chapter.cites { submitted.cites.has(name) }
     and every name in chapter.passages { submitted.passages.has(name) }
+}
+
+// It's the book that the editor asked for, and a kept chapter has the source that it had.
+pub spec fn Manuscript.is_revision_of(self, before: Manuscript, revision: Revision) -> Bool {
+  @name == before.name
+    and @first_page == (revision.first_page else before.first_page)
+    and @chapters.size == revision.chapters.size
+    and every at, chapter in @chapters {
+      match revision.chapters[at] {
+        :whole(given) => is_tidied(chapter, given)
+        :keep(name) => chapter.name == name and before.has_text_of(chapter)
+      }
+    }
+}
+
+spec fn Manuscript.has_text_of(self, chapter: Chapter) -> Bool {
+  any own in @chapters { have_same_text(own, chapter) }
+}
+
+// Whether these differ only in which of their passages are cited, if at all.
+pub spec fn have_same_text(a: Chapter, b: Chapter) -> Bool {
+  a.name == b.name and a.source == b.source and a.cites == b.cites
 }

@@ -118,6 +118,14 @@ pub fn State.revise(edit self, edit tx: Tx, draft: Draft) {
   require @books.get(draft.manuscript.name) is some(book)
     and book.lineage.revision == draft.lineage.revision - 1
 
+  // **Rules 7 and 9.** Nothing of the last revision is left but what the draft has. No job is
+  // wanted, so no result for a replaced source can be taken.
+  claim @books.get(draft.manuscript.name) is some(book)
+    and identical(book.manuscript, draft.manuscript)
+    and identical(book.lineage, draft.lineage)
+    and every chapter: Size { not book.troubles.has(chapter) }
+    and every id: JobId { not book.pagination.awaits(id) }
+
   name = draft.manuscript.name
   @books.put(name, Book(draft.manuscript, draft.lineage))
   update_queue(edit @with_jobs, @books, name)
