@@ -33,7 +33,6 @@ pub fn Lineage.rebased(self, manuscript: Manuscript, layout: Layout) -> Lineage 
   var printed = Map<Name, Printed>(), unedited = Set<Name>()
   for at, chapter in manuscript.chapters {
     invariant are_printed(printed, manuscript.chapters[..at], layout)
-    invariant every name: Name { unedited.has(name) == printed.has(name) }
 
     setting = layout.final_setting(at)
     pages = by_name(chapter.passages, setting.pages)

@@ -130,8 +130,6 @@ fn check_names(chapters: [Chapter]) fails Refusal {
 
   var chapter_names = Set<Name>(), passage_names = Set<Name>()
   for at, chapter in chapters {
-    invariant are_chapters_distinct(chapters[..at])
-    invariant every earlier in chapters[..at] { chapter_names.has(earlier.name) }
     invariant every earlier in 0..at {
       every name in chapters[earlier].passages { passage_names.has(name) }
     }

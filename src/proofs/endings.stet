@@ -226,6 +226,7 @@ proof fn same_verdict(a: Pagination, b: Pagination) {
   require not has_broken_sha256(a), not has_broken_sha256(b)
   claim a.verdict == b.verdict
 
+  // If one of them has settled, so has the other.
   same_in_print(a.layout, b.layout)
   if a.verdict is some(:failed(_, one)) and b.verdict is some(:failed(_, other)) {
     same_shapes_same_pages(a.layout, b.layout)
