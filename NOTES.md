@@ -36,6 +36,7 @@
 - A `revise` with no chapters or over 1,000 is a `bad_message`, as such a `submit` is. Any whole
   number but the current `revision` is `out_of_date`.
 - A `revise` without `first_page` keeps the latest revision's, whether or not that one finished.
+- A `revise` that there's no memory even to check is `full`, though it may also be a bad book.
 - The base has pages only for the passages that it cites, whatever an earlier revision knew.
 - Books take turns at the workers, and waiting workers are served in the order that they asked.
 - Any request renews a worker's lease, which runs from the reply.

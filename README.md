@@ -2,7 +2,7 @@
 
 A TCP coordinator that hands a book's chapters to typesetting workers until its page references
 settle. It discards stale results, gives a vanished worker's chapter to another, and stops a book
-whose layout cycles.
+whose layout cycles. When a book is revised, it sends out only the chapters that need it.
 
     stet build
     tmp/main --listen 127.0.0.1:7700 --lease 60s
@@ -31,12 +31,13 @@ during the cycle. One that's only pushed about by others isn't named.
 
 There's no limit on passes, tries or time. A chapter is offered again however many workers it loses,
 and a worker that sends heartbeats is taken to be working. So a book that no worker can finish stays
-`working`, and goes on taking workers from other books, until the editor removes it. Its `trouble`
-shows the jobs that were lost or refused.
+`working`, and goes on taking workers from other books, until the editor removes or revises it. Its
+`trouble` shows the jobs that were lost or refused.
 
 In the first pass, a chapter isn't handed out until each earlier one has a length or an
-`estimated_length`, and the earlier ones that it cites have been set. So without estimates, that
-pass takes one chapter at a time. Later passes, and different books, run side by side.
+`estimated_length`, and the passages that it cites in earlier ones have pages. So without estimates,
+a new book's first pass takes one chapter at a time. Later passes, and different books, run side by
+side.
 
 ## Messages
 Each message is a JSON object, sent after its size in bytes as a 4-byte big-endian number. Each
@@ -79,6 +80,49 @@ or null. A job that was already stale counts for nothing. The entry stays when t
 numbers move, and goes when a `report` or a `give_up` for it is answered `received`. Trouble doesn't
 end a `wait`.
 
+### Revising a book
+    {"type":"revise","book":"novel","revision":1,"chapters":[
+      {"keep":"preface"},{"name":"story","source":"It poured.","passages":["storm"]}]}
+
+`chapters` is the whole new book, in order. An entry is a chapter as in `submit`, or `keep` alone,
+which carries a current chapter over with all its passages, cited or not. Chapters that are left out
+are dropped. `first_page` is optional, and otherwise stays. A book can be revised whatever its
+status, and a refusal changes nothing.
+
+A submitted book is revision 1, and each accepted `revise` adds one. The request's `revision` has to
+be the current one, so that editors can't overwrite each other unawares. The reply is
+
+    {"type":"revised","revision":2,"base":1}
+
+The *base* is the book's latest revision that finished, or null. A chapter is *unedited* if the base
+has it and every revision since has kept it. One that's given whole is edited even if it looks the
+same, since its source may be a file's name.
+
+All of the book's jobs go stale, its trouble is cleared, and whatever unfinished revisions worked
+out is forgotten. With no base, the book is set as if newly submitted. Otherwise it starts from the
+base, matching chapters by name:
+- Until it's set, a chapter that the base has, edited or not, has its length from there, whatever
+  its estimate. Its passages lie as far into it as they did there.
+- Any other chapter has its estimate, or 0.
+- A cited passage for which the base has no page in that same chapter is null until its chapter is
+  set.
+
+Passes are counted from 1 again, and only their ends count toward a cycle. An edited chapter has to
+be set, and so does one that holds such a null passage. Any other goes to a worker only when its
+start or references differ from those that it was last set with.
+
+**A revision can end differently from the same book submitted afresh,** since it starts from other
+page numbers. It may settle on another layout, or one of the two may flip or fail while the other
+finishes.
+
+From revision 2, all four statuses have `revision`. A `wait` that's under way carries on, and answers
+for the newest revision. `finished` also has `changed`, the chapters to proofread again:
+
+    {"type":"finished","passes":1,"revision":2,"changed":["story"],"chapters":[…]}
+
+It names, in chapter order, each chapter that's edited, or whose final start or references differ
+from the base's. Having been set again isn't enough. With no base, it names them all.
+
 ### Workers
 `{"type":"next"}` waits for a job, and is answered by `{"type":"no_job"}` after 30 s without one.
 
@@ -87,8 +131,8 @@ end a `wait`.
     {"type":"job","job":2,"book":"novel","chapter":"story","start":3,
       "references":{},"passages":["storm"],"source":"It rained."}
 
-A reference is null until its chapter has been set, so print a placeholder. `passages` lists those
-to report.
+A reference is null until its passage has a page, so print a placeholder. `passages` lists those to
+report.
 
 **Every worker has to give the same result for the same job,** and the server doesn't check. Workers
 with different fonts or versions can get a sound book called flipping.
@@ -112,23 +156,29 @@ A refusal looks like `{"type":"refused","reason":"no_such_book","detail":"no boo
 | Reason | When |
 |-|-|
 | `bad_message` | It isn't a request, has an unknown field, or has a value out of range. The connection is closed |
-| `bad_book` | Two chapters or two passages share a name, a citation leads nowhere, or there are too many |
+| `bad_book` | Two chapters or two passages share a name, a citation leads nowhere, or there are too many. In a revision, also if `keep` names no current chapter, or the sources and names total over 16 MiB |
 | `book_exists`, `no_such_book` | The book's name is taken, or isn't known |
+| `out_of_date` | A `revise` doesn't give the book's current revision |
 | `not_your_job` | This connection doesn't have that job |
 | `bad_report` | A passage's page is missing or outside the chapter. The worker still has the job |
-| `full` | The server has no room for another book or client |
+| `full` | The server has no room for another book, revision or client |
+
+A `revise` gets the first that applies of `bad_message`, `no_such_book`, `out_of_date`, `bad_book`
+and `full`.
 
 A request may take 16 MiB, and a name 200 bytes. A book may have 1,000 chapters and 100,000
 citations, and start on any page from 1 to 1,000,000. A chapter may have 100,000 pages. The server
 holds up to 1,000 books.
 
-A book is only taken if there's memory to finish it and those already held. The limit is the
-container's or the machine's, unless you set one, as in `STET_MEMORY=2G`. It takes about 70 MB for
-the server to accept any book, and 256 MB is enough for the largest.
+A book or a revision is only taken if there's memory to finish it and those already held. The limit
+is the container's or the machine's, unless you set one, as in `STET_MEMORY=2G`. It takes about
+70 MB for the server to accept any book, and 256 MB is enough for the largest, unless it has over a
+million passages. A revision needs room beside the one that it replaces, though they share the
+sources of kept chapters. So a book whose 16 MiB are nearly all names may need 384 MB to be revised.
 
 Two things are outside the memory that's set aside. One is the history of a book's passes, which
-takes about 60 bytes a pass until the book is removed. The other is `give_up` reasons, which take up
-to 10,000 bytes for each chapter that's given up on ahead of its turn.
+takes about 60 bytes a pass until the book is removed or revised. The other is `give_up` reasons,
+which take up to 10,000 bytes for each chapter that's given up on ahead of its turn.
 
 ## What's proved, and what's tested
 These are proved for every book, whatever the workers report and in whatever order. The numbers are
@@ -147,28 +197,42 @@ those of the rules in NOTES.md.
 5. Until a book ends, the chapter whose turn it is is on offer or handed out. A book never waits for
    a job that has already been reported. If a job that it's waiting for is given back, that chapter
    goes back on offer. A book is in the queue for workers exactly when it has a job on offer.
-6. If a book is paginated twice and ends both times, it has the same verdict and pages, after the
-   same number of passes.
-7. A book starts with no trouble. A wanted job that's given back adds one to its chapter's `lost`,
-   and is then stale. A wanted job's refusal replaces its chapter's `refusal`, and a result that's
-   taken clears its chapter's entry. Nothing else changes a book's trouble. A `working` reply has
-   exactly those entries, in chapter order.
+6. If a book is paginated twice from the same base, or none, and ends both times, it has the same
+   verdict and pages, after the same number of passes.
+7. A book starts with no trouble, and so does each revision. A wanted job that's given back adds one
+   to its chapter's `lost`, and is then stale. A wanted job's refusal replaces its chapter's
+   `refusal`, and a result that's taken clears its chapter's entry. Nothing else changes a book's
+   trouble. A `working` reply has exactly those entries, in chapter order.
 8. A lost job or a refused report leaves the book's verdict, pass, turn and layout as they were. And
    6 holds however many of them there are.
+9. 2 holds for a revision, where a chapter may be as a worker set it for the base. Only an unedited
+   chapter can be, and it has the same source and citations as it had there. No job that was handed
+   out before a revision is wanted after it.
+10. If a revision hasn't finished, a request makes the same next revision of it however far it got,
+    and 6 holds for that one.
+11. A revision's base is the latest that finished, and a chapter is unedited exactly when that has
+    it and every revision since has kept it. From revision 2, `changed` has just the chapters that
+    are edited, or whose start or references differ from the base's, in order.
 
 It's also proved that a `give_up` reason of up to 10,000 bytes is kept whole, and that none is kept
 at more than that.
 
 Where those proofs stop:
 - That a flipping book would never settle, and all of 6, take workers to give the same result for
-  the same job. The server doesn't check that.
+  the same job, and an unedited chapter to come out as it did in the base if its page numbers are
+  the same. The server doesn't check that, and can't tell if a file that a kept source names has
+  changed.
 - Layouts are compared by SHA-256. Different layouts are proved to be hashed as different bytes, but
   6, and what's said of a book that's called flipping, take those bytes to have different hashes.
 - They're about requests and replies as values, and not their JSON. They don't rule out a panic,
   which would end one connection, and they don't say that a book ever ends.
 
 These are only tested:
-- Frames and JSON, passing each request to the right code and book, and which books are accepted.
+- Frames and JSON, passing each request to the right code and book, and which books and revisions are
+  accepted.
+- That a kept chapter has all its passages, that no chapter is sent out needlessly, and the
+  `revision` and `base` in replies. Generated runs of revisions, some of them cut short, are compared
+  with a plain model, job by job if there's one worker.
 - Where a long `give_up` reason is cut.
 - That every lost job and every `bad_report` reaches its book. The `trouble` that an editor is sent
   is compared with the workers' own tally, after each move of a generated run.
@@ -178,19 +242,19 @@ These are only tested:
 - That books do end, and that the parts work together. Both one book's pagination and the whole
   server are compared with a plain one-typesetter model. Its books are generated, with several
   passages in a chapter and any first page, and the workers race, vanish and give up.
-- The largest book, and one that takes 5,001 passes, on the built server with workers that keep
-  vanishing.
+- The largest book, two revisions of it and a book that takes 5,001 passes, on the built server with
+  workers that keep vanishing.
 - That a server which is filled until it has no memory for another book can finish those it took,
-  and take a reason that fills a request. That one with no room for another client still serves
-  those it has.
+  and take a reason that fills a request. That as it fills, each revision is finished or refused.
+  That one with no room for another client still serves those it has.
 
 ## The code
 src/layout.stet has the page numbers, pagination.stet the passes and jobs, and history.stet the
 cycles, which it finds by the fingerprints in shapes.stet. manuscript.stet and book.stet translate
-names, book.stet also keeps the trouble, and state.stet holds the books. protocol.stet has the
-messages, which talk.stet reads and passes to editors.stet and workers.stet. line.stet keeps the
-workers who are waiting.
+names, lineage.stet has what a revision takes from its base, book.stet also keeps the trouble, and
+state.stet holds the books. protocol.stet has the messages, which talk.stet reads and passes to
+editors.stet and workers.stet. line.stet keeps the workers who are waiting.
 
 Three modules are only for proofs. answers.stet says what workers have reported, passes.stet says
-what a pass is, and endings.stet derives rules 4 and 6. The longer lemmas are in src/proofs/, and
-the tests' model is toys.tests.
+what a pass is, and endings.stet derives rules 4, 6 and 10. The longer lemmas are in src/proofs/,
+and the tests' models are toys.tests and, for revisions, editions.tests.
