@@ -197,8 +197,8 @@ those of the rules in NOTES.md.
 5. Until a book ends, the chapter whose turn it is is on offer or handed out. A book never waits for
    a job that has already been reported. If a job that it's waiting for is given back, that chapter
    goes back on offer. A book is in the queue for workers exactly when it has a job on offer.
-6. If a book is paginated twice from the same base, or none, and ends both times, it has the same
-   verdict and pages, after the same number of passes.
+6. If a book is paginated twice, with the same base and edits if it has any, and ends both times, it
+   has the same verdict and pages, after the same number of passes.
 7. A book starts with no trouble, and so does each revision. A wanted job that's given back adds one
    to its chapter's `lost`, and is then stale. A wanted job's refusal replaces its chapter's
    `refusal`, and a result that's taken clears its chapter's entry. Nothing else changes a book's

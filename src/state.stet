@@ -6,7 +6,7 @@ import ./book { Assignment, Book, Draft, working_memory }
 import ./lineage { Lineage }
 import ./manuscript { Manuscript }
 import ./pagination { JobId, Outcome }
-import ./protocol { Refusal }
+import ./protocol { Name, Refusal }
 
 const max_books = 1_000
 const book_ended = tasks.Notify.new()
@@ -97,7 +97,11 @@ fn pop_queue(edit with_jobs: KeyQueue<Text>) -> Text? {
 pub fn State.submit(edit self, manuscript: Frozen<Manuscript>) fails Refusal {
   claim succeeds == (not (old @books).has(manuscript.name) and (old @books).size() < max_books)
   claim if succeeds {
-    @books.get(manuscript.name) is some(book) and identical(book.manuscript, manuscript)
+    @books.get(manuscript.name) is some(book)
+      and identical(book.manuscript, manuscript)
+      and book.lineage.revision == 1
+      and book.lineage.base is none
+      and every chapter: Name { not book.lineage.is_unedited(chapter) }
   }
 
   name = manuscript.name

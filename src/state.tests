@@ -1,6 +1,6 @@
 import random { Rng }
 import ./editions { Edition, Order, chapter_for, draw_entries, typeset }
-import ./protocol { Chapter, Name, Report, Revision, Submission }
+import ./protocol { Chapter, Report, Revision, Submission }
 
 fn pamphlet(name: Name) -> Frozen<Manuscript> {
   Frozen.of(Manuscript(Submission {
