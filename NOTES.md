@@ -1,9 +1,10 @@
 # Notes
 
 ## Open questions
-- Which names count toward a revised book's 16 MiB? For now it's those of its chapters, of all their
-  passages, cited or not, and of their citations. A repeated citation counts once, and the book's
-  own name doesn't count.
+- What should become of a chapter that fills more pages than it has reserved? The ticket gives it
+  just those pages "whatever length its worker reports", but then it would run into the next
+  chapter, against rule 2. For now its report is `received` and the passes go on, since it may yet
+  shrink (rule 4). If the book settles with such a chapter, it's `failed`, and the first is named.
 
 ## Rules that must always hold
 1. A result that was based on an outdated starting page or outdated references never enters the
@@ -22,9 +23,13 @@
 10. How far an unfinished revision got never affects how a later one ends.
 11. `changed` names exactly the edited chapters, and those whose start or references differ from the
     base's.
+12. In a finished book, a chapter with a reservation has exactly that `length`.
+13. Its `blank` is exactly the pages left unfilled when it was set with its final start and
+    references.
 
 ## Other rules
-- A book that keeps growing never cycles. It fails once a chapter is reported at over 100,000 pages.
+- A book that keeps growing never cycles. It fails once a chapter is reported at over 100,000 pages,
+  even one with a reservation.
 - A chapter may have no pages, but then no cited passage can be in it.
 - A chapter may cite itself, and a repeated citation counts once.
 - A passage that nobody cites is left out of jobs and of the finished book. A page that's reported
@@ -35,6 +40,8 @@
   begins at revision 1.
 - A `revise` with no chapters or over 1,000 is a `bad_message`, as such a `submit` is. Any whole
   number but the current `revision` is `out_of_date`.
+- A revised book's 16 MiB count the names of its chapters, of all their passages, cited or not, and
+  of their citations. A repeated citation counts once, and the book's own name doesn't count.
 - A `revise` without `first_page` keeps the latest revision's, whether or not that one finished.
 - A `revise` that there's no memory even to check is `full`, though it may also be a bad book.
 - The base has pages only for the passages that it cites, whatever an earlier revision knew.
