@@ -1,9 +1,7 @@
 // The layouts that a book's passes have ended with, which show when it's going round in circles.
 import shared_state { Table, Visitor }
-import ./layout { Layout, Setting }
-import ./shapes {
-  break_sha256, fingerprint, fingerprint_of, have_same_shapes, shape, shape_at, shape_of,
-}
+import ./layout { Layout }
+import ./shapes { break_sha256, fingerprint, fingerprint_of, have_same_shapes, shape, shape_at }
 
 // The passes repeat every `period`, and these chapters change along the way.
 pub data Cycle { period: Int, chapters: List<Size> }
@@ -36,12 +34,12 @@ pub fn History.visit_tables(edit self, edit visitor: Visitor) {
   @pass_of_layout.visit(edit visitor)
 }
 
-// Call this when a chapter's new setting has replaced `before`, which turned `was` into `now`.
+// Call this when a chapter's new setting has turned `was` into `now`. Its shape was `before`.
 pub fn History.record_turn(
   edit self,
   pass: Int,
   chapter: Size,
-  before: Frozen<Setting>?,
+  before: [Int],
   was: ProofOnly<Layout>,
   now: Layout,
 ) {
@@ -51,11 +49,11 @@ pub fn History.record_turn(
   }
 
   // A chapter has just one turn in a pass.
-  proved require shape_at(@layouts[pass - 1], chapter) == shape_of(before)
-    and shape_at(was, chapter) == shape_of(before)
+  proved require shape_at(@layouts[pass - 1], chapter) == before
+    and shape_at(was, chapter) == before
   claim @layouts == old @layouts and @leads_to(now)
 
-  if before.map(shape) != now.settings[chapter].map(shape) { @last_changed[chapter] = pass }
+  if before != shape(now, chapter) { @last_changed[chapter] = pass }
 }
 
 // Call this when a pass ends without settling. The shapes that one pass ends with decide all of the

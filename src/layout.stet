@@ -4,6 +4,7 @@
 pub const max_length = 100_000
 
 pub type Length = Int where 0 <= it <= max_length
+pub type ReservedPages = Int where 1 <= it <= max_length
 
 // A cited passage: its chapter, and its position among that chapter's cited passages.
 pub data Passage { chapter: Size, index: Size }
@@ -12,6 +13,9 @@ pub data Passage { chapter: Size, index: Size }
 pub data Outline {
   citations: List<Passage> = [],
   estimated_length: Length? = none,
+
+  // The chapter takes this many pages of the book, however many of them it fills.
+  reserved_pages: ReservedPages? = none,
 
   // How far into the chapter each cited passage is taken to lie until it's set, if that's known.
   estimated_offsets: List<Int?> = [],
@@ -24,14 +28,15 @@ pub data Outline {
 // it cites, or none for one that has no page yet.
 pub data Basis { start: Int, references: List<Int?> }
 
-// A chapter as a worker typeset it. `pages` has the page that each of its cited passages landed on.
+// A chapter as a worker typeset it. `length` counts the pages that it filled, whatever is reserved.
+// `pages` has the page that each of its cited passages landed on.
 pub data Setting { basis: Basis, length: Length, pages: List<Int> }
 
 pub type Layout {
   pub readonly first_page: Int,
   pub readonly outlines: Frozen<List<Outline>>,
   pub readonly settings: List<Frozen<Setting>?>,
-  pub readonly lengths: List<Length>,  // An estimate, or 0, stands in until a chapter is set.
+  pub readonly lengths: List<Length>,  // The pages that each chapter takes of the book.
   pub readonly starts: List<Int>,
 }
   claim @settings.size == @outlines.size
@@ -39,7 +44,10 @@ pub type Layout {
     and @starts.size == @outlines.size
   claim every chapter in 0..@settings.size {
     @lengths[chapter]
-      == (@settings[chapter]?.length else @outlines[chapter].estimated_length else 0)
+      == (@outlines[chapter].reserved_pages
+        else @settings[chapter]?.length
+        else @outlines[chapter].estimated_length
+        else 0)
   }
   claim are_starts(@starts, @first_page, @lengths)
 
@@ -63,9 +71,13 @@ fn starts_of(first_page: Int, lengths: [Length]) -> List<Int> {
   starts
 }
 
+// With no reservation, an estimate or 0 stands in until the chapter is set.
+fn Outline.pages_taken(self, setting: Frozen<Setting>?) -> Length {
+  @reserved_pages else setting?.length else @estimated_length else 0
+}
+
 pub fn Layout.new(first_page: Int, take outlines: List<Outline>) -> Layout {
-  lengths: List<Length> =
-    outlines.map(outline => outline.inherited?.length else outline.estimated_length else 0)
+  lengths: List<Length> = outlines.map(outline => outline.pages_taken(outline.inherited))
   Layout {
     first_page,
     settings: outlines.map(outline => outline.inherited),
@@ -78,7 +90,10 @@ pub fn Layout.new(first_page: Int, take outlines: List<Outline>) -> Layout {
 pub fn Layout.chapter_count(self) -> Size { @outlines.size }
 
 pub fn Layout.has_length_or_estimate(self, chapter: Size) -> Bool {
-  @settings[chapter] is not none or @outlines[chapter].estimated_length is not none
+  outline = @outlines[chapter]
+  @settings[chapter] is not none
+    or outline.reserved_pages is not none
+    or outline.estimated_length is not none
 }
 
 pub fn Layout.cites_earlier_unplaced_passage(self, chapter: Size) -> Bool {
@@ -123,8 +138,9 @@ pub fn Layout.enter(edit self, chapter: Size, take setting: Frozen<Setting>) -> 
   }
 
   if setting.basis != @basis(chapter) { return false }
-  if setting.length != @lengths[chapter] {
-    @lengths[chapter] = setting.length
+  length = @outlines[chapter].pages_taken(setting)
+  if length != @lengths[chapter] {
+    @lengths[chapter] = length
     @starts = starts_of(@first_page, @lengths)
   }
 
@@ -185,7 +201,8 @@ spec fn Layout.follows_on(self, chapter: Int) -> Bool {
   some(some(setting)) = @settings.get(chapter) else return false
   if chapter == 0 { return setting.basis.start == @first_page }
   some(some(previous)) = @settings.get(chapter - 1) else return false
-  setting.basis.start == previous.basis.start + previous.length
+  setting.basis.start
+    == previous.basis.start + (@outlines.get(chapter - 1)?.reserved_pages else previous.length)
 }
 
 spec fn Layout.cites_rightly(self, chapter: Int) -> Bool {

@@ -22,6 +22,13 @@ test "an estimate stands in for a length until the chapter is set" {
   expect layout.starts == [7, 7]
 }
 
+test "a reservation holds from the outset, whatever is estimated or filled" {
+  var layout = Layout(7, [Outline { estimated_length: 20, reserved_pages: 4 }, Outline {}])
+  expect layout.starts == [7, 11]
+  expect layout.offer(0, Basis { start: 7, references: [] }, each(0, 3, 4, 5))
+  expect layout.starts == [7, 11]
+}
+
 test "an estimated offset stands in for a passage's page until its chapter is set" {
   citations = [Passage { chapter: 1, index: 0 }, Passage { chapter: 1, index: 1 }]
   var layout = Layout(1, [

@@ -9,6 +9,7 @@ import ./answers { Answer, inherited_answers, is_all_reported, was_given_up, was
 import ./history { Cycle, History, is_cycle, is_new }
 import ./layout { Basis, Layout, Length, Outline, Setting }
 import ./passes { are_passes, are_same_book, is_pass_so_far }
+import ./shapes { shape }
 
 pub type JobId = distinct Int
 
@@ -267,7 +268,7 @@ fn Pagination.take_turn(edit self) -> Bool {
   spec was = @layout
   if not @layout.agrees(@turn) {
     :held(setting) = @slots[@turn] else return false
-    before = @layout.settings[@turn]
+    before = shape(@layout, @turn)
     if not @layout.enter(@turn, setting) { return false }
     @history.record_turn(@pass, @turn, before, proof_only(was), @layout)
   }

@@ -44,6 +44,15 @@ test "with right estimates, chapters are set side by side and only once" {
   expect book.verdict == :finished
 }
 
+test "a chapter needn't wait for an earlier one that has a reservation" {
+  var book = Pagination(1, [Outline { reserved_pages: 4 }, Outline {}])
+  first = book.take_job(1)
+  second = book.take_job(2)
+  expect second.basis.start == 5
+  expect book.report_set(first, 2, []) and book.report_set(second, 5, [])
+  expect book.verdict == :finished and book.pass == 1
+}
+
 test "a result for an outdated start is dropped, whether it comes before or after the shift" {
   var book = Pagination(1, [estimated(10), Outline {}])
   first = book.take_job(1)
@@ -175,6 +184,32 @@ test "a chapter that flips is named, and those that it only pushes around aren't
   })
 
   expect book.verdict == :flipping(Cycle { period: 2, chapters: [1] }) and book.pass == 3
+}
+
+test "how much of a reservation is filled neither lengthens a cycle nor gets a chapter named" {
+  var book = Pagination(1, [cites(1), Outline {}, Outline { ..cites(1), reserved_pages: 9 }])
+  book.run((chapter, basis) => match chapter {
+    0 => (if basis.references == [3] { 3 } else { 2 }, [])
+    1 => (1, [0])
+    else => (if basis.references == [3] { 1 } else { 2 }, [])
+  })
+
+  expect book.verdict == :flipping(Cycle { period: 2, chapters: [0] }) and book.pass == 3
+
+  // Here the third pass ends as the first did, but for what the first chapter fills.
+  book = Pagination(1, [Outline { ..cites(1), reserved_pages: 9 }, cites(1)])
+  book.run((chapter, basis) => match chapter {
+    0 => (if basis.references == [none] { 1 } else { 2 }, [])
+    else => (2, [if basis.references == [10] { 1 } else { 0 }])
+  })
+
+  expect book.verdict == :flipping(Cycle { period: 2, chapters: [1] }) and book.pass == 3
+}
+
+test "a chapter with a reservation is named if a cited passage flips within it" {
+  var book = Pagination(1, [Outline { ..cites(0), reserved_pages: 9 }])
+  book.run((_, basis) => (2, [if basis.references == [1] { 1 } else { 0 }]))
+  expect book.verdict == :flipping(Cycle { period: 2, chapters: [0] })
 }
 
 test "a passage that flips between pages is a cycle, even if no length changes" {

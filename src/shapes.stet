@@ -1,18 +1,16 @@
-// A chapter's *shape* is its length, and how far into it each cited passage is. A shift doesn't
-// change those. Two layouts of a book are the same if all their shapes are.
+// A chapter's *shape* is the pages that it takes, and how far into it each cited passage is. A
+// shift doesn't change those, and nor does how much of a reservation is filled. Two layouts of a
+// book are the same if all their shapes are.
 part proofs/shapes
 
 import sha256
-import ./layout { Layout, Setting }
+import ./layout { Layout }
 
 // A chapter that hasn't been set has an empty shape.
-pub spec fn shape_of(entry: Frozen<Setting>?) -> [Int] {
-  setting = entry else return []
-  [Int(setting.length)] + setting.pages.map(page => page - setting.basis.start)
-}
-
 pub spec fn shape_at(layout: Layout, chapter: Int) -> [Int] {
-  shape_of(layout.settings.get(chapter) else none)
+  some(some(setting)) = layout.settings.get(chapter) else return []
+  length = layout.outlines.get(chapter)?.reserved_pages else setting.length
+  [Int(length)] + setting.pages.map(page => page - setting.basis.start)
 }
 
 pub spec fn have_same_shapes(a: Layout, b: Layout) -> Bool {
@@ -20,10 +18,11 @@ pub spec fn have_same_shapes(a: Layout, b: Layout) -> Bool {
     and every chapter in 0..a.settings.size { shape_at(a, chapter) == shape_at(b, chapter) }
 }
 
-pub fn shape(setting: Frozen<Setting>) -> List<Int> {
-  claim result == shape_of(setting)
+pub fn shape(layout: Layout, chapter: Size) -> List<Int> {
+  claim result == shape_at(layout, chapter)
 
-  var numbers: List<Int> = [setting.length]
+  setting = layout.settings[chapter] else return []
+  var numbers: List<Int> = [layout.lengths[chapter]]
   for page in setting.pages { numbers.push(page - setting.basis.start) }
   numbers
 }
@@ -34,10 +33,10 @@ pub fn fingerprint(layout: Layout) -> [u8; 32] {
   claim fingerprint_of(layout) == result
 
   var bytes = List<u8>()
-  for chapter, entry in layout.settings {
+  for chapter in 0..layout.chapter_count() {
     invariant encoded(layout, chapter) == bytes
 
-    numbers = shape(entry else panic("a pass sets every chapter"))
+    numbers = shape(layout, chapter)
     spec before = bytes
     for at, number in numbers {
       invariant words(numbers, at) is some(done) and bytes == before + done
