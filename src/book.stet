@@ -189,7 +189,14 @@ pub fn Book.status(self) -> Reply {
     })
     some(:failed(at, reason)) =>
       :failed(protocol.Failed { chapter: chapters[at].name, reason, revision })
+    some(:overrun(at)) =>
+      :failed(protocol.Failed { chapter: chapters[at].name, reason: @overrun_reason(at), revision })
   }
+}
+
+fn Book.overrun_reason(self, chapter: Size) -> Text {
+  filled = @pagination.layout.final_setting(chapter).length
+  "the chapter fills {filled} pages, but has {@pagination.layout.lengths[chapter]} reserved"
 }
 
 // Roughly the bytes that it takes to build and send the status.
@@ -197,7 +204,7 @@ pub fn Book.status_memory(self) -> Int {
   match @pagination.verdict {
     none => trouble_reply_memory * @troubles.size()
     some(:finished) => final_pages_memory(@manuscript.value)
-    some(:flipping(_) | :failed(_, _)) => 0
+    some(:flipping(_) | :failed(_, _) | :overrun(_)) => 0
   }
 }
 
@@ -409,6 +416,7 @@ spec fn Book.is_told_by(self, reply: Reply) -> Bool {
       and every at, name in told.chapters { names.get(cycle.chapters[at]) == name }
     some(:failed(at, reason)) =>
       reply is :failed(told) and names.get(at) == told.chapter and told.reason == reason
+    some(:overrun(at)) => reply is :failed(told) and names.get(at) == told.chapter
   }
 }
 

@@ -16,14 +16,14 @@ pub proof fn flipping_book_never_settles(book: Pagination, layouts: [Layout], an
   require book.verdict is some(:flipping(_)), not has_broken_sha256(book)
   require are_passes(layouts, answers), are_same_book(book.layout, layouts[0])
   require are_consistent(book.answers, answers)
-  claim every pass in 1..layouts.size { not layouts[pass].is_right_in_print() }
+  claim every pass in 1..layouts.size { not layouts[pass].adds_up() }
 
   if book.verdict is some(:flipping(cycle)) {
     seen = book.history.layouts + [book.layout]
     earlier = book.pass - cycle.period
 
     // Each of the typesetter's passes repeats one of the book's, and none of those settled it.
-    prove every pass in 1..layouts.size { not layouts[pass].is_right_in_print() } by {
+    prove every pass in 1..layouts.size { not layouts[pass].adds_up() } by {
       passes_go_round(seen, book.answers, earlier, layouts, answers, pass)
       same_in_print(seen[place_in_cycle(pass, earlier, book.pass)], layouts[pass])
     }

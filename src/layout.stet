@@ -156,8 +156,8 @@ pub fn Layout.agrees(self, chapter: Size) -> Bool {
 }
 
 pub fn Layout.is_settled(self) -> Bool {
-  // **Rule 2.** A book has settled exactly when it would be right in print.
-  claim result == @is_right_in_print()
+  // **Rule 2.** A book has settled exactly when its page numbers add up.
+  claim result == @adds_up()
 
   proof printed_starts_are_current(self, @settings.size)
   for chapter in 0..@chapter_count() {
@@ -165,6 +165,20 @@ pub fn Layout.is_settled(self) -> Bool {
   }
 
   true
+}
+
+// The first chapter that fills more pages than it has reserved.
+pub fn Layout.first_overrun(self) -> Size? {
+  claim match result {
+    some(chapter) => @is_first_overrun(chapter)
+    none => every chapter in 0..@settings.size { not @overruns(chapter) }
+  }
+
+  for chapter, entry in @settings {
+    if entry is some(setting) and setting.length > @lengths[chapter] { return chapter }
+  }
+
+  none
 }
 
 pub fn Layout.final_setting(self, chapter: Size) -> Frozen<Setting> {
@@ -194,6 +208,21 @@ pub spec fn Layout.current_page(self, passage: Passage) -> Int? {
 // This is what a reader would check, with only the typeset chapters in hand: no page number is
 // skipped or used twice, and each reference leads to the page that its passage is printed on.
 pub spec fn Layout.is_right_in_print(self) -> Bool {
+  @adds_up() and every chapter in 0..@settings.size { not @overruns(chapter) }
+}
+
+pub spec fn Layout.is_first_overrun(self, chapter: Int) -> Bool {
+  @overruns(chapter) and every earlier in 0..chapter { not @overruns(earlier) }
+}
+
+spec fn Layout.overruns(self, chapter: Int) -> Bool {
+  @settings.get(chapter) is some(some(setting))
+    and @outlines.get(chapter)?.reserved_pages is some(reserved)
+    and setting.length > reserved
+}
+
+// Whether the page numbers are right, supposing that each chapter fits what it has reserved.
+pub spec fn Layout.adds_up(self) -> Bool {
   every chapter in 0..@settings.size { @follows_on(chapter) and @cites_rightly(chapter) }
 }
 
@@ -220,7 +249,7 @@ spec fn Layout.cites_rightly(self, chapter: Int) -> Bool {
 // If the chapters follow on in print, each of the first `count` was set at its current start.
 proof fn printed_starts_are_current(layout: Layout, count: Int) {
   require 0 <= count <= layout.settings.size
-  claim if layout.is_right_in_print() {
+  claim if layout.adds_up() {
     every chapter in 0..count {
       layout.settings[chapter] is some(setting) and setting.basis.start == layout.starts[chapter]
     }

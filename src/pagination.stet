@@ -21,7 +21,11 @@ type Slot =
   | held(Frozen<Setting>)
   | failed(Frozen<Basis>, Text)
 
-pub type Verdict = finished | flipping(Cycle) | failed(chapter: Size, reason: Text)
+pub type Verdict =
+  | finished
+  | flipping(Cycle)
+  | failed(chapter: Size, reason: Text)
+  | overrun(chapter: Size)  // The book settled, but this chapter doesn't fit its reservation.
 
 pub type Pagination {
   pub readonly layout: Layout,
@@ -59,8 +63,13 @@ pub type Pagination {
   // **Rule 2.** A book is never called finished unless it would be right in print.
   claim if @verdict is some(:finished) { @turn == @slots.size and @layout.is_right_in_print() }
 
+  // **Rule 4.** An overrun only stops a book that has settled, so it's one that would have lasted.
+  claim if @verdict is some(:overrun(chapter)) {
+    @turn == @slots.size and @layout.adds_up() and @layout.is_first_overrun(chapter)
+  }
+
   // **Rule 4.** It never goes on after a pass that has settled it.
-  claim every pass in 1..@history.layouts.size { not @history.layouts[pass].is_right_in_print() }
+  claim every pass in 1..@history.layouts.size { not @history.layouts[pass].adds_up() }
 
   // **Rule 3.** A book never goes on after a pass that ends with an earlier pass's layout.
   claim every pass, ended in @history.layouts { is_new(@history.layouts[..pass], ended) }
@@ -68,9 +77,7 @@ pub type Pagination {
   // **Rules 3 and 4.** It's only called flipping after such a pass, which hasn't settled it, and
   // exactly the chapters that flip are named.
   claim if @verdict is some(:flipping(cycle)) {
-    @turn == @slots.size
-      and not @layout.is_right_in_print()
-      and is_cycle(cycle, @history.layouts, @layout)
+    @turn == @slots.size and not @layout.adds_up() and is_cycle(cycle, @history.layouts, @layout)
   }
 
   claim @pass >= 1 and @pass == @history.layouts.size and @history.leads_to(@layout)
@@ -289,11 +296,12 @@ fn Pagination.stop_for_failure(edit self, take reason: Text) {
 fn Pagination.end_pass(edit self) {
   proved require @verdict is none and @turn == @slots.size
 
-  // A book that has settled is finished, whatever its history.
+  // A book that would be right in print is finished, whatever its history.
   claim if @layout.is_right_in_print() { @verdict is some(:finished) }
 
   if @layout.is_settled() {
-    @verdict = :finished
+    // An overrun isn't judged any sooner, since other page numbers may yet shorten the chapter.
+    @verdict = if @layout.first_overrun() is some(chapter) { :overrun(chapter) } else { :finished }
   } else if @history.record_pass(@pass, @layout) is some(cycle) {
     @verdict = :flipping(cycle)
   } else {

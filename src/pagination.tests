@@ -281,6 +281,36 @@ test "two chapters that would swap forever if they changed together get to finis
   expect book.verdict == :finished
 }
 
+// ## Overruns
+
+test "a book that settles with chapters over their reservations names the first" {
+  var book = Pagination(1, List.filled(3, Outline { reserved_pages: 2 }))
+  book.run((chapter, _) => (2 + chapter, []))
+  expect book.verdict == :overrun(1) and book.pass == 1
+}
+
+test "an overrun counts only if it's still there once the book has settled" {
+  var book = Pagination(1, [Outline { ..cites(1), reserved_pages: 2 }, Outline {}])
+  lasts = each(false, true)
+  book.run((chapter, basis) => match chapter {
+    0 => (if (basis.references == [3]) == lasts { 3 } else { 2 }, [])
+    else => (1, [0])
+  })
+
+  expect book.verdict == if lasts { :overrun(0) } else { :finished }
+  expect book.pass == 2
+}
+
+test "a book that cycles is flipping, whatever overruns on the way" {
+  var book = Pagination(1, [Outline { reserved_pages: 1 }, cites(1)])
+  book.run((chapter, basis) => match chapter {
+    0 => (2, [])
+    else => (2, [if basis.references == [2] { 1 } else { 0 }])
+  })
+
+  expect book.verdict == :flipping(Cycle { period: 2, chapters: [1] })
+}
+
 // ## Against a model
 
 type Step = take_job | report(Small) | vanish(Small)

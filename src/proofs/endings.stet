@@ -60,7 +60,7 @@ proof fn same_turns(
 
 proof fn same_in_print(a: Layout, b: Layout) {
   require are_same_book(a, b), a.settings == b.settings
-  claim a.is_right_in_print() == b.is_right_in_print()
+  claim a.adds_up() == b.adds_up()
 }
 
 // ## Many passes
