@@ -236,7 +236,8 @@ fn Book.final_pages(self) -> List<ChapterPages> {
     ChapterPages {
       name: chapter.name,
       start: setting.basis.start,
-      length: setting.length,
+      length: @pagination.layout.lengths[at],
+      blank: chapter.reserved_pages.map(reserved => reserved - setting.length),
       passages: by_name(chapter.passages, setting.pages),
     }
   })

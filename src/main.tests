@@ -831,10 +831,12 @@ fn maps_from(source: Str) -> Text {
   `{"name":"maps","source":"` + source + `","passages":["map"]}`
 }
 
-fn submit_atlas() {
-  chapters = [Text(contents), text_from("5"), maps_from("3")].join(",")
-  expect send("editor", `{"type":"submit","book":"atlas","chapters":[` + chapters + "]}")
-    == submitted
+fn atlas_of(chapters: List<Text>) -> Text {
+  `{"type":"submit","book":"atlas","chapters":[` + chapters.join(",") + "]}"
+}
+
+fn submit_atlas(chapters: List<Text> = [contents, text_from("5"), maps_from("3")]) {
+  expect send("editor", atlas_of(chapters)) == submitted
 }
 
 // Its chapters are at pages 1, 3 and 8, and `map` is on page 10.
@@ -1137,6 +1139,113 @@ test "a revised book that's removed and submitted again starts afresh" {
     expect send("editor", `{"type":"remove","book":"atlas"}`) == removed
     submit_atlas()
     expect do_jobs().size == 4 and status("atlas") == first_ending
+  })
+}
+
+// ## Reservations
+
+fn reserving(pages: Int, chapter: Str) -> Text { with_field(chapter, "reserved_pages", "{pages}") }
+
+fn with_field(chapter: Str, name: Str, value: Str) -> Text {
+  "{chapter[..chapter.size - 1]},\"{name}\":{value}}"
+}
+
+const flipping_contents = `{"name":"contents","source":"f","cites":["map"]}`
+
+const atlas_with_spare_pages = `{"type":"finished","passes":2,"chapters":[`
+  + `{"name":"contents","start":1,"length":4,"blank":2,"passages":{}},`
+  + `{"name":"text","start":5,"length":5,"passages":{}},`
+  + `{"name":"maps","start":10,"length":3,"passages":{"map":12}}]}`
+
+test "a chapter takes the pages that it has reserved, and leaves the rest blank" {
+  with_server(() => {
+    submit_atlas([reserving(4, contents), text_from("5"), maps_from("3")])
+    expect do_jobs()
+      == ["contents at 1, map null", "text at 5", "maps at 10, find map", "contents at 1, map 12"]
+    expect status("atlas") == atlas_with_spare_pages
+  })
+}
+
+test "later chapters go out before one with a reservation is set, whatever its estimate" {
+  first = if each(false, true) { with_field(contents, "estimated_length", "9") } else { contents }
+  with_server(() => {
+    submit_atlas([reserving(4, first), text_from("5"), maps_from("3")])
+    job = next("a")
+    expect job.contains(`"chapter":"contents"`)
+    expect do_job("b") == "text at 5"
+    expect report("a", job, 2) == received
+    _ = do_jobs()
+    expect status("atlas") == atlas_with_spare_pages
+  })
+}
+
+test "a chapter that flips only within its reservation isn't named" {
+  index = flipping_contents.replace("contents", "index")
+  is_reserved = each(true, false)
+  with_server(() => {
+    last = if is_reserved { reserving(3, index) } else { index }
+    submit_atlas([flipping_contents, text_from("5"), maps_from("3"), last])
+    _ = do_jobs()
+    named = if is_reserved { `["contents"]` } else { `["contents","index"]` }
+    expect status("atlas") == `{"type":"flipping","passes":3,"period":2,"chapters":` + named + "}"
+  })
+}
+
+test "a passage can't be on a blank page" {
+  with_server(() => {
+    submit_atlas([contents, text_from("5"), reserving(6, maps_from("3"))])
+    for _ in 0..2 { _ = do_job("ann") }
+    maps = next("ann")
+    expect maps.contains(`"chapter":"maps","start":8,`)
+    expect is_refusal(report("ann", maps, 3, `{"map":12}`), "bad_report")
+    expect report("ann", maps, 3, `{"map":10}`) == received
+    _ = do_jobs()
+    expect status("atlas")
+      .ends_with(`{"name":"maps","start":8,"length":6,"blank":3,"passages":{"map":10}}]}`)
+  })
+}
+
+test "a reservation is a whole number from 1 to 100,000" {
+  text =
+    with_field(text_from("5"), "reserved_pages", each("0", "-1", "100001", "1.5", `"4"`, "null"))
+  with_server(() => {
+    expect is_refusal(send("other editor", atlas_of([text])), "bad_message")
+    no_estimate = with_field(contents, "estimated_length", "null")
+    submit_atlas([reserving(100_000, no_estimate), reserving(1, maps_from("1"))])
+    _ = do_jobs()
+    expect status("atlas")
+      == `{"type":"finished","passes":2,"chapters":[`
+        + `{"name":"contents","start":1,"length":100000,"blank":99998,"passages":{}},`
+        + `{"name":"maps","start":100001,"length":1,"blank":0,"passages":{"map":100001}}]}`
+  })
+}
+
+test "a book fails if it settles with a chapter that would run into the next" {
+  with_server(() => {
+    submit_atlas([contents, reserving(4, text_from("5")), maps_from("3")])
+    expect do_jobs()
+      == ["contents at 1, map null", "text at 3", "maps at 7, find map", "contents at 1, map 9"]
+    expect status("atlas")
+      == `{"type":"failed","chapter":"text",`
+        + `"reason":"the chapter fills 5 pages, but has 4 reserved"}`
+  })
+}
+
+test "a chapter may overrun on the way, and `blank` is what its last setting left" {
+  with_server(() => {
+    submit_atlas([reserving(4, contents), text_from("5"), maps_from("3")])
+    expect report("ann", next("ann"), each(0, 4, 5, 100_000)) == received
+    expect do_jobs() == ["text at 5", "maps at 10, find map", "contents at 1, map 12"]
+    expect status("atlas") == atlas_with_spare_pages
+  })
+}
+
+test "a reservation doesn't lift the limit on a chapter's pages" {
+  with_server(() => {
+    submit_atlas([reserving(4, contents), maps_from("3")])
+    expect report("ann", next("ann"), 100_001) == received
+    expect status("atlas")
+      == `{"type":"failed","chapter":"contents","reason":"the chapter is over 100000 pages long"}`
   })
 }
 

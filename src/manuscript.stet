@@ -166,6 +166,7 @@ fn outline(chapters: [Chapter]) -> List<Outline> fails Refusal {
       passages.get(name) else fail bad_book("{chapter.name} cites {name}, which no chapter has")
     }),
     estimated_length: chapter.estimated_length,
+    reserved_pages: chapter.reserved_pages,
   })
 }
 

@@ -1,6 +1,6 @@
 // The messages. Each is a JSON object, sent after its size in four bytes, big-endian.
 import json { Json }
-import ./layout { Length }
+import ./layout { Length, ReservedPages }
 
 pub const max_request_size = 16 << 20
 pub const max_chapters = 1_000
@@ -39,6 +39,44 @@ pub data Chapter {
   passages: List<Name> = [],
   cites: List<Name> = [],
   estimated_length: Length? = none,
+  reserved_pages: ReservedPages? = none,
+}
+
+// A chapter as it's sent. An estimate may be null, but a reservation may only be left out.
+pub data ChapterFields {
+  name: Name,
+  source: Frozen<Text>,
+  passages: List<Name> = [],
+  cites: List<Name> = [],
+  estimated_length: Length?? = none,
+  reserved_pages: ReservedPages? = none,
+}
+
+pub ChapterFields is Json { null_is_none = false }
+
+pub Chapter is StandIn {
+  fn from_stand_in(take fields: ChapterFields) -> Chapter? {
+    ChapterFields { name, source, passages, cites, estimated_length, reserved_pages } = take fields
+    Chapter {
+      name,
+      source,
+      passages,
+      cites,
+      estimated_length: estimated_length else none,
+      reserved_pages,
+    }
+  }
+
+  fn stand_in(self) -> ChapterFields {
+    ChapterFields {
+      name: @name,
+      source: @source,
+      passages: @passages,
+      cites: @cites,
+      estimated_length: some(@estimated_length),
+      reserved_pages: @reserved_pages,
+    }
+  }
 }
 
 // The whole of a book's next revision. `revision` is the one that it replaces.
@@ -81,7 +119,7 @@ pub Entry is StandIn {
   fn stand_in(self) -> EntryFields {
     match self {
       :keep(keep) => EntryFields { keep }
-      :whole(Chapter { name, source, passages, cites, estimated_length }) => EntryFields {
+      :whole(Chapter { name, source, passages, cites, estimated_length, .. }) => EntryFields {
         name,
         source,
         passages,
@@ -143,7 +181,15 @@ pub data Finished {
   chapters: List<ChapterPages>,
 }
 
-pub data ChapterPages { name: Name, start: Int, length: Int, passages: Map<Text, Int> }
+// Only a chapter with a reservation has `blank`, the pages at its end that it doesn't fill.
+pub data ChapterPages {
+  name: Name,
+  start: Int,
+  length: Int,
+  blank: Int? = none,
+  passages: Map<Text, Int>,
+}
+
 pub data Flipping { passes: Int, period: Int, chapters: List<Name>, revision: Int? = none }
 pub data Failed { chapter: Name, reason: Text, revision: Int? = none }
 pub data Books { books: List<Text> }
