@@ -4,8 +4,14 @@ import ./layout { Basis, Layout, Length, Outline, Setting }
 import ./manuscript { Manuscript, by_name, have_same_text, is_by_name }
 import ./protocol { Chapter, Entry, Name }
 
-// A chapter of the base. `pages` has only the passages that the base cites.
-data Printed { chapter: ProofOnly<Chapter>, basis: Basis, length: Length, pages: Map<Text, Int> }
+// A chapter of the base.
+data Printed {
+  chapter: ProofOnly<Chapter>,
+  basis: Basis,
+  length: Length,  // The pages that it takes, with any blank ones.
+  filled: Length,
+  pages: Map<Text, Int>,  // Only of the passages that the base cites.
+}
 
 pub type Lineage {
   pub readonly revision: Int,
@@ -39,7 +45,8 @@ pub fn Lineage.rebased(self, manuscript: Manuscript, layout: Layout) -> Lineage 
     printed[chapter.name] = Printed {
       chapter: proof_only(chapter),
       basis: setting.basis,
-      length: setting.length,
+      length: layout.lengths[at],
+      filled: setting.length,
       pages,
     }
 
@@ -80,6 +87,7 @@ fn Lineage.outline(self, chapter: Chapter, submitted: Outline) -> Outline {
   Outline {
     citations: submitted.citations,
     estimated_length: printed.length,
+    reserved_pages: submitted.reserved_pages,
     estimated_offsets: chapter.passages.map(name => printed.offset_of(name)),
     inherited: if @unedited.has(chapter.name) { printed.setting_for(chapter) } else { none },
   }
@@ -94,7 +102,7 @@ fn Printed.setting_for(self, chapter: Chapter) -> Frozen<Setting>? {
 
   var pages = List<Int>()
   for name in chapter.passages { pages.push(try @pages.get(name)) }
-  Frozen.of(Setting { basis: @basis, length: @length, pages })
+  Frozen.of(Setting { basis: @basis, length: @filled, pages })
 }
 
 // The chapters to proofread again, once this revision has finished with this layout.

@@ -985,6 +985,8 @@ test "an entry is a chapter as in `submit`, or `keep` alone" {
     revision_of(1, [`{"keep":"text","passages":[]}`]),
     revision_of(1, [`{"keep":"text","cites":null}`]),
     revision_of(1, [`{"keep":"text","estimated_length":null}`]),
+    revision_of(1, [`{"keep":"text","reserved_pages":7}`]),
+    revision_of(1, [`{"keep":"text","reserved_pages":null}`]),
     revision_of(1, [`{"keep":"text","keap":"text"}`]),
     revision_of(1, [`{"keep":""}`]),
     revision_of(1, [`{"keep":null,"name":"a","source":"1"}`]),
@@ -1209,7 +1211,10 @@ test "a reservation is a whole number from 1 to 100,000" {
   text =
     with_field(text_from("5"), "reserved_pages", each("0", "-1", "100001", "1.5", `"4"`, "null"))
   with_server(() => {
-    expect is_refusal(send("other editor", atlas_of([text])), "bad_message")
+    for request in [atlas_of([text]), revision_of(1, [text])] {
+      expect is_refusal(send("other editor", request), "bad_message")
+    }
+
     no_estimate = with_field(contents, "estimated_length", "null")
     submit_atlas([reserving(100_000, no_estimate), reserving(1, maps_from("1"))])
     _ = do_jobs()
@@ -1246,6 +1251,87 @@ test "a reservation doesn't lift the limit on a chapter's pages" {
     expect report("ann", next("ann"), 100_001) == received
     expect status("atlas")
       == `{"type":"failed","chapter":"contents","reason":"the chapter is over 100000 pages long"}`
+  })
+}
+
+test "a spare page cures a contents list that flips" {
+  with_server(() => {
+    submit_atlas([flipping_contents, text_from("5"), maps_from("3")])
+    _ = do_jobs()
+    expect status("atlas") == `{"type":"flipping","passes":3,"period":2,"chapters":["contents"]}`
+
+    expect revise(1, [reserving(3, flipping_contents), keep_text, keep_maps])
+      == `{"type":"revised","revision":2,"base":null}`
+    expect do_jobs()
+      == ["contents at 1, map null", "text at 4", "maps at 9, find map", "contents at 1, map 11"]
+    expect_finished(2, ["contents", "text", "maps"], [1, 4, 9], "map 11")
+    expect status("atlas").contains(`{"name":"contents","start":1,"length":3,"blank":1,`)
+  })
+}
+
+// Its chapters are at pages 1, 3 and 10, and `text` fills 5 of its 7 pages.
+fn with_roomy_atlas(scenario: fn()) {
+  with_server(() => {
+    submit_atlas([contents, reserving(7, text_from("5")), maps_from("3")])
+    _ = do_jobs()
+    scenario()
+  })
+}
+
+test "spare pages absorb a correction, and `keep` carries the reservation over" {
+  with_roomy_atlas(() => {
+    expect status("atlas")
+      == `{"type":"finished","passes":2,"chapters":[`
+        + `{"name":"contents","start":1,"length":2,"passages":{}},`
+        + `{"name":"text","start":3,"length":7,"blank":2,"passages":{}},`
+        + `{"name":"maps","start":10,"length":3,"passages":{"map":12}}]}`
+
+    expect revise(1, [keep_contents, reserving(7, text_from("7")), keep_maps]) == revised(2, 1)
+    expect do_jobs() == ["text at 3"]
+    expect_finished(1, ["text"], [1, 3, 10], "map 12")
+    expect status("atlas").contains(`"start":3,"length":7,"blank":0,`)
+
+    expect revise(2, keep_all, `"first_page":11,`) == revised(3, 2)
+    _ = do_jobs()
+    expect_finished(1, ["contents", "text", "maps"], [11, 13, 20], "map 22")
+    expect status("atlas").contains(`"start":13,"length":7,"blank":0,`)
+  })
+}
+
+test "a kept chapter that isn't set again still has its blank pages" {
+  with_roomy_atlas(() => {
+    for revision in 1..3 {
+      expect revise(revision, keep_all) == revised(revision + 1, revision)
+      expect status("atlas").contains(`"start":3,"length":7,"blank":2,`)
+    }
+  })
+}
+
+test "a reservation that's added holds at once, and one that's dropped is the base's length" {
+  with_finished_atlas(() => {
+    expect revise(1, [keep_contents, reserving(7, text_from("5")), keep_maps]) == revised(2, 1)
+    expect do_jobs() == ["contents at 1, map 12", "text at 3", "maps at 10, find map"]
+    expect_finished(1, ["contents", "text", "maps"], [1, 3, 10], "map 12")
+
+    expect revise(2, [keep_contents, text_from("5"), keep_maps]) == revised(3, 2)
+    expect do_jobs() == ["text at 3", "maps at 8, find map", "contents at 1, map 10"]
+    expect_finished(2, ["contents", "text", "maps"], [1, 3, 8], "map 10")
+    expect not status("atlas").contains("blank")
+  })
+}
+
+test "a revision that overruns ends a wait, isn't a base, and is cured by more pages" {
+  with_roomy_atlas(() => {
+    expect revise(1, [keep_contents, reserving(7, text_from("8")), keep_maps]) == revised(2, 1)
+    expect send("reader", wait_for_atlas) == ""
+    expect do_jobs() == ["text at 3"]
+    expect receive("reader")
+      == `{"type":"failed","chapter":"text",`
+        + `"reason":"the chapter fills 8 pages, but has 7 reserved","revision":2}`
+
+    expect revise(2, [keep_contents, reserving(8, text_from("8")), keep_maps]) == revised(3, 1)
+    _ = do_jobs()
+    expect_finished(1, ["contents", "text", "maps"], [1, 3, 11], "map 13")
   })
 }
 

@@ -94,6 +94,7 @@ pub data EntryFields {
   passages: List<Name>? = none,
   cites: List<Name>? = none,
   estimated_length: Length?? = none,
+  reserved_pages: ReservedPages? = none,
 }
 
 pub EntryFields is Json { null_is_none = false }
@@ -106,25 +107,35 @@ pub Entry is StandIn {
       return if fields == (EntryFields { keep }) { :keep(keep) } else { none }
     }
 
-    EntryFields { name, source, passages, cites, estimated_length, .. } = take fields
+    EntryFields { name, source, passages, cites, estimated_length, reserved_pages, .. } =
+      take fields
     :whole(Chapter {
       name: try name,
       source: try source,
       passages: passages else [],
       cites: cites else [],
       estimated_length: estimated_length else none,
+      reserved_pages,
     })
   }
 
   fn stand_in(self) -> EntryFields {
     match self {
       :keep(keep) => EntryFields { keep }
-      :whole(Chapter { name, source, passages, cites, estimated_length, .. }) => EntryFields {
+      :whole(Chapter {
+        name,
+        source,
+        passages,
+        cites,
+        estimated_length,
+        reserved_pages,
+      }) => EntryFields {
         name,
         source,
         passages,
         cites,
         estimated_length: some(estimated_length),
+        reserved_pages,
       }
     }
   }
