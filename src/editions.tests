@@ -68,6 +68,7 @@ fn draw_entry(edit rng: Rng, name: Name, current: [Chapter]) -> Entry {
     passages,
     cites,
     estimated_length: if rng.below(2) == 0 { rng.below(4) } else { none },
+    reserved_pages: if rng.below(4) == 0 { 2 + rng.below(4) } else { none },
   })
 }
 
@@ -87,8 +88,9 @@ fn is_sound(chapters: [Chapter]) -> Bool {
 
 // ## The model
 
-// A chapter's shape, and the page numbers that it was set with.
-pub data Proof { start: Int, references: Map<Text, Int?>, shape: Shape }
+// A chapter's shape, and the page numbers that it was set with. Once a pass has ended, the shape's
+// length is what the chapter takes of the book.
+pub data Proof { start: Int, references: Map<Text, Int?>, shape: Shape, filled: Int }
 
 pub data Edition {
   revision: Int = 1,
@@ -128,7 +130,12 @@ pub fn Edition.ending(self) -> Ending {
         return Ending { status, jobs, proofs }
       }
 
-      proofs[chapter.name] = Proof { start: order.start, references: order.references, shape }
+      proofs[chapter.name] = Proof {
+        start: order.start,
+        references: order.references,
+        shape,
+        filled: shape.length,
+      }
     }
 
     // A kept chapter may have come with the page of a passage that's no longer cited.
@@ -137,7 +144,8 @@ pub fn Edition.ending(self) -> Ending {
 
     passes = ends.size + 1
     if not List.filled_by(@chapters.size, at => @needs_setting(at, proofs)).has(true) {
-      return Ending { status: @finished(passes, revision, proofs), jobs, proofs }
+      status = @overrun(revision, proofs) else @finished(passes, revision, proofs)
+      return Ending { status, jobs, proofs }
     }
 
     if ends.find(end) is some(first) {
@@ -159,12 +167,14 @@ fn Edition.cited_in(self, chapter: Chapter) -> List<Name> {
 }
 
 fn Edition.shape(self, chapter: Chapter, proofs: Map<Name, Proof>) -> Shape {
-  proof = proofs.get(chapter.name)
-    else @base_proofs.get(chapter.name)
-    else return Shape { length: chapter.estimated_length else 0, offsets: Map() }
+  proof = proofs.get(chapter.name) else @base_proofs.get(chapter.name) else return Shape {
+    length: chapter.reserved_pages else chapter.estimated_length else 0,
+    offsets: Map(),
+  }
+
   var offsets = copy proof.shape.offsets
   offsets.retain((name, _) => @cited_in(chapter).any(cited => cited == name))
-  Shape { length: proof.shape.length, offsets }
+  Shape { length: chapter.reserved_pages else proof.shape.length, offsets }
 }
 
 fn Edition.order(self, at: Size, proofs: Map<Name, Proof>) -> Order {
@@ -190,6 +200,19 @@ fn Edition.needs_setting(self, at: Size, proofs: Map<Name, Proof>) -> Bool {
     or order.passages.any(name => not last.shape.offsets.has(name))
 }
 
+fn Edition.overrun(self, revision: Int?, proofs: Map<Name, Proof>) -> Reply? {
+  for chapter in @chapters {
+    reserved = chapter.reserved_pages else continue
+    filled = proofs[chapter.name].filled
+    if filled > reserved {
+      reason = "the chapter fills {filled} pages, but has {reserved} reserved"
+      return :failed(protocol.Failed { chapter: chapter.name, reason, revision })
+    }
+  }
+
+  none
+}
+
 fn Edition.finished(self, passes: Int, revision: Int?, proofs: Map<Name, Proof>) -> Reply {
   names = @chapters.map(chapter => chapter.name)
   changed = names.filter(name => {
@@ -198,10 +221,11 @@ fn Edition.finished(self, passes: Int, revision: Int?, proofs: Map<Name, Proof>)
       or proofs[name].references != @base_proofs[name].references
   })
 
-  chapters = names.map(name => {
-    Proof { start, shape, .. } = proofs[name]
+  chapters = @chapters.map(chapter => {
+    Proof { start, shape, filled, .. } = proofs[chapter.name]
     passages = Map.of(shape.offsets.keys(), passage => (passage, start + shape.offsets[passage]))
-    ChapterPages { name, start, length: shape.length, passages }
+    blank = chapter.reserved_pages.map(reserved => reserved - filled)
+    ChapterPages { name: chapter.name, start, length: shape.length, blank, passages }
   })
 
   :finished(protocol.Finished { passes, revision, changed: revision.map(_ => changed), chapters })

@@ -1371,6 +1371,7 @@ fn submission(book: Name, toy: ToyBook) -> Request {
     passages: passages_in(at).map(name_of),
     cites: toy.cited_by(at).map(name_of),
     estimated_length: toy.chapters[at].estimate.map(pages => pages),
+    reserved_pages: toy.chapters[at].reserved.map(pages => pages),
   })
 
   :submit(protocol.Submission { book, first_page: toy.first_page, chapters })
@@ -1401,13 +1402,19 @@ fn plain_status(toy: ToyBook) -> Reply {
         Printed { start, shape, .. } = printed[at]
         cited = passages_in(at).filter(passage => is_cited(toy, passage))
         passages = pages_by_name(cited, start, shape)
-        protocol.ChapterPages { name: "chapter {at}", start, length: shape.length, passages }
+        blank = toy.chapters[at].reserved.map(pages => pages - shape.length)
+        length = shape.length + (blank else 0)
+        protocol.ChapterPages { name: "chapter {at}", start, length, blank, passages }
       }),
     })
     :flipping(period, flips) => {
       :flipping(protocol.Flipping { passes, period, chapters: flips.map(at => "chapter {at}") })
     }
     :failed(at, reason) => :failed(protocol.Failed { chapter: "chapter {at}", reason })
+    :overrun(at, filled, reserved) => :failed(protocol.Failed {
+      chapter: "chapter {at}",
+      reason: "the chapter fills {filled} pages, but has {reserved} reserved",
+    })
   }
 }
 
@@ -1435,6 +1442,7 @@ test "with workers who race and vanish, editors are told what one plain typesett
   var books = Map<Name, ToyBook>()
   books["first"] = fit_to_print(first)
   books["second"] = fit_to_print(second).without_giving_up()
+  books["third"] = books["second"].without_reservations()
   with_server(() => {
     for name, toy in books { expect call("editor", submission(name, toy)) == :submitted }
     _ = simulate(only: [], () => tasks.map_index(3, i => work("worker-{i}", books, i + 1)))

@@ -333,6 +333,7 @@ fn run_with_unruly_workers(toy: ToyBook, steps: [Step]) -> Pagination {
     citations: toy.cited_by(at)
       .map(cited => Passage { chapter: cited.chapter, index: cited.index }),
     estimated_length: toy.chapters[at].estimate.map(pages => Length(pages)),
+    reserved_pages: toy.chapters[at].reserved.map(pages => pages),
   }))
 
   var jobs = List<Job>(), id = 0
@@ -362,7 +363,8 @@ test "however the workers behave, a book ends as it would with one plain typeset
 ) {
   // These workers take every job that's on offer, and answer the last one first.
   backward = List.filled(4, Step.take_job) + [Step.report(3), :report(2), :report(1)]
-  for toy in [drawn, drawn.without_giving_up()] {
+  books = [drawn, drawn.without_giving_up()]
+  for toy in books + books.map(book => book.without_reservations()) {
     expect_plain_ending(toy, run_with_unruly_workers(toy, steps))
     expect_plain_ending(toy, run_with_unruly_workers(toy, backward))
   }
@@ -383,5 +385,6 @@ fn expect_plain_ending(toy: ToyBook, book: Pagination) {
     }
     :flipping(period, chapters) => expect book.verdict == :flipping(Cycle { period, chapters })
     :failed(chapter, reason) => expect book.verdict == :failed(chapter, reason)
+    :overrun(chapter, _, _) => expect book.verdict == :overrun(chapter)
   }
 }

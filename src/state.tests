@@ -114,9 +114,12 @@ fn expect_right_in_print(edition: Edition, told: protocol.Finished) {
 
     order = Order { chapter: chapter.name, start, references, passages: chapter.passages }
     shape = typeset(chapter.source, order) else panic("a worker would give up")
-    expect told.chapters[at].start == start and told.chapters[at].length == shape.length
+    length = chapter.reserved_pages else shape.length
+    expect told.chapters[at].start == start and told.chapters[at].length == length
+    expect shape.length <= length
+    expect told.chapters[at].blank == chapter.reserved_pages.map(_ => length - shape.length)
     expect told.chapters[at].passages.all((name, page) => page == start + shape.offsets[name])
-    start += shape.length
+    start += length
   }
 }
 

@@ -4,6 +4,7 @@ pub type Small = Int where 0 <= it <= 3
 pub type PassageIndex = Int where 0 <= it < 3
 pub type FirstPage = Int where 1 <= it <= 1_000_000
 pub type Choice = Int where 0 <= it < 5
+pub type Room = Int where 1 <= it <= 4
 
 pub data ToyBook { first_page: FirstPage, chapters: ToyChapters }
 pub type ToyChapters = List<ToyChapter> where 1 <= it.size <= 4
@@ -14,6 +15,7 @@ pub data ToyChapter {
   cites: [ToyPassage?; 3],
   shapes: [ToyShape; 5],
   estimate: Small?,
+  reserved: Room?,
   minds_start: Bool,
   gives_up_on: Choice?,
 }
@@ -43,6 +45,10 @@ pub fn ToyBook.without_giving_up(self) -> ToyBook {
   ToyBook { ..self, chapters: @chapters.map(toy => ToyChapter { ..toy, gives_up_on: none }) }
 }
 
+pub fn ToyBook.without_reservations(self) -> ToyBook {
+  ToyBook { ..self, chapters: @chapters.map(toy => ToyChapter { ..toy, reserved: none }) }
+}
+
 // ## The model
 
 pub data Ending { passes: Int, verdict: ToyVerdict }
@@ -51,6 +57,7 @@ pub type ToyVerdict =
   | finished(List<Printed>)
   | flipping(period: Int, chapters: List<Size>)
   | failed(chapter: Size, reason: Text)
+  | overrun(chapter: Size, filled: Int, reserved: Int)
 
 pub data Printed { start: Int, references: List<Int?>, shape: ToyShape }
 
@@ -75,17 +82,17 @@ pub fn ToyBook.plain_ending(self) -> Ending {
 
     // A last pass that printed nothing new wasn't needed.
     if passes.last() == pass {
-      return Ending { passes: passes.size, verdict: :finished(pass) }
+      return Ending { passes: passes.size, verdict: @settled(pass) }
     }
 
-    if passes.find_where(earlier => shapes_in(earlier) == shapes_in(pass)) is some(first) {
+    if passes.find_where(earlier => @shapes_in(earlier) == @shapes_in(pass)) is some(first) {
       cycle = passes[first..]
       return Ending {
         passes: passes.size + 1,
         verdict: if cycle.size == 1 {
-          :finished(pass)
+          @settled(pass)
         } else {
-          :flipping(cycle.size, flips(cycle))
+          :flipping(cycle.size, @flips(cycle))
         },
       }
     }
@@ -94,8 +101,22 @@ pub fn ToyBook.plain_ending(self) -> Ending {
   }
 }
 
+fn ToyBook.settled(self, pass: [Printed]) -> ToyVerdict {
+  for chapter, printed in pass {
+    reserved = @chapters[chapter].reserved else continue
+    if printed.shape.length > reserved { return :overrun(chapter, printed.shape.length, reserved) }
+  }
+
+  :finished(copy pass)
+}
+
 fn ToyBook.start_of(self, chapter: Size, shapes: [ToyShape?]) -> Int {
-  @first_page + shapes[..chapter].sum(shape => Int(shape?.length else 0))
+  var start = Int(@first_page)
+  for at, shape in shapes[..chapter] {
+    start += if @chapters[at].reserved is some(pages) { pages } else { shape?.length else 0 }
+  }
+
+  start
 }
 
 fn ToyBook.page_of(self, passage: ToyPassage, shapes: [ToyShape?]) -> Int? {
@@ -103,12 +124,18 @@ fn ToyBook.page_of(self, passage: ToyPassage, shapes: [ToyShape?]) -> Int? {
   @start_of(passage.chapter, shapes) + shape.offsets[passage.index]
 }
 
-fn shapes_in(pass: [Printed]) -> List<ToyShape> { pass.map(printed => printed.shape) }
+// How much of a reservation is filled is no part of the layout.
+fn ToyBook.shapes_in(self, pass: [Printed]) -> List<ToyShape> {
+  List.filled_by(pass.size, at => {
+    shape = pass[at].shape
+    if @chapters[at].reserved is none { shape } else { ToyShape { ..shape, length: 0 } }
+  })
+}
 
-fn flips(cycle: [List<Printed>]) -> List<Size> {
+fn ToyBook.flips(self, cycle: [List<Printed>]) -> List<Size> {
   var chapters = List<Size>()
-  for chapter, first in cycle[0] {
-    if cycle.any(pass => pass[chapter].shape != first.shape) { chapters.push(chapter) }
+  for chapter, first in @shapes_in(cycle[0]) {
+    if cycle.any(pass => @shapes_in(pass)[chapter] != first) { chapters.push(chapter) }
   }
 
   chapters
