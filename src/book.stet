@@ -151,6 +151,14 @@ pub fn Book.status(self) -> Reply {
     if result is :finished(told) { pages_are_final(self, told.chapters) }
   }
 
+  // Whatever is reserved, no chapter is printed on pages that the reply gives to a later one.
+  claim if result is :finished(told) {
+    every at in 1..told.chapters.size {
+      @pagination.layout.settings.get(at - 1) is some(some(setting))
+        and setting.basis.start + setting.length <= told.chapters[at].start
+    }
+  }
+
   // **Rule 11.**
   claim if result is :finished(told) {
     match told.changed {
@@ -375,6 +383,7 @@ spec fn Book.are_final_pages(self, told: [ChapterPages]) -> Bool {
       and @pagination.layout.settings[at] is some(setting)
       and was_reported(@pagination.answers, at, setting.value)
       and are_pages_of(told[at], chapter, setting.value)
+      and setting.length <= told[at].length
       and every index, name in chapter.cites {
         setting.basis.references.get(index) is some(some(page))
           and is_only_page_for(name, page, told)
@@ -398,8 +407,15 @@ spec fn Book.are_pages_of_layout(self, told: [ChapterPages]) -> Bool {
 spec fn are_pages_of(pages: ChapterPages, chapter: Chapter, setting: Setting) -> Bool {
   pages.name == chapter.name
     and pages.start == setting.basis.start
-    and pages.length == setting.length
     and is_by_name(pages.passages, chapter.passages, setting.pages)
+    and match chapter.reserved_pages {
+      none => pages.length == setting.length and pages.blank is none
+
+      // **Rules 12 and 13.**
+      some(reserved) => pages.length == reserved
+        and pages.blank is some(blank)
+        and setting.length + blank == reserved
+    }
 }
 
 // Whether this reply gives the book's verdict, or says that it has none yet.

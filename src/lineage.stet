@@ -81,7 +81,9 @@ pub fn Lineage.outlines(self, manuscript: Manuscript) -> List<Outline> {
 }
 
 fn Lineage.outline(self, chapter: Chapter, submitted: Outline) -> Outline {
-  claim result.citations == submitted.citations and @is_outline_for(chapter, submitted, result)
+  claim result.citations == submitted.citations
+    and result.reserved_pages == submitted.reserved_pages
+  claim @is_outline_for(chapter, submitted, result)
 
   printed = @printed.get(chapter.name) else return submitted
   Outline {
@@ -146,7 +148,8 @@ spec fn are_printed(printed: Map<Name, Printed>, chapters: [Chapter], layout: La
         and layout.settings.get(at) is some(some(setting))
         and have_same_text(entry.chapter, chapter)
         and entry.basis == setting.basis
-        and entry.length == setting.length
+        and layout.lengths.get(at) == entry.length
+        and entry.filled == setting.length
         and is_by_name(entry.pages, chapter.passages, setting.pages)
     }
 }
@@ -185,6 +188,7 @@ spec fn Lineage.has_changed(self, at: Int, manuscript: Manuscript, layout: Layou
 pub spec fn Lineage.are_outlines_for(self, manuscript: Manuscript, outlines: [Outline]) -> Bool {
   outlines.size == manuscript.chapters.size and every at, outline in outlines {
     outline.citations == manuscript.outlines[at].citations
+      and outline.reserved_pages == manuscript.chapters[at].reserved_pages
       and @is_outline_for(manuscript.chapters[at], manuscript.outlines[at], outline)
   }
 }
@@ -214,7 +218,7 @@ spec fn Lineage.is_outline_for(
 
 spec fn Printed.is_set_as(self, chapter: Chapter, setting: Setting) -> Bool {
   setting.basis == @basis
-    and setting.length == @length
+    and setting.length == @filled
     and setting.pages.size == chapter.passages.size
     and every at, name in chapter.passages { @pages.get(name) == setting.pages[at] }
 }

@@ -212,11 +212,12 @@ spec fn are_passages_distinct(chapters: [Chapter]) -> Bool {
   }
 }
 
-// Each of a chapter's citations leads to the passage that it names.
+// Each of a chapter's citations leads to the passage that it names, and its reservation is kept.
 spec fn are_looked_up(chapters: [Chapter], outlines: [Outline]) -> Bool {
   outlines.size == chapters.size and every at, chapter in chapters {
     citations = outlines[at].citations
-    citations.size == chapter.cites.size
+    outlines[at].reserved_pages == chapter.reserved_pages
+      and citations.size == chapter.cites.size
       and every index, name in chapter.cites { is_named(chapters, citations[index], name) }
   }
 }
@@ -228,13 +229,15 @@ spec fn is_named(chapters: [Chapter], passage: Passage, name: Name) -> Bool {
 spec fn is_tidied(chapter: Chapter, submitted: Chapter) -> Bool {
   chapter.name == submitted.name
     and chapter.source == submitted.source
+    and chapter.reserved_pages == submitted.reserved_pages
     and (not are_distinct(submitted.cites) or chapter.cites == submitted.cites)
     and every name in submitted.cites { chapter.cites.has(name) }
     and every name in chapter.cites { submitted.cites.has(name) }
     and every name in chapter.passages { submitted.passages.has(name) }
 }
 
-// It's the book that the editor asked for, and a kept chapter has the source that it had.
+// It's the book that the editor asked for, and a kept chapter has the source and the reservation
+// that it had.
 pub spec fn Manuscript.is_revision_of(self, before: Manuscript, revision: Revision) -> Bool {
   @name == before.name
     and @first_page == (revision.first_page else before.first_page)
@@ -253,5 +256,8 @@ spec fn Manuscript.has_text_of(self, chapter: Chapter) -> Bool {
 
 // Whether these differ only in which of their passages are cited, if at all.
 pub spec fn have_same_text(a: Chapter, b: Chapter) -> Bool {
-  a.name == b.name and a.source == b.source and a.cites == b.cites
+  a.name == b.name
+    and a.source == b.source
+    and a.cites == b.cites
+    and a.reserved_pages == b.reserved_pages
 }
