@@ -7,7 +7,14 @@ import server/listener
 
 pub const max_request_size = 16 << 20
 
-pub data Chapter { name: Text, source: Text, passages: List<Text>, cites: List<Text> }
+pub data Chapter {
+  name: Text,
+  source: Text,
+  passages: List<Text>,
+  cites: List<Text>,
+  reserved_pages: Int? = none,
+}
+
 pub data Book { book: Text, chapters: List<Chapter> }
 pub data Report { job: Int, length: Int, passages: Map<Text, Int> }
 pub data GiveUp { job: Int, reason: Text }

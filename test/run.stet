@@ -1,4 +1,5 @@
-// Runs the largest book, two revisions of it and a very slow book through the built server.
+// Runs the largest book and two revisions of it through the built server, with and without
+// reservations, and then a very slow book.
 import exec
 import json { Json }
 import net
@@ -11,7 +12,7 @@ import ./client {
 const chapter_count = 1_000
 const passages_per_chapter = 100
 
-data ChapterPages { start: Int, length: Int, passages: Map<Text, Int> }
+data ChapterPages { start: Int, length: Int, blank: Int?, passages: Map<Text, Int> }
 data Finished is Json { passes: Int, changed: List<Text>?, chapters: List<ChapterPages> }
 
 // ## The workers
@@ -59,17 +60,18 @@ fn work(port: net.Port) {
 // ## The editor
 
 // It has the most chapters, citations and bytes that a book may.
-fn largest_book() -> Book {
+fn largest_book(book: Str, reserved_pages: Int?) -> Book {
   var chapters = List.filled_by(chapter_count, at => Chapter {
     name: "chapter {at}",
     source: "word ".repeat(2_000),
     passages: List.filled_by(passages_per_chapter, i => "{at}.{i}"),
     cites: List.filled_by(passages_per_chapter, i => "{(at + 37 * i) % chapter_count}.{i}"),
+    reserved_pages,
   })
 
-  size = json.encode(Request.submit(Book { book: "largest", chapters })).size
+  size = json.encode(Request.submit(Book { book, chapters })).size
   chapters[0].source.add("x".repeat(max_request_size - size))
-  Book { book: "largest", chapters }
+  Book { book, chapters }
 }
 
 fn slow_book() -> Book {
@@ -109,8 +111,13 @@ fn check_agrees(book: Book, finished: Finished, first_page: Int = 1) {
   for at, chapter in book.chapters {
     final = finished.chapters[at]
     if final.start != start { panic("{chapter.name} starts on the wrong page") }
-    if final.length != length_with(chapter.cites.map(name => pages.get(name))) {
+    filled = length_with(chapter.cites.map(name => pages.get(name)))
+    if final.length != (chapter.reserved_pages else filled) {
       panic("{chapter.name} has the wrong length")
+    }
+
+    if final.blank != chapter.reserved_pages.map(reserved => reserved - filled) {
+      panic("{chapter.name} has the wrong number of blank pages")
     }
 
     for i, name in chapter.passages {
@@ -146,9 +153,10 @@ fn check_revisions(port: net.Port, book: Book) {
 }
 
 fn edit_books(port: net.Port) {
-  book = largest_book()
-  check_agrees(book, paginate(port, book))
-  check_revisions(port, book)
+  for book in [largest_book("largest", none), largest_book("roomiest", 100_000)] {
+    check_agrees(book, paginate(port, book))
+    check_revisions(port, book)
+  }
 
   slow = paginate(port, slow_book())
   if slow.passes != 5_001 or slow.chapters[1].start != 5_001 { panic("the slow book ended early") }
