@@ -24,20 +24,21 @@ Workers set later chapters ahead of their turns. Such a result is held until its
 dropped if its starting page or references have moved by then. So a book ends the same way with
 one worker or fifty.
 
-When a pass ends with every chapter in agreement, the book is finished. When it ends with the same
-layout as an earlier pass, the book is flipping. Cycles are only judged at the ends of passes. The
-chapters that are named are those whose length, or the place of a cited passage within them, changes
-during the cycle. One that's only pushed about by others isn't named.
+When a pass ends with every chapter in agreement, the book has settled. It's then finished, unless a
+chapter overruns its reservation. When a pass ends with the same layout as an earlier one, the book
+is flipping. Cycles are only judged at the ends of passes. The chapters that are named are those
+whose length, or the place of a cited passage within them, changes during the cycle. One that's only
+pushed about by others isn't named.
 
 There's no limit on passes, tries or time. A chapter is offered again however many workers it loses,
 and a worker that sends heartbeats is taken to be working. So a book that no worker can finish stays
 `working`, and goes on taking workers from other books, until the editor removes or revises it. Its
 `trouble` shows the jobs that were lost or refused.
 
-In the first pass, a chapter isn't handed out until each earlier one has a length or an
-`estimated_length`, and the passages that it cites in earlier ones have pages. So without estimates,
-a new book's first pass takes one chapter at a time. Later passes, and different books, run side by
-side.
+In the first pass, a chapter isn't handed out until each earlier one has a length, an
+`estimated_length` or a reservation, and the passages that it cites in earlier ones have pages. So
+without those, a new book's first pass takes one chapter at a time. Later passes, and different
+books, run side by side.
 
 ## Messages
 Each message is a JSON object, sent after its size in bytes as a 4-byte big-endian number. Each
@@ -50,7 +51,8 @@ request gets one reply, in order. Any connection may send any request.
 
 That's answered by `{"type":"submitted"}`. `passages` names the passages that are in a chapter, and
 `cites` those whose pages it prints. `source` is passed to workers as it is, so it can be the text
-or say where to find it. `first_page`, `passages`, `cites` and `estimated_length` are optional.
+or say where to find it. `first_page`, `passages`, `cites`, `estimated_length` and `reserved_pages`
+are optional.
 
 | Request | Reply |
 |-|-|
@@ -80,14 +82,35 @@ or null. A job that was already stale counts for nothing. The entry stays when t
 numbers move, and goes when a `report` or a `give_up` for it is answered `received`. Trouble doesn't
 end a `wait`.
 
+### Reserving pages
+    {"name":"contents","source":"2","cites":["map"],"reserved_pages":4}
+
+`reserved_pages` is a whole number from 1 to 100,000, and can't be null. The chapter takes that many
+pages of the book from the outset, in place of any estimate or length in the base. Those that it
+doesn't fill are left blank, at its end. In `finished`, such a chapter also has `blank`, even if
+that's 0:
+
+    {"name":"contents","start":1,"length":4,"blank":2,"passages":{}}
+
+How many of its pages it fills is no part of the layout when cycles are judged, so a spare page can
+cure a chapter that flips. The places of its cited passages still count. Workers aren't told of a
+reservation, and report the pages that they filled.
+
+**A chapter has to fit its reservation in the end.** It may overrun on the way, and its report is
+`received` as usual. But if the book settles with a chapter that would run past its pages, it fails,
+and the first such chapter is named. Revise it with more pages or less text.
+
+    {"type":"failed","chapter":"text","reason":"the chapter fills 5 pages, but has 4 reserved"}
+
 ### Revising a book
     {"type":"revise","book":"novel","revision":1,"chapters":[
       {"keep":"preface"},{"name":"story","source":"It poured.","passages":["storm"]}]}
 
 `chapters` is the whole new book, in order. An entry is a chapter as in `submit`, or `keep` alone,
-which carries a current chapter over with all its passages, cited or not. Chapters that are left out
-are dropped. `first_page` is optional, and otherwise stays. A book can be revised whatever its
-status, and a refusal changes nothing.
+which carries a current chapter over with its reservation and all its passages, cited or not. To
+add, change or drop a reservation, give the chapter whole. Chapters that are left out are dropped.
+`first_page` is optional, and otherwise stays. A book can be revised whatever its status, and a
+refusal changes nothing.
 
 A submitted book is revision 1, and each accepted `revise` adds one. The request's `revision` has to
 be the current one, so that editors can't overwrite each other unawares. The reply is
@@ -101,9 +124,10 @@ same, since its source may be a file's name.
 All of the book's jobs go stale, its trouble is cleared, and whatever unfinished revisions worked
 out is forgotten. With no base, the book is set as if newly submitted. Otherwise it starts from the
 base, matching chapters by name:
-- Until it's set, a chapter that the base has, edited or not, has its length from there, whatever
-  its estimate. Its passages lie as far into it as they did there.
+- Until it's set, a chapter that the base has, edited or not, has its length from there, blank pages
+  and all, whatever its estimate. Its passages lie as far into it as they did there.
 - Any other chapter has its estimate, or 0.
+- A reservation takes the place of either length.
 - A cited passage for which the base has no page in that same chapter is null until its chapter is
   set.
 
@@ -147,8 +171,8 @@ A `give_up` reason of up to 10,000 bytes is kept whole. A longer one becomes its
 `[...]` and its last 4,000, with each part shortened where needed so that no code point is split.
 
 A length is in pages, and a passage's page is the book's own page number, which has to be within
-the chapter. A connection has one job at a time. The job goes back on offer if the connection
-closes, sends `next` again, or is silent for the lease, which also closes it.
+the pages that the chapter fills. A connection has one job at a time. The job goes back on offer if
+the connection closes, sends `next` again, or is silent for the lease, which also closes it.
 
 ### Refusals
 A refusal looks like `{"type":"refused","reason":"no_such_book","detail":"no book is named novel"}`.
@@ -191,9 +215,10 @@ those of the rules in NOTES.md.
    gives for the passages that it cites. Each submitted citation leads to the passage that it names.
 3. A book never goes on after a pass that ends with an earlier pass's layout. It's only called
    flipping after such a pass, and exactly the chapters that changed in between are named.
-4. A pass that settles a book finishes it. A book that's called flipping wouldn't have settled in
-   any number of further passes. The only other way to end is to fail, which takes a `give_up` or a
-   chapter of over 100,000 pages, for the page numbers that hold at that chapter's turn.
+4. A pass that settles a book finishes it, unless a chapter then overruns its reservation. In that
+   case the book fails, and the first such chapter is named. A book that's called flipping wouldn't
+   have settled in any number of further passes. The only other way to end is to fail by a `give_up`
+   or a chapter of over 100,000 pages, for the page numbers that hold at that chapter's turn.
 5. Until a book ends, the chapter whose turn it is is on offer or handed out. A book never waits for
    a job that has already been reported. If a job that it's waiting for is given back, that chapter
    goes back on offer. A book is in the queue for workers exactly when it has a job on offer.
@@ -206,13 +231,17 @@ those of the rules in NOTES.md.
 8. A lost job or a refused report leaves the book's verdict, pass, turn and layout as they were. And
    6 holds however many of them there are.
 9. 2 holds for a revision, where a chapter may be as a worker set it for the base. Only an unedited
-   chapter can be, and it has the same source and citations as it had there. No job that was handed
-   out before a revision is wanted after it.
+   chapter can be, and it has the same source, citations and reservation as it had there. No job
+   that was handed out before a revision is wanted after it.
 10. If a revision hasn't finished, a request makes the same next revision of it however far it got,
     and 6 holds for that one.
 11. A revision's base is the latest that finished, and a chapter is unedited exactly when that has
     it and every revision since has kept it. From revision 2, `changed` has just the chapters that
     are edited, or whose start or references differ from the base's, in order.
+12. In a `finished` reply, a chapter that was sent or kept with a reservation has exactly that
+    `length`. Any other has the length that its worker reported, and no `blank`.
+13. `blank` is the reservation less the length that a worker reported for the chapter's final start
+    and references. It's never negative, so no chapter runs into the next.
 
 It's also proved that a `give_up` reason of up to 10,000 bytes is kept whole, and that none is kept
 at more than that.
@@ -233,7 +262,8 @@ These are only tested:
 - That a kept chapter has all its passages, that no chapter is sent out needlessly, and the
   `revision` and `base` in replies. Generated runs of revisions, some of them cut short, are compared
   with a plain model, job by job if there's one worker.
-- Where a long `give_up` reason is cut.
+- Where a long `give_up` reason is cut, and the `reason` that's given for an overrun.
+- That later chapters go out before one with a reservation is set.
 - That every lost job and every `bad_report` reaches its book. The `trouble` that an editor is sent
   is compared with the workers' own tally, after each move of a generated run.
 - Noticing a worker that has vanished, gone silent or stopped reading, and the other timeouts.
@@ -242,8 +272,8 @@ These are only tested:
 - That books do end, and that the parts work together. Both one book's pagination and the whole
   server are compared with a plain one-typesetter model. Its books are generated, with several
   passages in a chapter and any first page, and the workers race, vanish and give up.
-- The largest book, two revisions of it and a book that takes 5,001 passes, on the built server with
-  workers that keep vanishing.
+- The largest book and two revisions of it, with and without reservations, and a book that takes
+  5,001 passes, on the built server with workers that keep vanishing.
 - That a server which is filled until it has no memory for another book can finish those it took,
   and take a reason that fills a request. That as it fills, each revision is finished or refused.
   That one with no room for another client still serves those it has.
