@@ -205,39 +205,40 @@ takes about 60 bytes a pass until the book is removed or revised. The other is `
 which take up to 10,000 bytes for each chapter that's given up on ahead of its turn.
 
 ## What's proved, and what's tested
-These are proved for every book, whatever the workers report and in whatever order. The numbers are
-those of the rules in NOTES.md.
+These are proved for every book and any order of events, within the limits that follow the list. The
+numbers are those of the rules in NOTES.md. A job is *stale* once its book no longer waits for it.
 1. A result enters the layout only if the starting page and references that its job was sent with
    are the layout's current ones. A report counts only for the job that its connection has. No job
-   id is used twice, and a stale job is never wanted again, even by a new book with the same name.
-2. An editor is told that a book is finished only if, in that reply, each chapter starts right after
-   the one before it, and is as a worker set it with that start and with the pages that the reply
-   gives for the passages that it cites. Each submitted citation leads to the passage that it names.
-3. A book never goes on after a pass that ends with an earlier pass's layout. It's only called
-   flipping after such a pass, and exactly the chapters that changed in between are named.
+   id is used twice, and a stale job stays stale, even for a new book with the same name.
+2. An editor is told that a book is finished only if the pages in that reply agree. Each chapter
+   starts right after the one before it. A worker set it with that start, and with the reply's pages
+   for the passages that it cites. Each submitted citation leads to the passage that it names.
+3. A book never goes on after a pass that ends with an earlier pass's layout, and is only called
+   flipping after such a pass. The chapters that are named are exactly those that changed in
+   between, in the number of pages that they take or the place of a cited passage within them.
 4. A pass that settles a book finishes it, unless a chapter then overruns its reservation. In that
    case the book fails, and the first such chapter is named. A book that's called flipping wouldn't
    have settled in any number of further passes. The only other way to end is to fail by a `give_up`
    or a chapter of over 100,000 pages, for the page numbers that hold at that chapter's turn.
 5. Until a book ends, the chapter whose turn it is is on offer or handed out. A book never waits for
-   a job that has already been reported. If a job that it's waiting for is given back, that chapter
-   goes back on offer. A book is in the queue for workers exactly when it has a job on offer.
+   a job that has already been reported. Once it's told that a job it's waiting for is lost, that
+   chapter goes back on offer. A book is in the queue for workers exactly when it has a job on offer.
 6. If a book is paginated twice, with the same base and edits if it has any, and ends both times, it
-   has the same verdict and pages, after the same number of passes.
-7. A book starts with no trouble, and so does each revision. A wanted job that's given back adds one
-   to its chapter's `lost`, and is then stale. A wanted job's refusal replaces its chapter's
-   `refusal`, and a result that's taken clears its chapter's entry. Nothing else changes a book's
+   ends the same way, with the same pages and after the same number of passes.
+7. A book starts with no trouble, and so does each revision. A lost job adds one to its chapter's
+   `lost`, just once. A `bad_report` replaces its chapter's `refusal`, and a result that's taken
+   clears its chapter's entry. A stale job does none of these, and nothing else changes a book's
    trouble. A `working` reply has exactly those entries, in chapter order.
-8. A lost job or a refused report leaves the book's verdict, pass, turn and layout as they were. And
-   6 holds however many of them there are.
-9. 2 holds for a revision, where a chapter may be as a worker set it for the base. Only an unedited
-   chapter can be, and it has the same source, citations and reservation as it had there. No job
-   that was handed out before a revision is wanted after it.
-10. If a revision hasn't finished, a request makes the same next revision of it however far it got,
-    and 6 holds for that one.
-11. A revision's base is the latest that finished, and a chapter is unedited exactly when that has
-    it and every revision since has kept it. From revision 2, `changed` has just the chapters that
-    are edited, or whose start or references differ from the base's, in order.
+8. A lost job or a refused report doesn't end a book, move it on or change its layout. Rule 6 holds
+   however many of them there are.
+9. Rule 2 holds for a revision too. Only an unedited chapter can reuse its result from the base, and
+   it has the same source, citations and reservation as it had there. Every job of the book that was
+   handed out before a revision is stale after it.
+10. How far an unfinished revision got makes no difference to what the next one starts from, or to
+    how that one ends.
+11. A revision's base is the latest that finished, and a chapter is unedited exactly when the base
+    has it and every revision since has kept it. From revision 2, `changed` has just the chapters
+    that are edited, or whose start or references differ from the base's, in order.
 12. In a `finished` reply, a chapter that was sent or kept with a reservation has exactly that
     `length`. Any other has the length that its worker reported, and no `blank`.
 13. `blank` is the reservation less the length that a worker reported for the chapter's final start
@@ -247,14 +248,16 @@ It's also proved that a `give_up` reason of up to 10,000 bytes is kept whole, an
 at more than that.
 
 Where those proofs stop:
-- That a flipping book would never settle, and all of 6, take workers to give the same result for
-  the same job, and an unedited chapter to come out as it did in the base if its page numbers are
-  the same. The server doesn't check that, and can't tell if a file that a kept source names has
-  changed.
-- Layouts are compared by SHA-256. Different layouts are proved to be hashed as different bytes, but
-  6, and what's said of a book that's called flipping, take those bytes to have different hashes.
-- They're about requests and replies as values, and not their JSON. They don't rule out a panic,
-  which would end one connection, and they don't say that a book ever ends.
+- They take a worker's word for how a chapter came out. The server never sees the pages, and can't
+  tell if a file that a kept source names has changed since the base.
+- That a flipping book would never settle (4), and that a book ends the same way (6, 8 and 10), hold
+  only if a chapter always gets the same result for the same page numbers. That includes an unedited
+  chapter's result from the base. The server doesn't check.
+- Layouts are compared by SHA-256. So those same rules, and what 3 says of a book that's called
+  flipping, assume that no two different layouts have the same hash.
+- They're about requests once they have been read, and replies before they're written as JSON.
+- They don't say that a book ever ends, or that a request is answered. A panic or a lack of memory
+  can end a connection with no reply.
 
 These are only tested:
 - Frames and JSON, passing each request to the right code and book, and which books and revisions are
@@ -262,7 +265,9 @@ These are only tested:
 - That a kept chapter has all its passages, that no chapter is sent out needlessly, and the
   `revision` and `base` in replies. Generated runs of revisions, some of them cut short, are compared
   with a plain model, job by job if there's one worker.
-- Where a long `give_up` reason is cut, and the `reason` that's given for an overrun.
+- Whether a worker is answered `received`, `keep_going` or `stale`.
+- That a `give_up`, or a chapter of over 100,000 pages, does fail its book. Where a long `give_up`
+  reason is cut, and the `reason` that's given for an overrun.
 - That later chapters go out before one with a reservation is set.
 - That every lost job and every `bad_report` reaches its book. The `trouble` that an editor is sent
   is compared with the workers' own tally, after each move of a generated run.
