@@ -1,19 +1,15 @@
 // Fills the built server until it refuses more, and checks that it finishes all that it took.
-import exec
 import json
 import net
 import server/listener
 import ./client {
-  Book, Chapter, GiveUp, Job, Report, Request, Revision, call, max_request_size, with_server,
+  Chapter, GiveUp, Job, Request, Revision, call, chapter, finish, max_request_size, status, submit,
+  with_memory,
 }
 
 // ## The books
 
 type Chapters = List<Chapter>
-
-fn chapter(name: Str, source_size: Size = 0, passages: [Text] = [], cites: [Text] = []) -> Chapter {
-  Chapter { name, source: "x".repeat(source_size), passages: copy passages, cites: copy cites }
-}
 
 // As many passages as a book may cite.
 fn most_passages(name_size: Size) -> List<Text> {
@@ -43,40 +39,7 @@ fn uncited_book() -> Chapters {
   [chapter("uncited", passages: List.filled_by(1_000_000, i => "{i}"))]
 }
 
-// ## The editor and the worker
-
-// Returns false if the server is full.
-fn submit(edit editor: listener.Connection, book: Str, chapters: Chapters) -> Bool {
-  reply = call(edit editor, json.encode(Request.submit(Book { book, chapters })))
-  if reply.at("type").text() == "submitted" { return true }
-  if reply.at("reason").text() != "full" { panic("{book} is a bad book") }
-  false
-}
-
-fn do_a_job(edit worker: listener.Connection) {
-  order = call(edit worker, json.encode(Request.next))
-  if order.at("type").text() != "job" { panic("a book is waiting, but its job wasn't sent") }
-  job = order.root().decode<Job>()
-  passages = Map.of(job.passages, name => (name, job.start))
-  report = Report { job: job.job, length: 1, passages }
-  if call(edit worker, json.encode(Request.report(report))).at("type").text() != "received" {
-    panic("a report for {job.book} wasn't received")
-  }
-}
-
-fn status(edit editor: listener.Connection, book: Str) -> json.Doc {
-  call(edit editor, `{"type":"status","book":"` + book + `"}`)
-}
-
-fn finish(edit connection: listener.Connection, book: Str) {
-  loop {
-    match status(edit connection, book).at("type").text() {
-      "finished" => return
-      "working" => do_a_job(edit connection)
-      else => panic("{book} didn't finish")
-    }
-  }
-}
+// ## The checks
 
 // Whatever is submitted after a book mustn't take the room that it needs.
 fn check_finishes_all(port: net.Port, first: Chapters, filler: Chapters) {
@@ -161,13 +124,12 @@ fn check_takes_longest_reasons(port: net.Port) {
 }
 
 fn main() {
-  start = exec.Start { settings: [exec.EnvVar { name: "STET_MEMORY", value: "256M" }] }
-  with_server(start, check_takes_longest_reasons)
-  with_server(start, port => check_revises_until_full(port, uncited_book()))
+  with_memory("256M", check_takes_longest_reasons)
+  with_memory("256M", port => check_revises_until_full(port, uncited_book()))
   for large in large_books() {
-    with_server(start, port => check_revises_until_full(port, large))
+    with_memory("256M", port => check_revises_until_full(port, large))
     for filler in [large, dense_book()] {
-      with_server(start, port => check_finishes_all(port, large, filler))
+      with_memory("256M", port => check_finishes_all(port, large, filler))
     }
   }
 }
