@@ -1,6 +1,8 @@
 // These tests run the real main on a simulated network and clock, so a wait takes no time and a
 // race can be repeated.
 import json
+import runtime
+import sim
 import tasks
 import server/scenarios { checkpoint, close, send_sigterm, start, wait, write_bytes }
 import ./protocol { Chapter, JobOrder, Name, Reply, Request }
@@ -334,6 +336,29 @@ test "whatever a worker has asked for, its job goes to another as soon as it lea
     job = next("bob")
     expect job.contains(`"chapter":"only"`)
     expect report("bob", job, 4) == received
+  })
+}
+
+test "however short memory is when a worker leaves, its job is lost once and goes to another" (
+  errands: Errands,
+  goes_silent: Bool,
+) {
+  with_lease("5s", () => {
+    expect send("editor", pamphlet) == submitted
+    _ = next("ann")
+
+    // The state can't grow, so any change may panic.
+    sim.allow_panics(1_000)
+    runtime.simulate_memory_shortage(true)
+    for errand in errands { _ = write_bytes("ann", framed(errand.request), 1s) }
+    if goes_silent { wait(5m) } else { close("ann") }
+    wait(10s)
+    runtime.simulate_memory_shortage(false)
+
+    wait(2s)
+    expect status("pamphlet") == troubled("only", `{"chapter":"only","lost":1,"refusal":null}`)
+    expect report("bob", next("bob"), 4) == received
+    expect status("pamphlet") == finished_pamphlet
   })
 }
 

@@ -3,8 +3,8 @@ import json
 import net
 import server/listener
 import ./client {
-  Chapter, GiveUp, Job, Request, ask, chapter, check_is, fill, gist, remove, report, status, submit,
-  take_job, with_memory,
+  Chapter, GiveUp, Job, Report, Request, ask, chapter, check_is, fill, finish, gist, remove, report,
+  status, submit, take_job, with_memory,
 }
 
 fn give_up(worker: net.Conn, job: Job, reason: Str) -> json.Doc {
@@ -54,4 +54,51 @@ fn check_outlasts_reasons(port: net.Port) {
   }
 }
 
-fn main() { with_memory("256M", check_outlasts_reasons) }
+// No two passes end alike.
+fn report_pass(worker: net.Conn, job: Job, pass: Int) -> json.Doc {
+  passages = Map.of(job.passages, name => (name, 1 + pass % 1_000))
+  ask(worker, json.encode(Request.report(Report {
+    job: job.job,
+    length: 1_000 + pass / 1_000,
+    passages,
+  })))
+}
+
+// The history of one book's passes grows until there's no room for more.
+fn check_outlasts_history(port: net.Port) {
+  socket = net.connect("127.0.0.1", port)
+  var editor = listener.wrap_outgoing(socket.id(), 60s)
+  count = fill(edit editor, 1 << 20)
+  remove(edit editor, "0")
+  for book in ["bystander", "slow"] {
+    if not submit(edit editor, book, [chapter("only", passages: ["p"], cites: ["p"])]) {
+      panic("the server was full too soon")
+    }
+  }
+
+  vanisher = net.connect("127.0.0.1", port)
+  _ = take_job(vanisher)
+  plodder = net.connect("127.0.0.1", port)
+  var job = take_job(plodder), pass = 0
+  while gist(report_pass(plodder, job, pass)) == "received" {
+    job = take_job(plodder)
+    pass += 1
+  }
+
+  if pass < 200_000 { panic("a full server only had room for {pass} passes") }
+  check_is(report_pass(plodder, job, pass), "full")
+  _ = status(edit editor, "slow").at("trouble").item(0).at("refusal").text()
+
+  _ = take vanisher
+  finish(edit editor, "bystander")
+
+  // The slow book goes on once there's room.
+  for book in 1..count { remove(edit editor, "{book}") }
+  check_is(report_pass(plodder, job, pass), "received")
+  finish(edit editor, "slow")
+}
+
+fn main() {
+  with_memory("256M", check_outlasts_reasons)
+  with_memory("96M", check_outlasts_history)
+}
