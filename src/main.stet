@@ -36,6 +36,7 @@ fn main() {
       port => Console.line("listening on {address.line_with_port(port)}"),
       connection => talk.handle_connection(edit connection, lease),
       talk.send_goodbye,
+      background: workers.reclaim_lost_jobs,
     )
     if not has_listened { tasks.quit(1) }
   }

@@ -13,11 +13,20 @@ const book_ended = tasks.Notify.new()
 
 pub shared port Shared = SharedState<State>
 
+// A job that a connection has taken, and has neither reported nor given back.
+pub data Loan { book: Text, chapter: Size, id: JobId }
+
 pub type State {
   books: Table<Text, Book> = Table(),
   with_jobs: KeyQueue<Text> = KeyQueue(),  // The books that need a worker, which take turns.
   jobs_handed_out: Int = 0,
+  borrowers: Table<Loan, tasks.UnitId> = Table(),  // The connection that has each job.
 }
+  // **Rule 5.** A book never waits for a job unless it's on record which connection has it.
+  claim every loan: Loan {
+    if is_out(@books, loan) { @borrowers.has(loan) }
+  }
+
   // **Rule 5.** A book is in the queue for workers exactly when it has a job on offer.
   claim every name: Text { @with_jobs.has(name) == has_job_on_offer(@books, name) }
   claim every name: Text {
@@ -40,6 +49,10 @@ spec fn awaits(books: Table<Text, Book>, name: Text, id: JobId) -> Bool {
   books.get(name) is some(book) and book.pagination.awaits(id)
 }
 
+spec fn is_out(books: Table<Text, Book>, loan: Loan) -> Bool {
+  books.get(loan.book) is some(book) and book.pagination.is_out(loan.chapter, loan.id)
+}
+
 spec fn has_job_on_offer(books: Table<Text, Book>, name: Text) -> Bool {
   books.get(name) is some(book) and book.pagination.needs_worker()
 }
@@ -47,6 +60,7 @@ spec fn has_job_on_offer(books: Table<Text, Book>, name: Text) -> Bool {
 fn State.visit_tables(edit self, edit visitor: Visitor) {
   visit_books(edit @books, edit visitor)
   @with_jobs.visit(edit visitor)
+  @borrowers.visit(edit visitor)
 }
 
 // This and `pop_queue` are here for their claims, which the library doesn't make.
@@ -63,6 +77,10 @@ fn visit_books(edit books: Table<Text, Book>, edit visitor: Visitor) {
     every id: JobId {
       if awaits(books, name, id) { awaits(old books, name, id) }
     }
+  }
+
+  claim every loan: Loan {
+    if is_out(books, loan) { is_out(old books, loan) }
   }
 
   books.visit_with_rows(edit visitor, Book.visit_tables)
@@ -184,7 +202,11 @@ fn no_such_book(name: Str) -> Refusal {
 
 pub fn State.books_with_jobs(self) -> Size { @with_jobs.size() }
 
-pub fn State.hand_out(edit self) -> Assignment? {
+pub fn State.loans(self) -> List<(Loan, tasks.UnitId)> {
+  @borrowers.keys().map(loan => (loan, @borrowers.at(loan)))
+}
+
+pub fn State.hand_out(edit self, borrower: tasks.UnitId) -> Assignment? {
   // No id is used twice, since the count never falls.
   claim if result is some(assignment) {
     old @jobs_handed_out < Int(assignment.job.id) <= @jobs_handed_out
@@ -196,23 +218,31 @@ pub fn State.hand_out(edit self) -> Assignment? {
   @jobs_handed_out += 1
   assignment = @books.at_to_edit(name).hand_out(JobId(@jobs_handed_out))
     else panic("a book in the queue has a job")
+  @borrowers.put(loan_of(assignment), borrower)
   update_queue(edit @with_jobs, @books, name)
   assignment
+}
+
+pub fn loan_of(assignment: Assignment) -> Loan {
+  Loan { book: assignment.manuscript.name, chapter: assignment.job.chapter, id: assignment.job.id }
 }
 
 pub fn State.wants(self, assignment: Assignment) -> Bool {
   @books.get(assignment.manuscript.name) is some(book) and book.pagination.wants(assignment.job)
 }
 
-pub fn State.give_back(edit self, name: Str, chapter: Size, id: JobId) {
+pub fn State.give_back(edit self, loan: Loan) {
   // **Rule 5.** If a book was counting on this job, it's now in the queue with that chapter.
-  claim if (old @books).get(name) is some(book) and book.pagination.is_out(chapter, id) {
-    @with_jobs.has(name) and @books.get(name) is some(now) and now.pagination.is_on_offer(chapter)
+  claim if is_out(old @books, loan) {
+    @with_jobs.has(loan.book)
+      and @books.get(loan.book) is some(now)
+      and now.pagination.is_on_offer(loan.chapter)
   }
 
-  edit book = @books.get_to_edit(name) else return
-  book.give_back(chapter, id)
-  update_queue(edit @with_jobs, @books, name)
+  @borrowers.remove(loan)
+  edit book = @books.get_to_edit(loan.book) else return
+  book.give_back(loan.chapter, loan.id)
+  update_queue(edit @with_jobs, @books, loan.book)
 }
 
 pub fn State.note_refusal(edit self, assignment: Assignment, detail: Str) {
@@ -235,6 +265,7 @@ pub fn State.report(edit self, edit tx: Tx, assignment: Assignment, outcome: Out
       and book.pagination.answers.last() == assignment.job.answer(outcome)
   }
 
+  @borrowers.remove(loan_of(assignment))
   name = assignment.manuscript.name
   edit book = @books.get_to_edit(name) else return false
   was_wanted = book.report(assignment.job, outcome)

@@ -37,7 +37,7 @@ test "memory is reserved for a book only until it ends" {
   expect for_one > 0 and state.memory_to_reserve() == 2 * for_one
   expect state.memory_reserved_for("one") == for_one
 
-  assignment = state.hand_out() else panic("there's no job")
+  assignment = state.hand_out(tasks.current_unit()) else panic("there's no job")
   expect state.report(edit tx, assignment, :typeset(1, []))
   expect state.memory_to_reserve() == for_one and state.memory_reserved_for("one") == 0
 }
@@ -50,14 +50,17 @@ test "memory is reserved for the most trouble that a book can have, and for tell
 
   var state = State {}
   state.submit(Frozen.of(Manuscript(Submission { book: "cursed", chapters })))
-  for assignment in List.filled_by(1_000, _ => state.hand_out() else panic("there's no job")) {
+  for assignment in List.filled_by(
+    1_000,
+    _ => state.hand_out(tasks.current_unit()) else panic("there's no job"),
+  ) {
     job = assignment.job
     passages = Map.of(chapters[job.chapter].passages, name => (Text(name), Int.min_value()))
     _ = assignment.outcome_of(Report { job: Int(job.id), length: 1, passages }) catch refusal {
       state.note_refusal(assignment, refusal.detail)
     }
 
-    state.give_back("cursed", job.chapter, job.id)
+    state.give_back(loan_of(assignment))
   }
 
   book = state.book("cursed")
@@ -71,16 +74,34 @@ test "memory is reserved for the most trouble that a book can have, and for tell
   expect 3 * book.status().to_frame().size <= book.status_memory() <= state.largest_reply_memory()
 }
 
+test "a job is on record until it's reported or given back, even if its book has gone" {
+  var state = State {}, tx = Tx.for_test()
+  state.submit(pamphlet("one"))
+  assignment = state.hand_out(tasks.current_unit()) else panic("there's no job")
+  if each(false, true) { state.remove(edit tx, "one") }
+  expect state.loans() == [(loan_of(assignment), tasks.current_unit())]
+
+  if each(false, true) {
+    state.give_back(loan_of(assignment))
+  } else {
+    _ = state.report(edit tx, assignment, :typeset(1, []))
+  }
+
+  expect state.loans().is_empty()
+}
+
 // ## Revisions, against a model
 
 // Workers who hold up to `size` jobs between them, and keep them when the book is revised.
 type Crew { size: Int, held: List<Assignment> = [], orders: List<Order> = [] }
 
 fn Crew.do_a_job(edit self, edit state: State, edit rng: Rng) {
-  while @held.size < @size and state.hand_out() is some(assignment) { @held.push(assignment) }
+  while @held.size < @size and state.hand_out(tasks.current_unit()) is some(assignment) {
+    @held.push(assignment)
+  }
+
   assignment = @held.remove(rng.below(@held.size))
-  job = assignment.job
-  if rng.below(10) == 0 { return state.give_back("b", job.chapter, job.id) }
+  if rng.below(10) == 0 { return state.give_back(loan_of(assignment)) }
 
   :job(sent) = assignment.to_reply() else panic("that isn't a job")
   order = Order {

@@ -1,24 +1,34 @@
 // Carries out workers' requests. A job belongs to the connection that took it.
 import shared_state
+import tasks
 import server/listener
 import ./book { Assignment }
 import ./line
-import ./pagination { JobId, Outcome }
+import ./pagination { Outcome }
 import ./protocol { Refusal, Reply, Report }
-import ./state { Shared, State }
+import ./state { Loan, Shared, State, loan_of }
 
 // However a connection ends, even in a panic, its Lease is dropped and the job is given back.
 // The fields that a cleanup names are copied in full, so it mustn't name the assignment, which
 // holds the whole manuscript.
-unique type Lease { assignment: Assignment, book: Text, chapter: Size, id: JobId }
-  cleanup give_back(book, chapter, id)
-  claim @book == @assignment.manuscript.name
-    and @chapter == @assignment.job.chapter
-    and @id == @assignment.job.id
+unique type Lease { assignment: Assignment, loan: Loan } cleanup give_back(loan)
+  claim @loan == loan_of(@assignment)
 
-fn give_back(book: Str, chapter: Size, id: JobId) {
-  shared_state.change(Shared, (state, _) => state.give_back(book, chapter, id))
+fn give_back(loan: Loan) {
+  shared_state.change(Shared, (state, _) => state.give_back(loan))
   line.wake_workers()
+}
+
+// A Lease's cleanup can itself be stopped for lack of memory, and it isn't tried for long. So this
+// goes on giving back the jobs of connections that have ended, for as long as it takes.
+pub fn reclaim_lost_jobs() {
+  while tasks.sleep(1s) is :woke {
+    for (loan, borrower) in shared_state.read(Shared, state => state.loans()) {
+      if borrower.has_ended() {
+        tasks.isolated(() => give_back(loan)) catch tasks.StopReport(_) { break }
+      }
+    }
+  }
 }
 
 // A connection's part as a worker. It has one job at a time.
@@ -53,9 +63,9 @@ pub fn Worker.next_job(edit self, edit connection: listener.Connection) -> Reply
 }
 
 fn take_job() -> Lease? {
-  assignment = try shared_state.change(Shared, (state, _) => state.hand_out())
-  job = assignment.job
-  lease = Lease { book: assignment.manuscript.name, chapter: job.chapter, id: job.id, assignment }
+  borrower = tasks.current_unit()
+  assignment = try shared_state.change(Shared, (state, _) => state.hand_out(borrower))
+  lease = Lease { loan: loan_of(assignment), assignment }
   line.wake_workers()
   lease
 }
