@@ -36,6 +36,8 @@
   for one is ignored.
 - Until a shifted chapter is set again, its passages are taken to have moved with it.
 - `received` doesn't mean that a result has entered the layout. It may still be dropped.
+- When memory is short, a book only holds the reason of the first chapter that's been given up on.
+  A later one goes to a worker again if its turn comes.
 - A book stays until it's removed. The removed book's jobs are stale, and a new book with its name
   begins at revision 1.
 - A `revise` with no chapters or over 1,000 is a `bad_message`, as such a `submit` is. Any whole

@@ -67,11 +67,15 @@ pub fn Book.visit_tables(edit self, edit visitor: Visitor) {
 const refusal_size = 270
 const trouble_reply_memory = 4 * (200 + refusal_size + 64)
 
-// Roughly the most bytes that a book's settings, jobs, held results and trouble take.
+// Roughly the most bytes that a book's settings, jobs, held results and trouble take, with one
+// `give_up` reason.
 pub fn working_memory(manuscript: Manuscript) -> Int {
   // Only a chapter with a cited passage can draw a `bad_report`.
   refusals = min(manuscript.chapters.size, manuscript.citation_count)
-  64 * manuscript.citation_count + 640 * manuscript.chapters.size + refusal_size * refusals
+  64 * manuscript.citation_count
+    + 640 * manuscript.chapters.size
+    + refusal_size * refusals
+    + protocol.max_reason_size
 }
 
 // Roughly the bytes that a revision's outlines take for the pages and settings that it inherits.
@@ -318,6 +322,8 @@ pub fn Book.report(edit self, job: Job, take outcome: Outcome) -> Bool {
   if was_wanted { @troubles.remove(job.chapter) }
   was_wanted
 }
+
+pub fn Book.forget_later_reasons(edit self) { @pagination.forget_later_reasons() }
 
 fn Assignment.chapter(self) -> read Chapter { @manuscript.chapters[@job.chapter] }
 

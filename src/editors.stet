@@ -1,17 +1,16 @@
 // Carries out editors' requests.
 import shared_state
-import server/config
 import server/listener
-import ./book { inherited_memory, largest_reply_memory, working_memory }
 import ./line
 import ./manuscript { Manuscript }
-import ./protocol { Refusal, Reply, Revision, Submission }
-import ./state { Shared, State, end_of }
+import ./protocol { Reply, Revision, Submission }
+import ./room
+import ./state { Shared, end_of }
 
 pub fn submit(take submission: Submission) -> Reply {
   manuscript = Frozen.of(Manuscript(submission))
-  needed = shared_state.read(Shared, state => room_to_take(manuscript.value, state))
-  check_room(needed, "another book")
+  needed = shared_state.read(Shared, state => room.to_take(manuscript.value, state))
+  room.check(needed, "another book")
 
   shared_state.change(Shared, (state, _) => state.submit(manuscript))
   line.wake_workers()
@@ -24,35 +23,14 @@ pub fn revise(take request: Revision) -> Reply {
   book.check_is_at(request.revision)
 
   // A small request can keep a great many names, so even checking it may take too much.
-  check_room(book.draft_memory(request), "this revision")
+  room.check(book.draft_memory(request), "this revision")
   draft = book.draft(request)
-  needed = shared_state.read(Shared, state => room_to_revise(draft.manuscript.value, state))
-  check_room(needed, "this revision")
+  needed = shared_state.read(Shared, state => room.to_revise(draft.manuscript.value, state))
+  room.check(needed, "this revision")
 
   shared_state.change(Shared, (state, tx) => state.revise(edit tx, draft))
   line.wake_workers()
   :revised(protocol.Revised { revision: draft.lineage.revision, base: draft.lineage.base })
-}
-
-fn check_room(needed: Int, what: Str) {
-  if not config.has_memory_for_growth(needed) {
-    fail Refusal { reason: :full, detail: "there is no memory for {what}" }
-  }
-}
-
-// Once memory runs out, no job can be sent, and even giving one back can fail. So leave room for
-// every book to finish, and for the largest message. Large messages take turns at that room.
-fn room_to_take(manuscript: Manuscript, state: State) -> Int {
-  request = 3 * protocol.max_request_size
-  reply = max(largest_reply_memory(manuscript), state.largest_reply_memory())
-  working_memory(manuscript) + state.memory_to_reserve() + max(request, reply)
-}
-
-// The revision that's replaced no longer has to finish.
-fn room_to_revise(manuscript: Manuscript, state: State) -> Int {
-  room_to_take(manuscript, state)
-    + inherited_memory(manuscript)
-    - state.memory_reserved_for(manuscript.name)
 }
 
 pub fn status(edit connection: listener.Connection, name: Str) -> Reply {

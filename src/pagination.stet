@@ -19,7 +19,8 @@ type Slot =
   | needs_worker
   | out(JobId, Frozen<Basis>)
   | held(Frozen<Setting>)
-  | failed(Frozen<Basis>, Text)
+  | failed(Frozen<Basis>, Frozen<Text>)
+  | put_off(Frozen<Basis>)  // It failed, but the reason is forgotten. It's tried again at its turn.
 
 pub type Verdict =
   | finished
@@ -43,9 +44,9 @@ pub type Pagination {
   claim is_all_reported(@answers, @layout)
   claim every chapter, slot in @slots {
     match slot {
-      :idle | :needs_worker | :out(_, _) => true
+      :idle | :needs_worker | :out(_, _) | :put_off(_) => true
       :held(setting) => was_reported(@answers, chapter, setting.value)
-      :failed(basis, reason) => @answers.has(:gave_up(chapter, basis.value, reason))
+      :failed(basis, reason) => @answers.has(:gave_up(chapter, basis.value, reason.value))
     }
   }
 
@@ -236,11 +237,29 @@ pub fn Pagination.report(edit self, job: Job, take outcome: Outcome) -> Bool {
   @answers = proof_only(@answers + [job.answer(outcome)])
   @slots[job.chapter] = match take outcome {
     :typeset(length, pages) => :held(Frozen.of(Setting { basis: job.basis.value, length, pages }))
-    :failed(reason) => :failed(job.basis, reason)
+    :failed(reason) => :failed(job.basis, Frozen.of(reason))
   }
 
   if job.chapter == @turn { @advance() }
   true
+}
+
+// Frees the reasons that are held, apart from the one whose turn is soonest. If that one lasts, it
+// ends the book, so the others are seldom needed.
+pub fn Pagination.forget_later_reasons(edit self) {
+  claim every later, slot in @slots {
+    if slot is :failed(_, _) {
+      every earlier in 0..later { @slots[earlier] is not :failed(_, _) }
+    }
+  }
+
+  claim @needs_worker() == (old self).needs_worker()
+  claim if (old self).is_attended() { @is_attended() }
+
+  first = @slots.find_where(slot => slot is :failed(_, _)) else return
+  for chapter in first + 1..@slots.size {
+    if @slots[chapter] is :failed(basis, _) { @slots[chapter] = :put_off(basis) }
+  }
 }
 
 // ## Passes
@@ -255,7 +274,7 @@ fn Pagination.advance(edit self) {
     } else if not @take_turn() {
       // A failure waits for its turn too, since it may be down to page numbers that won't last.
       if @slots[@turn] is :failed(_, reason) and @is_slot_current(@turn) {
-        return @stop_for_failure(reason)
+        return @stop_for_failure(reason.value)
       }
 
       return @plan_jobs()
@@ -341,5 +360,6 @@ fn Pagination.is_slot_current(self, chapter: Size) -> Bool {
     :idle | :needs_worker => false
     :out(_, basis) | :failed(basis, _) => basis.value == @layout.basis(chapter)
     :held(setting) => setting.basis == @layout.basis(chapter)
+    :put_off(basis) => chapter != @turn and basis.value == @layout.basis(chapter)
   }
 }

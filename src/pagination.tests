@@ -124,6 +124,40 @@ test "a failure stops the book at its turn, unless its page numbers have moved b
   }
 }
 
+test "a chapter whose reason is forgotten isn't tried again until it moves, and the first is kept" {
+  var book = Pagination(1, [estimated(10), estimated(10), Outline {}])
+  first = book.take_job(1)
+  for id in 2..4 {
+    expect book.report(book.take_job(id), :failed("no font {id}"))
+  }
+
+  book.forget_later_reasons()
+  expect not book.needs_worker()
+  if each(true, false) {
+    expect book.report_set(first, 10, [])
+    expect book.verdict == :failed(1, "no font 2")
+  } else {
+    expect book.report_set(first, 11, [])
+    expect List.filled_by(2, at => book.take_job(4 + at).chapter) == [1, 2]
+  }
+}
+
+test "if the reason that was kept doesn't last, a forgotten one is asked for again at its turn" {
+  first_outline = Outline { ..estimated(10), estimated_offsets: [0] }
+  var book = Pagination(1, [first_outline, Outline { ..cites(0), estimated_length: 1 }, Outline {}])
+  first = book.take_job(1)
+  for id in 2..4 { expect book.report(book.take_job(id), :failed("no font")) }
+  book.forget_later_reasons()
+
+  // The passage moves, but no start does.
+  expect book.report_set(first, 10, [5])
+  second = book.take_job(4)
+  expect second.chapter == 1 and not book.needs_worker()
+  expect book.report_set(second, 1, [])
+  expect book.report(book.take_job(5), :failed("no font"))
+  expect book.verdict == :failed(2, "no font")
+}
+
 // ## Inherited settings
 
 fn inherited(
@@ -313,7 +347,7 @@ test "a book that cycles is flipping, whatever overruns on the way" {
 
 // ## Against a model
 
-type Step = take_job | report(Small) | vanish(Small)
+type Step = take_job | report(Small) | vanish(Small) | run_short
 
 fn Pagination.report_toy(edit self, toy: ToyBook, job: Job) {
   Basis { start, references } = job.basis.value
@@ -347,6 +381,7 @@ fn run_with_unruly_workers(toy: ToyBook, steps: [Step]) -> Pagination {
 
         // The job stays in the list, since its worker may yet turn up with a result.
         :vanish(at) => if at < jobs.size { book.give_back(jobs[at].chapter, jobs[at].id) }
+        :run_short => book.forget_later_reasons()
       }
     }
 
@@ -367,6 +402,7 @@ test "however the workers behave, a book ends as it would with one plain typeset
   for toy in books + books.map(book => book.without_reservations()) {
     expect_plain_ending(toy, run_with_unruly_workers(toy, steps))
     expect_plain_ending(toy, run_with_unruly_workers(toy, backward))
+    expect_plain_ending(toy, run_with_unruly_workers(toy, backward + [Step.run_short]))
   }
 }
 

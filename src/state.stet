@@ -252,6 +252,12 @@ pub fn State.note_refusal(edit self, assignment: Assignment, detail: Str) {
   update_queue(edit @with_jobs, @books, name)
 }
 
+pub fn State.forget_later_reasons(edit self, name: Str) {
+  edit book = @books.get_to_edit(name) else return
+  book.forget_later_reasons()
+  update_queue(edit @with_jobs, @books, name)
+}
+
 // Returns false if the result is stale.
 pub fn State.report(edit self, edit tx: Tx, assignment: Assignment, outcome: Outcome) -> Bool {
   claim result == (old self).wants(assignment)

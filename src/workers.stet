@@ -6,6 +6,7 @@ import ./book { Assignment }
 import ./line
 import ./pagination { Outcome }
 import ./protocol { Refusal, Reply, Report }
+import ./room
 import ./state { Loan, Shared, State, loan_of }
 
 // However a connection ends, even in a panic, its Lease is dropped and the job is given back.
@@ -98,7 +99,18 @@ pub fn Worker.give_up(edit self, job: Int, reason: Str) -> Reply {
     (old self).holds(assignment, job) and outcome is :failed(why) and why == shortened(reason)
   }
 
-  @end_job(@assignment_for(job), :failed(shortened(reason)))
+  assignment = @assignment_for(job)
+  reply = @end_job(assignment, :failed(shortened(reason)))
+
+  // Memory is only set aside for one reason in each book.
+  if not room.has_any_to_spare() {
+    shared_state.change(
+      Shared,
+      (state, _) => state.forget_later_reasons(assignment.manuscript.name),
+    )
+  }
+
+  reply
 }
 
 // A long reason is likely to be a log, which says the most at its two ends.
@@ -106,7 +118,7 @@ fn shortened(reason: Str) -> Text {
   claim if reason.size <= 10_000 { result == reason }
   claim result.size <= 10_000
 
-  if reason.size <= 10_000 { return reason }
+  if reason.size <= protocol.max_reason_size { return reason }
   "{reason.first_bytes(4_000)}[...]{reason.last_bytes(4_000)}"
 }
 
