@@ -1,6 +1,10 @@
 # Notes
 
 ## Open questions
+- What should become of a book whose passes outgrow the memory? Every accepted book has to be able
+  to end, but to stop a cycle at its first repeat, the same way every time (rules 3 and 6), takes
+  about 60 bytes for each pass, and there's no limit on those (rule 4). For now its reports are
+  refused as `full`, which shows in its `trouble`, until memory is freed. Other books carry on.
 - What should become of a chapter that fills more pages than it has reserved? The ticket gives it
   just those pages "whatever length its worker reports", but then it would run into the next
   chapter, against rule 2. For now its report is `received` and the passes go on, since it may yet
@@ -13,7 +17,8 @@
    the page that its passage is really on.
 3. A book whose layout cycles is stopped, and exactly the chapters that keep flipping are named.
 4. A book that's only slow to settle gets to finish, however many passes it takes.
-5. A worker that vanishes never holds a book up for good. Its chapter goes to another.
+5. However short of memory the server is, a worker that vanishes never holds a book up for good. Its
+   chapter goes to another.
 6. How a book ends doesn't depend on how many workers there are, or on which of them answers first.
 7. A chapter's `lost` is exactly the number of its wanted jobs that have been lost since a result
    for it was last answered `received`, or since the book was submitted or revised.

@@ -67,8 +67,12 @@ pub fn Book.visit_tables(edit self, edit visitor: Visitor) {
 const refusal_size = 270
 const trouble_reply_memory = 4 * (200 + refusal_size + 64)
 
+// A history has no bound, so it's given room for this many passes at a time.
+pub const passes_at_a_time = 16
+pub const pass_memory = 64
+
 // Roughly the most bytes that a book's settings, jobs, held results and trouble take, with one
-// `give_up` reason.
+// `give_up` reason and its next few passes.
 pub fn working_memory(manuscript: Manuscript) -> Int {
   // Only a chapter with a cited passage can draw a `bad_report`.
   refusals = min(manuscript.chapters.size, manuscript.citation_count)
@@ -76,6 +80,7 @@ pub fn working_memory(manuscript: Manuscript) -> Int {
     + 640 * manuscript.chapters.size
     + refusal_size * refusals
     + protocol.max_reason_size
+    + pass_memory * passes_at_a_time
 }
 
 // Roughly the bytes that a revision's outlines take for the pages and settings that it inherits.

@@ -2,7 +2,7 @@
 // whatever is kept has to leave room for every book to finish, and for the largest message.
 import shared_state
 import server/config
-import ./book { inherited_memory, largest_reply_memory, working_memory }
+import ./book { Assignment, inherited_memory, largest_reply_memory, working_memory }
 import ./manuscript { Manuscript }
 import ./protocol { Refusal, max_request_size }
 import ./state { Shared, State }
@@ -31,4 +31,18 @@ pub fn to_revise(manuscript: Manuscript, state: State) -> Int {
 
 pub fn has_any_to_spare() -> Bool {
   config.has_memory_for_growth(shared_state.read(Shared, state => set_aside(state)))
+}
+
+// So that a full server can finish slow books, their histories may borrow this much from messages.
+const history_allowance = 16 << 20
+
+// Beyond that, a slow book has to wait for memory to be freed, or it would stop every other.
+pub fn check_can_go_on(assignment: Assignment) fails Refusal {
+  is_over_allowance = shared_state.read(Shared, state => {
+    state.needs_room_for_passes(assignment) and state.history_memory() > history_allowance
+  })
+
+  if is_over_allowance {
+    check(shared_state.read(Shared, state => set_aside(state)) - history_allowance, "another pass")
+  }
 }

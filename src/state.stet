@@ -2,7 +2,7 @@
 // state stays as it was and the other connections carry on.
 import shared_state { KeyQueue, SharedState, Table, Tx, Visitor }
 import tasks
-import ./book { Assignment, Book, Draft, working_memory }
+import ./book { Assignment, Book, Draft, pass_memory, passes_at_a_time, working_memory }
 import ./lineage { Lineage }
 import ./manuscript { Manuscript }
 import ./pagination { JobId, Outcome }
@@ -180,6 +180,10 @@ pub fn State.largest_reply_memory(self) -> Int {
   @books.keys().map(name => @books.at(name).largest_reply_memory).max() else 0
 }
 
+pub fn State.history_memory(self) -> Int {
+  pass_memory * @books.keys().sum(name => @books.at(name).pagination.pass)
+}
+
 // This is woken when the book gets its verdict, or is removed.
 pub fn end_of(name: Str) -> tasks.Notify { book_ended.derive_from_text(name) }
 
@@ -229,6 +233,12 @@ pub fn loan_of(assignment: Assignment) -> Loan {
 
 pub fn State.wants(self, assignment: Assignment) -> Bool {
   @books.get(assignment.manuscript.name) is some(book) and book.pagination.wants(assignment.job)
+}
+
+// Whether this job's book has used up the room that its history was last given.
+pub fn State.needs_room_for_passes(self, assignment: Assignment) -> Bool {
+  @wants(assignment)
+    and @books.at(assignment.manuscript.name).pagination.pass % passes_at_a_time == 0
 }
 
 pub fn State.give_back(edit self, loan: Loan) {

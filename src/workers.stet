@@ -86,7 +86,11 @@ pub fn Worker.report(edit self, report: Report) -> Reply {
   claim before State.note_refusal(_, assignment, _) { (old self).holds(assignment, report.job) }
 
   assignment = @assignment_for(report.job)
-  outcome = assignment.outcome_of(report) catch refusal {
+  outcome = {
+    sound = assignment.outcome_of(report)
+    room.check_can_go_on(assignment)
+    sound
+  } catch refusal {
     shared_state.change(Shared, (state, _) => state.note_refusal(assignment, refusal.detail))
     fail refusal
   }

@@ -98,7 +98,33 @@ fn check_outlasts_history(port: net.Port) {
   finish(edit editor, "slow")
 }
 
+// What these books use of the memory that's set aside for them mustn't pass for history.
+fn check_finishes_slow_dense_books(port: net.Port) {
+  socket = net.connect("127.0.0.1", port)
+  var editor = listener.wrap_outgoing(socket.id(), 60s)
+  names = List.filled_by(100_000, at => "{at}")
+  var count = 0
+  while submit(edit editor, "{count}", [chapter("dense", passages: names, cites: names)]) {
+    count += 1
+  }
+
+  var total = count
+  while submit(edit editor, "{total}", [chapter("thin", source_size: 1_000_000)]) { total += 1 }
+
+  // The books take turns, so they all reach each pass together. The thin ones only take one.
+  worker = net.connect("127.0.0.1", port)
+  for pass in 0..17 {
+    jobs = if pass == 0 { total } else { count }
+    for _ in 0..jobs {
+      check_is(report_pass(worker, take_job(worker), pass), "received")
+    }
+  }
+
+  for book in 0..total { finish(edit editor, "{book}") }
+}
+
 fn main() {
   with_memory("256M", check_outlasts_reasons)
   with_memory("96M", check_outlasts_history)
+  with_memory("320M", check_finishes_slow_dense_books)
 }
