@@ -1169,6 +1169,56 @@ test "a revised book that's removed and submitted again starts afresh" {
   })
 }
 
+// ## Books with a removed book's name
+
+const one_of_1 = `{"name":"one","source":"1"}`
+const keep_one = `{"keep":"one"}`
+
+fn submitted_at(revision: Int) -> Text { "\{\"type\":\"submitted\",\"revision\":{revision}}" }
+
+fn remove(book: Str) {
+  expect send("editor", `{"type":"remove","book":"` + book + `"}`) == removed
+}
+
+test "a revision of a removed book doesn't overwrite the one that has replaced it" {
+  with_server(() => {
+    expect send("other editor", atlas_of([one_of_1])) == submitted
+    remove("atlas")
+    replacement = atlas_of([`{"name":"one","source":"2"}`, `{"name":"two","source":"3"}`])
+    reply = send("editor", replacement)
+    expect is_refusal(send("other editor", revision_of(1, [one_of_1])), "out_of_date")
+    expect reply == `{"type":"submitted","revision":2}`
+    expect status("atlas") == `{"type":"working","pass":1,"chapter":"one","revision":2}`
+
+    _ = do_jobs()
+    expect status("atlas")
+      == `{"type":"finished","passes":1,"revision":2,"changed":["one","two"],"chapters":[`
+        + `{"name":"one","start":1,"length":2,"passages":{}},`
+        + `{"name":"two","start":3,"length":3,"passages":{}}]}`
+
+    expect revise(2, [keep_one, `{"keep":"two"}`]) == revised(3, 2)
+    remove("atlas")
+    expect send("editor", replacement) == submitted_at(4)
+  })
+}
+
+test "a removal is remembered through 999 others and a refusal, but the removed book is no base" {
+  with_server(() => {
+    submit_atlas([one_of_1])
+    _ = do_jobs()
+    remove("atlas")
+    for other in 0..999 {
+      expect send("editor", pamphlet.replace("pamphlet", "{other}")) == submitted
+      remove("{other}")
+    }
+
+    expect is_refusal(send("editor", atlas_of([one_of_1, one_of_1])), "bad_book")
+    expect send("editor", atlas_of([one_of_1])) == submitted_at(2)
+    expect revise(2, [keep_one]) == `{"type":"revised","revision":3,"base":null}`
+    expect do_jobs() == ["one at 1"]
+  })
+}
+
 // ## Reservations
 
 fn reserving(pages: Int, chapter: Str) -> Text { with_field(chapter, "reserved_pages", "{pages}") }
