@@ -1219,6 +1219,53 @@ test "a removal is remembered through 999 others and a refusal, but the removed 
   })
 }
 
+type Deed = submit | remove | revise | look | typeset
+type Deeds = List<(Seat, Deed, Bool)> where it.size <= 40
+
+// An editor's copy of a book. `text` counts the texts that any book has had, so none is like
+// another.
+data Sighting { revision: Int, text: Int }
+
+test "whatever editors do, a revision is accepted just if its editor has seen the current text" (
+  deeds: Deeds,
+) {
+  with_server(() => {
+    var texts = 0, current = Map<Name, Int>(), seen = Map<(Int, Name), Sighting>()
+    for (seat, deed, is_atlas) in [(Seat(0), Deed.submit, true)] + deeds {
+      editor = "editor-{seat}"
+      book: Name = if is_atlas { "atlas" } else { "globe" }
+      about = protocol.BookName { book }
+      var is_new_text = false
+      match deed {
+        :submit => {
+          reply = send(editor, atlas_of([one_of_1]).replace("atlas", book))
+          expect is_refusal(reply, "book_exists") == current.has(book)
+          is_new_text = not current.has(book)
+        }
+        :remove => if call(editor, :remove(about)) == :removed { current.swap_remove(book) }
+        :revise => {
+          sighting = seen.get((seat, book)) else continue
+          reply = send(editor, revision_of(sighting.revision, [one_of_1]).replace("atlas", book))
+          is_new_text = reply.starts_with(`{"type":"revised"`)
+          expect is_new_text == (current.get(book) == sighting.text)
+          if not is_new_text { continue }
+        }
+        :look => {}
+        :typeset => if status(book).starts_with(`{"type":"working"`) { _ = do_job("ann") }
+      }
+
+      if is_new_text {
+        texts += 1
+        current[book] = texts
+      }
+
+      text = current.get(book) else continue
+      revision = json.parse(status(book)).at("revision").opt_int() else 1
+      seen[(seat, book)] = Sighting { revision, text }
+    }
+  })
+}
+
 // ## Reservations
 
 fn reserving(pages: Int, chapter: Str) -> Text { with_field(chapter, "reserved_pages", "{pages}") }
