@@ -31,6 +31,8 @@
 12. In a finished book, a chapter with a reservation has exactly that `length`.
 13. Its `blank` is exactly the pages left unfilled when it was set with its final start and
     references.
+14. While the server remembers a removal, no `revise` that was meant for the removed book is accepted
+    for a later one of its name.
 
 ## Other rules
 - A book that keeps growing never cycles. It fails once a chapter is reported at over 100,000 pages,
@@ -43,8 +45,8 @@
 - `received` doesn't mean that a result has entered the layout. It may still be dropped.
 - When memory is short, a book only holds the reason of the first chapter that's been given up on.
   A later one goes to a worker again if its turn comes.
-- A book stays until it's removed. The removed book's jobs are stale, and a new book with its name
-  begins at revision 1.
+- A book stays until it's removed. The removed book's jobs are stale. Removing one name again and
+  again counts each time toward the 1,000 removals that are remembered.
 - A `revise` with no chapters or over 1,000 is a `bad_message`, as such a `submit` is. Any whole
   number but the current `revision` is `out_of_date`.
 - A revised book's 16 MiB count the names of its chapters, of all their passages, cited or not, and

@@ -184,7 +184,7 @@ pub fn Book.status(self) -> Reply {
 
   chapters = @manuscript.chapters
   pass = @pagination.pass
-  revision: Int? = if @lineage.revision > 1 { @lineage.revision } else { none }
+  revision = protocol.told_revision(@lineage.revision)
   match @pagination.verdict {
     none => :working(protocol.Working {
       pass,

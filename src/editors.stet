@@ -12,9 +12,9 @@ pub fn submit(take submission: Submission) -> Reply {
   needed = shared_state.read(Shared, state => room.to_take(manuscript.value, state))
   room.check(needed, "another book")
 
-  shared_state.change(Shared, (state, _) => state.submit(manuscript))
+  revision = shared_state.change(Shared, (state, _) => state.submit(manuscript))
   line.wake_workers()
-  :submitted
+  :submitted(protocol.Submitted { revision: protocol.told_revision(revision) })
 }
 
 // Nothing here waits, so the book can't change between the draft and its taking effect.

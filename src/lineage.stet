@@ -21,13 +21,13 @@ pub type Lineage {
 }
 
 // That of a book that has just been submitted.
-pub fn Lineage.new() -> Lineage {
-  claim result.revision == 1 and result.base is none
+pub fn Lineage.new(revision: Int) -> Lineage {
+  claim result.revision == revision and result.base is none
   claim every name: Name {
     not result.has_in_base(name) and not result.is_unedited(name)
   }
 
-  Lineage { revision: 1, base: none, printed: Frozen.of(Map()), unedited: Set() }
+  Lineage { revision, base: none, printed: Frozen.of(Map()), unedited: Set() }
 }
 
 // Makes this revision the base of those to come. It has to have finished, with this layout.

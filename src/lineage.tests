@@ -41,7 +41,7 @@ fn Draft.changed(self) -> List<Name> { @lineage.changed(@manuscript, @settled())
 
 fn first_draft() -> Draft {
   chapters: List<Chapter> = [index(["a", "c"]), story()]
-  Draft { manuscript: Manuscript(Submission { book: "b", chapters }), lineage: Lineage() }
+  Draft { manuscript: Manuscript(Submission { book: "b", chapters }), lineage: Lineage(1) }
 }
 
 test "with no base, a revision starts as a new book would, and every chapter has changed" {

@@ -617,11 +617,12 @@ test "a result for a removed book doesn't enter a new one with the same name" {
     old_job = next("ann")
     expect send("editor", remove_pamphlet) == removed
     expect heartbeat("ann", old_job) == stale
-    expect send("editor", pamphlet) == submitted
+    expect send("editor", pamphlet) == submitted_at(2)
     new_job = next("bob")
     expect report("ann", old_job, 99) == stale
     expect report("bob", new_job, 4) == received
-    expect status("pamphlet") == finished_pamphlet
+    expect status("pamphlet")
+      == finished_pamphlet.replace(`"chapters"`, `"revision":2,"changed":["only"],"chapters"`)
   })
 }
 
@@ -630,7 +631,7 @@ test "a removed book's worker who leaves doesn't take a job from the new book's 
     expect send("editor", pamphlet) == submitted
     _ = next("ann")
     expect send("editor", remove_pamphlet) == removed
-    expect send("editor", pamphlet) == submitted
+    expect send("editor", pamphlet) == submitted_at(2)
     job = next("bob")
     close("ann")
     expect next("cy") == ""
@@ -820,10 +821,10 @@ test "a book that's submitted again starts with no trouble" {
   with_atlas((_, _) => {
     close("bob")
     expect send("editor", `{"type":"remove","book":"atlas"}`) == removed
-    expect send("editor", atlas) == submitted
+    expect send("editor", atlas) == submitted_at(2)
     close("ann")
     wait(100ms)
-    expect status("atlas") == untroubled
+    expect status("atlas") == with_field(untroubled, "revision", "2")
   })
 }
 
@@ -1159,13 +1160,17 @@ test "when a revision races the last report, the worker, the editor and a wait h
   })
 }
 
-test "a revised book that's removed and submitted again starts afresh" {
+test "a revised book that's removed and submitted again starts afresh, but for its revision" {
   with_finished_atlas(() => {
     first_ending = status("atlas")
     expect revise(1, keep_all) == revised(2, 1)
     expect send("editor", `{"type":"remove","book":"atlas"}`) == removed
-    submit_atlas()
-    expect do_jobs().size == 4 and status("atlas") == first_ending
+    expect send("editor", atlas_of([contents, text_from("5"), maps_from("3")])) == submitted_at(3)
+    expect do_jobs().size == 4
+    expect status("atlas") == first_ending.replace(
+      `"chapters"`,
+      `"revision":3,"changed":["contents","text","maps"],"chapters"`,
+    )
   })
 }
 
@@ -1216,6 +1221,16 @@ test "a removal is remembered through 999 others and a refusal, but the removed 
     expect send("editor", atlas_of([one_of_1])) == submitted_at(2)
     expect revise(2, [keep_one]) == `{"type":"revised","revision":3,"base":null}`
     expect do_jobs() == ["one at 1"]
+  })
+}
+
+test "a book can be removed, and is remembered, however short memory is" {
+  with_server(() => {
+    submit_atlas([one_of_1])
+    runtime.simulate_memory_shortage(true)
+    remove("atlas")
+    runtime.simulate_memory_shortage(false)
+    expect send("editor", atlas_of([one_of_1])) == submitted_at(2)
   })
 }
 
@@ -1515,11 +1530,13 @@ fn pages_by_name(passages: [ToyPassage], start: Int, shape: ToyShape) -> Map<Tex
   Map.of(passages, passage => (Text(name_of(passage)), start + shape.offsets[passage.index]))
 }
 
-fn plain_status(toy: ToyBook) -> Reply {
+fn plain_status(toy: ToyBook, revision: Int? = none) -> Reply {
   toys.Ending { passes, verdict } = toy.plain_ending()
   match verdict {
     :finished(printed) => :finished(protocol.Finished {
       passes,
+      revision,
+      changed: revision.map(_ => List.filled_by(printed.size, at => Name("chapter {at}"))),
       chapters: List.filled_by(printed.size, at => {
         Printed { start, shape, .. } = printed[at]
         cited = passages_in(at).filter(passage => is_cited(toy, passage))
@@ -1530,12 +1547,18 @@ fn plain_status(toy: ToyBook) -> Reply {
       }),
     })
     :flipping(period, flips) => {
-      :flipping(protocol.Flipping { passes, period, chapters: flips.map(at => "chapter {at}") })
+      :flipping(protocol.Flipping {
+        passes,
+        period,
+        chapters: flips.map(at => "chapter {at}"),
+        revision,
+      })
     }
-    :failed(at, reason) => :failed(protocol.Failed { chapter: "chapter {at}", reason })
+    :failed(at, reason) => :failed(protocol.Failed { chapter: "chapter {at}", reason, revision })
     :overrun(at, filled, reserved) => :failed(protocol.Failed {
       chapter: "chapter {at}",
       reason: "the chapter fills {filled} pages, but has {reserved} reserved",
+      revision,
     })
   }
 }
@@ -1566,7 +1589,10 @@ test "with workers who race and vanish, editors are told what one plain typesett
   books["second"] = fit_to_print(second).without_giving_up()
   books["third"] = books["second"].without_reservations()
   with_server(() => {
-    for name, toy in books { expect call("editor", submission(name, toy)) == :submitted }
+    for name, toy in books {
+      expect call("editor", submission(name, toy)) == :submitted(protocol.Submitted {})
+    }
+
     _ = simulate(only: [], () => tasks.map_index(3, i => work("worker-{i}", books, i + 1)))
     for name, toy in books { expect json.decode<Reply>(status(name)) == plain_status(toy) }
   })
@@ -1591,6 +1617,7 @@ type Moves = List<(Seat, Move)> where it.size <= 30
 // Three workers, and the tally that they'd keep of one book from the replies that they get.
 type Crew {
   toy: ToyBook,
+  revision: Int? = none,
   jobs: List<JobOrder?> = List.filled(3, none),
   lost: Map<Name, Int> = Map(),
   refusals: Map<Name, Text> = Map(),
@@ -1630,7 +1657,9 @@ fn Crew.make(edit self, seat: Seat, move: Move) {
     }
     :submit_again => {
       expect call("editor", :remove(protocol.BookName { book: "toy" })) == :removed
-      expect call("editor", submission("toy", @toy)) == :submitted
+      @revision = (@revision else 1) + 1
+      expect call("editor", submission("toy", @toy))
+        == :submitted(protocol.Submitted { revision: @revision })
       @lost = Map()
       @refusals = Map()
     }
@@ -1684,7 +1713,7 @@ test "whatever befalls the jobs, the editor is told just that, and the book ends
   toy = fit_to_print(drawn)
   with_lease("75s", () => {
     var crew = Crew { toy }
-    expect call("editor", submission("toy", toy)) == :submitted
+    expect call("editor", submission("toy", toy)) == :submitted(protocol.Submitted {})
     for (seat, move) in moves {
       for other in 0..3 { keep_alive(other) }
       crew.make(seat, move)
@@ -1699,7 +1728,7 @@ test "whatever befalls the jobs, the editor is told just that, and the book ends
     }
 
     work("finisher", Map.of_pairs([(Name("toy"), toy)]), 3)
-    expect json.decode<Reply>(status("toy")) == plain_status(toy)
+    expect json.decode<Reply>(status("toy")) == plain_status(toy, crew.revision)
   })
 }
 

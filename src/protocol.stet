@@ -151,7 +151,7 @@ pub data GiveUp { job: Int, reason: Text }
 
 pub type Reply =
   // To editors.
-  | submitted
+  | submitted(Submitted)
   | revised(Revised)
   | working(Working)
   | finished(Finished)
@@ -170,10 +170,15 @@ pub type Reply =
 
 pub Reply is Json { tag = :member("type") }
 
+// A reply only has a `revision`, and `finished` only has `changed`, from revision 2.
+pub fn told_revision(revision: Int) -> Int? {
+  if revision > 1 { revision } else { none }
+}
+
+pub data Submitted { revision: Int? = none }
 pub data Revised { revision: Int, base: Int? }
 pub Revised is Json { writes_null = true }
 
-// A status has `revision`, and `finished` has `changed`, only once the book has been revised.
 pub data Working {
   pass: Int,
   chapter: Name,

@@ -7,6 +7,7 @@ import ./lineage { Lineage }
 import ./manuscript { Manuscript }
 import ./pagination { JobId, Outcome }
 import ./protocol { Name, Refusal }
+import ./removals { Removal, Removals }
 
 const max_books = 1_000
 const book_ended = tasks.Notify.new()
@@ -21,7 +22,14 @@ pub type State {
   with_jobs: KeyQueue<Text> = KeyQueue(),  // The books that need a worker, which take turns.
   jobs_handed_out: Int = 0,
   borrowers: Table<Loan, tasks.UnitId> = Table(),  // The connection that has each job.
+  removals: Removals = Removals(),
 }
+  // **Rule 14.** A book's revision is later than any that a removed book of its name ever had.
+  claim every removal in @removals.latest.value {
+    if @books.get(removal.book) is some(book) { book.lineage.revision > removal.revision }
+  }
+  claim every method except [remove] { identical(@removals, old @removals) }
+
   // **Rule 5.** A book never waits for a job unless it's on record which connection has it.
   claim every loan: Loan {
     if is_out(@books, loan) { @borrowers.has(loan) }
@@ -74,6 +82,10 @@ fn visit_books(edit books: Table<Text, Book>, edit visitor: Visitor) {
   }
 
   claim every name: Text {
+    books.get(name)?.lineage.revision == (old books).get(name)?.lineage.revision
+  }
+
+  claim every name: Text {
     every id: JobId {
       if awaits(books, name, id) { awaits(old books, name, id) }
     }
@@ -112,12 +124,14 @@ fn pop_queue(edit with_jobs: KeyQueue<Text>) -> Text? {
 
 // ## For editors
 
-pub fn State.submit(edit self, manuscript: Frozen<Manuscript>) fails Refusal {
+// Returns the revision that the book begins at.
+pub fn State.submit(edit self, manuscript: Frozen<Manuscript>) -> ignorable Int fails Refusal {
   claim succeeds == (not (old @books).has(manuscript.name) and (old @books).size() < max_books)
   claim if succeeds {
     @books.get(manuscript.name) is some(book)
       and identical(book.manuscript, manuscript)
-      and book.lineage.revision == 1
+      and book.lineage.revision == result
+      and result == (old @removals).first_revision(manuscript.name)
       and book.lineage.base is none
       and every chapter: Name { not book.lineage.is_unedited(chapter) }
   }
@@ -131,8 +145,10 @@ pub fn State.submit(edit self, manuscript: Frozen<Manuscript>) fails Refusal {
     fail Refusal { reason: :full, detail: "there are already {max_books} books" }
   }
 
-  @books.put(name, Book(manuscript, Frozen.of(Lineage())))
+  revision = @removals.first_revision(name)
+  @books.put(name, Book(manuscript, Frozen.of(Lineage(revision))))
   update_queue(edit @with_jobs, @books, name)
+  revision
 }
 
 // The book is replaced whole, so its jobs go stale, and its trouble and its passes are forgotten.
@@ -191,8 +207,13 @@ pub fn end_of(name: Str) -> tasks.Notify { book_ended.derive_from_text(name) }
 // with the same name.
 pub fn State.remove(edit self, edit tx: Tx, name: Str) fails Refusal {
   claim not @books.has(name)
+  claim if (old @books).get(name) is some(book) {
+    @removals.latest.value
+      == (old @removals.latest.value).last_items(999)
+        + [Removal { book: name, revision: book.lineage.revision }]
+  }
 
-  if not @books.has(name) { fail no_such_book(name) }
+  @removals.add(Removal { book: name, revision: @book(name).lineage.revision })
   @books.remove(name)
   update_queue(edit @with_jobs, @books, name)
   tx.wake_all(end_of(name))

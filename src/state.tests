@@ -18,6 +18,16 @@ test "there's room for 1,000 books, and removing one makes room for another" {
   expect state.books_with_jobs() == 1_000
 }
 
+test "only the last 1,000 removals are remembered, and a name goes by its latest" {
+  var state = State {}, tx = Tx.for_test()
+  for name in ["oldest", "twice", "twice"] + List.filled_by(998, i => "book {i}") {
+    state.submit(pamphlet(name))
+    state.remove(edit tx, name)
+  }
+
+  expect state.submit(pamphlet("oldest")) == 1 and state.submit(pamphlet("twice")) == 3
+}
+
 test "a book can be revised when there's no room for another" {
   var state = State {}, tx = Tx.for_test()
   for i in 0..1_000 { state.submit(pamphlet("book {i}")) }
