@@ -762,6 +762,56 @@ test "a chapter's latest refusal shows until a report for it is received" {
   })
 }
 
+// Sends bytes that have to be refused as a bad message, and returns the detail.
+fn detail_for(connection: Str, bytes: [u8]) -> Text {
+  reply = write_bytes(connection, bytes, 1s)
+  expect is_refusal(unframed(reply.bytes()), "bad_message") and reply.is_closed()
+  json.parse(unframed(reply.bytes())).at("detail").text()
+}
+
+fn with_length_as_float(job: Int) -> List<u8> {
+  framed("\{\"type\":\"report\",\"job\":{job},\"length\":2.0}")
+}
+
+fn in_latin_1(job: Int) -> List<u8> {
+  protocol.frame(concat(["\{\"type\":\"give_up\",\"job\":{job},\"reason\":\"caf", [0xe9], `"}`]))
+}
+
+fn too_large() -> List<u8> { copy u32((16 << 20) + 1).be_bytes() }
+
+fn only_in_trouble(lost: Int, refusal: Str) -> Text {
+  troubled("only", "\{\"chapter\":\"only\",\"lost\":{lost},\"refusal\":{json.quote(refusal)}}")
+}
+
+test "a bad message from a chapter's worker becomes its refusal" {
+  with_server(() => {
+    expect send("editor", pamphlet) == submitted
+    detail = detail_for("ann", with_length_as_float(id_of(next("ann"))))
+    expect status("pamphlet") == only_in_trouble(1, detail)
+
+    expect detail_for("bob", in_latin_1(id_of(next("bob")))) == "must be JSON in UTF-8"
+    expect status("pamphlet") == only_in_trouble(2, "must be JSON in UTF-8")
+
+    _ = next("cy")
+    expect detail_for("cy", too_large()) == "the message is too large"
+    expect status("pamphlet") == only_in_trouble(3, "the message is too large")
+
+    expect report("di", next("di"), 4) == received
+    expect status("pamphlet") == finished_pamphlet
+  })
+}
+
+test "a bad message is no trouble if its connection's job is stale, or it has none" {
+  with_server(() => {
+    expect send("editor", pamphlet) == submitted
+    job = next("ann")
+    expect send("editor", Errand.revise.request).starts_with(`{"type":"revised"`)
+    _ = detail_for("ann", with_length_as_float(id_of(job)))
+    _ = detail_for("bob", framed("\{}"))
+    expect status("pamphlet") == `{"type":"working","pass":1,"chapter":"only","revision":2}`
+  })
+}
+
 test "a stale job is no trouble, whatever becomes of it" {
   with_atlas((text, maps) => {
     expect report("ann", text, 3) == received
