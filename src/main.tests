@@ -1657,9 +1657,25 @@ type Move =
   | ask_again
   | close
   | close_during_wait
-  | talk_nonsense
+  | talk_nonsense(Nonsense)
   | go_silent
   | submit_again
+
+// Each is the worker's own answer, spoiled in some way, or is no answer at all.
+type Nonsense = cut_at(u8) | with_byte_at(u8, NotInJson) | with_unknown_field | too_large
+type NotInJson = u8 where it < 9 or it >= 0x80
+
+fn Nonsense.made_of(self, answer: Str) -> List<u8> {
+  var body = copy answer.bytes
+  match self {
+    :cut_at(at) => body.truncate(Int(at) % body.size)
+    :with_byte_at(at, byte) => body.insert(Int(at) % body.size, byte)
+    :with_unknown_field => body = copy with_field(answer, "x".repeat(1_000), "1").bytes
+    :too_large => return too_large()
+  }
+
+  protocol.frame(body)
+}
 
 type Seat = Int where 0 <= it < 3
 type Moves = List<(Seat, Move)> where it.size <= 30
@@ -1701,7 +1717,17 @@ fn Crew.make(edit self, seat: Seat, move: Move) {
       :refused(refusal) = reply else panic("a bad report wasn't refused")
       if is_wanted { @refusals[order.chapter] = refusal.detail }
     }
-    :ask_again | :close | :close_during_wait | :talk_nonsense | :go_silent => {
+    :talk_nonsense(nonsense) => {
+      detail = detail_for(worker, nonsense.made_of(json.encode(answer(@toy, order))))
+      expect detail.size <= 270  // That's what is set aside for it.
+      if is_wanted {
+        @lost.increment(order.chapter)
+        @refusals[order.chapter] = detail
+      }
+
+      @drop_job(seat, move)
+    }
+    :ask_again | :close | :close_during_wait | :go_silent => {
       if is_wanted { @lost.increment(order.chapter) }
       @drop_job(seat, move)
     }
@@ -1721,7 +1747,6 @@ fn Crew.drop_job(edit self, seat: Seat, move: Move) {
   match move {
     :ask_again => return @ask(seat)
     :close_during_wait => _ = send(worker, `{"type":"wait","book":"toy"}`)
-    :talk_nonsense => _ = send(worker, "nonsense")
     :go_silent => {
       for _ in 0..2 {
         for other in 0..3 {
