@@ -63,7 +63,8 @@ pub fn Book.visit_tables(edit self, edit visitor: Visitor) {
 
 // ## Memory
 
-// A `bad_report`'s detail has a name and a page in it, and an entry of `trouble` has another name.
+// The longest detail is a `bad_report`'s, with a name and a page in it. A `bad_message`'s never
+// quotes the message. An entry of `trouble` has another name.
 const refusal_size = 270
 const trouble_reply_memory = 4 * (200 + refusal_size + 64)
 
@@ -74,11 +75,8 @@ pub const pass_memory = 64
 // Roughly the most bytes that a book's settings, jobs, held results and trouble take, with one
 // `give_up` reason and its next few passes.
 pub fn working_memory(manuscript: Manuscript) -> Int {
-  // Only a chapter with a cited passage can draw a `bad_report`.
-  refusals = min(manuscript.chapters.size, manuscript.citation_count)
   64 * manuscript.citation_count
-    + 640 * manuscript.chapters.size
-    + refusal_size * refusals
+    + (640 + refusal_size) * manuscript.chapters.size
     + protocol.max_reason_size
     + pass_memory * passes_at_a_time
 }

@@ -21,10 +21,10 @@ pub fn handle_connection(edit connection: listener.Connection, lease: Duration) 
   var worker = Worker()
   loop {
     connection.mark_idle()  // A shutdown doesn't wait for a connection that is between requests.
-    body = read_frame(edit connection)
 
     // A bad message closes the connection, since the client may be speaking some other protocol.
-    request = protocol.parse(body) catch refusal {
+    request = protocol.parse(read_frame(edit connection)) catch Refusal(refusal) {
+      worker.dismiss(refusal)
       return connection.send(Reply.refused(refusal).to_frame())
     }
 
@@ -40,7 +40,10 @@ pub fn handle_connection(edit connection: listener.Connection, lease: Duration) 
 
 fn read_frame(edit connection: listener.Connection) -> List<u8> {
   size = connection.read_exact(4).be32(0) else panic("four bytes were read")
-  if size > max_request_size { fail listener.EndReason.too_long }
+  if size > max_request_size {
+    fail Refusal { reason: :bad_message, detail: "the message is too large" }
+  }
+
   connection.read_exact(size)
 }
 
@@ -66,8 +69,7 @@ fn respond(
 // The listener calls this whenever a connection ends, unless handle_connection returned normally.
 pub fn send_goodbye(socket: net.Conn, reason: listener.EndReason) {
   refusal = match reason {
-    :full => Refusal { reason: :full, detail: "the server is too busy" }
-    :too_long => Refusal { reason: :bad_message, detail: "the message is too large" }
+    :full | :too_long => Refusal { reason: :full, detail: "the server is too busy" }
     :draining | :idle | :stopped(_) | :closed | :aborted => return
   }
 

@@ -45,6 +45,16 @@ pub fn Worker.leave(edit self) {
   @has_left = true
 }
 
+// The connection is about to be closed for this, so the job is lost, and the editor is told why.
+pub fn Worker.dismiss(edit self, refusal: Refusal) {
+  if @lease is some(lease) { note_refusal(lease.assignment, refusal) }
+  @leave()
+}
+
+fn note_refusal(assignment: Assignment, refusal: Refusal) {
+  shared_state.change(Shared, (state, _) => state.note_refusal(assignment, refusal.detail))
+}
+
 // A worker that already has a job gives that one back.
 pub fn Worker.next_job(edit self, edit connection: listener.Connection) -> Reply {
   // The job that the worker is sent is the one that the connection keeps.
@@ -91,7 +101,7 @@ pub fn Worker.report(edit self, report: Report) -> Reply {
     room.check_can_go_on(assignment)
     sound
   } catch refusal {
-    shared_state.change(Shared, (state, _) => state.note_refusal(assignment, refusal.detail))
+    note_refusal(assignment, refusal)
     fail refusal
   }
 
