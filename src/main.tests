@@ -1423,6 +1423,40 @@ test "a book fails if it settles with a chapter that would run into the next" {
   })
 }
 
+const three_pages = `{"name":"contents","source":"3"}`
+
+fn submit_cramped_atlas(maps: Str) {
+  submit_atlas([
+    reserving(2, three_pages),
+    reserving(5, text_from("5")),
+    reserving(4, maps_from(maps)),
+  ])
+  _ = do_jobs()
+}
+
+test "every overrun is told at once, so one revision can mend them all" {
+  with_server(() => {
+    submit_cramped_atlas(maps: "6")
+    expect status("atlas")
+      == `{"type":"failed","chapter":"contents",`
+        + `"reason":"the chapter fills 3 pages, but has 2 reserved","overruns":[`
+        + `{"chapter":"contents","filled":3,"reserved":2},`
+        + `{"chapter":"maps","filled":6,"reserved":4}]}`
+
+    expect revise(1, [reserving(3, three_pages), keep_text, reserving(6, maps_from("6"))])
+      == `{"type":"revised","revision":2,"base":null}`
+    _ = do_jobs()
+    expect_finished(1, ["contents", "text", "maps"], [1, 4, 9], "")
+  })
+}
+
+test "a book that fails by a `give_up` has no `overruns`, though a chapter overran" {
+  with_server(() => {
+    submit_cramped_atlas(maps: "x")
+    expect status("atlas") == `{"type":"failed","chapter":"maps","reason":"no font"}`
+  })
+}
+
 test "a chapter may overrun on the way, and `blank` is what its last setting left" {
   with_server(() => {
     submit_atlas([reserving(4, contents), text_from("5"), maps_from("3")])
