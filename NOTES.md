@@ -5,10 +5,6 @@
   to end, but to stop a cycle at its first repeat, the same way every time (rules 3 and 6), takes
   about 60 bytes for each pass, and there's no limit on those (rule 4). For now its reports are
   refused as `full`, which shows in its `trouble`, until memory is freed. Other books carry on.
-- What should become of a chapter that fills more pages than it has reserved? The ticket gives it
-  just those pages "whatever length its worker reports", but then it would run into the next
-  chapter, against rule 2. For now its report is `received` and the passes go on, since it may yet
-  shrink (rule 4). If the book settles with such a chapter, it's `failed`, and the first is named.
 
 ## Rules that must always hold
 1. A result that was based on an outdated starting page or outdated references never enters the
@@ -33,6 +29,8 @@
     references.
 14. While the server remembers a removal, no `revise` that was meant for the removed book is accepted
     for a later one of its name.
+15. `overruns` names exactly the chapters that don't fit, with the pages that each filled for its
+    final start and references.
 
 ## Other rules
 - A book that keeps growing never cycles. It fails once a chapter is reported at over 100,000 pages,

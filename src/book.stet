@@ -7,7 +7,8 @@ import ./lineage { Lineage }
 import ./manuscript { Manuscript, by_name, is_by_name }
 import ./pagination { Job, JobId, Outcome, Pagination }
 import ./protocol {
-  Chapter, ChapterPages, ChapterTrouble, Entry, JobOrder, Name, Refusal, Reply, Report, Revision,
+  Chapter, ChapterPages, ChapterTrouble, Entry, JobOrder, Name, Overrun, Refusal, Reply, Report,
+  Revision,
 }
 
 // What has gone wrong with a chapter's wanted jobs since a result for it was last received.
@@ -174,6 +175,16 @@ pub fn Book.status(self) -> Reply {
         and @lineage.are_changed(
           names, @manuscript.value, @pagination.layout, @manuscript.chapters.size,
         )
+    }
+  }
+
+  // **Rule 15.** A book that fails by an overrun tells of them all, and no other failure has any.
+  claim if result is :failed(told) {
+    match told.overruns {
+      none => @pagination.verdict is not some(:overrun(_))
+      some(overruns) => @pagination.verdict is some(:overrun(_))
+        and @pagination.layout.adds_up()
+        and @are_all_overruns(overruns, @manuscript.chapters.size)
     }
   }
 
@@ -477,6 +488,22 @@ spec fn Book.is_all_trouble(self, told: [ChapterTrouble], count: Int) -> Bool {
       and @manuscript.chapters.get(at)?.name == entry.chapter
       and entry.lost == @lost(at)
       and entry.refusal == @refusal(at)
+  }
+}
+
+// Whether this has an entry for just those of the first `count` chapters that don't fit, in order,
+// with the pages that a worker reported for each.
+spec fn Book.are_all_overruns(self, told: [Overrun], count: Int) -> Bool {
+  overrunning = range_list(0, count).filter(at => @pagination.layout.overruns(at))
+  told.size == overrunning.size and every index, entry in told {
+    at = overrunning[index]
+    @manuscript.chapters.get(at) is some(chapter)
+      and @pagination.layout.settings.get(at) is some(some(setting))
+      and was_reported(@pagination.answers, at, setting.value)
+      and entry.chapter == chapter.name
+      and entry.filled == setting.length
+      and chapter.reserved_pages is some(reserved)
+      and entry.reserved == reserved
   }
 }
 

@@ -201,16 +201,18 @@ fn Edition.needs_setting(self, at: Size, proofs: Map<Name, Proof>) -> Bool {
 }
 
 fn Edition.overrun(self, revision: Int?, proofs: Map<Name, Proof>) -> Reply? {
+  var overruns = List<protocol.Overrun>()
   for chapter in @chapters {
     reserved = chapter.reserved_pages else continue
     filled = proofs[chapter.name].filled
     if filled > reserved {
-      reason = "the chapter fills {filled} pages, but has {reserved} reserved"
-      return :failed(protocol.Failed { chapter: chapter.name, reason, revision })
+      overruns.push(protocol.Overrun { chapter: chapter.name, filled, reserved })
     }
   }
 
-  none
+  first = try overruns.first()
+  reason = "the chapter fills {first.filled} pages, but has {first.reserved} reserved"
+  :failed(protocol.Failed { chapter: first.chapter, reason, revision, overruns })
 }
 
 fn Edition.finished(self, passes: Int, revision: Int?, proofs: Map<Name, Proof>) -> Reply {

@@ -215,7 +215,7 @@ pub spec fn Layout.is_first_overrun(self, chapter: Int) -> Bool {
   @overruns(chapter) and every earlier in 0..chapter { not @overruns(earlier) }
 }
 
-spec fn Layout.overruns(self, chapter: Int) -> Bool {
+pub spec fn Layout.overruns(self, chapter: Int) -> Bool {
   @settings.get(chapter) is some(some(setting))
     and @outlines.get(chapter)?.reserved_pages is some(reserved)
     and setting.length > reserved

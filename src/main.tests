@@ -1639,10 +1639,15 @@ fn plain_status(toy: ToyBook, revision: Int? = none) -> Reply {
       })
     }
     :failed(at, reason) => :failed(protocol.Failed { chapter: "chapter {at}", reason, revision })
-    :overrun(at, filled, reserved) => :failed(protocol.Failed {
-      chapter: "chapter {at}",
-      reason: "the chapter fills {filled} pages, but has {reserved} reserved",
+    :overrun(all) => :failed(protocol.Failed {
+      chapter: "chapter {all[0].chapter}",
+      reason: "the chapter fills {all[0].filled} pages, but has {all[0].reserved} reserved",
       revision,
+      overruns: all.map(it => protocol.Overrun {
+        chapter: "chapter {it.chapter}",
+        filled: it.filled,
+        reserved: it.reserved,
+      }),
     })
   }
 }

@@ -421,6 +421,6 @@ fn expect_plain_ending(toy: ToyBook, book: Pagination) {
     }
     :flipping(period, chapters) => expect book.verdict == :flipping(Cycle { period, chapters })
     :failed(chapter, reason) => expect book.verdict == :failed(chapter, reason)
-    :overrun(chapter, _, _) => expect book.verdict == :overrun(chapter)
+    :overrun(overruns) => expect book.verdict == :overrun(overruns[0].chapter)
   }
 }

@@ -208,7 +208,15 @@ pub data ChapterPages {
 }
 
 pub data Flipping { passes: Int, period: Int, chapters: List<Name>, revision: Int? = none }
-pub data Failed { chapter: Name, reason: Text, revision: Int? = none }
+
+pub data Failed {
+  chapter: Name,
+  reason: Text,
+  revision: Int? = none,
+  overruns: List<Overrun>? = none,
+}
+
+pub data Overrun { chapter: Name, filled: Int, reserved: Int }
 pub data Books { books: List<Text> }
 
 pub data JobOrder {

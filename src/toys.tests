@@ -57,8 +57,9 @@ pub type ToyVerdict =
   | finished(List<Printed>)
   | flipping(period: Int, chapters: List<Size>)
   | failed(chapter: Size, reason: Text)
-  | overrun(chapter: Size, filled: Int, reserved: Int)
+  | overrun(List<ToyOverrun>)
 
+pub data ToyOverrun { chapter: Size, filled: Int, reserved: Int }
 pub data Printed { start: Int, references: List<Int?>, shape: ToyShape }
 
 // One typesetter does every chapter in order, again and again, until it gives up or a layout comes
@@ -102,12 +103,14 @@ pub fn ToyBook.plain_ending(self) -> Ending {
 }
 
 fn ToyBook.settled(self, pass: [Printed]) -> ToyVerdict {
+  var overruns = List<ToyOverrun>()
   for chapter, printed in pass {
     reserved = @chapters[chapter].reserved else continue
-    if printed.shape.length > reserved { return :overrun(chapter, printed.shape.length, reserved) }
+    filled = printed.shape.length
+    if filled > reserved { overruns.push(ToyOverrun { chapter, filled, reserved }) }
   }
 
-  :finished(copy pass)
+  if overruns.is_empty() { :finished(copy pass) } else { :overrun(overruns) }
 }
 
 fn ToyBook.start_of(self, chapter: Size, shapes: [ToyShape?]) -> Int {
