@@ -215,8 +215,12 @@ pub fn Book.status(self) -> Reply {
     })
     some(:failed(at, reason)) =>
       :failed(protocol.Failed { chapter: chapters[at].name, reason, revision })
-    some(:overrun(at)) =>
-      :failed(protocol.Failed { chapter: chapters[at].name, reason: @overrun_reason(at), revision })
+    some(:overrun(at)) => :failed(protocol.Failed {
+      chapter: chapters[at].name,
+      reason: @overrun_reason(at),
+      revision,
+      overruns: @overruns(),
+    })
   }
 }
 
@@ -225,12 +229,30 @@ fn Book.overrun_reason(self, chapter: Size) -> Text {
   "the chapter fills {filled} pages, but has {@pagination.layout.lengths[chapter]} reserved"
 }
 
+fn Book.overruns(self) -> List<Overrun> {
+  claim @are_all_overruns(result, @manuscript.chapters.size)
+
+  var told = List<Overrun>()
+  for at, chapter in @manuscript.chapters {
+    invariant @are_all_overruns(told, at)
+
+    reserved = chapter.reserved_pages else continue
+    filled = @pagination.layout.final_setting(at).length
+    if filled > reserved {
+      told.push(Overrun { chapter: chapter.name, filled, reserved })
+    }
+  }
+
+  told
+}
+
 // Roughly the bytes that it takes to build and send the status.
 pub fn Book.status_memory(self) -> Int {
   match @pagination.verdict {
     none => trouble_reply_memory * @troubles.size()
     some(:finished) => final_pages_memory(@manuscript.value)
-    some(:flipping(_) | :failed(_, _) | :overrun(_)) => 0
+    some(:overrun(_)) => @manuscript.chapters.sum(chapter => 4 * (chapter.name.size + 64))
+    some(:flipping(_) | :failed(_, _)) => 0
   }
 }
 

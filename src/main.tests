@@ -1419,7 +1419,8 @@ test "a book fails if it settles with a chapter that would run into the next" {
       == ["contents at 1, map null", "text at 3", "maps at 7, find map", "contents at 1, map 9"]
     expect status("atlas")
       == `{"type":"failed","chapter":"text",`
-        + `"reason":"the chapter fills 5 pages, but has 4 reserved"}`
+        + `"reason":"the chapter fills 5 pages, but has 4 reserved",`
+        + `"overruns":[{"chapter":"text","filled":5,"reserved":4}]}`
   })
 }
 
@@ -1548,7 +1549,8 @@ test "a revision that overruns ends a wait, isn't a base, and is cured by more p
     expect do_jobs() == ["text at 3"]
     expect receive("reader")
       == `{"type":"failed","chapter":"text",`
-        + `"reason":"the chapter fills 8 pages, but has 7 reserved","revision":2}`
+        + `"reason":"the chapter fills 8 pages, but has 7 reserved","revision":2,`
+        + `"overruns":[{"chapter":"text","filled":8,"reserved":7}]}`
 
     expect revise(2, [keep_contents, reserving(8, text_from("8")), keep_maps]) == revised(3, 1)
     _ = do_jobs()
