@@ -1,10 +1,11 @@
 // Sends the largest requests to a built server that's short of memory, which has to answer them.
 import json
 import net
+import tasks
 import server/listener
 import ./client {
-  Chapter, Report, Request, ask, call, chapter, check_is, fill, status, submit, take_job,
-  with_memory,
+  Chapter, Report, Request, ask, call, chapter, check_is, fill, gist, max_request_size, status,
+  submit, take_job, with_memory,
 }
 
 fn passages(from: Int, count: Size) -> List<Text> { List.filled_by(count, at => "p{from + at}") }
@@ -44,6 +45,76 @@ fn check_takes_report_of_uncited_passages(port: net.Port) {
   if told.at("passes").int() != 2 { panic("the book took the wrong number of passes") }
 }
 
+// ## Every kind of bulk
+
+// In these, `#` stands for the number of the job, or of its book.
+const submit_head = `{"type":"submit","book":"new #","chapters":[{"name":"c",`
+const revise_head = `{"type":"revise","book":"job #","revision":1,"chapters":[{"name":"c",`
+const report_head = `{"type":"report","job":#,"length":1,"passages":{`
+const give_up_head = `{"type":"give_up","job":#,`
+
+// The part between < and > is repeated to fill the request, with a new name each time for its `#`.
+// A server that has room gives `answer`.
+table Bulk  | head: Str    | rest: Str                               | answer: Str {
+  passages  | submit_head  | `"source":"","passages":[<"#",>"."]}]}` | "submitted"
+  citations | submit_head  | `"source":"","passages":["."],"cites":[<".",>"."]}]}` | "submitted"
+  source    | submit_head  | `"source":"<line\n>"}]}`                | "submitted"
+  revision  | revise_head  | `"source":"","passages":[<"#",>"."]}]}` | "revised"
+  pages     | report_head  | `<"#":1,>".":1}}`                       | "received"
+  one_name  | report_head  | `".":1,"<name\t>":1}}`                  | "received"
+  spaces    | report_head  | `< >".":1}}`                            | "received"
+  reason    | give_up_head | `"reason":"<line\n>"}`                  | "received"
+  null_page | report_head  | `<"#":1,>".":null}}`                    | "bad_message"
+}
+
+fn Bulk.request(self, job: Int) -> Text {
+  [start, item, end] = @rest.split_in(ascii_set("<>")).list() else panic("one part is repeated")
+  (before, after) = item.cut('#')
+  var request = @head.replace("#", "{job}") + start, count = 0
+  while request.size < max_request_size - 32 {
+    request.add(before)
+    if after is some(rest) { request.add(count.to_radix(36, 1) + rest) }
+    count += 1
+  }
+
+  request + end
+}
+
+// Each request comes from a worker whose job is for a book of its own. An editor's may be refused
+// as `full`, but a worker's has to be answered as if there were room.
+fn check_answers_all(port: net.Port, at_once: Int) {
+  socket = net.connect("127.0.0.1", port)
+  var editor = listener.wrap_outgoing(socket.id(), 60s)
+  var workers = List<net.Conn>(), requests = List<Text>()
+  for at, bulk in Bulk.all {
+    if not submit(edit editor, "job {at + 1}", [chapter("c", passages: ["."], cites: ["."])]) {
+      panic("an empty server refused a book")
+    }
+
+    worker = net.connect("127.0.0.1", port)
+    requests.push(bulk.request(take_job(worker).job))
+    workers.push(worker)
+  }
+
+  _ = fill(edit editor, 1 << 20)
+  answers =
+    tasks.map_index(requests.size, max_tasks: at_once, at => gist(ask(workers[at], requests[at])))
+  for at, bulk in Bulk.all {
+    may_be_full = bulk.answer == "submitted" or bulk.answer == "revised"
+    if answers[at] != bulk.answer and not (may_be_full and answers[at] == "full") {
+      Log.line("the bulk was {bulk.name}")
+      panic("a request got the wrong answer")
+    }
+  }
+}
+
+// A server that's too small for any book still says so.
+fn check_refuses_all(port: net.Port) {
+  for bulk in [Bulk.passages, :citations, :source] {
+    check_is(ask(net.connect("127.0.0.1", port), bulk.request(1)), "full")
+  }
+}
+
 fn main() {
   with_memory("256M", port => {
     if offer_many_passages(port, fills_first: true) { panic("a full server took a large book") }
@@ -55,4 +126,9 @@ fn main() {
 
   with_memory("128M", port => { _ = offer_many_passages(port, fills_first: false) })
   with_memory("256M", check_takes_report_of_uncited_passages)
+  with_memory("80M", port => check_answers_all(port, at_once: 1))
+  with_memory("80M", port => check_answers_all(port, at_once: tasks.unlimited))
+  with_memory("256M", port => check_answers_all(port, at_once: 1))
+  with_memory("256M", port => check_answers_all(port, at_once: tasks.unlimited))
+  with_memory("48M", check_refuses_all)
 }
