@@ -1,7 +1,9 @@
 // Decides what there's memory for. Once it runs out, no job can be sent, reported or given back. So
 // whatever is kept has to leave room for every book to finish, and for the largest message.
 import shared_state
+import tasks
 import server/config
+import server/listener
 import ./book { Assignment, inherited_memory, largest_reply_memory, working_memory }
 import ./manuscript { Manuscript }
 import ./protocol { Refusal, max_request_size }
@@ -10,6 +12,19 @@ import ./state { Shared, State }
 pub fn check(needed: Int, what: Str) {
   if not config.has_memory_for_growth(needed) {
     fail Refusal { reason: :full, detail: "there is no memory for {what}" }
+  }
+}
+
+// Runs work whose memory can't be known beforehand. If that runs out, the request is refused.
+pub fn attempt<R: Copy + Owned>(work: concurrent fn() -> R fails Refusal) -> R
+    fails Refusal | listener.EndReason {
+  tasks.isolated(work) catch tasks.StopReport(stop) {
+    // A refusal would be untrue if the work had already changed a book.
+    if stop.reason is not :memory or stop.had_side_effect {
+      fail listener.EndReason.stopped(stop.reason)
+    }
+
+    fail Refusal { reason: :full, detail: "there is no memory for this request" }
   }
 }
 

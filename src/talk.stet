@@ -4,9 +4,11 @@ import tasks
 import server/listener
 import ./editors
 import ./protocol { Refusal, Reply, Request, max_request_size }
+import ./room
 import ./workers { Worker }
 
 const idle_timeout = 10m  // for a client that has no job
+const small_request_size = 64 << 10
 
 pub const options: listener.Options = listener.Options {
   idle_timeout,
@@ -21,20 +23,46 @@ pub fn handle_connection(edit connection: listener.Connection, lease: Duration) 
   var worker = Worker()
   loop {
     connection.mark_idle()  // A shutdown doesn't wait for a connection that is between requests.
-
-    // A bad message closes the connection, since the client may be speaking some other protocol.
-    request = protocol.parse(read_frame(edit connection)) catch Refusal(refusal) {
-      worker.dismiss(refusal)
-      return connection.send(Reply.refused(refusal).to_frame())
+    reply = answer_next(edit connection, edit worker) catch Refusal(refusal) {
+      Reply.refused(refusal)
     }
 
-    reply = respond(edit connection, edit worker, request) catch Refusal(refusal) {
-      Reply.refused(refusal)
+    // A bad message closes the connection, since the client may be speaking some other protocol.
+    if reply is :refused(refusal) and refusal.reason is :bad_message {
+      worker.dismiss(refusal)
+      return connection.send(reply.to_frame())
     }
 
     connection.idle_timeout = if worker.has_job() { lease } else { idle_timeout }
     connection.write_timeout = if worker.has_job() { lease } else { none }
     connection.send(reply.to_frame())
+  }
+}
+
+fn answer_next(edit connection: listener.Connection, edit worker: Worker) -> Reply {
+  body = read_frame(edit connection)
+  if body.size <= small_request_size {
+    return respond(edit connection, edit worker, protocol.parse(body))
+  }
+
+  match take room.attempt(() => digest(body)) {
+    :answered(reply) => reply
+    :slimmed(request) => respond(edit connection, edit worker, request)
+  }
+}
+
+type Digested = answered(Reply) | slimmed(Request)
+
+// Does all of a large request's work that takes much memory, and returns little.
+fn digest(body: [u8]) -> Digested {
+  match take protocol.parse(body) {
+    :submit(submission) => :answered(editors.submit(submission))
+    :revise(revision) => :answered(editors.revise(revision))
+    :give_up(notice) => :slimmed(:give_up(protocol.GiveUp {
+      job: notice.job,
+      reason: workers.shortened(notice.reason),
+    }))
+    other => :slimmed(other)
   }
 }
 
@@ -54,7 +82,7 @@ fn respond(
 ) -> Reply {
   match take request {
     :submit(submission) => editors.submit(submission)
-    :revise(revision) => editors.revise(revision)
+    :revise(revision) => room.attempt(() => editors.revise(revision))  // It may keep a great deal.
     :status(about) => editors.status(edit connection, about.book)
     :wait(about) => editors.wait(edit connection, about.book, () => worker.leave())
     :list => editors.list()

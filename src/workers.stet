@@ -128,7 +128,7 @@ pub fn Worker.give_up(edit self, job: Int, reason: Str) -> Reply {
 }
 
 // A long reason is likely to be a log, which says the most at its two ends.
-fn shortened(reason: Str) -> Text {
+pub fn shortened(reason: Str) -> Text {
   claim if reason.size <= 10_000 { result == reason }
   claim result.size <= 10_000
 
