@@ -361,7 +361,7 @@ pub fn Book.report(edit self, job: Job, take outcome: Outcome) -> Bool {
 
 pub fn Book.forget_later_reasons(edit self) { @pagination.forget_later_reasons() }
 
-fn Assignment.chapter(self) -> read Chapter { @manuscript.chapters[@job.chapter] }
+pub fn Assignment.chapter(self) -> read Chapter { @manuscript.chapters[@job.chapter] }
 
 pub fn Assignment.to_reply(self) -> Reply {
   // **Rule 1.** A worker is sent the page numbers that its result will be judged by.

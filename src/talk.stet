@@ -3,8 +3,9 @@ import net
 import tasks
 import server/listener
 import ./editors
-import ./protocol { Refusal, Reply, Request, max_request_size }
+import ./protocol { Name, Refusal, Reply, Request, max_request_size }
 import ./room
+import ./uncited
 import ./workers { Worker }
 
 const idle_timeout = 10m  // for a client that has no job
@@ -45,7 +46,7 @@ fn answer_next(edit connection: listener.Connection, edit worker: Worker) -> Rep
     return respond(edit connection, edit worker, protocol.parse(body))
   }
 
-  match take room.attempt(() => digest(body)) {
+  match take room.attempt(() => digest(body, worker.passages_to_report())) {
     :answered(reply) => reply
     :slimmed(request) => respond(edit connection, edit worker, request)
   }
@@ -54,8 +55,14 @@ fn answer_next(edit connection: listener.Connection, edit worker: Worker) -> Rep
 type Digested = answered(Reply) | slimmed(Request)
 
 // Does all of a large request's work that takes much memory, and returns little.
-fn digest(body: [u8]) -> Digested {
-  match take protocol.parse(body) {
+fn digest(body: [u8], cited: [Name]) -> Digested {
+  request = if uncited.blank_out(body, cited) is some(report) {
+    protocol.parse(report)
+  } else {
+    protocol.parse(body)
+  }
+
+  match take request {
     :submit(submission) => :answered(editors.submit(submission))
     :revise(revision) => :answered(editors.revise(revision))
     :give_up(notice) => :slimmed(:give_up(protocol.GiveUp {

@@ -5,7 +5,7 @@ import server/listener
 import ./book { Assignment }
 import ./line
 import ./pagination { Outcome }
-import ./protocol { Refusal, Reply, Report }
+import ./protocol { Name, Refusal, Reply, Report }
 import ./room
 import ./state { Loan, Shared, State, loan_of }
 
@@ -38,6 +38,10 @@ pub type Worker { lease: Lease?, has_left: Bool = false }
 pub fn Worker.new() -> Worker { Worker { lease: none } }
 
 pub fn Worker.has_job(self) -> Bool { @lease is not none }
+
+pub fn Worker.passages_to_report(self) -> [Name] {
+  if @lease is some(lease) { lease.assignment.chapter().passages } else { [] }
+}
 
 // A worker that has stopped sending can't report, so it gives its job back and gets no other.
 pub fn Worker.leave(edit self) {
