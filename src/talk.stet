@@ -56,13 +56,7 @@ type Digested = answered(Reply) | slimmed(Request)
 
 // Does all of a large request's work that takes much memory, and returns little.
 fn digest(body: [u8], cited: [Name]) -> Digested {
-  request = if uncited.blank_out(body, cited) is some(report) {
-    protocol.parse(report)
-  } else {
-    protocol.parse(body)
-  }
-
-  match take request {
+  match take uncited.parse_without(body, cited) {
     :submit(submission) => :answered(editors.submit(submission))
     :revise(revision) => :answered(editors.revise(revision))
     :give_up(notice) => :slimmed(:give_up(protocol.GiveUp {

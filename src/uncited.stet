@@ -2,7 +2,7 @@
 // take many times its size. They'd only be ignored, so they're blanked out before it's read.
 import fnv
 import json { Json }
-import ./protocol { Name }
+import ./protocol { Name, Refusal, Request }
 
 const byte_order_mark = "\u{feff}"
 
@@ -11,10 +11,18 @@ data Typed is Json { type: Text }
 // A member of a report's `passages`. It runs from the end of the one before, so it has their comma.
 data Page { name: Str, value: Str, from: Int, to: Int }
 
+// Like `protocol.parse`, but a report may lack pages for passages that aren't `cited`.
+pub fn parse_without(body: [u8], cited: [Name]) -> Request fails Refusal {
+  // Blanking doubles the time, so it's skipped if the cited pages could account for the size.
+  is_bulky = body.size > cited.sum(name => name.size + 16)
+  if is_bulky and blank_out(body, cited) is some(report) { return protocol.parse(report) }
+  protocol.parse(body)
+}
+
 // Returns the report with spaces in place of those pages, or none for any other message. It's then
 // read as it would have been, or refused with the same words, since every page that could be a
 // mistake is left in.
-pub fn blank_out(body: [u8], cited: [Name]) -> List<u8>? {
+fn blank_out(body: [u8], cited: [Name]) -> List<u8>? {
   text = try body.utf8()
   if json.try_decode<Typed>(text.trim_prefix(byte_order_mark))?.type != "report" { return none }
 

@@ -1,5 +1,3 @@
-import ./protocol { Refusal, Request }
-
 const cited: List<Name> = ["a", "é"]
 
 fn report_of(passages: Str) -> Text {
