@@ -4,8 +4,8 @@ import net
 import tasks
 import server/listener
 import ./client {
-  Chapter, Report, Request, ask, call, chapter, check_is, fill, gist, max_request_size, status,
-  submit, take_job, with_memory,
+  Chapter, Report, Request, ask, call, chapter, check_is, fill, gist, max_request_size, receive,
+  send, status, submit, take_job, with_memory,
 }
 
 fn passages(from: Int, count: Size) -> List<Text> { List.filled_by(count, at => "p{from + at}") }
@@ -115,6 +115,25 @@ fn check_refuses_all(port: net.Port) {
   }
 }
 
+// Every worker asks before any reads its job, so the replies are in memory together.
+fn check_sends_escaped_jobs(port: net.Port, source: Str) {
+  socket = net.connect("127.0.0.1", port)
+  var editor = listener.wrap_outgoing(socket.id(), 60s)
+  var workers = List<net.Conn>()
+  while submit(edit editor, "{workers.size}", [Chapter { ..chapter("c"), source }]) {
+    workers.push(net.connect("127.0.0.1", port))
+  }
+
+  if workers.size < 2 { panic("the server was full too soon") }
+  _ = tasks.map(workers, worker => {
+    var connection = listener.wrap_outgoing(worker.id(), 60s)
+    send(edit connection, json.encode(Request.next))
+    connection.flush()
+    _ = tasks.sleep(500ms)
+    check_is(receive(edit connection), "job")
+  })
+}
+
 fn main() {
   with_memory("256M", port => {
     if offer_many_passages(port, fills_first: true) { panic("a full server took a large book") }
@@ -131,4 +150,6 @@ fn main() {
   with_memory("256M", port => check_answers_all(port, at_once: 1))
   with_memory("256M", port => check_answers_all(port, at_once: tasks.unlimited))
   with_memory("48M", check_refuses_all)
+  with_memory("112M", port => check_sends_escaped_jobs(port, "\u{1}".repeat(2_790_000)))
+  with_memory("112M", port => check_sends_escaped_jobs(port, "\n".repeat(8_380_000)))
 }
