@@ -105,7 +105,14 @@ fn final_pages_memory(manuscript: Manuscript) -> Int {
 
 // A reply is held as values, as JSON and as a frame, and each name has a page beside it.
 fn reply_memory(names: [Name], text: Str = "") -> Int {
-  4 * (text.size + names.sum(name => name.size + 32))
+  4 * (size_in_json(text) + names.sum(name => size_in_json(name) + 32))
+}
+
+// An escape takes two bytes, or six for an unusual control character.
+fn size_in_json(text: Str) -> Int {
+  escaped = text.bytes.count(byte => byte < ' ' or byte == '"' or byte == '\\')
+  if escaped == 0 { return text.size }
+  text.size + escaped + 4 * text.bytes.count(byte => byte < ' ' and byte is not '\t' | '\n' | '\r')
 }
 
 // ## For editors

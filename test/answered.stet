@@ -116,7 +116,7 @@ fn check_refuses_all(port: net.Port) {
 }
 
 // Every worker asks before any reads its job, so the replies are in memory together.
-fn check_sends_escaped_jobs(port: net.Port, source: Str) {
+fn check_sends_escaped_jobs(port: net.Port, source: Str, least: Int) {
   socket = net.connect("127.0.0.1", port)
   var editor = listener.wrap_outgoing(socket.id(), 60s)
   var workers = List<net.Conn>()
@@ -124,7 +124,10 @@ fn check_sends_escaped_jobs(port: net.Port, source: Str) {
     workers.push(net.connect("127.0.0.1", port))
   }
 
-  if workers.size < 2 { panic("the server was full too soon") }
+  if workers.size < least { panic("the server was full too soon") }
+  var thin = 0
+  while submit(edit editor, "thin {thin}", [chapter("c", source_size: 1_000_000)]) { thin += 1 }
+
   _ = tasks.map(workers, worker => {
     var connection = listener.wrap_outgoing(worker.id(), 60s)
     send(edit connection, json.encode(Request.next))
@@ -150,6 +153,8 @@ fn main() {
   with_memory("256M", port => check_answers_all(port, at_once: 1))
   with_memory("256M", port => check_answers_all(port, at_once: tasks.unlimited))
   with_memory("48M", check_refuses_all)
-  with_memory("112M", port => check_sends_escaped_jobs(port, "\u{1}".repeat(2_790_000)))
-  with_memory("112M", port => check_sends_escaped_jobs(port, "\n".repeat(8_380_000)))
+  with_memory("112M", port => check_sends_escaped_jobs(port, "\u{1}".repeat(2_790_000), least: 2))
+
+  // This server may refuse every one, but mustn't take any that it can't send.
+  with_memory("96M", port => check_sends_escaped_jobs(port, "\n".repeat(8_380_000), least: 0))
 }
