@@ -37,6 +37,13 @@ pub type Book {
       if @pagination.awaits(id) { (old @pagination).awaits(id) }
     }
   }
+  claim every method except [hand_out] {
+    every chapter: Size {
+      every id: JobId {
+        if @pagination.is_out(chapter, id) { (old @pagination).is_out(chapter, id) }
+      }
+    }
+  }
 
   // **Rule 7.** Only these three change a book's trouble, and each of them claims how.
   claim every method except [give_back, note_refusal, report] {
@@ -46,6 +53,9 @@ pub type Book {
 pub fn Book.new(take manuscript: Frozen<Manuscript>, take lineage: Frozen<Lineage>) -> Book {
   proved require lineage.fits(manuscript.value)
   claim every chapter: Size { not result.troubles.has(chapter) }
+  claim every chapter: Size {
+    every id: JobId { not result.pagination.is_out(chapter, id) }
+  }
 
   Book {
     pagination: Pagination(manuscript.first_page, lineage.outlines(manuscript.value)),
