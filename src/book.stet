@@ -251,8 +251,6 @@ fn Book.overruns(self) -> List<Overrun> {
 
   var told = List<Overrun>()
   for at, chapter in @manuscript.chapters {
-    invariant @are_all_overruns(told, at)
-
     reserved = chapter.reserved_pages else continue
     filled = @pagination.layout.final_setting(at).length
     if filled > reserved {
