@@ -27,8 +27,8 @@
 12. In a finished book, a chapter with a reservation has exactly that `length`.
 13. Its `blank` is exactly the pages left unfilled when it was set with its final start and
     references.
-14. While the server remembers a removal, no `revise` that was meant for the removed book is accepted
-    for a later one of its name.
+14. While the server remembers a removal, no `revise` that was meant for the removed book is
+    accepted for a later one of its name.
 15. `overruns` names exactly the chapters that don't fit, with the pages that each filled for its
     final start and references.
 
@@ -41,8 +41,6 @@
   for one is ignored.
 - Until a shifted chapter is set again, its passages are taken to have moved with it.
 - `received` doesn't mean that a result has entered the layout. It may still be dropped.
-- When memory is short, a book only holds the reason of the first chapter that's been given up on.
-  A later one goes to a worker again if its turn comes.
 - A book stays until it's removed. The removed book's jobs are stale. Removing one name again and
   again counts each time toward the 1,000 removals that are remembered.
 - A `revise` with no chapters or over 1,000 is a `bad_message`, as such a `submit` is. Any whole
@@ -50,7 +48,8 @@
 - A revised book's 16 MiB count the names of its chapters, of all their passages, cited or not, and
   of their citations. A repeated citation counts once, and the book's own name doesn't count.
 - A `revise` without `first_page` keeps the latest revision's, whether or not that one finished.
-- A `revise` that there's no memory even to check is `full`, though it may also be a bad book.
+- A request that there's no memory even to read or check is `full`, though it may also be a bad
+  message, a bad book or out of date.
 - The base has pages only for the passages that it cites, whatever an earlier revision knew.
 - Books take turns at the workers, and waiting workers are served in the order that they asked.
 - Any request renews a worker's lease, which runs from the reply.

@@ -54,6 +54,11 @@ That's answered by `{"type":"submitted"}`. `passages` names the passages that ar
 or say where to find it. `first_page`, `passages`, `cites`, `estimated_length` and `reserved_pages`
 are optional.
 
+A book begins at revision 1, unless it has the name of one that was removed. It then begins at that
+book's last revision plus one, as in `{"type":"submitted","revision":2}`, so that a `revise` that
+was meant for the removed book is `out_of_date`. It takes nothing else from that book, and has no
+base. The server remembers the last 1,000 removals, until it's restarted.
+
 | Request | Reply |
 |-|-|
 | `{"type":"status","book":"novel"}` | One of the four below |
@@ -75,12 +80,13 @@ A `working` reply also lists the chapters that are in trouble, if there are any,
     {"type":"working","pass":1,"chapter":"preface","trouble":[
       {"chapter":"story","lost":3,"refusal":"there is no page for storm"}]}
 
-A chapter is listed once a job of it is lost or draws a `bad_report`, whether or not it's that
+A chapter is listed once a job of it is lost or it has a `refusal`, whether or not it's that
 chapter's turn. `lost` counts its jobs that went back on offer because the connection ended, the
-lease ran out or the worker sent `next` again. `refusal` is the `detail` of its latest `bad_report`,
-or null. A job that was already stale counts for nothing. The entry stays when the chapter's page
-numbers move, and goes when a `report` or a `give_up` for it is answered `received`. Trouble doesn't
-end a `wait`.
+lease ran out or the worker sent `next` again. `refusal` is null, or the `detail` of the latest
+`bad_report` or `bad_message` that its worker was sent, or of a `full` for want of memory for
+another pass. A job that was already stale counts for nothing. The entry stays when the chapter's
+page numbers move, and goes when a `report` or a `give_up` for it is answered `received`. Trouble
+doesn't end a `wait`.
 
 ### Reserving pages
     {"name":"contents","source":"2","cites":["map"],"reserved_pages":4}
@@ -97,10 +103,13 @@ cure a chapter that flips. The places of its cited passages still count. Workers
 reservation, and report the pages that they filled.
 
 **A chapter has to fit its reservation in the end.** It may overrun on the way, and its report is
-`received` as usual. But if the book settles with a chapter that would run past its pages, it fails,
-and the first such chapter is named. Revise it with more pages or less text.
+`received` as usual. But if the book settles with a chapter that would run past its pages, it fails.
+`overruns` lists every such chapter, in order, and `chapter` and `reason` are about the first. No
+other failure has `overruns`. Revise the book with more pages or less text.
 
-    {"type":"failed","chapter":"text","reason":"the chapter fills 5 pages, but has 4 reserved"}
+    {"type":"failed","chapter":"text","reason":"the chapter fills 5 pages, but has 4 reserved",
+      "overruns":[{"chapter":"text","filled":5,"reserved":4},
+        {"chapter":"maps","filled":6,"reserved":3}]}
 
 ### Revising a book
     {"type":"revise","book":"novel","revision":1,"chapters":[
@@ -112,8 +121,8 @@ add, change or drop a reservation, give the chapter whole. Chapters that are lef
 `first_page` is optional, and otherwise stays. A book can be revised whatever its status, and a
 refusal changes nothing.
 
-A submitted book is revision 1, and each accepted `revise` adds one. The request's `revision` has to
-be the current one, so that editors can't overwrite each other unawares. The reply is
+Each accepted `revise` adds one to the book's revision. The request's `revision` has to be the
+current one, so that editors can't overwrite each other unawares. The reply is
 
     {"type":"revised","revision":2,"base":1}
 
@@ -139,8 +148,8 @@ start or references differ from those that it was last set with.
 page numbers. It may settle on another layout, or one of the two may flip or fail while the other
 finishes.
 
-From revision 2, all four statuses have `revision`. A `wait` that's under way carries on, and answers
-for the newest revision. `finished` also has `changed`, the chapters to proofread again:
+From revision 2, all four statuses have `revision`. A `wait` that's under way carries on, and
+answers for the newest revision. `finished` also has `changed`, the chapters to proofread again:
 
     {"type":"finished","passes":1,"revision":2,"changed":["story"],"chapters":[…]}
 
@@ -185,7 +194,7 @@ A refusal looks like `{"type":"refused","reason":"no_such_book","detail":"no boo
 | `out_of_date` | A `revise` doesn't give the book's current revision |
 | `not_your_job` | This connection doesn't have that job |
 | `bad_report` | A passage's page is missing or outside the chapter. The worker still has the job |
-| `full` | The server has no room for another book, revision or client |
+| `full` | The server has no room for another book, revision or client, or to read the request. A worker whose report is refused still has the job, unless the connection is closed |
 
 A `revise` gets the first that applies of `bad_message`, `no_such_book`, `out_of_date`, `bad_book`
 and `full`.
@@ -194,15 +203,35 @@ A request may take 16 MiB, and a name 200 bytes. A book may have 1,000 chapters 
 citations, and start on any page from 1 to 1,000,000. A chapter may have 100,000 pages. The server
 holds up to 1,000 books.
 
-A book or a revision is only taken if there's memory to finish it and those already held. The limit
-is the container's or the machine's, unless you set one, as in `STET_MEMORY=2G`. It takes about
-70 MB for the server to accept any book, and 256 MB is enough for the largest, unless it has over a
-million passages. A revision needs room beside the one that it replaces, though they share the
-sources of kept chapters. So a book whose 16 MiB are nearly all names may need 384 MB to be revised.
+### Memory
+A book or a revision is only taken if there's memory to finish it and those already held, and to
+take any report for them, however many uncited passages it gives. The limit is the container's or
+the machine's, unless you set one, as in `STET_MEMORY=2G`. This is what an empty server needs:
 
-Two things are outside the memory that's set aside. One is the history of a book's passes, which
-takes about 60 bytes a pass until the book is removed or revised. The other is `give_up` reasons,
-which take up to 10,000 bytes for each chapter that's given up on ahead of its turn.
+| To accept and finish | Memory |
+|-|-|
+| The smallest book | 70 MB |
+| A book with a source of 16 MiB | 128 MB |
+| A book with up to 1,200,000 passages, with a report of them all | 256 MB |
+| A book with 2,500,000 passages, which fill a request | 512 MB |
+
+A revision needs room beside the one that it replaces, though they share the sources of kept
+chapters. So a book whose 16 MiB are nearly all names may need 384 MB to be revised.
+
+A request that there's no memory to read is `full`, and the connection stays open. But if there's no
+room even for its bytes, it waits 30 to 60 s for some, and then the `full` closes the connection. A
+large reply waits in the same way.
+
+Two things can outgrow the memory that's set aside, and neither may use it up:
+- **`give_up` reasons** that come ahead of their turns. With no memory to spare, a book holds only
+  the first. A later chapter goes to a worker again if its turn comes, so the book ends the same
+  way.
+- **The history of a book's passes,** which takes about 60 bytes a pass until the book is removed or
+  revised. There's always room for about 260,000 passes, among all the books held. Beyond that, and
+  with no memory to spare, a book that needs more has its reports refused as `full`, and its
+  `trouble` says so. It goes on once the editor has freed memory by removing books.
+
+If there's no memory to give a lost job back at once, that's tried again every second.
 
 ## What's proved, and what's tested
 These are proved for every book and any order of events, within the limits that follow the list. The
@@ -222,13 +251,14 @@ numbers are those of the rules in NOTES.md. A job is *stale* once its book no lo
    or a chapter of over 100,000 pages, for the page numbers that hold at that chapter's turn.
 5. Until a book ends, the chapter whose turn it is is on offer or handed out. A book never waits for
    a job that has already been reported. Once it's told that a job it's waiting for is lost, that
-   chapter goes back on offer. A book is in the queue for workers exactly when it has a job on offer.
+   chapter goes back on offer. A book is in the queue for workers exactly when it has a job on
+   offer. Every job that a book is waiting for is on record, with a connection.
 6. If a book is paginated twice, with the same base and edits if it has any, and ends both times, it
    ends the same way, with the same pages and after the same number of passes.
 7. A book starts with no trouble, and so does each revision. A lost job adds one to its chapter's
-   `lost`, just once. A `bad_report` replaces its chapter's `refusal`, and a result that's taken
-   clears its chapter's entry. A stale job does none of these, and nothing else changes a book's
-   trouble. A `working` reply has exactly those entries, in chapter order.
+   `lost`, just once. A refusal that it's told of replaces its chapter's `refusal`, and a result
+   that's taken clears its chapter's entry. A stale job does none of these, and nothing else changes
+   a book's trouble. A `working` reply has exactly those entries, in chapter order.
 8. A lost job or a refused report doesn't end a book, move it on or change its layout. Rule 6 holds
    however many of them there are.
 9. Rule 2 holds for a revision too. Only an unedited chapter can reuse its result from the base, and
@@ -243,9 +273,16 @@ numbers are those of the rules in NOTES.md. A job is *stale* once its book no lo
     `length`. Any other has the length that its worker reported, and no `blank`.
 13. `blank` is the reservation less the length that a worker reported for the chapter's final start
     and references. It's never negative, so no chapter runs into the next.
+14. A book's revision is later than the last revision of every remembered book of its name. A
+    removal is remembered until 1,000 more have been made. A new book begins one past the latest of
+    those revisions, or at 1, and has no base.
+15. A `failed` reply has `overruns` exactly if the book settled with a chapter that doesn't fit. It
+    names just those chapters, in order, each with its reservation and the length that a worker
+    reported for its final start and references.
 
 It's also proved that a `give_up` reason of up to 10,000 bytes is kept whole, and that none is kept
-at more than that.
+at more than that. Forgetting reasons for lack of memory leaves a book with one at most, and rules 4
+and 6 hold whenever that happens.
 
 Where those proofs stop:
 - They take a worker's word for how a chapter came out. The server never sees the pages, and can't
@@ -256,21 +293,25 @@ Where those proofs stop:
 - Layouts are compared by SHA-256. So those same rules, and what 3 says of a book that's called
   flipping, assume that no two different layouts have the same hash.
 - They're about requests once they have been read, and replies before they're written as JSON.
-- They don't say that a book ever ends, or that a request is answered. A panic or a lack of memory
-  can end a connection with no reply.
+- They don't say that a book ever ends, or that a request is answered, and they say nothing of how
+  much memory anything takes. A panic or a lack of memory could end a connection with no reply.
 
 These are only tested:
-- Frames and JSON, passing each request to the right code and book, and which books and revisions are
-  accepted.
+- Frames and JSON, passing each request to the right code and book, and which books and revisions
+  are accepted.
+- That a `revise` is only accepted from an editor who has seen the book's current text, in generated
+  runs of submissions, removals and revisions.
+- That a large report is read just as it would be with its uncited pages left in.
 - That a kept chapter has all its passages, that no chapter is sent out needlessly, and the
-  `revision` and `base` in replies. Generated runs of revisions, some of them cut short, are compared
-  with a plain model, job by job if there's one worker.
+  `revision` and `base` in replies. Generated runs of revisions, some of them cut short, are
+  compared with a plain model, job by job if there's one worker.
 - Whether a worker is answered `received`, `keep_going` or `stale`.
 - That a `give_up`, or a chapter of over 100,000 pages, does fail its book. Where a long `give_up`
   reason is cut, and the `reason` that's given for an overrun.
 - That later chapters go out before one with a reservation is set.
-- That every lost job and every `bad_report` reaches its book. The `trouble` that an editor is sent
-  is compared with the workers' own tally, after each move of a generated run.
+- That every lost job, `bad_report` and `bad_message` reaches its book. The `trouble` that an editor
+  is sent is compared with the workers' own tally, after each move of a generated run. That a job
+  that's lost while the state can't grow goes back on offer once it can.
 - Noticing a worker that has vanished, gone silent or stopped reading, and the other timeouts.
   Getting a book that's in the queue to a waiting worker, and races between clients. These run on a
   simulated network.
@@ -282,13 +323,17 @@ These are only tested:
 - That a server which is filled until it has no memory for another book can finish those it took,
   and take a reason that fills a request. That as it fills, each revision is finished or refused.
   That one with no room for another client still serves those it has.
+- That a full server answers the bulkiest requests of each kind, even all at once, and takes the
+  reports among them. That neither reasons nor one book's passes keep its other books from ending.
 
 ## The code
 src/layout.stet has the page numbers, pagination.stet the passes and jobs, and history.stet the
 cycles, which it finds by the fingerprints in shapes.stet. manuscript.stet and book.stet translate
 names, lineage.stet has what a revision takes from its base, book.stet also keeps the trouble, and
 state.stet holds the books. protocol.stet has the messages, which talk.stet reads and passes to
-editors.stet and workers.stet. line.stet keeps the workers who are waiting.
+editors.stet and workers.stet. line.stet keeps the workers who are waiting, and removals.stet the
+last revisions of removed books. room.stet decides what there's memory for, and uncited.stet slims a
+large report before it's read.
 
 Three modules are only for proofs. answers.stet says what workers have reported, passes.stet says
 what a pass is, and endings.stet derives rules 4, 6 and 10. The longer lemmas are in src/proofs/,
