@@ -351,8 +351,8 @@ test "however short memory is when a worker leaves, its job is lost once and goe
     sim.allow_panics(1_000)
     runtime.simulate_memory_shortage(true)
     for errand in errands { _ = write_bytes("ann", framed(errand.request), 1s) }
-    if goes_silent { wait(5m) } else { close("ann") }
-    wait(10s)
+    if not goes_silent { close("ann") }
+    wait(5m)  // Requests may be queued behind a `wait`, and are run even after a close.
     runtime.simulate_memory_shortage(false)
 
     wait(2s)
