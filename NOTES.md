@@ -1,36 +1,29 @@
 # Notes
 
-## Open questions
-- What should become of a book whose passes outgrow the memory? Every accepted book has to be able
-  to end, but to stop a cycle at its first repeat, the same way every time (rules 3 and 6), takes
-  about 60 bytes for each pass, and there's no limit on those (rule 4). For now its reports are
-  refused as `full`, which shows in its `trouble`, until memory is freed. Other books carry on.
-
 ## Rules that must always hold
-1. A result that was based on an outdated starting page or outdated references never enters the
-   layout.
-2. In a finished book, each chapter starts right after the one before it, and every reference shows
-   the page that its passage is really on.
+README.md and the comments on claims refer to these by number.
+
+1. A result that was based on an outdated starting page, outdated references or a replaced source
+   never enters the layout.
+2. In a finished book, every chapter was set from its current source, with its final start and
+   references. Each starts right after the one before it, and every reference shows the page that
+   its passage is really on.
 3. A book whose layout cycles is stopped, and exactly the chapters that keep flipping are named.
 4. A book that's only slow to settle gets to finish, however many passes it takes.
 5. However short of memory the server is, a worker that vanishes never holds a book up for good. Its
    chapter goes to another.
-6. How a book ends doesn't depend on how many workers there are, or on which of them answers first.
+6. How a book ends doesn't depend on how many workers there are, which of them answers first, how
+   much trouble it has, or how far an earlier revision got without finishing.
 7. A chapter's `lost` is exactly the number of its wanted jobs that have been lost since a result
    for it was last answered `received`, or since the book was submitted or revised.
-8. However much trouble a book has, it ends as it would have with none.
-9. In a finished revision, every chapter was set from its current source, with its final start and
-   references. No result for a replaced source ever passes for a new one.
-10. How far an unfinished revision got never affects how a later one ends.
-11. `changed` names exactly the edited chapters, and those whose start or references differ from the
-    base's.
-12. In a finished book, a chapter with a reservation has exactly that `length`.
-13. Its `blank` is exactly the pages left unfilled when it was set with its final start and
-    references.
-14. While the server remembers a removal, no `revise` that was meant for the removed book is
-    accepted for a later one of its name.
-15. `overruns` names exactly the chapters that don't fit, with the pages that each filled for its
+8. `changed` names exactly the edited chapters, and those whose start or references differ from the
+   base's.
+9. In a finished book, a chapter with a reservation has exactly that `length`, and its `blank` is
+   exactly the pages left unfilled when it was set with its final start and references.
+10. `overruns` names exactly the chapters that don't fit, with the pages that each filled for its
     final start and references.
+11. While the server remembers a removal, no `revise` that was meant for the removed book is
+    accepted for a later one of its name.
 
 ## Other rules
 - A book that keeps growing never cycles. It fails once a chapter is reported at over 100,000 pages,

@@ -238,10 +238,13 @@ These are proved for every book and any order of events, within the limits that 
 numbers are those of the rules in NOTES.md. A job is *stale* once its book no longer waits for it.
 1. A result enters the layout only if the starting page and references that its job was sent with
    are the layout's current ones. A report counts only for the job that its connection has. No job
-   id is used twice, and a stale job stays stale, even for a new book with the same name.
+   id is used twice, and a stale job stays stale, even for a new book with the same name. Every job
+   of a book that was handed out before a revision is stale after it.
 2. An editor is told that a book is finished only if the pages in that reply agree. Each chapter
    starts right after the one before it. A worker set it with that start, and with the reply's pages
-   for the passages that it cites. Each submitted citation leads to the passage that it names.
+   for the passages that it cites. Each submitted citation leads to the passage that it names. In a
+   revision, only an unedited chapter can reuse its result from the base, and it has the same
+   source, citations and reservation as it had there.
 3. A book never goes on after a pass that ends with an earlier pass's layout, and is only called
    flipping after such a pass. The chapters that are named are exactly those that changed in
    between, in the number of pages that they take or the place of a cited passage within them.
@@ -254,31 +257,27 @@ numbers are those of the rules in NOTES.md. A job is *stale* once its book no lo
    chapter goes back on offer. A book is in the queue for workers exactly when it has a job on
    offer. Every job that a book is waiting for is on record, with a connection.
 6. If a book is paginated twice, with the same base and edits if it has any, and ends both times, it
-   ends the same way, with the same pages and after the same number of passes.
+   ends the same way, with the same pages and after the same number of passes. That holds however
+   many jobs are lost or reports refused, and neither of those ends a book, moves it on or changes
+   its layout. How far an unfinished revision got makes no difference to what the next one starts
+   from, or to how that one ends.
 7. A book starts with no trouble, and so does each revision. A lost job adds one to its chapter's
    `lost`, just once. A refusal that it's told of replaces its chapter's `refusal`, and a result
    that's taken clears its chapter's entry. A stale job does none of these, and nothing else changes
    a book's trouble. A `working` reply has exactly those entries, in chapter order.
-8. A lost job or a refused report doesn't end a book, move it on or change its layout. Rule 6 holds
-   however many of them there are.
-9. Rule 2 holds for a revision too. Only an unedited chapter can reuse its result from the base, and
-   it has the same source, citations and reservation as it had there. Every job of the book that was
-   handed out before a revision is stale after it.
-10. How far an unfinished revision got makes no difference to what the next one starts from, or to
-    how that one ends.
-11. A revision's base is the latest that finished, and a chapter is unedited exactly when the base
-    has it and every revision since has kept it. From revision 2, `changed` has just the chapters
-    that are edited, or whose start or references differ from the base's, in order.
-12. In a `finished` reply, a chapter that was sent or kept with a reservation has exactly that
-    `length`. Any other has the length that its worker reported, and no `blank`.
-13. `blank` is the reservation less the length that a worker reported for the chapter's final start
-    and references. It's never negative, so no chapter runs into the next.
-14. A book's revision is later than the last revision of every remembered book of its name. A
-    removal is remembered until 1,000 more have been made. A new book begins one past the latest of
-    those revisions, or at 1, and has no base.
-15. A `failed` reply has `overruns` exactly if the book settled with a chapter that doesn't fit. It
+8. A revision's base is the latest that finished, and a chapter is unedited exactly when the base
+   has it and every revision since has kept it. From revision 2, `changed` has just the chapters
+   that are edited, or whose start or references differ from the base's, in order.
+9. In a `finished` reply, a chapter that was sent or kept with a reservation has exactly that
+   `length`. Its `blank` is the reservation less the length that a worker reported for its final
+   start and references. That's never negative, so no chapter runs into the next. Any other chapter
+   has the length that its worker reported, and no `blank`.
+10. A `failed` reply has `overruns` exactly if the book settled with a chapter that doesn't fit. It
     names just those chapters, in order, each with its reservation and the length that a worker
     reported for its final start and references.
+11. A book's revision is later than the last revision of every remembered book of its name. A
+    removal is remembered until 1,000 more have been made. A new book begins one past the latest of
+    those revisions, or at 1, and has no base.
 
 It's also proved that a `give_up` reason of up to 10,000 bytes is kept whole, and that none is kept
 at more than that. Forgetting reasons for lack of memory leaves a book with one at most, and rules 4
@@ -287,7 +286,7 @@ and 6 hold whenever that happens.
 Where those proofs stop:
 - They take a worker's word for how a chapter came out. The server never sees the pages, and can't
   tell if a file that a kept source names has changed since the base.
-- That a flipping book would never settle (4), and that a book ends the same way (6, 8 and 10), hold
+- That a flipping book would never settle (4), and that a book ends the same way (6), hold
   only if a chapter always gets the same result for the same page numbers. That includes an unedited
   chapter's result from the base. The server doesn't check.
 - Layouts are compared by SHA-256. So those same rules, and what 3 says of a book that's called

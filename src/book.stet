@@ -26,7 +26,8 @@ pub type Book {
   claim @pagination.layout.first_page == @manuscript.first_page
     and @lineage.are_outlines_for(@manuscript.value, @pagination.layout.outlines.value)
 
-  // **Rule 9.** Only an unedited chapter inherits a setting, and its source is still the base's.
+  // **Rules 1 and 2.** Only an unedited chapter inherits a setting, and its source is still the
+  // base's.
   claim @lineage.fits(@manuscript.value)
   claim @pagination.is_attended()
   claim every method {
@@ -184,7 +185,7 @@ pub fn Book.status(self) -> Reply {
     }
   }
 
-  // **Rule 11.**
+  // **Rule 8.**
   claim if result is :finished(told) {
     match told.changed {
       none => @lineage.revision <= 1
@@ -195,7 +196,7 @@ pub fn Book.status(self) -> Reply {
     }
   }
 
-  // **Rule 15.** A book that fails by an overrun tells of them all, and no other failure has any.
+  // **Rule 10.** A book that fails by an overrun tells of them all, and no other failure has any.
   claim if result is :failed(told) {
     match told.overruns {
       none => @pagination.verdict is not some(:overrun(_))
@@ -335,7 +336,7 @@ pub fn Book.give_back(edit self, chapter: Size, id: JobId) {
     }
   }
 
-  // **Rule 8.** Losing a job neither ends a book nor moves it on.
+  // **Rule 6.** Losing a job neither ends a book nor moves it on.
   claim @pagination.verdict == old @pagination.verdict
     and @pagination.pass == old @pagination.pass
     and @pagination.turn == old @pagination.turn
@@ -354,7 +355,7 @@ pub fn Book.note_refusal(edit self, job: Job, detail: Str) {
     }
   }
 
-  // **Rule 8.**
+  // **Rule 6.**
   claim identical(@pagination, old @pagination)
 
   if @pagination.wants(job) {
@@ -468,7 +469,7 @@ spec fn are_pages_of(pages: ChapterPages, chapter: Chapter, setting: Setting) ->
     and match chapter.reserved_pages {
       none => pages.length == setting.length and pages.blank is none
 
-      // **Rules 12 and 13.**
+      // **Rule 9.**
       some(reserved) => pages.length == reserved
         and pages.blank is some(blank)
         and setting.length + blank == reserved

@@ -60,7 +60,7 @@ pub proof fn book_gets_no_further(ended: Pagination, other: Pagination) {
   }
 }
 
-// **Rule 10.** However far a revision got without finishing, a request makes the same draft of it.
+// **Rule 6.** However far a revision got without finishing, a request makes the same draft of it.
 pub proof fn progress_is_forgotten(a: Book, b: Book, request: Revision) {
   require identical(a.manuscript, b.manuscript), identical(a.lineage, b.lineage)
   require a.pagination.verdict is not some(:finished), b.pagination.verdict is not some(:finished)
@@ -70,7 +70,7 @@ pub proof fn progress_is_forgotten(a: Book, b: Book, request: Revision) {
   }
 }
 
-// **Rule 10.** And two books that are made from the same draft end the same way.
+// **Rule 6.** And two books that are made from the same draft end the same way.
 pub proof fn revision_ends_the_same_way(a: Book, b: Book) {
   require identical(a.manuscript, b.manuscript), identical(a.lineage, b.lineage)
   require are_consistent(a.pagination.answers, b.pagination.answers)

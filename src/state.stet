@@ -24,7 +24,7 @@ pub type State {
   borrowers: Table<Loan, tasks.UnitId> = Table(),  // The connection that has each job.
   removals: Removals = Removals(),
 }
-  // **Rule 14.** A book's revision is later than any that a removed book of its name ever had.
+  // **Rule 11.** A book's revision is later than any that a removed book of its name ever had.
   claim every removal in @removals.latest.value {
     if @books.get(removal.book) is some(book) { book.lineage.revision > removal.revision }
   }
@@ -156,7 +156,7 @@ pub fn State.revise(edit self, edit tx: Tx, draft: Draft) {
   require @books.get(draft.manuscript.name) is some(book)
     and book.lineage.revision == draft.lineage.revision - 1
 
-  // **Rules 7 and 9.** Nothing of the last revision is left but what the draft has. No job is
+  // **Rules 1 and 7.** Nothing of the last revision is left but what the draft has. No job is
   // wanted, so no result for a replaced source can be taken.
   claim @books.get(draft.manuscript.name) is some(book)
     and identical(book.manuscript, draft.manuscript)
