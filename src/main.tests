@@ -4,18 +4,16 @@ import json
 import runtime
 import sim
 import tasks
-import server/scenarios { checkpoint, close, send_sigterm, start, wait, write_bytes }
+import server/scenarios { checkpoint, close, send_sigterm, wait, write_bytes }
 import ./protocol { Chapter, JobOrder, Name, Reply, Request }
 import ./toys { Printed, ToyBook, ToyPassage, ToyShape, excuse }
 
 with scenarios
 
-fn with_server(scenario: fn()) {
-  scenarios.run(main, settings: ["--listen", "127.0.0.1:8090"], scenario)
-}
-
-fn with_lease(lease: Str, scenario: fn()) {
-  scenarios.run(main, settings: ["--listen", "127.0.0.1:8090", "--lease", lease], scenario)
+fn with_server(lease: Duration? = none, scenario: fn()) {
+  var arguments: List<Text> = ["--listen", "127.0.0.1:8090"]
+  if lease is some(time) { arguments += ["--lease", "{time}"] }
+  scenarios.run(main, settings: arguments.map(argument => argument[..]), scenario)
 }
 
 fn framed(message: Str) -> List<u8> { concat([u32(message.size).be_bytes(), message]) }
@@ -255,23 +253,21 @@ test "a book that grows without end is stopped" {
 const finished_pamphlet = `{"type":"finished","passes":1,"chapters":[`
   + `{"name":"only","start":1,"length":4,"passages":{}}]}`
 
+type Departure = closes | talks_nonsense | goes_silent | goes_silent_mid_frame | closes_mid_frame
+
 test "a worker that leaves in any way loses its job to another" {
-  way = each(0..5)
+  departure = each(Departure.all)
   with_server(() => {
     expect send("editor", pamphlet) == submitted
     lost = next("ann")
-    match way {
-      0 => close("ann")
-      1 => _ = send("ann", "nonsense")
-      2 => wait(61s)
-      3 => {
-        _ = write_bytes("ann", framed("half of a message")[..9], 1s)
-        wait(61s)
-      }
-      else => {
-        _ = write_bytes("ann", framed("half of a message")[..9], 1s)
-        close("ann")
-      }
+    if departure is :goes_silent_mid_frame | :closes_mid_frame {
+      _ = write_bytes("ann", framed("half of a message")[..9], 1s)
+    }
+
+    match departure {
+      :closes | :closes_mid_frame => close("ann")
+      :talks_nonsense => _ = send("ann", "nonsense")
+      :goes_silent | :goes_silent_mid_frame => wait(61s)
     }
 
     job = next("bob")
@@ -282,7 +278,7 @@ test "a worker that leaves in any way loses its job to another" {
 }
 
 test "a worker that leaves while it's waiting for a book loses its job at once" {
-  with_lease("5s", () => {
+  with_server(lease: 5s, () => {
     expect send("editor", pamphlet) == submitted
     _ = next("ann")
     expect send("ann", wait_for_pamphlet) == ""
@@ -343,7 +339,7 @@ test "however short memory is when a worker leaves, its job is lost once and goe
   errands: Errands,
   goes_silent: Bool,
 ) {
-  with_lease("5s", () => {
+  with_server(lease: 5s, () => {
     expect send("editor", pamphlet) == submitted
     _ = next("ann")
 
@@ -374,9 +370,7 @@ test "a worker that asks for another job gives back the one that it had" {
 }
 
 test "heartbeats keep a slow worker's job, for as long as they come within the lease" {
-  with_server(() => {
-    send_sigterm()
-    start(["--listen", "127.0.0.1:8090", "--lease", "5s"])
+  with_server(lease: 5s, () => {
     expect send("editor", pamphlet) == submitted
     job = next("ann")
     for _ in 0..5 {
@@ -411,7 +405,7 @@ test "a heartbeat tells a worker that its job has gone stale" {
 fn thick_pamphlet() -> Text { pamphlet.replace("Hi", "x".repeat(200_000)) }
 
 test "a worker that stops reading a large job loses it when the lease is up" {
-  with_lease("5s", () => {
+  with_server(lease: 5s, () => {
     expect next("ann") == ""
     expect send("editor", thick_pamphlet()) == submitted
     wait(3s)
@@ -425,7 +419,7 @@ test "a worker that stops reading a large job loses it when the lease is up" {
 }
 
 test "a worker may take all of a long lease to read its job, and again to set it" {
-  with_lease("20m", () => {
+  with_server(lease: 20m, () => {
     expect next("ann") == ""
     expect send("editor", thick_pamphlet()) == submitted
     wait(19m)
@@ -437,7 +431,7 @@ test "a worker may take all of a long lease to read its job, and again to set it
 
 test "any request renews a lease, even one that's refused, and the lease still runs out" {
   request = each(`{"type":"list"}`, `{"type":"heartbeat","job":99}`)
-  with_lease("5s", () => {
+  with_server(lease: 5s, () => {
     expect send("editor", pamphlet) == submitted
     _ = next("ann")
     wait(4s)
@@ -450,7 +444,7 @@ test "any request renews a lease, even one that's refused, and the lease still r
 }
 
 test "a worker can't keep its job past a minute by sending a request a byte at a time" {
-  with_lease("15s", () => {
+  with_server(lease: 15s, () => {
     expect send("editor", pamphlet) == submitted
     _ = next("ann")
     for byte in framed(`{"type":"list"}`)[..6] {
@@ -463,18 +457,24 @@ test "a worker can't keep its job past a minute by sending a request a byte at a
   })
 }
 
+type WhyJobless = never_asked | reported | gave_up | reported_stale_job | asked_in_vain
+
 test "a client with no job may be silent for 10 minutes, even if it has had one" {
-  way = each(0..5)
-  with_lease("5s", () => {
+  why = each(WhyJobless.all)
+  with_server(lease: 5s, () => {
     expect send("ann", pamphlet) == submitted
-    if way > 0 { expect id_of(next("ann")) == 1 }
-    if way > 2 { expect send("editor", remove_pamphlet) == removed }
-    match way {
-      0 => {}
-      1 => expect send("ann", `{"type":"report","job":1,"length":4}`) == received
-      2 => expect send("ann", `{"type":"give_up","job":1,"reason":"no font"}`) == received
-      3 => expect send("ann", `{"type":"report","job":1,"length":4}`) == stale
-      else => expect unframed(write_bytes("ann", framed(`{"type":"next"}`), 31s).bytes()) == no_job
+    if why is not :never_asked { expect id_of(next("ann")) == 1 }
+    if why is :reported_stale_job | :asked_in_vain {
+      expect send("editor", remove_pamphlet) == removed
+    }
+
+    match why {
+      :never_asked => {}
+      :reported => expect send("ann", `{"type":"report","job":1,"length":4}`) == received
+      :gave_up => expect send("ann", `{"type":"give_up","job":1,"reason":"no font"}`) == received
+      :reported_stale_job => expect send("ann", `{"type":"report","job":1,"length":4}`) == stale
+      :asked_in_vain =>
+        expect unframed(write_bytes("ann", framed(`{"type":"next"}`), 31s).bytes()) == no_job
     }
 
     wait(10m - 3s)
@@ -581,15 +581,17 @@ test "an editor who waits hears as soon as the book is finished" {
   })
 }
 
+type EndOfWait = time_runs_out | shutdown | removal
+
 test "a wait also ends after 30 seconds, at a shutdown, or when the book is removed" {
-  way = each(0..3)
+  end = each(EndOfWait.all)
   with_server(() => {
     expect send("editor", pamphlet) == submitted
     expect send("editor", wait_for_pamphlet) == ""
-    match way {
-      0 => wait(29s)
-      1 => send_sigterm()
-      else => {
+    match end {
+      :time_runs_out => wait(29s)
+      :shutdown => send_sigterm()
+      :removal => {
         expect send("other editor", remove_pamphlet) == removed
         expect is_refusal(receive("editor"), "no_such_book")
         return
@@ -647,7 +649,7 @@ const atlas = `{"type":"submit","book":"atlas","chapters":[`
 
 // The scenario is given two jobs: ann has the text at page 1, and bob has the maps at page 3.
 fn with_atlas(scenario: fn(Str, Str)) {
-  with_lease("2s", () => {
+  with_server(lease: 2s, () => {
     expect send("editor", atlas) == submitted
     text = next("ann")
     maps = next("bob")
@@ -1139,19 +1141,21 @@ test "a book that has never finished is revised as if it were new" {
   })
 }
 
+type EndOfJob = reports | gives_up | asks_again | closes
+
 test "a job for a replaced source counts for nothing, though its page numbers still hold" {
-  way = each(0..4)
+  end = each(EndOfJob.all)
   with_finished_atlas(() => {
     expect revise(1, [keep_contents, text_from("9"), keep_maps]) == revised(2, 1)
     old_job = next("ann")
     expect revise(2, [keep_contents, text_from("5"), keep_maps]) == revised(3, 1)
     new_job = next("bob")
     expect heartbeat("ann", old_job) == stale
-    match way {
-      0 => expect report("ann", old_job, 9) == stale
-      1 => expect give_up("ann", old_job, "no font") == stale
-      2 => expect next("ann") == ""
-      else => close("ann")
+    match end {
+      :reports => expect report("ann", old_job, 9) == stale
+      :gives_up => expect give_up("ann", old_job, "no font") == stale
+      :asks_again => expect next("ann") == ""
+      :closes => close("ann")
     }
 
     wait(100ms)
@@ -1827,7 +1831,7 @@ test "whatever befalls the jobs, the editor is told just that, and the book ends
   moves: Moves,
 ) {
   toy = fit_to_print(drawn)
-  with_lease("75s", () => {
+  with_server(lease: 75s, () => {
     var crew = Crew { toy }
     expect call("editor", submission("toy", toy)) == :submitted(protocol.Submitted {})
     for (seat, move) in moves {
