@@ -643,19 +643,15 @@ test "a removed book's worker who leaves doesn't take a job from the new book's 
 
 // ## Giving up
 
-const atlas = `{"type":"submit","book":"atlas","chapters":[`
-  + `{"name":"text","source":"t","cites":["map"],"estimated_length":2},`
-  + `{"name":"maps","source":"m","passages":["map"]}]}`
-
-// The scenario is given two jobs: ann has the text at page 1, and bob has the maps at page 3.
-fn with_atlas(scenario: fn(Str, Str)) {
+// The scenario is given two jobs: ann has the preface at page 1, and bob has the story at page 3.
+fn with_novel_handed_out(scenario: fn(Str, Str)) {
   with_server(lease: 2s, () => {
-    expect send("editor", atlas) == submitted
-    text = next("ann")
-    maps = next("bob")
-    expect text.contains(`"chapter":"text","start":1,`)
-    expect maps.contains(`"chapter":"maps","start":3,`)
-    scenario(text, maps)
+    expect send("editor", novel) == submitted
+    preface = next("ann")
+    story = next("bob")
+    expect preface.contains(`"chapter":"preface","start":1,`)
+    expect story.contains(`"chapter":"story","start":3,`)
+    scenario(preface, story)
   })
 }
 
@@ -664,9 +660,10 @@ fn give_up(worker: Str, job: Str, reason: Str) -> Text {
 }
 
 fn expect_reason_told_as(reason: Str, told: Str) {
-  with_atlas((text, _) => {
-    expect give_up("ann", text, reason) == received
-    expect status("atlas") == `{"type":"failed","chapter":"text","reason":` + json.quote(told) + "}"
+  with_novel_handed_out((preface, _) => {
+    expect give_up("ann", preface, reason) == received
+    expect status("novel")
+      == `{"type":"failed","chapter":"preface","reason":` + json.quote(told) + "}"
   })
 }
 
@@ -732,35 +729,35 @@ test "whatever reason a worker gives, the book fails and the editor is told it" 
 
 // ## Trouble
 
-const untroubled = `{"type":"working","pass":1,"chapter":"text"}`
+const untroubled = `{"type":"working","pass":1,"chapter":"preface"}`
 
 fn troubled(turn: Str, trouble: Str) -> Text {
   `{"type":"working","pass":1,"chapter":"` + turn + `","trouble":[` + trouble + "]}"
 }
 
 test "a job counts as lost if its worker closes, asks for another or goes silent" {
-  with_atlas((text, _) => {
-    expect status("atlas") == untroubled
+  with_novel_handed_out((preface, _) => {
+    expect status("novel") == untroubled
     close("bob")
-    for _ in 0..2 { expect next("cy").contains(`"chapter":"maps"`) }
+    for _ in 0..2 { expect next("cy").contains(`"chapter":"story"`) }
     for _ in 0..3 {
-      expect heartbeat("ann", text) == keep_going
+      expect heartbeat("ann", preface) == keep_going
       wait(1s)
     }
 
     expect write_bytes("cy", "", 1ms).is_closed()
-    expect status("atlas") == troubled("text", `{"chapter":"maps","lost":3,"refusal":null}`)
+    expect status("novel") == troubled("preface", `{"chapter":"story","lost":3,"refusal":null}`)
   })
 }
 
 test "a chapter's latest refusal shows until a report for it is received" {
-  with_atlas((_, maps) => {
-    expect is_refusal(report("bob", maps, 4, `{"map":9}`), "bad_report")
-    expect is_refusal(report("bob", maps, 4), "bad_report")
-    expect status("atlas")
-      == troubled("text", `{"chapter":"maps","lost":0,"refusal":"there is no page for map"}`)
-    expect report("bob", maps, 4, `{"map":4}`) == received
-    expect status("atlas") == untroubled
+  with_novel_handed_out((_, story) => {
+    expect is_refusal(report("bob", story, 4, `{"storm":9}`), "bad_report")
+    expect is_refusal(report("bob", story, 4), "bad_report")
+    expect status("novel")
+      == troubled("preface", `{"chapter":"story","lost":0,"refusal":"there is no page for storm"}`)
+    expect report("bob", story, 4, `{"storm":4}`) == received
+    expect status("novel") == untroubled
   })
 }
 
@@ -815,80 +812,85 @@ test "a bad message is no trouble if its connection's job is stale, or it has no
 }
 
 test "a stale job is no trouble, whatever becomes of it" {
-  with_atlas((text, maps) => {
-    expect report("ann", text, 3) == received
-    expect is_refusal(report("bob", maps, 4), "bad_report")
+  with_novel_handed_out((preface, story) => {
+    expect report("ann", preface, 3) == received
+    expect is_refusal(report("bob", story, 4), "bad_report")
     close("bob")
     wait(100ms)
-    expect status("atlas") == `{"type":"working","pass":1,"chapter":"maps"}`
+    expect status("novel") == `{"type":"working","pass":1,"chapter":"story"}`
   })
 }
 
 test "trouble is in chapter order, stays when pages move, and doesn't change the ending" {
-  lost_text = `{"chapter":"text","lost":1,"refusal":null}`
-  lost_maps = `{"chapter":"maps","lost":1,"refusal":null}`
-  with_atlas((_, _) => {
+  lost_preface = `{"chapter":"preface","lost":1,"refusal":null}`
+  lost_story = `{"chapter":"story","lost":1,"refusal":null}`
+  with_novel_handed_out((_, _) => {
     for worker in ["bob", "ann"] {
       close(worker)
       wait(100ms)
     }
 
-    expect status("atlas") == troubled("text", "{lost_text},{lost_maps}")
+    expect status("novel") == troubled("preface", "{lost_preface},{lost_story}")
     expect report("cy", next("cy"), 3) == received
-    expect status("atlas") == troubled("maps", lost_maps)
-    expect report("cy", next("cy"), 4, `{"map":5}`) == received
+    expect status("novel") == troubled("story", lost_story)
+    expect report("cy", next("cy"), 4, `{"storm":5}`) == received
     expect report("cy", next("cy"), 3) == received
-    expect status("atlas")
+    expect status("novel")
       == `{"type":"finished","passes":2,"chapters":[`
-        + `{"name":"text","start":1,"length":3,"passages":{}},`
-        + `{"name":"maps","start":4,"length":4,"passages":{"map":5}}]}`
+        + `{"name":"preface","start":1,"length":3,"passages":{}},`
+        + `{"name":"story","start":4,"length":4,"passages":{"storm":5}}]}`
   })
 }
 
 test "a `give_up` that's received clears a chapter's trouble, and later trouble starts afresh" {
-  with_atlas((text, maps) => {
-    expect is_refusal(report("bob", maps, 4), "bad_report")
+  with_novel_handed_out((preface, story) => {
+    expect is_refusal(report("bob", story, 4), "bad_report")
     expect give_up("bob", next("bob"), "no font") == received
-    expect status("atlas") == untroubled
+    expect status("novel") == untroubled
 
-    // The maps move, so they're tried again.
-    expect report("ann", text, 3) == received
-    for _ in 0..2 { expect next("bob").contains(`"chapter":"maps","start":4,`) }
-    expect status("atlas") == troubled("maps", `{"chapter":"maps","lost":1,"refusal":null}`)
+    // The story moves, so it's tried again.
+    expect report("ann", preface, 3) == received
+    for _ in 0..2 { expect next("bob").contains(`"chapter":"story","start":4,`) }
+    expect status("novel") == troubled("story", `{"chapter":"story","lost":1,"refusal":null}`)
   })
 }
 
 test "a stale result doesn't clear a chapter's trouble" {
   gives_up = each(false, true)
-  with_atlas((text, _) => {
-    maps = next("bob")
-    expect report("ann", text, 3) == received
-    reply = if gives_up { give_up("bob", maps, "") } else { report("bob", maps, 4, `{"map":4}`) }
+  with_novel_handed_out((preface, _) => {
+    story = next("bob")
+    expect report("ann", preface, 3) == received
+    reply = if gives_up {
+      give_up("bob", story, "")
+    } else {
+      report("bob", story, 4, `{"storm":4}`)
+    }
+
     expect reply == stale
-    expect status("atlas") == troubled("maps", `{"chapter":"maps","lost":1,"refusal":null}`)
+    expect status("novel") == troubled("story", `{"chapter":"story","lost":1,"refusal":null}`)
   })
 }
 
 test "a book that's submitted again starts with no trouble" {
-  with_atlas((_, _) => {
+  with_novel_handed_out((_, _) => {
     close("bob")
-    expect send("editor", `{"type":"remove","book":"atlas"}`) == removed
-    expect send("editor", atlas) == submitted_at(2)
+    expect send("editor", `{"type":"remove","book":"novel"}`) == removed
+    expect send("editor", novel) == submitted_at(2)
     close("ann")
     wait(100ms)
-    expect status("atlas") == with_field(untroubled, "revision", "2")
+    expect status("novel") == with_field(untroubled, "revision", "2")
   })
 }
 
 test "trouble doesn't end a wait, and is in its reply" {
-  with_atlas((_, _) => {
-    expect send("editor", `{"type":"wait","book":"atlas"}`) == ""
+  with_novel_handed_out((_, _) => {
+    expect send("editor", `{"type":"wait","book":"novel"}`) == ""
     wait(27s)
     expect receive("editor") == ""
     wait(1s)
     expect receive("editor") == troubled(
-      "text",
-      `{"chapter":"text","lost":1,"refusal":null},{"chapter":"maps","lost":1,"refusal":null}`,
+      "preface",
+      `{"chapter":"preface","lost":1,"refusal":null},{"chapter":"story","lost":1,"refusal":null}`,
     )
   })
 }
