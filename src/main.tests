@@ -5,7 +5,8 @@ import runtime
 import sim
 import tasks
 import server/scenarios { checkpoint, close, send_sigterm, wait, write_bytes }
-import ./protocol { Chapter, JobOrder, Name, Reply, Request }
+import ./protocol { Chapter, JobOrder, Name, Reply }
+import ./scenes/helpers/requests { with_field }
 import ./toys { Printed, ToyBook, ToyPassage, ToyShape, excuse }
 
 with scenarios
@@ -16,7 +17,7 @@ fn with_server(lease: Duration? = none, scenario: fn()) {
   scenarios.run(main, settings: arguments.map(argument => argument[..]), scenario)
 }
 
-fn framed(message: Str) -> List<u8> { concat([u32(message.size).be_bytes(), message]) }
+fn framed(message: [u8]) -> List<u8> { concat([u32(message.size).be_bytes(), message]) }
 
 // Returns the message in a single frame, or "" if nothing came.
 fn unframed(bytes: [u8]) -> Text {
@@ -37,34 +38,32 @@ fn is_refusal(reply: Str, reason: Str) -> Bool {
   reply.starts_with(`{"type":"refused","reason":"` + reason + `"`)
 }
 
-fn status(book: Str) -> Text { send("editor", `{"type":"status","book":"` + book + `"}`) }
+fn status(book: Str) -> Text { send("editor", requests.status(book)) }
 
-fn next(worker: Str) -> Text { send(worker, `{"type":"next"}`) }
+fn remove(book: Str) -> Text { send("editor", requests.remove(book)) }
+
+fn next(worker: Str) -> Text { send(worker, requests.next) }
 
 fn id_of(job: Str) -> Int { json.parse(job).at("job").int() }
 
 fn report(worker: Str, job: Str, length: Int, passages: Str = "\{}") -> Text {
-  send(
-    worker,
-    "\{\"type\":\"report\",\"job\":{id_of(job)},\"length\":{length},\"passages\":{passages}}",
-  )
+  send(worker, requests.report(id_of(job), length, passages))
 }
 
-fn heartbeat(worker: Str, job: Str) -> Text {
-  send(worker, "\{\"type\":\"heartbeat\",\"job\":{id_of(job)}}")
-}
+fn heartbeat(worker: Str, job: Str) -> Text { send(worker, requests.heartbeat(id_of(job))) }
 
 const keep_going = `{"type":"keep_going"}`
 const received = `{"type":"received"}`
 const stale = `{"type":"stale"}`
 const no_job = `{"type":"no_job"}`
 const submitted = `{"type":"submitted"}`
-const pamphlet = `{"type":"submit","book":"pamphlet","chapters":[{"name":"only","source":"Hi"}]}`
+const pamphlet = requests.submit("pamphlet", [`{"name":"only","source":"Hi"}`])
 
 // The preface cites the storm in the story.
-const novel = `{"type":"submit","book":"novel","chapters":[`
-  + `{"name":"preface","source":"See the storm.","cites":["storm"],"estimated_length":2},`
-  + `{"name":"story","source":"It rained.","passages":["storm"]}]}`
+const novel = requests.submit("novel", [
+  `{"name":"preface","source":"See the storm.","cites":["storm"],"estimated_length":2}`,
+  `{"name":"story","source":"It rained.","passages":["storm"]}`,
+])
 
 // ## Frames
 
@@ -79,13 +78,13 @@ test "a request may arrive in pieces, or together with the next" {
 }
 
 test "a bad message closes the connection, and what follows it isn't run" {
-  message = each(
+  message: Text = each(
     "",
     "hello",
     `{"type":"dance"}`,
-    `{"type":"submit","book":"empty","chapters":[]}`,
-    `{"type":"submit","book":"","chapters":[{"name":"a","source":""}]}`,
-    `{"type":"submit","book":"typo","chapters":[{"name":"a","source":"","cite":["x"]}]}`,
+    requests.submit("empty", []),
+    requests.submit("", [`{"name":"a","source":""}`]),
+    requests.submit("typo", [`{"name":"a","source":"","cite":["x"]}`]),
   )
   with_server(() => {
     reply = write_bytes("stranger", concat([framed(message), framed(pamphlet)]), 1s)
@@ -166,7 +165,7 @@ test "chapters are sent out until nothing moves" {
 
 test "a result for an outdated start is stale, and its chapter goes out again" {
   with_server(() => {
-    expect send("editor", novel.replace(`"novel"`, `"novel","first_page":101`)) == submitted
+    expect send("editor", with_field(novel, "first_page", "101")) == submitted
     preface = next("ann")
     story = next("bob")
     expect story.contains(`"chapter":"story","start":103,`)
@@ -228,7 +227,7 @@ test "a worker that can't set a chapter stops the book, and the editor is told w
     expect send("editor", novel) == submitted
     _ = next("ann")
     story = next("bob")
-    expect send("ann", `{"type":"give_up","job":1,"reason":"no font"}`) == received
+    expect send("ann", requests.give_up(1, "no font")) == received
     expect status("novel") == `{"type":"failed","chapter":"preface","reason":"no font"}`
     expect report("bob", story, 10, `{"storm":9}`) == stale
   })
@@ -281,7 +280,7 @@ test "a worker that leaves while it's waiting for a book loses its job at once" 
   with_server(lease: 5s, () => {
     expect send("editor", pamphlet) == submitted
     _ = next("ann")
-    expect send("ann", wait_for_pamphlet) == ""
+    expect send("ann", requests.wait("pamphlet")) == ""
     close("ann")
     expect next("bob").contains(`"chapter":"only"`)
   })
@@ -290,8 +289,8 @@ test "a worker that leaves while it's waiting for a book loses its job at once" 
 test "a worker that has left isn't given a job by a request that it sent before" {
   with_server(() => {
     expect send("editor", pamphlet) == submitted
-    requests = [wait_for_pamphlet, `{"type":"next"}`, wait_for_pamphlet]
-    _ = write_bytes("ann", requests.map(request => framed(request)).flatten(), 1s)
+    queued: List<Text> = [requests.wait("pamphlet"), requests.next, requests.wait("pamphlet")]
+    _ = write_bytes("ann", queued.map(request => framed(request)).flatten(), 1s)
     close("ann")
     wait(31s)
     expect id_of(next("bob")) == 1
@@ -299,17 +298,21 @@ test "a worker that has left isn't given a job by a request that it sent before"
 }
 
 // One of each kind of request. None of them ends the pamphlet.
-table Errand | request: Str {
-  submit     | `{"type":"submit","book":"pamphlet","chapters":[{"name":"again","source":""}]}`
-  revise     | `{"type":"revise","book":"pamphlet","revision":1,"chapters":[{"keep":"only"}]}`
-  status     | `{"type":"status","book":"pamphlet"}`
-  wait       | `{"type":"wait","book":"pamphlet"}`
-  list       | `{"type":"list"}`
-  remove     | `{"type":"remove","book":"novel"}`
-  next       | `{"type":"next"}`
-  heartbeat  | `{"type":"heartbeat","job":1}`
-  report     | `{"type":"report","job":0,"length":4}`
-  give_up    | `{"type":"give_up","job":0,"reason":"no font"}`
+type Errand = submit | revise | status | wait | list | remove | next | heartbeat | report | give_up
+
+fn Errand.request(self) -> Text {
+  match self {
+    :submit => requests.submit("pamphlet", [`{"name":"again","source":""}`])
+    :revise => requests.revise("pamphlet", 1, [`{"keep":"only"}`])
+    :status => requests.status("pamphlet")
+    :wait => requests.wait("pamphlet")
+    :list => requests.list
+    :remove => requests.remove("novel")
+    :next => requests.next
+    :heartbeat => requests.heartbeat(1)
+    :report => requests.report(0, 4)
+    :give_up => requests.give_up(0, "no font")
+  }
 }
 
 type Errands = List<Errand> where it.size <= 8
@@ -321,7 +324,7 @@ test "whatever a worker has asked for, its job goes to another as soon as it lea
   with_server(() => {
     expect send("editor", pamphlet) == submitted
     _ = next("ann")
-    frames = errands.map(errand => framed(errand.request))
+    frames = errands.map(errand => framed(errand.request()))
     if sends_all_at_once {
       _ = write_bytes("ann", frames.flatten(), 1s)
     } else {
@@ -346,7 +349,7 @@ test "however short memory is when a worker leaves, its job is lost once and goe
     // The state can't grow, so any change may panic.
     sim.allow_panics(1_000)
     runtime.simulate_memory_shortage(true)
-    for errand in errands { _ = write_bytes("ann", framed(errand.request), 1s) }
+    for errand in errands { _ = write_bytes("ann", framed(errand.request()), 1s) }
     if not goes_silent { close("ann") }
     wait(5m)  // Requests may be queued behind a `wait`, and are run even after a close.
     runtime.simulate_memory_shortage(false)
@@ -430,7 +433,7 @@ test "a worker may take all of a long lease to read its job, and again to set it
 }
 
 test "any request renews a lease, even one that's refused, and the lease still runs out" {
-  request = each(`{"type":"list"}`, `{"type":"heartbeat","job":99}`)
+  request: Text = each(requests.list, requests.heartbeat(99))
   with_server(lease: 5s, () => {
     expect send("editor", pamphlet) == submitted
     _ = next("ann")
@@ -447,9 +450,7 @@ test "a worker can't keep its job past a minute by sending a request a byte at a
   with_server(lease: 15s, () => {
     expect send("editor", pamphlet) == submitted
     _ = next("ann")
-    for byte in framed(`{"type":"list"}`)[..6] {
-      expect not write_bytes("ann", [byte], 9s).is_closed()
-    }
+    for byte in framed(requests.list)[..6] { expect not write_bytes("ann", [byte], 9s).is_closed() }
 
     expect next("bob") == ""
     expect write_bytes("ann", "y", 7s).is_closed()
@@ -464,17 +465,15 @@ test "a client with no job may be silent for 10 minutes, even if it has had one"
   with_server(lease: 5s, () => {
     expect send("ann", pamphlet) == submitted
     if why is not :never_asked { expect id_of(next("ann")) == 1 }
-    if why is :reported_stale_job | :asked_in_vain {
-      expect send("editor", remove_pamphlet) == removed
-    }
+    if why is :reported_stale_job | :asked_in_vain { expect remove("pamphlet") == removed }
 
     match why {
       :never_asked => {}
-      :reported => expect send("ann", `{"type":"report","job":1,"length":4}`) == received
-      :gave_up => expect send("ann", `{"type":"give_up","job":1,"reason":"no font"}`) == received
-      :reported_stale_job => expect send("ann", `{"type":"report","job":1,"length":4}`) == stale
+      :reported => expect send("ann", requests.report(1, 4)) == received
+      :gave_up => expect send("ann", requests.give_up(1, "no font")) == received
+      :reported_stale_job => expect send("ann", requests.report(1, 4)) == stale
       :asked_in_vain =>
-        expect unframed(write_bytes("ann", framed(`{"type":"next"}`), 31s).bytes()) == no_job
+        expect unframed(write_bytes("ann", framed(requests.next), 31s).bytes()) == no_job
     }
 
     wait(10m - 3s)
@@ -559,25 +558,23 @@ test "a report that's sent together with a request for a job is answered before 
   with_server(() => {
     expect send("editor", pamphlet) == submitted
     _ = next("ann")
-    both = concat([framed(`{"type":"report","job":1,"length":4}`), framed(`{"type":"next"}`)])
+    both = concat([framed(requests.report(1, 4)), framed(requests.next)])
     expect unframed(write_bytes("ann", both, 1s).bytes()) == received
   })
 }
 
 // ## Following and removing books
 
-const wait_for_pamphlet = `{"type":"wait","book":"pamphlet"}`
-const remove_pamphlet = `{"type":"remove","book":"pamphlet"}`
 const removed = `{"type":"removed"}`
 
 test "an editor who waits hears as soon as the book is finished" {
   with_server(() => {
     expect send("editor", pamphlet) == submitted
     job = next("ann")
-    expect send("editor", wait_for_pamphlet) == ""
+    expect send("editor", requests.wait("pamphlet")) == ""
     expect report("ann", job, 4) == received
     expect unframed(write_bytes("editor", "", 1ms).bytes()) == finished_pamphlet
-    expect send("editor", wait_for_pamphlet) == finished_pamphlet
+    expect send("editor", requests.wait("pamphlet")) == finished_pamphlet
   })
 }
 
@@ -587,12 +584,12 @@ test "a wait also ends after 30 seconds, at a shutdown, or when the book is remo
   end = each(EndOfWait.all)
   with_server(() => {
     expect send("editor", pamphlet) == submitted
-    expect send("editor", wait_for_pamphlet) == ""
+    expect send("editor", requests.wait("pamphlet")) == ""
     match end {
       :time_runs_out => wait(29s)
       :shutdown => send_sigterm()
       :removal => {
-        expect send("other editor", remove_pamphlet) == removed
+        expect send("other editor", requests.remove("pamphlet")) == removed
         expect is_refusal(receive("editor"), "no_such_book")
         return
       }
@@ -605,10 +602,10 @@ test "a wait also ends after 30 seconds, at a shutdown, or when the book is remo
 test "books are listed until they're removed" {
   with_server(() => {
     for book in [pamphlet, novel] { expect send("editor", book) == submitted }
-    expect send("editor", `{"type":"list"}`) == `{"type":"books","books":["novel","pamphlet"]}`
-    expect send("editor", remove_pamphlet) == removed
-    expect is_refusal(send("editor", remove_pamphlet), "no_such_book")
-    expect send("editor", `{"type":"list"}`) == `{"type":"books","books":["novel"]}`
+    expect send("editor", requests.list) == `{"type":"books","books":["novel","pamphlet"]}`
+    expect remove("pamphlet") == removed
+    expect is_refusal(remove("pamphlet"), "no_such_book")
+    expect send("editor", requests.list) == `{"type":"books","books":["novel"]}`
     expect next("ann").contains(`"book":"novel"`)
   })
 }
@@ -617,7 +614,7 @@ test "a result for a removed book doesn't enter a new one with the same name" {
   with_server(() => {
     expect send("editor", pamphlet) == submitted
     old_job = next("ann")
-    expect send("editor", remove_pamphlet) == removed
+    expect remove("pamphlet") == removed
     expect heartbeat("ann", old_job) == stale
     expect send("editor", pamphlet) == submitted_at(2)
     new_job = next("bob")
@@ -632,7 +629,7 @@ test "a removed book's worker who leaves doesn't take a job from the new book's 
   with_server(() => {
     expect send("editor", pamphlet) == submitted
     _ = next("ann")
-    expect send("editor", remove_pamphlet) == removed
+    expect remove("pamphlet") == removed
     expect send("editor", pamphlet) == submitted_at(2)
     job = next("bob")
     close("ann")
@@ -656,7 +653,7 @@ fn with_novel_handed_out(scenario: fn(Str, Str)) {
 }
 
 fn give_up(worker: Str, job: Str, reason: Str) -> Text {
-  send(worker, "\{\"type\":\"give_up\",\"job\":{id_of(job)},\"reason\":{json.quote(reason)}}")
+  send(worker, requests.give_up(id_of(job), reason))
 }
 
 fn expect_reason_told_as(reason: Str, told: Str) {
@@ -769,11 +766,11 @@ fn detail_for(connection: Str, bytes: [u8]) -> Text {
 }
 
 fn with_length_as_float(job: Int) -> List<u8> {
-  framed("\{\"type\":\"report\",\"job\":{job},\"length\":2.0}")
+  framed(requests.report(job, 2).replace(`"length":2`, `"length":2.0`))
 }
 
 fn in_latin_1(job: Int) -> List<u8> {
-  protocol.frame(concat(["\{\"type\":\"give_up\",\"job\":{job},\"reason\":\"caf", [0xe9], `"}`]))
+  framed(requests.give_up(job, "café").bytes.replace("é", [0xe9]))
 }
 
 fn too_large() -> List<u8> { copy u32((16 << 20) + 1).be_bytes() }
@@ -804,7 +801,8 @@ test "a bad message is no trouble if its connection's job is stale, or it has no
   with_server(() => {
     expect send("editor", pamphlet) == submitted
     job = next("ann")
-    expect send("editor", Errand.revise.request).starts_with(`{"type":"revised"`)
+    expect send("editor", requests.revise("pamphlet", 1, [`{"keep":"only"}`]))
+      .starts_with(`{"type":"revised"`)
     _ = detail_for("ann", with_length_as_float(id_of(job)))
     _ = detail_for("bob", framed("\{}"))
     expect status("pamphlet") == `{"type":"working","pass":1,"chapter":"only","revision":2}`
@@ -874,7 +872,7 @@ test "a stale result doesn't clear a chapter's trouble" {
 test "a book that's submitted again starts with no trouble" {
   with_novel_handed_out((_, _) => {
     close("bob")
-    expect send("editor", `{"type":"remove","book":"novel"}`) == removed
+    expect remove("novel") == removed
     expect send("editor", novel) == submitted_at(2)
     close("ann")
     wait(100ms)
@@ -884,7 +882,7 @@ test "a book that's submitted again starts with no trouble" {
 
 test "trouble doesn't end a wait, and is in its reply" {
   with_novel_handed_out((_, _) => {
-    expect send("editor", `{"type":"wait","book":"novel"}`) == ""
+    expect send("editor", requests.wait("novel")) == ""
     wait(27s)
     expect receive("editor") == ""
     wait(1s)
@@ -911,12 +909,8 @@ fn maps_from(source: Str) -> Text {
   `{"name":"maps","source":"` + source + `","passages":["map"]}`
 }
 
-fn atlas_of(chapters: List<Text>) -> Text {
-  `{"type":"submit","book":"atlas","chapters":[` + chapters.join(",") + "]}"
-}
-
 fn submit_atlas(chapters: List<Text> = [contents, text_from("5"), maps_from("3")]) {
-  expect send("editor", atlas_of(chapters)) == submitted
+  expect send("editor", requests.submit("atlas", chapters)) == submitted
 }
 
 // Its chapters are at pages 1, 3 and 8, and `map` is on page 10.
@@ -928,13 +922,8 @@ fn with_finished_atlas(scenario: fn()) {
   })
 }
 
-fn revision_of(revision: Int, entries: List<Text>, more_fields: Str = "") -> Text {
-  `{"type":"revise","book":"atlas",`
-    + "{more_fields}\"revision\":{revision},\"chapters\":[{entries.join(",")}]}"
-}
-
-fn revise(revision: Int, entries: List<Text>, more_fields: Str = "") -> Text {
-  send("editor", revision_of(revision, entries, more_fields))
+fn revise(revision: Int, entries: List<Text>, first_page: Int? = none) -> Text {
+  send("editor", requests.revise("atlas", revision, entries, first_page))
 }
 
 fn revised(revision: Int, base: Int) -> Text {
@@ -944,10 +933,9 @@ fn revised(revision: Int, base: Int) -> Text {
 // Takes the source as the chapter's length, and puts each passage on its last page. Returns the job
 // in a few words.
 fn do_job(worker: Str) -> Text {
-  :job(order) = call(worker, :next) else panic("there's no job")
+  :job(order) = call(worker, requests.next) else panic("there's no job")
   if order.source == "x" {
-    expect call(worker, :give_up(protocol.GiveUp { job: order.job, reason: "no font" }))
-      == :received
+    expect call(worker, requests.give_up(order.job, "no font")) == :received
   } else {
     length = match order.source {
       "f" => if order.references["map"] == 10 { 3 } else { 2 }
@@ -955,7 +943,7 @@ fn do_job(worker: Str) -> Text {
     }
 
     passages = Map.of(order.passages, name => (Text(name), order.start + length - 1))
-    expect call(worker, :report(protocol.Report { job: order.job, length, passages })) == :received
+    expect call(worker, requests.report(order.job, length, json.encode(passages))) == :received
   }
 
   var words = "{order.chapter} at {order.start}"
@@ -1006,7 +994,7 @@ test "a kept chapter is set again if its references or its start move" {
     expect do_jobs() == ["maps at 8, find map", "contents at 1, map 11"]
     expect_finished(2, ["contents", "maps"], [1, 3, 8], "map 11")
 
-    expect revise(2, keep_all, `"first_page":11,`) == revised(3, 2)
+    expect revise(2, keep_all, first_page: 11) == revised(3, 2)
     expect do_jobs() == ["contents at 11, map 21", "text at 13", "maps at 18, find map"]
     expect_finished(1, ["contents", "text", "maps"], [11, 13, 18], "map 21")
   })
@@ -1044,14 +1032,17 @@ test "a revision that's refused changes nothing" {
     before = status("atlas")
     expect not before.contains("revision") and not before.contains("changed")
     for (request, reason) in [
-      (revision_of(2, keep_all).replace("atlas", "globe"), "no_such_book"),
-      (revision_of(2, keep_all), "out_of_date"),
-      (revision_of(0, keep_all), "out_of_date"),
-      (revision_of(2, [`{"keep":"index"}`]), "out_of_date"),
-      (revision_of(1, [`{"keep":"index"}`]), "bad_book"),
-      (revision_of(1, [keep_contents, keep_text, keep_text, keep_maps]), "bad_book"),
-      (revision_of(1, [keep_contents, keep_text]), "bad_book"),
-      (revision_of(1, [keep_contents, `{"keep":"text","source":"5"}`, keep_maps]), "bad_message"),
+      (requests.revise("globe", 2, keep_all), "no_such_book"),
+      (requests.revise("atlas", 2, keep_all), "out_of_date"),
+      (requests.revise("atlas", 0, keep_all), "out_of_date"),
+      (requests.revise("atlas", 2, [`{"keep":"index"}`]), "out_of_date"),
+      (requests.revise("atlas", 1, [`{"keep":"index"}`]), "bad_book"),
+      (requests.revise("atlas", 1, [keep_contents, keep_text, keep_text, keep_maps]), "bad_book"),
+      (requests.revise("atlas", 1, [keep_contents, keep_text]), "bad_book"),
+      (
+        requests.revise("atlas", 1, [keep_contents, `{"keep":"text","source":"5"}`, keep_maps]),
+        "bad_message",
+      ),
     ] {
       expect is_refusal(send("other editor", request), reason)
       expect status("atlas") == before
@@ -1061,24 +1052,24 @@ test "a revision that's refused changes nothing" {
 
 test "an entry is a chapter as in `submit`, or `keep` alone" {
   request = each(
-    revision_of(1, [`{"keep":"text","name":"text"}`]),
-    revision_of(1, [`{"keep":"text","passages":[]}`]),
-    revision_of(1, [`{"keep":"text","cites":null}`]),
-    revision_of(1, [`{"keep":"text","estimated_length":null}`]),
-    revision_of(1, [`{"keep":"text","reserved_pages":7}`]),
-    revision_of(1, [`{"keep":"text","reserved_pages":null}`]),
-    revision_of(1, [`{"keep":"text","keap":"text"}`]),
-    revision_of(1, [`{"keep":""}`]),
-    revision_of(1, [`{"keep":null,"name":"a","source":"1"}`]),
-    revision_of(1, [`{"name":"a","source":"1","passages":null}`]),
-    revision_of(1, [`{"name":"a","source":"1","estimated_length":100001}`]),
-    revision_of(1, [`{"name":"a"}`]),
-    revision_of(1, [`{"source":"1"}`]),
-    revision_of(1, []),
-    revision_of(1, List.filled(1_001, keep_text)),
-    revision_of(1, keep_all, `"first_page":0,`),
-    revision_of(1, keep_all, `"first_page":null,`),
-    revision_of(1, keep_all).replace(`"revision":1,`, ""),
+    requests.revise("atlas", 1, [`{"keep":"text","name":"text"}`]),
+    requests.revise("atlas", 1, [`{"keep":"text","passages":[]}`]),
+    requests.revise("atlas", 1, [`{"keep":"text","cites":null}`]),
+    requests.revise("atlas", 1, [`{"keep":"text","estimated_length":null}`]),
+    requests.revise("atlas", 1, [`{"keep":"text","reserved_pages":7}`]),
+    requests.revise("atlas", 1, [`{"keep":"text","reserved_pages":null}`]),
+    requests.revise("atlas", 1, [`{"keep":"text","keap":"text"}`]),
+    requests.revise("atlas", 1, [`{"keep":""}`]),
+    requests.revise("atlas", 1, [`{"keep":null,"name":"a","source":"1"}`]),
+    requests.revise("atlas", 1, [`{"name":"a","source":"1","passages":null}`]),
+    requests.revise("atlas", 1, [`{"name":"a","source":"1","estimated_length":100001}`]),
+    requests.revise("atlas", 1, [`{"name":"a"}`]),
+    requests.revise("atlas", 1, [`{"source":"1"}`]),
+    requests.revise("atlas", 1, []),
+    requests.revise("atlas", 1, List.filled(1_001, keep_text)),
+    requests.revise("atlas", 1, keep_all, first_page: 0),
+    with_field(requests.revise("atlas", 1, keep_all), "first_page", "null"),
+    requests.revise("atlas", 1, keep_all).replace(`"revision":1,`, ""),
   )
   with_finished_atlas(() => {
     expect is_refusal(send("other editor", request), "bad_message")
@@ -1086,12 +1077,10 @@ test "an entry is a chapter as in `submit`, or `keep` alone" {
   })
 }
 
-const wait_for_atlas = `{"type":"wait","book":"atlas"}`
-
 test "an unfinished revision's jobs, trouble and pages are forgotten, and a wait carries on" {
   with_finished_atlas(() => {
     expect revise(1, [keep_contents, text_from("9"), keep_maps]) == revised(2, 1)
-    expect send("reader", wait_for_atlas) == ""
+    expect send("reader", requests.wait("atlas")) == ""
     expect do_job("a") == "text at 3"
     expect next("a").contains(`"chapter":"maps","start":12,`)
     close("a")
@@ -1170,11 +1159,11 @@ test "a job for a replaced source counts for nothing, though its page numbers st
 test "a revision wakes a waiting worker, and a waiting editor if it needs no job" {
   with_finished_atlas(() => {
     expect next("bob") == ""
-    expect revise(1, keep_all, `"first_page":11,`) == revised(2, 1)
+    expect revise(1, keep_all, first_page: 11) == revised(2, 1)
     expect receive("bob").contains(`"chapter":"contents","start":11,`)
 
-    expect send("reader", wait_for_atlas) == ""
-    _ = write_bytes("editor", framed(revision_of(2, keep_all, `"first_page":1,`)), 1ms)
+    expect send("reader", requests.wait("atlas")) == ""
+    _ = write_bytes("editor", framed(requests.revise("atlas", 2, keep_all, first_page: 1)), 1ms)
     expect unframed(write_bytes("reader", "", 1ms).bytes())
       == only_text_changed(3).replace(`["text"]`, "[]")
     expect next("cy") == ""
@@ -1184,7 +1173,11 @@ test "a revision wakes a waiting worker, and a waiting editor if it needs no job
 test "of editors who revise at once, only one succeeds" {
   with_finished_atlas(() => {
     replies = simulate(only: [], () => tasks.map_index(3, i => {
-      send("editor-{i}", revision_of(1, [keep_contents, keep_text, maps_from("{4 + i}")]))
+      send("editor-{i}", requests.revise("atlas", 1, [
+        keep_contents,
+        keep_text,
+        maps_from("{4 + i}"),
+      ]))
     }))
 
     winner = replies.find(revised(2, 1)) else panic("nobody succeeded")
@@ -1199,7 +1192,7 @@ test "when a revision races the last report, the worker, the editor and a wait h
     edit_text: List<Text> = [keep_contents, text_from("5"), keep_maps]
     expect revise(1, edit_text) == revised(2, 1)
     job = next("bob")
-    expect send("reader", wait_for_atlas) == ""
+    expect send("reader", requests.wait("atlas")) == ""
     (to_worker, to_editor) =
       simulate(only: [], () => tasks.all(() => report("bob", job, 5), () => revise(2, edit_text)))
     expect (to_worker, to_editor) == (received, revised(3, 2))
@@ -1220,8 +1213,9 @@ test "a revised book that's removed and submitted again starts afresh, but for i
   with_finished_atlas(() => {
     first_ending = status("atlas")
     expect revise(1, keep_all) == revised(2, 1)
-    expect send("editor", `{"type":"remove","book":"atlas"}`) == removed
-    expect send("editor", atlas_of([contents, text_from("5"), maps_from("3")])) == submitted_at(3)
+    expect remove("atlas") == removed
+    expect send("editor", requests.submit("atlas", [contents, text_from("5"), maps_from("3")]))
+      == submitted_at(3)
     expect do_jobs().size == 4
     expect status("atlas") == first_ending.replace(
       `"chapters"`,
@@ -1237,17 +1231,14 @@ const keep_one = `{"keep":"one"}`
 
 fn submitted_at(revision: Int) -> Text { "\{\"type\":\"submitted\",\"revision\":{revision}}" }
 
-fn remove(book: Str) {
-  expect send("editor", `{"type":"remove","book":"` + book + `"}`) == removed
-}
-
 test "a revision of a removed book doesn't overwrite the one that has replaced it" {
   with_server(() => {
-    expect send("other editor", atlas_of([one_of_1])) == submitted
-    remove("atlas")
-    replacement = atlas_of([`{"name":"one","source":"2"}`, `{"name":"two","source":"3"}`])
+    expect send("other editor", requests.submit("atlas", [one_of_1])) == submitted
+    expect remove("atlas") == removed
+    replacement =
+      requests.submit("atlas", [`{"name":"one","source":"2"}`, `{"name":"two","source":"3"}`])
     reply = send("editor", replacement)
-    expect is_refusal(send("other editor", revision_of(1, [one_of_1])), "out_of_date")
+    expect is_refusal(send("other editor", requests.revise("atlas", 1, [one_of_1])), "out_of_date")
     expect reply == `{"type":"submitted","revision":2}`
     expect status("atlas") == `{"type":"working","pass":1,"chapter":"one","revision":2}`
 
@@ -1258,7 +1249,7 @@ test "a revision of a removed book doesn't overwrite the one that has replaced i
         + `{"name":"two","start":3,"length":3,"passages":{}}]}`
 
     expect revise(2, [keep_one, `{"keep":"two"}`]) == revised(3, 2)
-    remove("atlas")
+    expect remove("atlas") == removed
     expect send("editor", replacement) == submitted_at(4)
   })
 }
@@ -1267,14 +1258,14 @@ test "a removal is remembered through 999 others and a refusal, but the removed 
   with_server(() => {
     submit_atlas([one_of_1])
     _ = do_jobs()
-    remove("atlas")
+    expect remove("atlas") == removed
     for other in 0..999 {
       expect send("editor", pamphlet.replace("pamphlet", "{other}")) == submitted
-      remove("{other}")
+      expect remove("{other}") == removed
     }
 
-    expect is_refusal(send("editor", atlas_of([one_of_1, one_of_1])), "bad_book")
-    expect send("editor", atlas_of([one_of_1])) == submitted_at(2)
+    expect is_refusal(send("editor", requests.submit("atlas", [one_of_1, one_of_1])), "bad_book")
+    expect send("editor", requests.submit("atlas", [one_of_1])) == submitted_at(2)
     expect revise(2, [keep_one]) == `{"type":"revised","revision":3,"base":null}`
     expect do_jobs() == ["one at 1"]
   })
@@ -1284,9 +1275,9 @@ test "a book can be removed, and is remembered, however short memory is" {
   with_server(() => {
     submit_atlas([one_of_1])
     runtime.simulate_memory_shortage(true)
-    remove("atlas")
+    expect remove("atlas") == removed
     runtime.simulate_memory_shortage(false)
-    expect send("editor", atlas_of([one_of_1])) == submitted_at(2)
+    expect send("editor", requests.submit("atlas", [one_of_1])) == submitted_at(2)
   })
 }
 
@@ -1305,18 +1296,17 @@ test "whatever editors do, a revision is accepted just if its editor has seen th
     for (seat, deed, is_atlas) in [(Seat(0), Deed.submit, true)] + deeds {
       editor = "editor-{seat}"
       book: Name = if is_atlas { "atlas" } else { "globe" }
-      about = protocol.BookName { book }
       var is_new_text = false
       match deed {
         :submit => {
-          reply = send(editor, atlas_of([one_of_1]).replace("atlas", book))
+          reply = send(editor, requests.submit(book, [one_of_1]))
           expect is_refusal(reply, "book_exists") == current.has(book)
           is_new_text = not current.has(book)
         }
-        :remove => if call(editor, :remove(about)) == :removed { current.swap_remove(book) }
+        :remove => if call(editor, requests.remove(book)) == :removed { current.swap_remove(book) }
         :revise => {
           sighting = seen.get((seat, book)) else continue
-          reply = send(editor, revision_of(sighting.revision, [one_of_1]).replace("atlas", book))
+          reply = send(editor, requests.revise(book, sighting.revision, [one_of_1]))
           is_new_text = reply.starts_with(`{"type":"revised"`)
           expect is_new_text == (current.get(book) == sighting.text)
           if not is_new_text { continue }
@@ -1340,10 +1330,6 @@ test "whatever editors do, a revision is accepted just if its editor has seen th
 // ## Reservations
 
 fn reserving(pages: Int, chapter: Str) -> Text { with_field(chapter, "reserved_pages", "{pages}") }
-
-fn with_field(chapter: Str, name: Str, value: Str) -> Text {
-  "{chapter[..chapter.size - 1]},\"{name}\":{value}}"
-}
 
 const flipping_contents = `{"name":"contents","source":"f","cites":["map"]}`
 
@@ -1404,7 +1390,7 @@ test "a reservation is a whole number from 1 to 100,000" {
   text =
     with_field(text_from("5"), "reserved_pages", each("0", "-1", "100001", "1.5", `"4"`, "null"))
   with_server(() => {
-    for request in [atlas_of([text]), revision_of(1, [text])] {
+    for request in [requests.submit("atlas", [text]), requests.revise("atlas", 1, [text])] {
       expect is_refusal(send("other editor", request), "bad_message")
     }
 
@@ -1519,7 +1505,7 @@ test "spare pages absorb a correction, and `keep` carries the reservation over" 
     expect_finished(1, ["text"], [1, 3, 10], "map 12")
     expect status("atlas").contains(`"start":3,"length":7,"blank":0,`)
 
-    expect revise(2, keep_all, `"first_page":11,`) == revised(3, 2)
+    expect revise(2, keep_all, first_page: 11) == revised(3, 2)
     _ = do_jobs()
     expect_finished(1, ["contents", "text", "maps"], [11, 13, 20], "map 22")
     expect status("atlas").contains(`"start":13,"length":7,"blank":0,`)
@@ -1551,7 +1537,7 @@ test "a reservation that's added holds at once, and one that's dropped is the ba
 test "a revision that overruns ends a wait, isn't a base, and is cured by more pages" {
   with_roomy_atlas(() => {
     expect revise(1, [keep_contents, reserving(7, text_from("8")), keep_maps]) == revised(2, 1)
-    expect send("reader", wait_for_atlas) == ""
+    expect send("reader", requests.wait("atlas")) == ""
     expect do_jobs() == ["text at 3"]
     expect receive("reader")
       == `{"type":"failed","chapter":"text",`
@@ -1593,7 +1579,7 @@ fn fit_to_print(drawn: ToyBook) -> ToyBook {
   toy
 }
 
-fn submission(book: Name, toy: ToyBook) -> Request {
+fn submission(book: Name, toy: ToyBook) -> Text {
   chapters = List.filled_by(toy.chapters.size, at => Chapter {
     name: "chapter {at}",
     source: Frozen.of("{at}"),
@@ -1603,19 +1589,16 @@ fn submission(book: Name, toy: ToyBook) -> Request {
     reserved_pages: toy.chapters[at].reserved.map(pages => pages),
   })
 
-  :submit(protocol.Submission { book, first_page: toy.first_page, chapters })
+  requests.submit(book, chapters.map(chapter => json.encode(chapter)), toy.first_page)
 }
 
-fn answer(toy: ToyBook, order: JobOrder) -> Request {
+fn answer(toy: ToyBook, order: JobOrder) -> Text {
   at = order.source.to_int() else panic("a toy's source is its position")
   references = toy.cited_by(at).map(passage => order.references[name_of(passage)])
-  shape = toy.chapters[at].typeset(order.start, references) else return :give_up(protocol.GiveUp {
-    job: order.job,
-    reason: excuse(order.start, references),
-  })
-
+  shape = toy.chapters[at].typeset(order.start, references)
+    else return requests.give_up(order.job, excuse(order.start, references))
   passages = pages_by_name(passages_in(at).reversed(), order.start, shape)
-  :report(protocol.Report { job: order.job, length: shape.length, passages })
+  requests.report(order.job, shape.length, json.encode(passages))
 }
 
 fn pages_by_name(passages: [ToyPassage], start: Int, shape: ToyShape) -> Map<Text, Int> {
@@ -1660,14 +1643,14 @@ fn plain_status(toy: ToyBook, revision: Int? = none) -> Reply {
   }
 }
 
-fn call(connection: Str, request: Request) -> Reply {
-  json.decode<Reply>(unframed(write_bytes(connection, framed(json.encode(request)), 31s).bytes()))
+fn call(connection: Str, request: Str) -> Reply {
+  json.decode<Reply>(unframed(write_bytes(connection, framed(request), 31s).bytes()))
 }
 
 // Works until there are no more jobs, and vanishes with one after every `stamina` that it does.
 fn work(worker: Str, books: Map<Name, ToyBook>, stamina: Int) {
   var taken = 0
-  while call(worker, :next) is :job(order) {
+  while call(worker, requests.next) is :job(order) {
     taken += 1
     if taken % (stamina + 1) == 0 {
       close(worker)
@@ -1721,7 +1704,7 @@ fn Nonsense.made_of(self, answer: Str) -> List<u8> {
     :too_large => return too_large()
   }
 
-  protocol.frame(body)
+  framed(body)
 }
 
 type Seat = Int where 0 <= it < 3
@@ -1738,17 +1721,17 @@ type Crew {
 
 fn worker_at(seat: Int) -> Text { "worker-{seat}" }
 
-fn keep_alive(seat: Int) { expect call(worker_at(seat), :list) is :books(_) }
+fn keep_alive(seat: Int) { expect call(worker_at(seat), requests.list) is :books(_) }
 
 fn Crew.ask(edit self, seat: Seat) {
-  @jobs[seat] = if call(worker_at(seat), :next) is :job(order) { order } else { none }
+  @jobs[seat] = if call(worker_at(seat), requests.next) is :job(order) { order } else { none }
 }
 
 fn Crew.make(edit self, seat: Seat, move: Move) {
   worker = worker_at(seat)
   if @jobs[seat] is none { @ask(seat) }
   order = @jobs[seat] else return
-  is_wanted = call(worker, :heartbeat(protocol.Heartbeat { job: order.job })) == :keep_going
+  is_wanted = call(worker, requests.heartbeat(order.job)) == :keep_going
   match move {
     :answer => {
       @jobs[seat] = none
@@ -1760,12 +1743,12 @@ fn Crew.make(edit self, seat: Seat, move: Move) {
     :leave_out_passages | :misplace_passages => if not order.passages.is_empty() {
       pages = Map.of(order.passages, name => (Text(name), -order.job))
       passages = if move is :misplace_passages { pages } else { Map() }
-      reply = call(worker, :report(protocol.Report { job: order.job, length: 1, passages }))
+      reply = call(worker, requests.report(order.job, 1, json.encode(passages)))
       :refused(refusal) = reply else panic("a bad report wasn't refused")
       if is_wanted { @refusals[order.chapter] = refusal.detail }
     }
     :talk_nonsense(nonsense) => {
-      detail = detail_for(worker, nonsense.made_of(json.encode(answer(@toy, order))))
+      detail = detail_for(worker, nonsense.made_of(answer(@toy, order)))
       expect detail.size <= 270  // That's what is set aside for it.
       if is_wanted {
         @lost.increment(order.chapter)
@@ -1779,7 +1762,7 @@ fn Crew.make(edit self, seat: Seat, move: Move) {
       @drop_job(seat, move)
     }
     :submit_again => {
-      expect call("editor", :remove(protocol.BookName { book: "toy" })) == :removed
+      expect remove("toy") == removed
       @revision = (@revision else 1) + 1
       expect call("editor", submission("toy", @toy))
         == :submitted(protocol.Submitted { revision: @revision })
@@ -1793,7 +1776,7 @@ fn Crew.drop_job(edit self, seat: Seat, move: Move) {
   worker = worker_at(seat)
   match move {
     :ask_again => return @ask(seat)
-    :close_during_wait => _ = send(worker, `{"type":"wait","book":"toy"}`)
+    :close_during_wait => _ = send(worker, requests.wait("toy"))
     :go_silent => {
       for _ in 0..2 {
         for other in 0..3 {
@@ -1858,7 +1841,7 @@ test "when workers take a chapter and vanish all at once, each lost job counts o
   with_server(() => {
     expect send("editor", pamphlet) == submitted
     _ = simulate(only: [], () => tasks.map_index(3, seat => {
-      for _ in 0..2 { expect call(worker_at(seat), :next) is :job(_) }
+      for _ in 0..2 { expect call(worker_at(seat), requests.next) is :job(_) }
       close(worker_at(seat))
     }))
 
