@@ -6,64 +6,30 @@ import sim
 import tasks
 import server/scenarios { checkpoint, close, send_sigterm, wait, write_bytes }
 import ./protocol { Chapter, JobOrder, Name, Reply }
-import ./scenes/helpers/requests { with_field }
 import ./toys { Printed, ToyBook, ToyPassage, ToyShape, excuse }
+import ./scenes/helpers/atlas {
+  contents, do_job, do_jobs, expect_finished, keep_all, keep_contents, keep_maps, keep_text,
+  maps_from, revise, submit_atlas, text_from, with_finished_atlas,
+}
+import ./scenes/helpers/books { finished_pamphlet, novel, pamphlet, with_novel_handed_out }
+import ./scenes/helpers/clients {
+  Seat, call, detail_for, framed, give_up, heartbeat, id_of, next, receive, remove, report, send,
+  status, too_large, unframed,
+}
+import ./scenes/helpers/replies {
+  is_refusal, keep_going, no_job, received, removed, revised, stale, submitted, submitted_at,
+  troubled,
+}
+import ./scenes/helpers/requests { with_field }
 
 with scenarios
 
-fn with_server(lease: Duration? = none, scenario: fn()) {
+// With no `lease`, the server has its default one.
+pub fn with_server(lease: Duration? = none, scenario: fn()) {
   var arguments: List<Text> = ["--listen", "127.0.0.1:8090"]
   if lease is some(time) { arguments += ["--lease", "{time}"] }
   scenarios.run(main, settings: arguments.map(argument => argument[..]), scenario)
 }
-
-fn framed(message: [u8]) -> List<u8> { concat([u32(message.size).be_bytes(), message]) }
-
-// Returns the message in a single frame, or "" if nothing came.
-fn unframed(bytes: [u8]) -> Text {
-  size = bytes.be32(0) else return ""
-  if size != bytes.size - 4 { panic("expected exactly one frame") }
-  bytes[4..].utf8_lossy()
-}
-
-// Sends a message on the named connection, which stays open, and returns the reply that comes
-// within a second.
-fn send(connection: Str, message: Str) -> Text {
-  unframed(write_bytes(connection, framed(message), 1s).bytes())
-}
-
-fn receive(connection: Str) -> Text { unframed(write_bytes(connection, "", 1s).bytes()) }
-
-fn is_refusal(reply: Str, reason: Str) -> Bool {
-  reply.starts_with(`{"type":"refused","reason":"` + reason + `"`)
-}
-
-fn status(book: Str) -> Text { send("editor", requests.status(book)) }
-
-fn remove(book: Str) -> Text { send("editor", requests.remove(book)) }
-
-fn next(worker: Str) -> Text { send(worker, requests.next) }
-
-fn id_of(job: Str) -> Int { json.parse(job).at("job").int() }
-
-fn report(worker: Str, job: Str, length: Int, passages: Str = "\{}") -> Text {
-  send(worker, requests.report(id_of(job), length, passages))
-}
-
-fn heartbeat(worker: Str, job: Str) -> Text { send(worker, requests.heartbeat(id_of(job))) }
-
-const keep_going = `{"type":"keep_going"}`
-const received = `{"type":"received"}`
-const stale = `{"type":"stale"}`
-const no_job = `{"type":"no_job"}`
-const submitted = `{"type":"submitted"}`
-const pamphlet = requests.submit("pamphlet", [`{"name":"only","source":"Hi"}`])
-
-// The preface cites the storm in the story.
-const novel = requests.submit("novel", [
-  `{"name":"preface","source":"See the storm.","cites":["storm"],"estimated_length":2}`,
-  `{"name":"story","source":"It rained.","passages":["storm"]}`,
-])
 
 // ## Frames
 
@@ -248,9 +214,6 @@ test "a book that grows without end is stopped" {
 }
 
 // ## Vanished workers
-
-const finished_pamphlet = `{"type":"finished","passes":1,"chapters":[`
-  + `{"name":"only","start":1,"length":4,"passages":{}}]}`
 
 type Departure = closes | talks_nonsense | goes_silent | goes_silent_mid_frame | closes_mid_frame
 
@@ -565,8 +528,6 @@ test "a report that's sent together with a request for a job is answered before 
 
 // ## Following and removing books
 
-const removed = `{"type":"removed"}`
-
 test "an editor who waits hears as soon as the book is finished" {
   with_server(() => {
     expect send("editor", pamphlet) == submitted
@@ -640,22 +601,6 @@ test "a removed book's worker who leaves doesn't take a job from the new book's 
 
 // ## Giving up
 
-// The scenario is given two jobs: ann has the preface at page 1, and bob has the story at page 3.
-fn with_novel_handed_out(scenario: fn(Str, Str)) {
-  with_server(lease: 2s, () => {
-    expect send("editor", novel) == submitted
-    preface = next("ann")
-    story = next("bob")
-    expect preface.contains(`"chapter":"preface","start":1,`)
-    expect story.contains(`"chapter":"story","start":3,`)
-    scenario(preface, story)
-  })
-}
-
-fn give_up(worker: Str, job: Str, reason: Str) -> Text {
-  send(worker, requests.give_up(id_of(job), reason))
-}
-
 fn expect_reason_told_as(reason: Str, told: Str) {
   with_novel_handed_out((preface, _) => {
     expect give_up("ann", preface, reason) == received
@@ -728,10 +673,6 @@ test "whatever reason a worker gives, the book fails and the editor is told it" 
 
 const untroubled = `{"type":"working","pass":1,"chapter":"preface"}`
 
-fn troubled(turn: Str, trouble: Str) -> Text {
-  `{"type":"working","pass":1,"chapter":"` + turn + `","trouble":[` + trouble + "]}"
-}
-
 test "a job counts as lost if its worker closes, asks for another or goes silent" {
   with_novel_handed_out((preface, _) => {
     expect status("novel") == untroubled
@@ -758,13 +699,6 @@ test "a chapter's latest refusal shows until a report for it is received" {
   })
 }
 
-// Sends bytes that have to be refused as a bad message, and returns the detail.
-fn detail_for(connection: Str, bytes: [u8]) -> Text {
-  reply = write_bytes(connection, bytes, 1s)
-  expect is_refusal(unframed(reply.bytes()), "bad_message") and reply.is_closed()
-  json.parse(unframed(reply.bytes())).at("detail").text()
-}
-
 fn with_length_as_float(job: Int) -> List<u8> {
   framed(requests.report(job, 2).replace(`"length":2`, `"length":2.0`))
 }
@@ -772,8 +706,6 @@ fn with_length_as_float(job: Int) -> List<u8> {
 fn in_latin_1(job: Int) -> List<u8> {
   framed(requests.give_up(job, "café").bytes.replace("é", [0xe9]))
 }
-
-fn too_large() -> List<u8> { copy u32((16 << 20) + 1).be_bytes() }
 
 fn only_in_trouble(lost: Int, refusal: Str) -> Text {
   troubled("only", "\{\"chapter\":\"only\",\"lost\":{lost},\"refusal\":{json.quote(refusal)}}")
@@ -894,77 +826,6 @@ test "trouble doesn't end a wait, and is in its reply" {
 }
 
 // ## Revisions
-
-const contents = `{"name":"contents","source":"2","cites":["map"]}`
-const keep_contents = `{"keep":"contents"}`
-const keep_text = `{"keep":"text"}`
-const keep_maps = `{"keep":"maps"}`
-const keep_all: List<Text> = [keep_contents, keep_text, keep_maps]
-
-fn text_from(source: Str) -> Text {
-  `{"name":"text","source":"` + source + `","passages":["storm"]}`
-}
-
-fn maps_from(source: Str) -> Text {
-  `{"name":"maps","source":"` + source + `","passages":["map"]}`
-}
-
-fn submit_atlas(chapters: List<Text> = [contents, text_from("5"), maps_from("3")]) {
-  expect send("editor", requests.submit("atlas", chapters)) == submitted
-}
-
-// Its chapters are at pages 1, 3 and 8, and `map` is on page 10.
-fn with_finished_atlas(scenario: fn()) {
-  with_server(() => {
-    submit_atlas()
-    _ = do_jobs()
-    scenario()
-  })
-}
-
-fn revise(revision: Int, entries: List<Text>, first_page: Int? = none) -> Text {
-  send("editor", requests.revise("atlas", revision, entries, first_page))
-}
-
-fn revised(revision: Int, base: Int) -> Text {
-  "\{\"type\":\"revised\",\"revision\":{revision},\"base\":{base}}"
-}
-
-// Takes the source as the chapter's length, and puts each passage on its last page. Returns the job
-// in a few words.
-fn do_job(worker: Str) -> Text {
-  :job(order) = call(worker, requests.next) else panic("there's no job")
-  if order.source == "x" {
-    expect call(worker, requests.give_up(order.job, "no font")) == :received
-  } else {
-    length = match order.source {
-      "f" => if order.references["map"] == 10 { 3 } else { 2 }
-      else => order.source.to_int() else panic("a source is a length")
-    }
-
-    passages = Map.of(order.passages, name => (Text(name), order.start + length - 1))
-    expect call(worker, requests.report(order.job, length, json.encode(passages))) == :received
-  }
-
-  var words = "{order.chapter} at {order.start}"
-  for name, page in order.references { words.add(", {name} {json.encode(page).utf8_lossy()}") }
-  for name in order.passages { words.add(", find {name}") }
-  words
-}
-
-fn do_jobs() -> List<Text> {
-  var jobs = List<Text>()
-  while status("atlas").starts_with(`{"type":"working"`) { jobs.push(do_job("ann")) }
-  jobs
-}
-
-fn expect_finished(passes: Int, changed: List<Name>, starts: List<Int>, passages: Str) {
-  :finished(told) = json.decode<Reply>(status("atlas")) else panic("the atlas hasn't finished")
-  expect told.passes == passes and told.changed == changed
-  expect told.chapters.map(chapter => chapter.start) == starts
-  pages = told.chapters.flat_map(chapter => chapter.passages.map((name, page) => "{name} {page}"))
-  expect pages.join(", ") == passages
-}
 
 fn only_text_changed(revision: Int) -> Text {
   `{"type":"finished","passes":1,"revision":`
@@ -1228,8 +1089,6 @@ test "a revised book that's removed and submitted again starts afresh, but for i
 
 const one_of_1 = `{"name":"one","source":"1"}`
 const keep_one = `{"keep":"one"}`
-
-fn submitted_at(revision: Int) -> Text { "\{\"type\":\"submitted\",\"revision\":{revision}}" }
 
 test "a revision of a removed book doesn't overwrite the one that has replaced it" {
   with_server(() => {
@@ -1643,10 +1502,6 @@ fn plain_status(toy: ToyBook, revision: Int? = none) -> Reply {
   }
 }
 
-fn call(connection: Str, request: Str) -> Reply {
-  json.decode<Reply>(unframed(write_bytes(connection, framed(request), 31s).bytes()))
-}
-
 // Works until there are no more jobs, and vanishes with one after every `stamina` that it does.
 fn work(worker: Str, books: Map<Name, ToyBook>, stamina: Int) {
   var taken = 0
@@ -1707,7 +1562,6 @@ fn Nonsense.made_of(self, answer: Str) -> List<u8> {
   framed(body)
 }
 
-type Seat = Int where 0 <= it < 3
 type Moves = List<(Seat, Move)> where it.size <= 30
 
 // Three workers, and the tally that they'd keep of one book from the replies that they get.
