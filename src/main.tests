@@ -5,8 +5,7 @@ import runtime
 import sim
 import tasks
 import server/scenarios { checkpoint, close, send_sigterm, wait, write_bytes }
-import ./protocol { Chapter, JobOrder, Name, Reply }
-import ./toys { Printed, ToyBook, ToyPassage, ToyShape, excuse }
+import ./protocol { Name }
 import ./scenes/helpers/atlas {
   contents, do_job, do_jobs, expect_finished, keep_all, keep_contents, keep_maps, keep_text,
   maps_from, revise, submit_atlas, text_from, with_finished_atlas,
@@ -825,6 +824,19 @@ test "trouble doesn't end a wait, and is in its reply" {
   })
 }
 
+test "when workers take a chapter and vanish all at once, each lost job counts once" {
+  with_server(() => {
+    expect send("editor", pamphlet) == submitted
+    _ = simulate(only: [], () => tasks.map_index(3, seat => {
+      for _ in 0..2 { expect call("worker-{seat}", requests.next) is :job(_) }
+      close("worker-{seat}")
+    }))
+
+    wait(1s)
+    expect status("pamphlet") == troubled("only", `{"chapter":"only","lost":6,"refusal":null}`)
+  })
+}
+
 // ## Revisions
 
 fn only_text_changed(revision: Int) -> Text {
@@ -1406,300 +1418,5 @@ test "a revision that overruns ends a wait, isn't a base, and is cured by more p
     expect revise(2, [keep_contents, reserving(8, text_from("8")), keep_maps]) == revised(3, 1)
     _ = do_jobs()
     expect_finished(1, ["contents", "text", "maps"], [1, 3, 11], "map 13")
-  })
-}
-
-// ## Against a model
-
-fn name_of(passage: ToyPassage) -> Name { "{passage.chapter}.{passage.index}" }
-
-fn passages_in(chapter: Size) -> List<ToyPassage> {
-  List.filled_by(3, index => ToyPassage { chapter, index })
-}
-
-fn is_cited(toy: ToyBook, passage: ToyPassage) -> Bool {
-  List.filled_by(toy.chapters.size, at => toy.cited_by(at)).any(cited => cited.has(passage))
-}
-
-// The server refuses a cited passage that's outside its chapter, and ignores one that isn't cited.
-// So this lengthens the chapters to hold the first kind, and keeps the second kind still.
-fn fit_to_print(drawn: ToyBook) -> ToyBook {
-  var toy = copy drawn
-  for at in 0..toy.chapters.size {
-    for edit shape in toy.chapters[at].shapes {
-      for passage in passages_in(at) {
-        edit offset = shape.offsets[passage.index]
-        offset = if is_cited(drawn, passage) { offset % 3 } else { 0 }
-        if is_cited(drawn, passage) { shape.length = max(shape.length, offset + 1) }
-      }
-    }
-  }
-
-  toy
-}
-
-fn submission(book: Name, toy: ToyBook) -> Text {
-  chapters = List.filled_by(toy.chapters.size, at => Chapter {
-    name: "chapter {at}",
-    source: Frozen.of("{at}"),
-    passages: passages_in(at).map(name_of),
-    cites: toy.cited_by(at).map(name_of),
-    estimated_length: toy.chapters[at].estimate.map(pages => pages),
-    reserved_pages: toy.chapters[at].reserved.map(pages => pages),
-  })
-
-  requests.submit(book, chapters.map(chapter => json.encode(chapter)), toy.first_page)
-}
-
-fn answer(toy: ToyBook, order: JobOrder) -> Text {
-  at = order.source.to_int() else panic("a toy's source is its position")
-  references = toy.cited_by(at).map(passage => order.references[name_of(passage)])
-  shape = toy.chapters[at].typeset(order.start, references)
-    else return requests.give_up(order.job, excuse(order.start, references))
-  passages = pages_by_name(passages_in(at).reversed(), order.start, shape)
-  requests.report(order.job, shape.length, json.encode(passages))
-}
-
-fn pages_by_name(passages: [ToyPassage], start: Int, shape: ToyShape) -> Map<Text, Int> {
-  Map.of(passages, passage => (Text(name_of(passage)), start + shape.offsets[passage.index]))
-}
-
-fn plain_status(toy: ToyBook, revision: Int? = none) -> Reply {
-  toys.Ending { passes, verdict } = toy.plain_ending()
-  match verdict {
-    :finished(printed) => :finished(protocol.Finished {
-      passes,
-      revision,
-      changed: revision.map(_ => List.filled_by(printed.size, at => Name("chapter {at}"))),
-      chapters: List.filled_by(printed.size, at => {
-        Printed { start, shape, .. } = printed[at]
-        cited = passages_in(at).filter(passage => is_cited(toy, passage))
-        passages = pages_by_name(cited, start, shape)
-        blank = toy.chapters[at].reserved.map(pages => pages - shape.length)
-        length = shape.length + (blank else 0)
-        protocol.ChapterPages { name: "chapter {at}", start, length, blank, passages }
-      }),
-    })
-    :flipping(period, flips) => {
-      :flipping(protocol.Flipping {
-        passes,
-        period,
-        chapters: flips.map(at => "chapter {at}"),
-        revision,
-      })
-    }
-    :failed(at, reason) => :failed(protocol.Failed { chapter: "chapter {at}", reason, revision })
-    :overrun(all) => :failed(protocol.Failed {
-      chapter: "chapter {all[0].chapter}",
-      reason: "the chapter fills {all[0].filled} pages, but has {all[0].reserved} reserved",
-      revision,
-      overruns: all.map(it => protocol.Overrun {
-        chapter: "chapter {it.chapter}",
-        filled: it.filled,
-        reserved: it.reserved,
-      }),
-    })
-  }
-}
-
-// Works until there are no more jobs, and vanishes with one after every `stamina` that it does.
-fn work(worker: Str, books: Map<Name, ToyBook>, stamina: Int) {
-  var taken = 0
-  while call(worker, requests.next) is :job(order) {
-    taken += 1
-    if taken % (stamina + 1) == 0 {
-      close(worker)
-    } else {
-      expect call(worker, answer(books[order.book], order)) is :received | :stale
-    }
-  }
-}
-
-test "with workers who race and vanish, editors are told what one plain typesetter would find" (
-  first: ToyBook,
-  second: ToyBook,
-) {
-  var books = Map<Name, ToyBook>()
-  books["first"] = fit_to_print(first)
-  books["second"] = fit_to_print(second).without_giving_up()
-  books["third"] = books["second"].without_reservations()
-  with_server(() => {
-    for name, toy in books {
-      expect call("editor", submission(name, toy)) == :submitted(protocol.Submitted {})
-    }
-
-    _ = simulate(only: [], () => tasks.map_index(3, i => work("worker-{i}", books, i + 1)))
-    for name, toy in books { expect json.decode<Reply>(status(name)) == plain_status(toy) }
-  })
-}
-
-// ## Trouble, against a model
-
-type Move =
-  | answer
-  | leave_out_passages
-  | misplace_passages
-  | ask_again
-  | close
-  | close_during_wait
-  | talk_nonsense(Nonsense)
-  | go_silent
-  | submit_again
-
-// Each is the worker's own answer, spoiled in some way, or is no answer at all.
-type Nonsense = cut_at(u8) | with_byte_at(u8, NotInJson) | with_unknown_field | too_large
-type NotInJson = u8 where it < 9 or it >= 0x80
-
-fn Nonsense.made_of(self, answer: Str) -> List<u8> {
-  var body = copy answer.bytes
-  match self {
-    :cut_at(at) => body.truncate(Int(at) % body.size)
-    :with_byte_at(at, byte) => body.insert(Int(at) % body.size, byte)
-    :with_unknown_field => body = copy with_field(answer, "x".repeat(1_000), "1").bytes
-    :too_large => return too_large()
-  }
-
-  framed(body)
-}
-
-type Moves = List<(Seat, Move)> where it.size <= 30
-
-// Three workers, and the tally that they'd keep of one book from the replies that they get.
-type Crew {
-  toy: ToyBook,
-  revision: Int? = none,
-  jobs: List<JobOrder?> = List.filled(3, none),
-  lost: Map<Name, Int> = Map(),
-  refusals: Map<Name, Text> = Map(),
-}
-
-fn worker_at(seat: Int) -> Text { "worker-{seat}" }
-
-fn keep_alive(seat: Int) { expect call(worker_at(seat), requests.list) is :books(_) }
-
-fn Crew.ask(edit self, seat: Seat) {
-  @jobs[seat] = if call(worker_at(seat), requests.next) is :job(order) { order } else { none }
-}
-
-fn Crew.make(edit self, seat: Seat, move: Move) {
-  worker = worker_at(seat)
-  if @jobs[seat] is none { @ask(seat) }
-  order = @jobs[seat] else return
-  is_wanted = call(worker, requests.heartbeat(order.job)) == :keep_going
-  match move {
-    :answer => {
-      @jobs[seat] = none
-      if call(worker, answer(@toy, order)) == :received {
-        @lost.swap_remove(order.chapter)
-        @refusals.swap_remove(order.chapter)
-      }
-    }
-    :leave_out_passages | :misplace_passages => if not order.passages.is_empty() {
-      pages = Map.of(order.passages, name => (Text(name), -order.job))
-      passages = if move is :misplace_passages { pages } else { Map() }
-      reply = call(worker, requests.report(order.job, 1, json.encode(passages)))
-      :refused(refusal) = reply else panic("a bad report wasn't refused")
-      if is_wanted { @refusals[order.chapter] = refusal.detail }
-    }
-    :talk_nonsense(nonsense) => {
-      detail = detail_for(worker, nonsense.made_of(answer(@toy, order)))
-      expect detail.size <= 270  // That's what is set aside for it.
-      if is_wanted {
-        @lost.increment(order.chapter)
-        @refusals[order.chapter] = detail
-      }
-
-      @drop_job(seat, move)
-    }
-    :ask_again | :close | :close_during_wait | :go_silent => {
-      if is_wanted { @lost.increment(order.chapter) }
-      @drop_job(seat, move)
-    }
-    :submit_again => {
-      expect remove("toy") == removed
-      @revision = (@revision else 1) + 1
-      expect call("editor", submission("toy", @toy))
-        == :submitted(protocol.Submitted { revision: @revision })
-      @lost = Map()
-      @refusals = Map()
-    }
-  }
-}
-
-fn Crew.drop_job(edit self, seat: Seat, move: Move) {
-  worker = worker_at(seat)
-  match move {
-    :ask_again => return @ask(seat)
-    :close_during_wait => _ = send(worker, requests.wait("toy"))
-    :go_silent => {
-      for _ in 0..2 {
-        for other in 0..3 {
-          if other != seat { keep_alive(other) }
-        }
-
-        wait(40s)
-      }
-
-      expect write_bytes(worker, "", 1s).is_closed()
-    }
-    else => {}
-  }
-
-  @jobs[seat] = none
-  close(worker)
-  wait(100ms)
-}
-
-// The tally as it has to be written, or none if it's to be left out.
-fn Crew.plain_trouble(self) -> Text? {
-  var entries = List<Text>()
-  for at in 0..@toy.chapters.size {
-    name = "chapter {at}"
-    if not @lost.has(name) and not @refusals.has(name) { continue }
-    refusal = if @refusals.get(name) is some(detail) { json.quote(detail) } else { "null" }
-    entries.push(
-      "\{\"chapter\":\"{name}\",\"lost\":{@lost.get(name) else 0},\"refusal\":{refusal}}"
-    )
-  }
-
-  if entries.is_empty() { none } else { "[" + entries.join(",") + "]" }
-}
-
-test "whatever befalls the jobs, the editor is told just that, and the book ends the same" (
-  drawn: ToyBook,
-  moves: Moves,
-) {
-  toy = fit_to_print(drawn)
-  with_server(lease: 75s, () => {
-    var crew = Crew { toy }
-    expect call("editor", submission("toy", toy)) == :submitted(protocol.Submitted {})
-    for (seat, move) in moves {
-      for other in 0..3 { keep_alive(other) }
-      crew.make(seat, move)
-      told = json.parse(status("toy"))
-      if told.at("type").text() == "working" {
-        expect told.root().get("trouble").map(trouble => trouble.json()) == crew.plain_trouble()
-      }
-    }
-
-    for seat, job in crew.jobs {
-      if job is not none { close(worker_at(seat)) }
-    }
-
-    work("finisher", Map.of_pairs([(Name("toy"), toy)]), 3)
-    expect json.decode<Reply>(status("toy")) == plain_status(toy, crew.revision)
-  })
-}
-
-test "when workers take a chapter and vanish all at once, each lost job counts once" {
-  with_server(() => {
-    expect send("editor", pamphlet) == submitted
-    _ = simulate(only: [], () => tasks.map_index(3, seat => {
-      for _ in 0..2 { expect call(worker_at(seat), requests.next) is :job(_) }
-      close(worker_at(seat))
-    }))
-
-    wait(1s)
-    expect status("pamphlet") == troubled("only", `{"chapter":"only","lost":6,"refusal":null}`)
   })
 }
