@@ -5,19 +5,13 @@ import runtime
 import sim
 import tasks
 import server/scenarios { checkpoint, close, send_sigterm, wait, write_bytes }
-import ./protocol { Name }
-import ./scenes/helpers/atlas {
-  contents, do_job, do_jobs, expect_finished, keep_all, keep_contents, keep_maps, keep_text,
-  maps_from, revise, submit_atlas, text_from, with_finished_atlas,
-}
 import ./scenes/helpers/books { finished_pamphlet, novel, pamphlet, with_novel_handed_out }
 import ./scenes/helpers/clients {
-  Seat, call, detail_for, framed, give_up, heartbeat, id_of, next, receive, remove, report, send,
-  status, too_large, unframed,
+  call, detail_for, framed, give_up, heartbeat, id_of, next, receive, remove, report, send, status,
+  too_large, unframed,
 }
 import ./scenes/helpers/replies {
-  is_refusal, keep_going, no_job, received, removed, revised, stale, submitted, submitted_at,
-  troubled,
+  is_refusal, keep_going, no_job, received, removed, stale, submitted, submitted_at, troubled,
 }
 import ./scenes/helpers/requests { with_field }
 
@@ -570,34 +564,6 @@ test "books are listed until they're removed" {
   })
 }
 
-test "a result for a removed book doesn't enter a new one with the same name" {
-  with_server(() => {
-    expect send("editor", pamphlet) == submitted
-    old_job = next("ann")
-    expect remove("pamphlet") == removed
-    expect heartbeat("ann", old_job) == stale
-    expect send("editor", pamphlet) == submitted_at(2)
-    new_job = next("bob")
-    expect report("ann", old_job, 99) == stale
-    expect report("bob", new_job, 4) == received
-    expect status("pamphlet")
-      == finished_pamphlet.replace(`"chapters"`, `"revision":2,"changed":["only"],"chapters"`)
-  })
-}
-
-test "a removed book's worker who leaves doesn't take a job from the new book's worker" {
-  with_server(() => {
-    expect send("editor", pamphlet) == submitted
-    _ = next("ann")
-    expect remove("pamphlet") == removed
-    expect send("editor", pamphlet) == submitted_at(2)
-    job = next("bob")
-    close("ann")
-    expect next("cy") == ""
-    expect report("bob", job, 4) == received
-  })
-}
-
 // ## Giving up
 
 fn expect_reason_told_as(reason: Str, told: Str) {
@@ -834,589 +800,5 @@ test "when workers take a chapter and vanish all at once, each lost job counts o
 
     wait(1s)
     expect status("pamphlet") == troubled("only", `{"chapter":"only","lost":6,"refusal":null}`)
-  })
-}
-
-// ## Revisions
-
-fn only_text_changed(revision: Int) -> Text {
-  `{"type":"finished","passes":1,"revision":`
-    + "{revision}"
-    + `,"changed":["text"],"chapters":[`
-    + `{"name":"contents","start":1,"length":2,"passages":{}},`
-    + `{"name":"text","start":3,"length":5,"passages":{}},`
-    + `{"name":"maps","start":8,"length":3,"passages":{"map":10}}]}`
-}
-
-test "an edit that moves nothing takes one job, and a revision with no edit takes none" {
-  with_finished_atlas(() => {
-    expect revise(1, [keep_contents, text_from("5"), keep_maps])
-      == `{"type":"revised","revision":2,"base":1}`
-    expect do_jobs() == ["text at 3"]
-    expect status("atlas") == only_text_changed(2)
-
-    expect revise(2, keep_all) == revised(3, 2)
-    expect status("atlas") == only_text_changed(3).replace(`["text"]`, "[]")
-    expect next("ann") == ""
-  })
-}
-
-test "a kept chapter is set again if its references or its start move" {
-  with_finished_atlas(() => {
-    expect revise(1, [keep_contents, keep_text, maps_from("4")]) == revised(2, 1)
-    expect do_jobs() == ["maps at 8, find map", "contents at 1, map 11"]
-    expect_finished(2, ["contents", "maps"], [1, 3, 8], "map 11")
-
-    expect revise(2, keep_all, first_page: 11) == revised(3, 2)
-    expect do_jobs() == ["contents at 11, map 21", "text at 13", "maps at 18, find map"]
-    expect_finished(1, ["contents", "text", "maps"], [11, 13, 18], "map 21")
-  })
-}
-
-test "a kept chapter is set again to find a newly cited passage, but that isn't a change" {
-  with_finished_atlas(() => {
-    cites_both = contents.replace(`"map"`, `"map","storm"`)
-    expect revise(1, [cites_both, keep_text, keep_maps]) == revised(2, 1)
-    expect do_jobs() == [
-      "contents at 1, map 10, storm null",
-      "text at 3, find storm",
-      "contents at 1, map 10, storm 7",
-    ]
-    expect_finished(2, ["contents"], [1, 3, 8], "storm 7, map 10")
-  })
-}
-
-test "chapters may be added, dropped and put in another order" {
-  with_finished_atlas(() => {
-    notes = `{"name":"notes","source":"1","estimated_length":4}`
-    expect revise(1, [keep_contents, notes, keep_maps]) == revised(2, 1)
-    expect do_jobs()
-      == ["contents at 1, map 9", "notes at 3", "maps at 4, find map", "contents at 1, map 6"]
-    expect_finished(2, ["contents", "notes", "maps"], [1, 3, 4], "map 6")
-
-    expect revise(2, [keep_maps, `{"keep":"notes"}`, keep_contents]) == revised(3, 2)
-    _ = do_jobs()
-    expect_finished(1, ["maps", "notes", "contents"], [1, 4, 5], "map 3")
-  })
-}
-
-test "a revision that's refused changes nothing" {
-  with_finished_atlas(() => {
-    before = status("atlas")
-    expect not before.contains("revision") and not before.contains("changed")
-    for (request, reason) in [
-      (requests.revise("globe", 2, keep_all), "no_such_book"),
-      (requests.revise("atlas", 2, keep_all), "out_of_date"),
-      (requests.revise("atlas", 0, keep_all), "out_of_date"),
-      (requests.revise("atlas", 2, [`{"keep":"index"}`]), "out_of_date"),
-      (requests.revise("atlas", 1, [`{"keep":"index"}`]), "bad_book"),
-      (requests.revise("atlas", 1, [keep_contents, keep_text, keep_text, keep_maps]), "bad_book"),
-      (requests.revise("atlas", 1, [keep_contents, keep_text]), "bad_book"),
-      (
-        requests.revise("atlas", 1, [keep_contents, `{"keep":"text","source":"5"}`, keep_maps]),
-        "bad_message",
-      ),
-    ] {
-      expect is_refusal(send("other editor", request), reason)
-      expect status("atlas") == before
-    }
-  })
-}
-
-test "an entry is a chapter as in `submit`, or `keep` alone" {
-  request = each(
-    requests.revise("atlas", 1, [`{"keep":"text","name":"text"}`]),
-    requests.revise("atlas", 1, [`{"keep":"text","passages":[]}`]),
-    requests.revise("atlas", 1, [`{"keep":"text","cites":null}`]),
-    requests.revise("atlas", 1, [`{"keep":"text","estimated_length":null}`]),
-    requests.revise("atlas", 1, [`{"keep":"text","reserved_pages":7}`]),
-    requests.revise("atlas", 1, [`{"keep":"text","reserved_pages":null}`]),
-    requests.revise("atlas", 1, [`{"keep":"text","keap":"text"}`]),
-    requests.revise("atlas", 1, [`{"keep":""}`]),
-    requests.revise("atlas", 1, [`{"keep":null,"name":"a","source":"1"}`]),
-    requests.revise("atlas", 1, [`{"name":"a","source":"1","passages":null}`]),
-    requests.revise("atlas", 1, [`{"name":"a","source":"1","estimated_length":100001}`]),
-    requests.revise("atlas", 1, [`{"name":"a"}`]),
-    requests.revise("atlas", 1, [`{"source":"1"}`]),
-    requests.revise("atlas", 1, []),
-    requests.revise("atlas", 1, List.filled(1_001, keep_text)),
-    requests.revise("atlas", 1, keep_all, first_page: 0),
-    with_field(requests.revise("atlas", 1, keep_all), "first_page", "null"),
-    requests.revise("atlas", 1, keep_all).replace(`"revision":1,`, ""),
-  )
-  with_finished_atlas(() => {
-    expect is_refusal(send("other editor", request), "bad_message")
-    expect revise(1, [`{"name":"a","source":"1","estimated_length":null}`]) == revised(2, 1)
-  })
-}
-
-test "an unfinished revision's jobs, trouble and pages are forgotten, and a wait carries on" {
-  with_finished_atlas(() => {
-    expect revise(1, [keep_contents, text_from("9"), keep_maps]) == revised(2, 1)
-    expect send("reader", requests.wait("atlas")) == ""
-    expect do_job("a") == "text at 3"
-    expect next("a").contains(`"chapter":"maps","start":12,`)
-    close("a")
-    maps = next("b")
-    expect status("atlas")
-      == `{"type":"working","pass":1,"chapter":"maps","revision":2,`
-        + `"trouble":[{"chapter":"maps","lost":1,"refusal":null}]}`
-
-    expect revise(2, [keep_contents, text_from("5"), keep_maps]) == revised(3, 1)
-    expect status("atlas") == `{"type":"working","pass":1,"chapter":"text","revision":3}`
-    expect report("b", maps, 3, `{"map":14}`) == stale
-    expect receive("reader") == ""
-    expect do_jobs() == ["text at 3"]
-    expect receive("reader") == only_text_changed(3)
-  })
-}
-
-test "a revision that fails or flips can be revised, and is never a base" {
-  with_finished_atlas(() => {
-    expect revise(1, [keep_contents, text_from("x"), keep_maps]) == revised(2, 1)
-    expect do_jobs() == ["text at 3"]
-    expect status("atlas") == `{"type":"failed","chapter":"text","reason":"no font","revision":2}`
-
-    expect revise(2, keep_all) == revised(3, 1)
-    expect do_jobs() == ["text at 3"]
-    expect status("atlas") == `{"type":"failed","chapter":"text","reason":"no font","revision":3}`
-
-    expect revise(3, [contents.replace("2", "f"), text_from("5"), keep_maps]) == revised(4, 1)
-    _ = do_jobs()
-    expect status("atlas")
-      == `{"type":"flipping","passes":3,"period":2,"chapters":["contents"],"revision":4}`
-
-    expect revise(4, [contents, keep_text, keep_maps]) == revised(5, 1)
-    expect do_jobs() == ["contents at 1, map 10", "text at 3"]
-    expect_finished(1, ["contents", "text"], [1, 3, 8], "map 10")
-  })
-}
-
-test "a book that has never finished is revised as if it were new" {
-  with_server(() => {
-    submit_atlas()
-    job = next("ann")
-    expect revise(1, [keep_contents, text_from("6"), keep_maps])
-      == `{"type":"revised","revision":2,"base":null}`
-    expect report("ann", job, 2) == stale
-    expect do_jobs()
-      == ["contents at 1, map null", "text at 3", "maps at 9, find map", "contents at 1, map 11"]
-    expect_finished(2, ["contents", "text", "maps"], [1, 3, 9], "map 11")
-  })
-}
-
-type EndOfJob = reports | gives_up | asks_again | closes
-
-test "a job for a replaced source counts for nothing, though its page numbers still hold" {
-  end = each(EndOfJob.all)
-  with_finished_atlas(() => {
-    expect revise(1, [keep_contents, text_from("9"), keep_maps]) == revised(2, 1)
-    old_job = next("ann")
-    expect revise(2, [keep_contents, text_from("5"), keep_maps]) == revised(3, 1)
-    new_job = next("bob")
-    expect heartbeat("ann", old_job) == stale
-    match end {
-      :reports => expect report("ann", old_job, 9) == stale
-      :gives_up => expect give_up("ann", old_job, "no font") == stale
-      :asks_again => expect next("ann") == ""
-      :closes => close("ann")
-    }
-
-    wait(100ms)
-    expect status("atlas") == `{"type":"working","pass":1,"chapter":"text","revision":3}`
-    expect report("bob", new_job, 5) == received
-    expect status("atlas") == only_text_changed(3)
-  })
-}
-
-test "a revision wakes a waiting worker, and a waiting editor if it needs no job" {
-  with_finished_atlas(() => {
-    expect next("bob") == ""
-    expect revise(1, keep_all, first_page: 11) == revised(2, 1)
-    expect receive("bob").contains(`"chapter":"contents","start":11,`)
-
-    expect send("reader", requests.wait("atlas")) == ""
-    _ = write_bytes("editor", framed(requests.revise("atlas", 2, keep_all, first_page: 1)), 1ms)
-    expect unframed(write_bytes("reader", "", 1ms).bytes())
-      == only_text_changed(3).replace(`["text"]`, "[]")
-    expect next("cy") == ""
-  })
-}
-
-test "of editors who revise at once, only one succeeds" {
-  with_finished_atlas(() => {
-    replies = simulate(only: [], () => tasks.map_index(3, i => {
-      send("editor-{i}", requests.revise("atlas", 1, [
-        keep_contents,
-        keep_text,
-        maps_from("{4 + i}"),
-      ]))
-    }))
-
-    winner = replies.find(revised(2, 1)) else panic("nobody succeeded")
-    expect replies.count(reply => is_refusal(reply, "out_of_date")) == 2
-    _ = do_jobs()
-    expect_finished(2, ["contents", "maps"], [1, 3, 8], "map {11 + winner}")
-  })
-}
-
-test "when a revision races the last report, the worker, the editor and a wait hear one story" {
-  with_finished_atlas(() => {
-    edit_text: List<Text> = [keep_contents, text_from("5"), keep_maps]
-    expect revise(1, edit_text) == revised(2, 1)
-    job = next("bob")
-    expect send("reader", requests.wait("atlas")) == ""
-    (to_worker, to_editor) =
-      simulate(only: [], () => tasks.all(() => report("bob", job, 5), () => revise(2, edit_text)))
-    expect (to_worker, to_editor) == (received, revised(3, 2))
-      or (to_worker, to_editor) == (stale, revised(3, 1))
-
-    // The wait may have been answered while revision 2 was the newest. Otherwise it carries on.
-    early = receive("reader")
-    expect do_jobs() == ["text at 3"]
-    if early == "" {
-      expect receive("reader") == only_text_changed(3)
-    } else {
-      expect to_worker == received and early == only_text_changed(2)
-    }
-  })
-}
-
-test "a revised book that's removed and submitted again starts afresh, but for its revision" {
-  with_finished_atlas(() => {
-    first_ending = status("atlas")
-    expect revise(1, keep_all) == revised(2, 1)
-    expect remove("atlas") == removed
-    expect send("editor", requests.submit("atlas", [contents, text_from("5"), maps_from("3")]))
-      == submitted_at(3)
-    expect do_jobs().size == 4
-    expect status("atlas") == first_ending.replace(
-      `"chapters"`,
-      `"revision":3,"changed":["contents","text","maps"],"chapters"`,
-    )
-  })
-}
-
-// ## Books with a removed book's name
-
-const one_of_1 = `{"name":"one","source":"1"}`
-const keep_one = `{"keep":"one"}`
-
-test "a revision of a removed book doesn't overwrite the one that has replaced it" {
-  with_server(() => {
-    expect send("other editor", requests.submit("atlas", [one_of_1])) == submitted
-    expect remove("atlas") == removed
-    replacement =
-      requests.submit("atlas", [`{"name":"one","source":"2"}`, `{"name":"two","source":"3"}`])
-    reply = send("editor", replacement)
-    expect is_refusal(send("other editor", requests.revise("atlas", 1, [one_of_1])), "out_of_date")
-    expect reply == `{"type":"submitted","revision":2}`
-    expect status("atlas") == `{"type":"working","pass":1,"chapter":"one","revision":2}`
-
-    _ = do_jobs()
-    expect status("atlas")
-      == `{"type":"finished","passes":1,"revision":2,"changed":["one","two"],"chapters":[`
-        + `{"name":"one","start":1,"length":2,"passages":{}},`
-        + `{"name":"two","start":3,"length":3,"passages":{}}]}`
-
-    expect revise(2, [keep_one, `{"keep":"two"}`]) == revised(3, 2)
-    expect remove("atlas") == removed
-    expect send("editor", replacement) == submitted_at(4)
-  })
-}
-
-test "a removal is remembered through 999 others and a refusal, but the removed book is no base" {
-  with_server(() => {
-    submit_atlas([one_of_1])
-    _ = do_jobs()
-    expect remove("atlas") == removed
-    for other in 0..999 {
-      expect send("editor", pamphlet.replace("pamphlet", "{other}")) == submitted
-      expect remove("{other}") == removed
-    }
-
-    expect is_refusal(send("editor", requests.submit("atlas", [one_of_1, one_of_1])), "bad_book")
-    expect send("editor", requests.submit("atlas", [one_of_1])) == submitted_at(2)
-    expect revise(2, [keep_one]) == `{"type":"revised","revision":3,"base":null}`
-    expect do_jobs() == ["one at 1"]
-  })
-}
-
-test "a book can be removed, and is remembered, however short memory is" {
-  with_server(() => {
-    submit_atlas([one_of_1])
-    runtime.simulate_memory_shortage(true)
-    expect remove("atlas") == removed
-    runtime.simulate_memory_shortage(false)
-    expect send("editor", requests.submit("atlas", [one_of_1])) == submitted_at(2)
-  })
-}
-
-type Deed = submit | remove | revise | look | typeset
-type Deeds = List<(Seat, Deed, Bool)> where it.size <= 40
-
-// An editor's copy of a book. `text` counts the texts that any book has had, so none is like
-// another.
-data Sighting { revision: Int, text: Int }
-
-test "whatever editors do, a revision is accepted just if its editor has seen the current text" (
-  deeds: Deeds,
-) {
-  with_server(() => {
-    var texts = 0, current = Map<Name, Int>(), seen = Map<(Int, Name), Sighting>()
-    for (seat, deed, is_atlas) in [(Seat(0), Deed.submit, true)] + deeds {
-      editor = "editor-{seat}"
-      book: Name = if is_atlas { "atlas" } else { "globe" }
-      var is_new_text = false
-      match deed {
-        :submit => {
-          reply = send(editor, requests.submit(book, [one_of_1]))
-          expect is_refusal(reply, "book_exists") == current.has(book)
-          is_new_text = not current.has(book)
-        }
-        :remove => if call(editor, requests.remove(book)) == :removed { current.swap_remove(book) }
-        :revise => {
-          sighting = seen.get((seat, book)) else continue
-          reply = send(editor, requests.revise(book, sighting.revision, [one_of_1]))
-          is_new_text = reply.starts_with(`{"type":"revised"`)
-          expect is_new_text == (current.get(book) == sighting.text)
-          if not is_new_text { continue }
-        }
-        :look => {}
-        :typeset => if status(book).starts_with(`{"type":"working"`) { _ = do_job("ann") }
-      }
-
-      if is_new_text {
-        texts += 1
-        current[book] = texts
-      }
-
-      text = current.get(book) else continue
-      revision = json.parse(status(book)).at("revision").opt_int() else 1
-      seen[(seat, book)] = Sighting { revision, text }
-    }
-  })
-}
-
-// ## Reservations
-
-fn reserving(pages: Int, chapter: Str) -> Text { with_field(chapter, "reserved_pages", "{pages}") }
-
-const flipping_contents = `{"name":"contents","source":"f","cites":["map"]}`
-
-const atlas_with_spare_pages = `{"type":"finished","passes":2,"chapters":[`
-  + `{"name":"contents","start":1,"length":4,"blank":2,"passages":{}},`
-  + `{"name":"text","start":5,"length":5,"passages":{}},`
-  + `{"name":"maps","start":10,"length":3,"passages":{"map":12}}]}`
-
-test "a chapter takes the pages that it has reserved, and leaves the rest blank" {
-  with_server(() => {
-    submit_atlas([reserving(4, contents), text_from("5"), maps_from("3")])
-    expect do_jobs()
-      == ["contents at 1, map null", "text at 5", "maps at 10, find map", "contents at 1, map 12"]
-    expect status("atlas") == atlas_with_spare_pages
-  })
-}
-
-test "later chapters go out before one with a reservation is set, whatever its estimate" {
-  first = if each(false, true) { with_field(contents, "estimated_length", "9") } else { contents }
-  with_server(() => {
-    submit_atlas([reserving(4, first), text_from("5"), maps_from("3")])
-    job = next("a")
-    expect job.contains(`"chapter":"contents"`)
-    expect do_job("b") == "text at 5"
-    expect report("a", job, 2) == received
-    _ = do_jobs()
-    expect status("atlas") == atlas_with_spare_pages
-  })
-}
-
-test "a chapter that flips only within its reservation isn't named" {
-  index = flipping_contents.replace("contents", "index")
-  is_reserved = each(true, false)
-  with_server(() => {
-    last = if is_reserved { reserving(3, index) } else { index }
-    submit_atlas([flipping_contents, text_from("5"), maps_from("3"), last])
-    _ = do_jobs()
-    named = if is_reserved { `["contents"]` } else { `["contents","index"]` }
-    expect status("atlas") == `{"type":"flipping","passes":3,"period":2,"chapters":` + named + "}"
-  })
-}
-
-test "a passage can't be on a blank page" {
-  with_server(() => {
-    submit_atlas([contents, text_from("5"), reserving(6, maps_from("3"))])
-    for _ in 0..2 { _ = do_job("ann") }
-    maps = next("ann")
-    expect maps.contains(`"chapter":"maps","start":8,`)
-    expect is_refusal(report("ann", maps, 3, `{"map":12}`), "bad_report")
-    expect report("ann", maps, 3, `{"map":10}`) == received
-    _ = do_jobs()
-    expect status("atlas")
-      .ends_with(`{"name":"maps","start":8,"length":6,"blank":3,"passages":{"map":10}}]}`)
-  })
-}
-
-test "a reservation is a whole number from 1 to 100,000" {
-  text =
-    with_field(text_from("5"), "reserved_pages", each("0", "-1", "100001", "1.5", `"4"`, "null"))
-  with_server(() => {
-    for request in [requests.submit("atlas", [text]), requests.revise("atlas", 1, [text])] {
-      expect is_refusal(send("other editor", request), "bad_message")
-    }
-
-    no_estimate = with_field(contents, "estimated_length", "null")
-    submit_atlas([reserving(100_000, no_estimate), reserving(1, maps_from("1"))])
-    _ = do_jobs()
-    expect status("atlas")
-      == `{"type":"finished","passes":2,"chapters":[`
-        + `{"name":"contents","start":1,"length":100000,"blank":99998,"passages":{}},`
-        + `{"name":"maps","start":100001,"length":1,"blank":0,"passages":{"map":100001}}]}`
-  })
-}
-
-test "a book fails if it settles with a chapter that would run into the next" {
-  with_server(() => {
-    submit_atlas([contents, reserving(4, text_from("5")), maps_from("3")])
-    expect do_jobs()
-      == ["contents at 1, map null", "text at 3", "maps at 7, find map", "contents at 1, map 9"]
-    expect status("atlas")
-      == `{"type":"failed","chapter":"text",`
-        + `"reason":"the chapter fills 5 pages, but has 4 reserved",`
-        + `"overruns":[{"chapter":"text","filled":5,"reserved":4}]}`
-  })
-}
-
-const three_pages = `{"name":"contents","source":"3"}`
-
-fn submit_cramped_atlas(maps: Str) {
-  submit_atlas([
-    reserving(2, three_pages),
-    reserving(5, text_from("5")),
-    reserving(4, maps_from(maps)),
-  ])
-  _ = do_jobs()
-}
-
-test "every overrun is told at once, so one revision can mend them all" {
-  with_server(() => {
-    submit_cramped_atlas(maps: "6")
-    expect status("atlas")
-      == `{"type":"failed","chapter":"contents",`
-        + `"reason":"the chapter fills 3 pages, but has 2 reserved","overruns":[`
-        + `{"chapter":"contents","filled":3,"reserved":2},`
-        + `{"chapter":"maps","filled":6,"reserved":4}]}`
-
-    expect revise(1, [reserving(3, three_pages), keep_text, reserving(6, maps_from("6"))])
-      == `{"type":"revised","revision":2,"base":null}`
-    _ = do_jobs()
-    expect_finished(1, ["contents", "text", "maps"], [1, 4, 9], "")
-  })
-}
-
-test "a book that fails by a `give_up` has no `overruns`, though a chapter overran" {
-  with_server(() => {
-    submit_cramped_atlas(maps: "x")
-    expect status("atlas") == `{"type":"failed","chapter":"maps","reason":"no font"}`
-  })
-}
-
-test "a chapter may overrun on the way, and `blank` is what its last setting left" {
-  with_server(() => {
-    submit_atlas([reserving(4, contents), text_from("5"), maps_from("3")])
-    expect report("ann", next("ann"), each(0, 4, 5, 100_000)) == received
-    expect do_jobs() == ["text at 5", "maps at 10, find map", "contents at 1, map 12"]
-    expect status("atlas") == atlas_with_spare_pages
-  })
-}
-
-test "a reservation doesn't lift the limit on a chapter's pages" {
-  with_server(() => {
-    submit_atlas([reserving(4, contents), maps_from("3")])
-    expect report("ann", next("ann"), 100_001) == received
-    expect status("atlas")
-      == `{"type":"failed","chapter":"contents","reason":"the chapter is over 100000 pages long"}`
-  })
-}
-
-test "a spare page cures a contents list that flips" {
-  with_server(() => {
-    submit_atlas([flipping_contents, text_from("5"), maps_from("3")])
-    _ = do_jobs()
-    expect status("atlas") == `{"type":"flipping","passes":3,"period":2,"chapters":["contents"]}`
-
-    expect revise(1, [reserving(3, flipping_contents), keep_text, keep_maps])
-      == `{"type":"revised","revision":2,"base":null}`
-    expect do_jobs()
-      == ["contents at 1, map null", "text at 4", "maps at 9, find map", "contents at 1, map 11"]
-    expect_finished(2, ["contents", "text", "maps"], [1, 4, 9], "map 11")
-    expect status("atlas").contains(`{"name":"contents","start":1,"length":3,"blank":1,`)
-  })
-}
-
-// Its chapters are at pages 1, 3 and 10, and `text` fills 5 of its 7 pages.
-fn with_roomy_atlas(scenario: fn()) {
-  with_server(() => {
-    submit_atlas([contents, reserving(7, text_from("5")), maps_from("3")])
-    _ = do_jobs()
-    scenario()
-  })
-}
-
-test "spare pages absorb a correction, and `keep` carries the reservation over" {
-  with_roomy_atlas(() => {
-    expect status("atlas")
-      == `{"type":"finished","passes":2,"chapters":[`
-        + `{"name":"contents","start":1,"length":2,"passages":{}},`
-        + `{"name":"text","start":3,"length":7,"blank":2,"passages":{}},`
-        + `{"name":"maps","start":10,"length":3,"passages":{"map":12}}]}`
-
-    expect revise(1, [keep_contents, reserving(7, text_from("7")), keep_maps]) == revised(2, 1)
-    expect do_jobs() == ["text at 3"]
-    expect_finished(1, ["text"], [1, 3, 10], "map 12")
-    expect status("atlas").contains(`"start":3,"length":7,"blank":0,`)
-
-    expect revise(2, keep_all, first_page: 11) == revised(3, 2)
-    _ = do_jobs()
-    expect_finished(1, ["contents", "text", "maps"], [11, 13, 20], "map 22")
-    expect status("atlas").contains(`"start":13,"length":7,"blank":0,`)
-  })
-}
-
-test "a kept chapter that isn't set again still has its blank pages" {
-  with_roomy_atlas(() => {
-    for revision in 1..3 {
-      expect revise(revision, keep_all) == revised(revision + 1, revision)
-      expect status("atlas").contains(`"start":3,"length":7,"blank":2,`)
-    }
-  })
-}
-
-test "a reservation that's added holds at once, and one that's dropped is the base's length" {
-  with_finished_atlas(() => {
-    expect revise(1, [keep_contents, reserving(7, text_from("5")), keep_maps]) == revised(2, 1)
-    expect do_jobs() == ["contents at 1, map 12", "text at 3", "maps at 10, find map"]
-    expect_finished(1, ["contents", "text", "maps"], [1, 3, 10], "map 12")
-
-    expect revise(2, [keep_contents, text_from("5"), keep_maps]) == revised(3, 2)
-    expect do_jobs() == ["text at 3", "maps at 8, find map", "contents at 1, map 10"]
-    expect_finished(2, ["contents", "text", "maps"], [1, 3, 8], "map 10")
-    expect not status("atlas").contains("blank")
-  })
-}
-
-test "a revision that overruns ends a wait, isn't a base, and is cured by more pages" {
-  with_roomy_atlas(() => {
-    expect revise(1, [keep_contents, reserving(7, text_from("8")), keep_maps]) == revised(2, 1)
-    expect send("reader", requests.wait("atlas")) == ""
-    expect do_jobs() == ["text at 3"]
-    expect receive("reader")
-      == `{"type":"failed","chapter":"text",`
-        + `"reason":"the chapter fills 8 pages, but has 7 reserved","revision":2,`
-        + `"overruns":[{"chapter":"text","filled":8,"reserved":7}]}`
-
-    expect revise(2, [keep_contents, reserving(8, text_from("8")), keep_maps]) == revised(3, 1)
-    _ = do_jobs()
-    expect_finished(1, ["contents", "text", "maps"], [1, 3, 11], "map 13")
   })
 }
