@@ -1,10 +1,12 @@
-// One book on the server, as of its latest revision. Messages go by names and a pagination by
-// positions, and this module translates between them.
+// One book on the server, as of its latest revision. This module keeps its trouble, drafts its next
+// revision, and makes its statuses and jobs. Messages go by names and a pagination by positions, so
+// it also translates between them.
 import shared_state { Table, Visitor }
 import ./answers { was_reported }
 import ./layout { Length, Setting }
 import ./lineage { Lineage }
 import ./manuscript { Manuscript, by_name, is_by_name }
+import ./memory
 import ./pagination { Job, JobId, Outcome, Pagination }
 import ./protocol {
   Chapter, ChapterPages, ChapterTrouble, Entry, JobOrder, Name, Overrun, Refusal, Reply, Report,
@@ -60,7 +62,7 @@ pub fn Book.new(take manuscript: Frozen<Manuscript>, take lineage: Frozen<Lineag
 
   Book {
     pagination: Pagination(manuscript.first_page, lineage.outlines(manuscript.value)),
-    largest_reply_memory: largest_reply_memory(manuscript.value),
+    largest_reply_memory: memory.for_any_reply(manuscript.value),
     manuscript,
     lineage,
   }
@@ -71,59 +73,6 @@ pub fn Book.visit_tables(edit self, edit visitor: Visitor) {
 
   @pagination.visit_tables(edit visitor)
   @troubles.visit(edit visitor)
-}
-
-// ## Memory
-
-// The longest detail is a `bad_report`'s, with a name and a page in it. A `bad_message`'s never
-// quotes the message. An entry of `trouble` has another name.
-const refusal_size = 270
-const trouble_reply_memory = 4 * (200 + refusal_size + 64)
-
-// A history has no bound, so it's given room for this many passes at a time.
-pub const passes_at_a_time = 16
-pub const pass_memory = 64
-
-// Roughly the most bytes that a book's settings, jobs, held results and trouble take, with one
-// `give_up` reason and its next few passes.
-pub fn working_memory(manuscript: Manuscript) -> Int {
-  64 * manuscript.citation_count
-    + (640 + refusal_size) * manuscript.chapters.size
-    + protocol.max_reason_size
-    + pass_memory * passes_at_a_time
-}
-
-// Roughly the bytes that a revision's outlines take for the pages and settings that it inherits.
-pub fn inherited_memory(manuscript: Manuscript) -> Int {
-  40 * manuscript.citation_count + 256 * manuscript.chapters.size
-}
-
-// The most that any one of a book's jobs, or its status, has to reserve.
-pub fn largest_reply_memory(manuscript: Manuscript) -> Int {
-  largest_job = manuscript.chapters.map(order_memory).max() else 0
-  all_in_trouble = trouble_reply_memory * manuscript.chapters.size
-  max(largest_job, max(all_in_trouble, final_pages_memory(manuscript)))
-}
-
-fn order_memory(chapter: Chapter) -> Int {
-  reply_memory(chapter.cites, chapter.source) + reply_memory(chapter.passages)
-}
-
-// A chapter's name may be there twice, since it may be in `changed`.
-fn final_pages_memory(manuscript: Manuscript) -> Int {
-  manuscript.chapters.sum(chapter => reply_memory(chapter.passages) + 8 * (chapter.name.size + 32))
-}
-
-// A reply is held as values, as JSON and as a frame, and each name has a page beside it.
-fn reply_memory(names: [Name], text: Str = "") -> Int {
-  4 * (size_in_json(text) + names.sum(name => size_in_json(name) + 32))
-}
-
-// An escape takes two bytes, or six for an unusual control character.
-fn size_in_json(text: Str) -> Int {
-  escaped = text.bytes.count(byte => byte < ' ' or byte == '"' or byte == '\\')
-  if escaped == 0 { return text.size }
-  text.size + escaped + 4 * text.bytes.count(byte => byte < ' ' and byte is not '\t' | '\n' | '\r')
 }
 
 // ## For editors
@@ -139,17 +88,6 @@ pub fn Book.check_is_at(self, revision: Int) fails Refusal {
   if revision != @lineage.revision {
     fail Refusal { reason: :out_of_date, detail: "the book is at revision {@lineage.revision}" }
   }
-}
-
-// Roughly the most bytes that it takes to make the draft. A new base has the final pages by name.
-pub fn Book.draft_memory(self, request: Revision) -> Int {
-  base = if @pagination.verdict is some(:finished) {
-    final_pages_memory(@manuscript.value) / 2
-  } else {
-    0
-  }
-
-  base + @manuscript.memory_to_revise(request.chapters)
 }
 
 pub fn Book.draft(self, take request: Revision) -> Draft fails Refusal {
@@ -260,16 +198,6 @@ fn Book.overruns(self) -> List<Overrun> {
   }
 
   told
-}
-
-// Roughly the bytes that it takes to build and send the status.
-pub fn Book.status_memory(self) -> Int {
-  match @pagination.verdict {
-    none => trouble_reply_memory * @troubles.size()
-    some(:finished) => final_pages_memory(@manuscript.value)
-    some(:overrun(_)) => @manuscript.chapters.sum(chapter => 4 * (chapter.name.size + 64))
-    some(:flipping(_) | :failed(_, _)) => 0
-  }
 }
 
 fn Book.trouble_by_name(self) -> List<ChapterTrouble> {
@@ -394,9 +322,6 @@ pub fn Assignment.to_reply(self) -> Reply {
     source: chapter.source,
   })
 }
-
-// Roughly the bytes that it takes to build and send the job.
-pub fn Assignment.job_memory(self) -> Int { order_memory(@chapter()) }
 
 pub fn Assignment.outcome_of(self, report: Report) -> Outcome fails Refusal {
   claim if succeeds { @is_reported_as(result, report) }

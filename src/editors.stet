@@ -3,14 +3,14 @@ import shared_state
 import server/listener
 import ./line
 import ./manuscript { Manuscript }
+import ./memory
 import ./protocol { Reply, Revision, Submission }
 import ./room
 import ./state { Shared, end_of }
 
 pub fn submit(take submission: Submission) -> Reply {
   manuscript = Frozen.of(Manuscript(submission))
-  needed = shared_state.read(Shared, state => room.to_take(manuscript.value, state))
-  room.check(needed, "another book")
+  room.check_can_submit(manuscript.value)
 
   revision = shared_state.change(Shared, (state, _) => state.submit(manuscript))
   line.wake_workers()
@@ -22,11 +22,9 @@ pub fn revise(take request: Revision) -> Reply {
   book = shared_state.read(Shared, state => copy state.book(request.book))
   book.check_is_at(request.revision)
 
-  // A small request can keep a great many names, so even checking it may take too much.
-  room.check(book.draft_memory(request), "this revision")
+  room.check_can_draft(book, request.chapters)
   draft = book.draft(request)
-  needed = shared_state.read(Shared, state => room.to_revise(draft.manuscript.value, state))
-  room.check(needed, "this revision")
+  room.check_can_revise(book, draft.manuscript.value)
 
   shared_state.change(Shared, (state, tx) => state.revise(edit tx, draft))
   line.wake_workers()
@@ -34,7 +32,7 @@ pub fn revise(take request: Revision) -> Reply {
 }
 
 pub fn status(edit connection: listener.Connection, name: Str) -> Reply {
-  connection.reserve_memory(shared_state.read(Shared, state => state.book(name).status_memory()))
+  connection.reserve_memory(shared_state.read(Shared, state => memory.for_status(state.book(name))))
   shared_state.read(Shared, state => state.book(name).status())
 }
 

@@ -2,6 +2,7 @@
 // revision is a new manuscript.
 import json
 import ./layout { Outline, Passage }
+import ./memory
 import ./protocol { Chapter, Entry, Name, Refusal, Revision, Submission }
 
 const max_citations = 100_000
@@ -21,7 +22,7 @@ pub type Manuscript {
   // Each chapter's passages, cited or not, for a revision that keeps it. They're packed as
   // JSON, since there may be millions.
   all_passages: List<Text>,
-  memory_to_keep: List<Int>,  // Each chapter's `memory_to_check`, with all those passages.
+  pub readonly memory_to_keep: List<Int>,  // Each chapter's `memory.to_check`, with all of those.
 }
   claim are_chapters_distinct(@chapters) and are_passages_distinct(@chapters)
   claim every chapter in @chapters { are_distinct(chapter.cites) }
@@ -50,7 +51,7 @@ pub fn Manuscript.new(take submission: Submission) -> Manuscript fails Refusal {
   }
 
   all_passages = chapters.map(chapter => json.encode(chapter.passages))
-  memory_to_keep = chapters.map(memory_to_check)
+  memory_to_keep = chapters.map(memory.to_check)
   cited = Set.of(chapters.flat_map(chapter => chapter.cites))
   for edit chapter in chapters { chapter.passages.retain(passage => cited.has(passage)) }
   outlines = outline(chapters)
@@ -92,28 +93,6 @@ fn Manuscript.whole_chapter(self, at: Size) -> Chapter {
 fn Manuscript.cant_keep(self, name: Name) -> Refusal {
   if @chapters.any(chapter => chapter.name == name) { return bad_book("{name} is kept twice") }
   bad_book("there is no chapter named {name} to keep")
-}
-
-// Roughly the most bytes that `revised` takes, even if it ends by refusing.
-pub fn Manuscript.memory_to_revise(self, entries: [Entry]) -> Int {
-  var kept = Set<Name>(), memory = 0
-  for entry in entries {
-    match entry {
-      :keep(name) => _ = kept.add(name)
-      :whole(chapter) => memory += memory_to_check(chapter)
-    }
-  }
-
-  for at, chapter in @chapters {
-    if kept.has(chapter.name) { memory += @memory_to_keep[at] }
-  }
-
-  memory
-}
-
-// A name is in its list and in a set or two, and is then copied. A source is only shared.
-fn memory_to_check(chapter: Chapter) -> Int {
-  chapter.passages.sum(name => 4 * name.size + 100) + chapter.cites.sum(name => 2 * name.size + 100)
 }
 
 fn size_of(chapter: Chapter) -> Int {

@@ -4,13 +4,14 @@ import ./layout { Length, ReservedPages }
 
 pub const max_request_size = 16 << 20
 pub const max_chapters = 1_000
+pub const max_name_size = 200
 pub const max_reason_size = 10_000  // Of a `give_up`. A longer one is shortened.
 
 // A request that waits is answered after this long anyway, so its client knows that we're alive.
 pub const max_wait = 30s
 
 // The name of a book, a chapter or a passage.
-pub type Name = Text where 1 <= it.size <= 200
+pub type Name = Text where 1 <= it.size <= max_name_size
 
 // ## Requests
 

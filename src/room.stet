@@ -1,15 +1,17 @@
 // Decides what there's memory for. Once it runs out, no job can be sent, reported or given back. So
 // whatever is kept has to leave room for every book to finish, and for the largest message.
+// memory.stet estimates what each of those takes.
 import shared_state
 import tasks
 import server/config
 import server/listener
-import ./book { Assignment, inherited_memory, largest_reply_memory, working_memory }
+import ./book { Assignment, Book }
 import ./manuscript { Manuscript }
-import ./protocol { Refusal, max_request_size }
+import ./memory
+import ./protocol { Entry, Refusal }
 import ./state { Shared, State }
 
-pub fn check(needed: Int, what: Str) {
+fn check(needed: Int, what: Str) {
   if not config.has_memory_for_growth(needed) {
     fail Refusal { reason: :full, detail: "there is no memory for {what}" }
   }
@@ -28,20 +30,41 @@ pub fn attempt<R: Copy + Owned>(work: concurrent fn() -> R fails Refusal) -> R
   }
 }
 
-// Large messages take turns at their room. `reply` is the largest about a book that isn't held yet.
-fn set_aside(state: State, reply: Int = 0) -> Int {
-  state.memory_to_reserve() + max(3 * max_request_size, max(reply, state.largest_reply_memory()))
+// What has to stay free. Large messages take turns at their room, so only the largest counts.
+// `new_reply` is the largest about a book that isn't held yet.
+fn set_aside(state: State, new_reply: Int = 0) -> Int {
+  reserved_for_all(state)
+    + max(memory.for_largest_request, max(new_reply, reserved_for_replies(state)))
 }
 
-pub fn to_take(manuscript: Manuscript, state: State) -> Int {
-  working_memory(manuscript) + set_aside(state, largest_reply_memory(manuscript))
+// A book that has ended needs no more than it has.
+pub fn reserved_for(book: Book) -> Int {
+  if book.pagination.verdict is none { memory.to_finish(book.manuscript.value) } else { 0 }
+}
+
+pub fn reserved_for_all(state: State) -> Int { state.measure_books(reserved_for).sum() }
+
+pub fn reserved_for_replies(state: State) -> Int {
+  state.measure_books(book => book.largest_reply_memory).max() else 0
+}
+
+fn needed_to_take(manuscript: Manuscript, state: State) -> Int {
+  memory.to_finish(manuscript) + set_aside(state, memory.for_any_reply(manuscript))
+}
+
+pub fn check_can_submit(manuscript: Manuscript) {
+  check(shared_state.read(Shared, state => needed_to_take(manuscript, state)), "another book")
+}
+
+// A small request can keep a great many names, so even checking it may take too much.
+pub fn check_can_draft(book: Book, entries: [Entry]) {
+  check(memory.to_draft(book, entries), "this revision")
 }
 
 // The revision that's replaced no longer has to finish.
-pub fn to_revise(manuscript: Manuscript, state: State) -> Int {
-  to_take(manuscript, state)
-    + inherited_memory(manuscript)
-    - state.memory_reserved_for(manuscript.name)
+pub fn check_can_revise(replaced: Book, manuscript: Manuscript) {
+  needed = shared_state.read(Shared, state => needed_to_take(manuscript, state))
+  check(needed + memory.to_inherit(manuscript) - reserved_for(replaced), "this revision")
 }
 
 pub fn has_any_to_spare() -> Bool {
@@ -54,10 +77,21 @@ const history_allowance = 16 << 20
 // Beyond that, a slow book has to wait for memory to be freed, or it would stop every other.
 pub fn check_can_go_on(assignment: Assignment) fails Refusal {
   is_over_allowance = shared_state.read(Shared, state => {
-    state.needs_room_for_passes(assignment) and state.history_memory() > history_allowance
+    needs_room_for_passes(state, assignment) and used_by_histories(state) > history_allowance
   })
 
   if is_over_allowance {
     check(shared_state.read(Shared, state => set_aside(state)) - history_allowance, "another pass")
   }
+}
+
+// Whether this job's book has used up the room that its history was last given.
+fn needs_room_for_passes(state: State, assignment: Assignment) -> Bool {
+  state.find_book(assignment.manuscript.name) is some(book)
+    and book.pagination.wants(assignment.job)
+    and book.pagination.pass % memory.passes_at_a_time == 0
+}
+
+fn used_by_histories(state: State) -> Int {
+  memory.per_pass * state.measure_books(book => book.pagination.pass).sum()
 }

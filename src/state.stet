@@ -2,7 +2,7 @@
 // state stays as it was and the other connections carry on.
 import shared_state { KeyQueue, SharedState, Table, Tx, Visitor }
 import tasks
-import ./book { Assignment, Book, Draft, pass_memory, passes_at_a_time, working_memory }
+import ./book { Assignment, Book, Draft }
 import ./lineage { Lineage }
 import ./manuscript { Manuscript }
 import ./pagination { JobId, Outcome }
@@ -174,30 +174,17 @@ pub fn State.book(self, name: Str) -> read Book fails Refusal {
   @books.get(name) else fail no_such_book(name)
 }
 
+pub fn State.find_book(self, name: Str) -> read Book? { @books.get(name) }
+
 pub fn State.book_names(self) -> List<Text> { @books.keys().sorted() }
 
 pub fn State.is_in_progress(self, name: Str) -> Bool {
   @books.get(name) is some(book) and book.pagination.verdict is none
 }
 
-// How much more memory the books in progress may need.
-pub fn State.memory_to_reserve(self) -> Int {
-  names = @books.keys_where((_, book) => book.pagination.verdict is none)
-  names.sum(name => working_memory(@books.at(name).manuscript.value))
-}
-
-// How much of that is for this book.
-pub fn State.memory_reserved_for(self, name: Str) -> Int {
-  if @is_in_progress(name) { working_memory(@books.at(name).manuscript.value) } else { 0 }
-}
-
-// The most memory that a reply about any of the books may need.
-pub fn State.largest_reply_memory(self) -> Int {
-  @books.keys().map(name => @books.at(name).largest_reply_memory).max() else 0
-}
-
-pub fn State.history_memory(self) -> Int {
-  pass_memory * @books.keys().sum(name => @books.at(name).pagination.pass)
+// One number for each book.
+pub fn State.measure_books(self, measure: fn(Book) -> Int) -> List<Int> {
+  @books.keys().map(name => measure(@books.at(name)))
 }
 
 // This is woken when the book gets its verdict, or is removed.
@@ -254,12 +241,6 @@ pub fn loan_of(assignment: Assignment) -> Loan {
 
 pub fn State.wants(self, assignment: Assignment) -> Bool {
   @books.get(assignment.manuscript.name) is some(book) and book.pagination.wants(assignment.job)
-}
-
-// Whether this job's book has used up the room that its history was last given.
-pub fn State.needs_room_for_passes(self, assignment: Assignment) -> Bool {
-  @wants(assignment)
-    and @books.at(assignment.manuscript.name).pagination.pass % passes_at_a_time == 0
 }
 
 pub fn State.give_back(edit self, loan: Loan) {

@@ -1,6 +1,8 @@
 import random { Rng }
 import ./editions { Edition, Order, chapter_for, draw_entries, typeset }
+import ./memory
 import ./protocol { Chapter, Report, Revision, Submission }
+import ./room
 
 fn pamphlet(name: Name) -> Frozen<Manuscript> {
   Frozen.of(Manuscript(Submission {
@@ -31,25 +33,25 @@ test "only the last 1,000 removals are remembered, and a name goes by its latest
 test "a book can be revised when there's no room for another" {
   var state = State {}, tx = Tx.for_test()
   for i in 0..1_000 { state.submit(pamphlet("book {i}")) }
-  reserved = state.memory_to_reserve()
+  reserved = room.reserved_for_all(state)
   draft =
     state.book("book 0").draft(Revision { book: "book 0", revision: 1, chapters: [:keep("only")] })
   state.revise(edit tx, draft)
   expect state.book("book 0").lineage.revision == 2 and state.books_with_jobs() == 1_000
-  expect state.memory_to_reserve() == reserved
+  expect room.reserved_for_all(state) == reserved
 }
 
 test "memory is reserved for a book only until it ends" {
   var state = State {}, tx = Tx.for_test()
   state.submit(pamphlet("one"))
-  for_one = state.memory_to_reserve()
+  for_one = room.reserved_for_all(state)
   state.submit(pamphlet("two"))
-  expect for_one > 0 and state.memory_to_reserve() == 2 * for_one
-  expect state.memory_reserved_for("one") == for_one
+  expect for_one > 0 and room.reserved_for_all(state) == 2 * for_one
+  expect room.reserved_for(state.book("one")) == for_one
 
   assignment = state.hand_out(tasks.current_unit()) else panic("there's no job")
   expect state.report(edit tx, assignment, :typeset(1, []))
-  expect state.memory_to_reserve() == for_one and state.memory_reserved_for("one") == 0
+  expect room.reserved_for_all(state) == for_one and room.reserved_for(state.book("one")) == 0
 }
 
 test "memory is reserved for the most trouble that a book can have, and for telling of it" {
@@ -80,8 +82,10 @@ test "memory is reserved for the most trouble that a book can have, and for tell
 
   // A chapter is allowed 512 bytes before it has any trouble.
   refusals = told.trouble.sum(trouble => trouble.refusal?.size else 0)
-  expect state.memory_to_reserve() >= 512 * 1_000 + refusals
-  expect 3 * book.status().to_frame().size <= book.status_memory() <= state.largest_reply_memory()
+  expect room.reserved_for_all(state) >= 512 * 1_000 + refusals
+  expect 3 * book.status().to_frame().size
+    <= memory.for_status(book)
+    <= room.reserved_for_replies(state)
 }
 
 test "a job is on record until it's reported or given back, even if its book has gone" {

@@ -4,6 +4,7 @@ import tasks
 import server/listener
 import ./book { Assignment }
 import ./line
+import ./memory
 import ./pagination { Outcome }
 import ./protocol { Name, Refusal, Reply, Report }
 import ./room
@@ -73,7 +74,7 @@ pub fn Worker.next_job(edit self, edit connection: listener.Connection) -> Reply
   @lease = none
   @lease = line.wait_for_job(edit connection, take_job)
   some(lease) = @lease else return :no_job
-  connection.reserve_memory(lease.assignment.job_memory())
+  connection.reserve_memory(memory.for_job(lease.assignment.chapter()))
   lease.assignment.to_reply()
 }
 
