@@ -3,12 +3,15 @@ import net
 import tasks
 import server/listener
 import ./editors
-import ./protocol { Name, Refusal, Reply, Request, max_request_size }
+import ./large_requests
+import ./protocol { Name, Refusal, Reply, Report, Request, max_request_size }
 import ./room
-import ./uncited
-import ./workers { Worker }
+import ./workers { ShortReason, Worker }
 
 const idle_timeout = 10m  // for a client that has no job
+
+// The listener reads this much without reserving memory, so it's taken to be safe to parse too.
+// That spares everyday requests the cost of a task of their own.
 const small_request_size = 64 << 10
 
 pub const options: listener.Options = listener.Options {
@@ -42,28 +45,16 @@ pub fn handle_connection(edit connection: listener.Connection, lease: Duration) 
 
 fn answer_next(edit connection: listener.Connection, edit worker: Worker) -> Reply {
   body = read_frame(edit connection)
-  if body.size <= small_request_size {
-    return respond(edit connection, edit worker, protocol.parse(body))
-  }
-
-  match take room.attempt(() => digest(body, worker.passages_to_report())) {
+  match take take_in(body, worker.passages_to_report()) {
     :answered(reply) => reply
-    :slimmed(request) => respond(edit connection, edit worker, request)
-  }
-}
-
-type Digested = answered(Reply) | slimmed(Request)
-
-// Does all of a large request's work that takes much memory, and returns little.
-fn digest(body: [u8], cited: [Name]) -> Digested {
-  match take uncited.parse_without(body, cited) {
-    :submit(submission) => :answered(editors.submit(submission))
-    :revise(revision) => :answered(editors.revise(revision))
-    :give_up(notice) => :slimmed(:give_up(protocol.GiveUp {
-      job: notice.job,
-      reason: workers.shortened(notice.reason),
-    }))
-    other => :slimmed(other)
+    :status(book) => editors.status(edit connection, book)
+    :wait(book) => editors.wait(edit connection, book, () => worker.leave())
+    :list => editors.list()
+    :remove(book) => editors.remove(book)
+    :next => worker.next_job(edit connection)
+    :heartbeat(job) => worker.heartbeat(job)
+    :report(report) => worker.report(report)
+    :give_up(job, reason) => worker.give_up(job, reason)
   }
 }
 
@@ -76,22 +67,47 @@ fn read_frame(edit connection: listener.Connection) -> List<u8> {
   connection.read_exact(size)
 }
 
-fn respond(
-  edit connection: listener.Connection,
-  edit worker: Worker,
-  take request: Request,
-) -> Reply {
+// What's left to do about a request once its bulk has been dealt with. This takes little memory.
+type Remainder =
+  | answered(Reply)
+  | status(book: Name)
+  | wait(book: Name)
+  | list
+  | remove(book: Name)
+  | next
+  | heartbeat(job: Int)
+  | report(Report)
+  | give_up(job: Int, reason: ShortReason)
+
+// Parses a request and deals with its bulk. If that might run out of memory, it's done in one
+// `room.attempt`, so that the client is told `full`. `cited` are the passages that a report needs.
+fn take_in(body: [u8], cited: [Name]) -> Remainder {
+  if body.size > small_request_size {
+    return room.attempt(() => handle_bulk(large_requests.parse(body, cited)))
+  }
+
+  // Even a small revision may keep a great deal.
+  request = protocol.parse(body)
+  if request is :revise(_) {
+    room.attempt(() => handle_bulk(request))
+  } else {
+    handle_bulk(request)
+  }
+}
+
+// This may run in a task of its own, so it can't have the connection, and its result is copied out.
+fn handle_bulk(take request: Request) -> Remainder {
   match take request {
-    :submit(submission) => editors.submit(submission)
-    :revise(revision) => room.attempt(() => editors.revise(revision))  // It may keep a great deal.
-    :status(about) => editors.status(edit connection, about.book)
-    :wait(about) => editors.wait(edit connection, about.book, () => worker.leave())
-    :list => editors.list()
-    :remove(about) => editors.remove(about.book)
-    :next => worker.next_job(edit connection)
-    :heartbeat(beat) => worker.heartbeat(beat.job)
-    :report(report) => worker.report(report)
-    :give_up(notice) => worker.give_up(notice.job, notice.reason)
+    :submit(submission) => :answered(editors.submit(submission))
+    :revise(revision) => :answered(editors.revise(revision))
+    :status(about) => :status(about.book)
+    :wait(about) => :wait(about.book)
+    :list => :list
+    :remove(about) => :remove(about.book)
+    :next => :next
+    :heartbeat(beat) => :heartbeat(beat.job)
+    :report(report) => :report(report)
+    :give_up(notice) => :give_up(notice.job, ShortReason(notice.reason))
   }
 }
 

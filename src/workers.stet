@@ -113,13 +113,13 @@ pub fn Worker.report(edit self, report: Report) -> Reply {
   @end_job(assignment, outcome)
 }
 
-pub fn Worker.give_up(edit self, job: Int, reason: Str) -> Reply {
+pub fn Worker.give_up(edit self, job: Int, reason: ShortReason) -> Reply {
   claim before State.report(_, _, assignment, outcome) {
-    (old self).holds(assignment, job) and outcome is :failed(why) and why == shortened(reason)
+    (old self).holds(assignment, job) and outcome is :failed(why) and why == reason.text
   }
 
   assignment = @assignment_for(job)
-  reply = @end_job(assignment, :failed(shortened(reason)))
+  reply = @end_job(assignment, :failed(reason.text))
 
   // Memory is only set aside for one reason in each book.
   if not room.has_any_to_spare() {
@@ -132,13 +132,16 @@ pub fn Worker.give_up(edit self, job: Int, reason: Str) -> Reply {
   reply
 }
 
-// A long reason is likely to be a log, which says the most at its two ends.
-pub fn shortened(reason: Str) -> Text {
-  claim if reason.size <= 10_000 { result == reason }
-  claim result.size <= 10_000
+// A `give_up`'s reason, as it's kept.
+pub type ShortReason { pub readonly text: Text }
+  claim @text.size <= 10_000
 
-  if reason.size <= protocol.max_reason_size { return reason }
-  "{reason.first_bytes(4_000)}[...]{reason.last_bytes(4_000)}"
+// A long reason is likely to be a log, which says the most at its two ends.
+pub fn ShortReason.new(reason: Str) -> ShortReason {
+  claim if reason.size <= 10_000 { result.text == reason }
+
+  if reason.size <= protocol.max_reason_size { return ShortReason { text: reason } }
+  ShortReason { text: "{reason.first_bytes(4_000)}[...]{reason.last_bytes(4_000)}" }
 }
 
 fn Worker.end_job(edit self, assignment: Assignment, outcome: Outcome) -> Reply {

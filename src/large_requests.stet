@@ -1,3 +1,5 @@
+// Parses every request that's over talk.stet's `small_request_size`. Only a report needs more care.
+//
 // A report may give pages for millions of passages that nobody cites, and reading them all would
 // take many times its size. They'd only be ignored, so they're blanked out before it's read.
 import fnv
@@ -12,7 +14,7 @@ data Typed is Json { type: Text }
 data Page { name: Str, value: Str, from: Int, to: Int }
 
 // Like `protocol.parse`, but a report may lack pages for passages that aren't `cited`.
-pub fn parse_without(body: [u8], cited: [Name]) -> Request fails Refusal {
+pub fn parse(body: [u8], cited: [Name]) -> Request fails Refusal {
   // Blanking doubles the time, so it's skipped if the cited pages could account for the size.
   is_bulky = body.size > cited.sum(name => name.size + 16)
   if is_bulky and blank_out(body, cited) is some(report) { return protocol.parse(report) }
