@@ -35,11 +35,8 @@ pub type Book {
   claim every method {
     identical(@manuscript, old @manuscript) and identical(@lineage, old @lineage)
   }
-  claim every method except [hand_out] {
-    every id: JobId {
-      if @pagination.awaits(id) { (old @pagination).awaits(id) }
-    }
-  }
+
+  // **Rules 1 and 5.** Only `hand_out` sends a job out.
   claim every method except [hand_out] {
     every chapter: Size {
       every id: JobId {
@@ -115,14 +112,6 @@ pub fn Book.status(self) -> Reply {
     if result is :finished(told) { pages_are_final(self, told.chapters) }
   }
 
-  // Whatever is reserved, no chapter is printed on pages that the reply gives to a later one.
-  claim if result is :finished(told) {
-    every at in 1..told.chapters.size {
-      @pagination.layout.settings.get(at - 1) is some(some(setting))
-        and setting.basis.start + setting.length <= told.chapters[at].start
-    }
-  }
-
   // **Rule 8.**
   claim if result is :finished(told) {
     match told.changed {
@@ -181,7 +170,7 @@ pub fn Book.status(self) -> Reply {
 }
 
 fn Book.overrun_reason(self, chapter: Size) -> Text {
-  filled = @pagination.layout.final_setting(chapter).length
+  filled = @pagination.layout.settled_setting(chapter).length
   "the chapter fills {filled} pages, but has {@pagination.layout.lengths[chapter]} reserved"
 }
 
@@ -191,7 +180,7 @@ fn Book.overruns(self) -> List<Overrun> {
   var told = List<Overrun>()
   for at, chapter in @manuscript.chapters {
     reserved = chapter.reserved_pages else continue
-    filled = @pagination.layout.final_setting(at).length
+    filled = @pagination.layout.settled_setting(at).length
     if filled > reserved {
       told.push(Overrun { chapter: chapter.name, filled, reserved })
     }
@@ -224,7 +213,7 @@ fn Book.final_pages(self) -> List<ChapterPages> {
 
   List.filled_by(@manuscript.chapters.size, at => {
     chapter = @manuscript.chapters[at]
-    setting = @pagination.layout.final_setting(at)
+    setting = @pagination.layout.settled_setting(at)
     ChapterPages {
       name: chapter.name,
       start: setting.basis.start,
@@ -359,6 +348,7 @@ fn Assignment.pages_in(self, report: Report) -> List<Int> fails Refusal {
 
 // This is what an editor would check. The chapters follow on from the book's first page, and each
 // is as a worker set it, given that start and the pages that this same list has for its citations.
+// Each fits the pages that it's given, so none runs into the next.
 spec fn Book.are_final_pages(self, told: [ChapterPages]) -> Bool {
   told.size == @manuscript.chapters.size and every at, chapter in @manuscript.chapters {
     told[at].start

@@ -1,4 +1,4 @@
-// Made-up revisions, and a plain model of how each has to settle. It goes by names, as the ticket
+// Made-up revisions, and a plain model of how each has to settle. It goes by names, as README.md
 // does, and shares only the messages with the server.
 import random { Rng }
 import ./protocol { Chapter, ChapterPages, Entry, Name, Reply }

@@ -89,7 +89,8 @@ pub fn Layout.new(first_page: Int, take outlines: List<Outline>) -> Layout {
 
 pub fn Layout.chapter_count(self) -> Size { @outlines.size }
 
-pub fn Layout.has_length_or_estimate(self, chapter: Size) -> Bool {
+// Whether the chapter's length is more than a placeholder, so that later starts are worth using.
+pub fn Layout.has_length_to_go_by(self, chapter: Size) -> Bool {
   outline = @outlines[chapter]
   @settings[chapter] is not none
     or outline.reserved_pages is not none
@@ -181,8 +182,9 @@ pub fn Layout.first_overrun(self) -> Size? {
   none
 }
 
-pub fn Layout.final_setting(self, chapter: Size) -> Frozen<Setting> {
-  @settings[chapter] else panic("a finished book has every chapter set")
+// The book has to have settled, whether it then finished or overran.
+pub fn Layout.settled_setting(self, chapter: Size) -> Frozen<Setting> {
+  @settings[chapter] else panic("a settled book has every chapter set")
 }
 
 // ## What the claims mean

@@ -40,7 +40,7 @@ pub fn Lineage.rebased(self, manuscript: Manuscript, layout: Layout) -> Lineage 
   for at, chapter in manuscript.chapters {
     invariant are_printed(printed, manuscript.chapters[..at], layout)
 
-    setting = layout.final_setting(at)
+    setting = layout.settled_setting(at)
     pages = by_name(chapter.passages, setting.pages)
     printed[chapter.name] = Printed {
       chapter: proof_only(chapter),
@@ -117,7 +117,7 @@ pub fn Lineage.changed(self, manuscript: Manuscript, layout: Layout) -> List<Nam
 
     is_as_in_base = @unedited.has(chapter.name)
       and @printed.get(chapter.name) is some(printed)
-      and printed.basis == layout.final_setting(at).basis
+      and printed.basis == layout.settled_setting(at).basis
     if not is_as_in_base { names.push(chapter.name) }
   }
 

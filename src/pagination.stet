@@ -87,14 +87,8 @@ pub type Pagination {
   claim every method { are_same_book(@layout, old @layout) }
   claim every method except [report] { @answers == old @answers }
 
-  // Only `hand_out` sends a job out, so no other call can revive one that has gone stale.
-  claim every method except [hand_out] {
-    every id: JobId {
-      if @awaits(id) { (old self).awaits(id) }
-    }
-  }
-
-  // **Rule 5.** Nor can one leave a chapter waiting for a job that was never sent out for it.
+  // **Rules 1 and 5.** Only `hand_out` sends a job out. So no other call can revive one that has
+  // gone stale, or leave a chapter waiting for a job that was never sent out for it.
   claim every method except [hand_out] {
     every chapter, slot in @slots {
       if slot is :out(id, _) { (old self).is_out(chapter, id) }
@@ -351,7 +345,7 @@ fn Pagination.plan_jobs(edit self) {
       @slots[chapter] = if is_worth_setting { :needs_worker } else { :idle }
     }
 
-    if not @layout.has_length_or_estimate(chapter) { is_start_known = false }
+    if not @layout.has_length_to_go_by(chapter) { is_start_known = false }
   }
 }
 

@@ -1,4 +1,10 @@
 // Carries out workers' requests. A job belongs to the connection that took it.
+//
+// Four types stand for a job that a worker has:
+// - A `Job` is the pagination's: an id, a chapter's position and the page numbers to set it with.
+// - An `Assignment` is a Job with its manuscript, which gives it names and a source for messages.
+// - A `Loan` only says which job it is. By it the state records who has the job, and takes it back.
+// - A `Lease` is a connection's hold on an Assignment. Dropping it gives the Loan back.
 import shared_state
 import tasks
 import server/listener
