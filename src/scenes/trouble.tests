@@ -3,13 +3,15 @@ import json
 import tasks
 import server/scenarios { close, wait, write_bytes }
 import /src/main { with_server }
-import ./helpers/books { finished_pamphlet, novel, pamphlet, with_novel_handed_out }
+import ./helpers/books {
+  finished_pamphlet, novel, pamphlet, self_citing_chapter, with_novel_handed_out,
+}
 import ./helpers/clients {
   call, detail_for, framed, give_up, heartbeat, id_of, next, receive, remove, report, send, status,
   too_large,
 }
 import ./helpers/replies {
-  is_refusal, keep_going, received, removed, stale, submitted, submitted_at, troubled,
+  is_refusal, keep_going, received, refusal, removed, stale, submitted, submitted_at, troubled,
 }
 import ./helpers/requests { with_field }
 
@@ -43,6 +45,24 @@ test "a chapter's latest refusal shows until a report for it is received" {
   })
 }
 
+test "naming another job is no trouble, but a page outside the chapter is" {
+  with_server(() => {
+    expect send("editor", requests.submit("novel", [self_citing_chapter], first_page: 5))
+      == submitted
+    expect id_of(next("ann")) == 1
+    for request in [requests.heartbeat(2), requests.give_up(2, "no font")] {
+      expect send("ann", request) == refusal("not_your_job", "this connection doesn't have job 2")
+    }
+
+    expect status("novel") == `{"type":"working","pass":1,"chapter":"one"}`
+
+    detail = "page 7, for p, is outside the chapter"
+    expect send("ann", requests.report(1, 2, `{"p":7}`)) == refusal("bad_report", detail)
+    expect status("novel")
+      == troubled("one", `{"chapter":"one","lost":0,"refusal":"` + detail + `"}`)
+  })
+}
+
 fn with_length_as_float(job: Int) -> List<u8> {
   framed(requests.report(job, 2).replace(`"length":2`, `"length":2.0`))
 }
@@ -51,8 +71,8 @@ fn in_latin_1(job: Int) -> List<u8> {
   framed(requests.give_up(job, "café").bytes.replace("é", [0xe9]))
 }
 
-fn only_in_trouble(lost: Int, refusal: Str) -> Text {
-  troubled("only", "\{\"chapter\":\"only\",\"lost\":{lost},\"refusal\":{json.quote(refusal)}}")
+fn only_in_trouble(lost: Int, detail: Str) -> Text {
+  troubled("only", "\{\"chapter\":\"only\",\"lost\":{lost},\"refusal\":{json.quote(detail)}}")
 }
 
 test "a bad message from a chapter's worker becomes its refusal" {

@@ -1,4 +1,4 @@
-// The two small books that most scenes use.
+// The small books that most scenes use.
 import /src/main { with_server }
 import ./clients { next, send }
 import ./replies { submitted }
@@ -8,6 +8,9 @@ pub const pamphlet = requests.submit("pamphlet", [`{"name":"only","source":"Hi"}
 
 pub const finished_pamphlet = `{"type":"finished","passes":1,"chapters":[`
   + `{"name":"only","start":1,"length":4,"passages":{}}]}`
+
+// Its one chapter cites one of its own two passages.
+pub const self_citing_chapter = `{"name":"one","source":"s","passages":["p","q"],"cites":["p"]}`
 
 // The preface cites the storm in the story.
 pub const novel = requests.submit("novel", [

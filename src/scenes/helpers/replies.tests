@@ -1,4 +1,5 @@
 // The replies that scenes expect, byte for byte.
+import json
 
 pub const submitted = `{"type":"submitted"}`
 pub const removed = `{"type":"removed"}`
@@ -15,6 +16,10 @@ pub fn revised(revision: Int, base: Int) -> Text {
 
 pub fn troubled(turn: Str, trouble: Str) -> Text {
   `{"type":"working","pass":1,"chapter":"` + turn + `","trouble":[` + trouble + "]}"
+}
+
+pub fn refusal(reason: Str, detail: Str) -> Text {
+  `{"type":"refused","reason":"` + reason + `","detail":` + json.quote(detail) + "}"
 }
 
 pub fn is_refusal(reply: Str, reason: Str) -> Bool {
