@@ -168,7 +168,7 @@ fn Edition.cited_in(self, chapter: Chapter) -> List<Name> {
 
 fn Edition.shape(self, chapter: Chapter, proofs: Map<Name, Proof>) -> Shape {
   proof = proofs.get(chapter.name) else @base_proofs.get(chapter.name) else return Shape {
-    length: chapter.reserved_pages else chapter.estimated_length else 0,
+    length: chapter.reserved_pages else (chapter.estimated_length else none) else 0,
     offsets: Map(),
   }
 

@@ -144,7 +144,7 @@ fn outline(chapters: [Chapter]) -> List<Outline> fails Refusal {
     citations: chapter.cites.map(name => {
       passages.get(name) else fail bad_book("{chapter.name} cites {name}, which no chapter has")
     }),
-    estimated_length: chapter.estimated_length,
+    estimated_length: chapter.estimate(),
     reserved_pages: chapter.reserved_pages,
   })
 }

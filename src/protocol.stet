@@ -40,46 +40,14 @@ pub data Chapter {
   source: Frozen<Text>,  // Only the workers give this a meaning. Revisions that keep it share it.
   passages: List<Name> = [],
   cites: List<Name> = [],
-  estimated_length: Length? = none,
+  estimated_length: Length?? = none,  // This is the only field that may be sent as null.
   reserved_pages: ReservedPages? = none,
 }
 
-// A chapter as it's sent. An estimate may be null, but a reservation may only be left out.
-pub data ChapterFields {
-  name: Name,
-  source: Frozen<Text>,
-  passages: List<Name> = [],
-  cites: List<Name> = [],
-  estimated_length: Length?? = none,
-  reserved_pages: ReservedPages? = none,
-}
+pub Chapter is Json { null_is_none = false }
 
-pub ChapterFields is Json { null_is_none = false }
-
-pub Chapter is StandIn {
-  fn from_stand_in(take fields: ChapterFields) -> Chapter? {
-    ChapterFields { name, source, passages, cites, estimated_length, reserved_pages } = take fields
-    Chapter {
-      name,
-      source,
-      passages,
-      cites,
-      estimated_length: estimated_length else none,
-      reserved_pages,
-    }
-  }
-
-  fn stand_in(self) -> ChapterFields {
-    ChapterFields {
-      name: @name,
-      source: @source,
-      passages: @passages,
-      cites: @cites,
-      estimated_length: some(@estimated_length),
-      reserved_pages: @reserved_pages,
-    }
-  }
-}
+// An estimate that's null is the same as one that's left out.
+pub fn Chapter.estimate(self) -> Length? { try @estimated_length }
 
 // The whole of a book's next revision. `revision` is the one that it replaces.
 pub data Revision { book: Name, revision: Int, first_page: FirstPage? = none, chapters: Entries }
@@ -88,7 +56,8 @@ pub Revision is Json { null_is_none = false }
 pub type Entries = List<Entry> where 1 <= it.size <= max_chapters
 pub type Entry = keep(Name) | whole(Chapter)
 
-// An entry has no tag. Its fields say which kind it is.
+// An entry has no tag, so it's read as whichever fields it has, and those say which kind it is.
+// These can't be a Chapter's own, since `keep` mustn't come with any of them, even an empty list.
 pub data EntryFields {
   keep: Name? = none,
   name: Name? = none,
@@ -101,6 +70,7 @@ pub data EntryFields {
 
 pub EntryFields is Json { null_is_none = false }
 
+// Neither pattern here has a `..`, so the compiler points out a field that only one record has.
 pub Entry is StandIn {
   rejection = "must be a chapter with a name and a source, or have keep alone"
 
@@ -109,14 +79,14 @@ pub Entry is StandIn {
       return if fields == (EntryFields { keep }) { :keep(keep) } else { none }
     }
 
-    EntryFields { name, source, passages, cites, estimated_length, reserved_pages, .. } =
+    EntryFields { keep: _, name, source, passages, cites, estimated_length, reserved_pages } =
       take fields
     :whole(Chapter {
       name: try name,
       source: try source,
       passages: passages else [],
       cites: cites else [],
-      estimated_length: estimated_length else none,
+      estimated_length,
       reserved_pages,
     })
   }
@@ -124,20 +94,9 @@ pub Entry is StandIn {
   fn stand_in(self) -> EntryFields {
     match self {
       :keep(keep) => EntryFields { keep }
-      :whole(Chapter {
-        name,
-        source,
-        passages,
-        cites,
-        estimated_length,
-        reserved_pages,
-      }) => EntryFields {
-        name,
-        source,
-        passages,
-        cites,
-        estimated_length: some(estimated_length),
-        reserved_pages,
+      :whole(chapter) => {
+        Chapter { name, source, passages, cites, estimated_length, reserved_pages } = chapter
+        EntryFields { name, source, passages, cites, estimated_length, reserved_pages }
       }
     }
   }

@@ -44,7 +44,7 @@ pub fn submission(book: Name, toy: ToyBook) -> Text {
     source: Frozen.of("{at}"),
     passages: passages_in(at).map(name_of),
     cites: toy.cited_by(at).map(name_of),
-    estimated_length: toy.chapters[at].estimate.map(pages => pages),
+    estimated_length: some(toy.chapters[at].estimate.map(pages => pages)),
     reserved_pages: toy.chapters[at].reserved.map(pages => pages),
   })
 
