@@ -184,7 +184,9 @@ pub fn State.is_in_progress(self, name: Str) -> Bool {
 
 // One number for each book.
 pub fn State.measure_books(self, measure: fn(Book) -> Int) -> List<Int> {
-  @books.keys().map(name => measure(@books.at(name)))
+  var numbers = List<Int>()
+  @books.each((_, book) => numbers.push(measure(book)))
+  numbers
 }
 
 // This is woken when the book gets its verdict, or is removed.
