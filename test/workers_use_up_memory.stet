@@ -2,9 +2,10 @@
 import json
 import net
 import server/listener
-import ./client {
+import ./helpers/built_server { with_memory }
+import ./helpers/client {
   Chapter, GiveUp, Job, Report, Request, ask, chapter, check_is, fill, finish, gist, remove, report,
-  status, submit, take_job, with_memory,
+  status, submit, take_job,
 }
 
 fn give_up(worker: net.Conn, job: Job, reason: Str) -> json.Doc {

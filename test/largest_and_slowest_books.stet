@@ -5,9 +5,8 @@ import json { Json }
 import net
 import tasks
 import server/listener
-import ./client {
-  Book, Chapter, Job, Report, Request, Revision, call, max_request_size, with_server,
-}
+import ./helpers/built_server { with_server }
+import ./helpers/client { Book, Chapter, Job, Report, Request, Revision, call, max_request_size }
 
 const chapter_count = 1_000
 const passages_per_chapter = 100

@@ -2,9 +2,9 @@
 import json
 import net
 import server/listener
-import ./client {
+import ./helpers/built_server { with_memory }
+import ./helpers/client {
   Chapter, GiveUp, Job, Request, Revision, call, chapter, finish, max_request_size, status, submit,
-  with_memory,
 }
 
 // ## The books

@@ -3,9 +3,10 @@ import json
 import net
 import tasks
 import server/listener
-import ./client {
+import ./helpers/built_server { with_memory }
+import ./helpers/client {
   Chapter, Report, Request, ask, call, chapter, check_is, fill, gist, max_request_size, receive,
-  send, status, submit, take_job, with_memory,
+  send, status, submit, take_job,
 }
 
 fn passages(from: Int, count: Size) -> List<Text> { List.filled_by(count, at => "p{from + at}") }

@@ -4,7 +4,8 @@ import json
 import net
 import tasks
 import server/listener
-import ./client { call, receive, send, with_server }
+import ./helpers/built_server { with_server }
+import ./helpers/client { call, receive, send }
 
 const max_files = 128
 const pamphlet = `{"type":"submit","book":"pamphlet","chapters":[{"name":"only","source":"Hi"}]}`
