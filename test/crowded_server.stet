@@ -1,33 +1,22 @@
-// Checks the built server with clients that a simulation can't play.
+// Checks that the built server still serves the clients it has when it has no room for another.
 import exec
-import json
 import net
 import tasks
-import server/listener
 import ./helpers/built_server { with_server }
-import ./helpers/client { call, receive, send }
+import ./helpers/client { Client }
+import ./helpers/messages { BookName, chapter, check_is, gist }
 
 const max_files = 128
-const pamphlet = `{"type":"submit","book":"pamphlet","chapters":[{"name":"only","source":"Hi"}]}`
-
-fn check_type(reply: json.Doc, expected: Str) {
-  actual = reply.at("type").text()
-  if actual != expected { panic("expected {expected}, but got {actual}") }
-}
 
 // Connects until a client is refused, and returns the connections that were taken.
-fn crowd(port: net.Port) -> List<net.Conn> {
-  var sockets = List<net.Conn>()
-  while sockets.size < max_files {
-    socket = net.connect("127.0.0.1", port)
-    var connection = listener.wrap_outgoing(socket.id(), 60s)
-    reply = call(edit connection, `{"type":"list"}`)
-    if reply.at("type").text() == "refused" {
-      if reply.at("reason").text() != "full" { panic("a client was refused for another reason") }
-      return sockets
-    }
-
-    sockets.push(socket)
+fn crowd(port: net.Port) -> List<Client> {
+  var taken = List<Client>()
+  while taken.size < max_files {
+    var newcomer = Client(port)
+    reply = newcomer.call(:list)
+    if gist(reply) == "full" { return taken }
+    check_is(reply, "books")
+    taken.push(newcomer)
   }
 
   panic("no client was refused")
@@ -36,21 +25,19 @@ fn crowd(port: net.Port) -> List<net.Conn> {
 // An editor who has stopped sending, as a pipe into `nc` does, is still told how its book ends. And
 // a crowd takes neither its place nor the worker's.
 fn check_clients(port: net.Port) {
-  editor_socket = net.connect("127.0.0.1", port)
-  var editor = listener.wrap_outgoing(editor_socket.id(), 60s)
-  check_type(call(edit editor, pamphlet), "submitted")
+  var editor = Client(port)
+  editor.submit("pamphlet", [chapter("only")])
 
-  worker_socket = net.connect("127.0.0.1", port)
-  var worker = listener.wrap_outgoing(worker_socket.id(), 60s)
-  check_type(call(edit worker, `{"type":"next"}`), "job")
+  var worker = Client(port)
+  job = worker.take_job()
 
   others = crowd(port)
-  send(edit editor, `{"type":"wait","book":"pamphlet"}`)
-  Net.shutdown(editor_socket.id())
+  editor.send(:wait(BookName { book: "pamphlet" }))
+  editor.stop_sending()
   _ = tasks.sleep(200ms)
 
-  check_type(call(edit worker, `{"type":"report","job":1,"length":4}`), "received")
-  check_type(receive(edit editor), "finished")
+  check_is(worker.report(job, 4), "received")
+  check_is(editor.receive(), "finished")
   if others.size < max_files / 2 { panic("only {others.size} clients were taken") }
 }
 

@@ -1,13 +1,9 @@
 // Sends the largest requests to a built server that's short of memory, which has to answer them.
-import json
 import net
 import tasks
-import server/listener
 import ./helpers/built_server { with_memory }
-import ./helpers/client {
-  Chapter, Report, Request, ask, call, chapter, check_is, fill, gist, max_request_size, receive,
-  send, status, submit, take_job,
-}
+import ./helpers/client { Client }
+import ./helpers/messages { Chapter, Report, chapter, check_is, gist, max_request_size }
 
 fn passages(from: Int, count: Size) -> List<Text> { List.filled_by(count, at => "p{from + at}") }
 
@@ -17,31 +13,27 @@ fn book_of_many_passages() -> List<Chapter> {
 
 // Returns whether the book was taken. If not, it was refused as `full`.
 fn offer_many_passages(port: net.Port, fills_first: Bool) -> Bool {
-  socket = net.connect("127.0.0.1", port)
-  var editor = listener.wrap_outgoing(socket.id(), 60s)
-  if fills_first { _ = fill(edit editor, 4 << 20) }
-  is_taken = submit(edit editor, "many", book_of_many_passages())
-  check_is(call(edit editor, `{"type":"list"}`), "books")
+  var editor = Client(port)
+  if fills_first { _ = editor.fill(4 << 20) }
+  is_taken = editor.try_submit("many", book_of_many_passages())
+  check_is(editor.call(:list), "books")
   is_taken
 }
 
 fn check_takes_report_of_uncited_passages(port: net.Port) {
-  socket = net.connect("127.0.0.1", port)
-  var editor = listener.wrap_outgoing(socket.id(), 60s)
+  var editor = Client(port)
   names = passages(0, 1_200_000)
-  if not submit(edit editor, "many", [chapter("only", passages: names, cites: ["p0"])]) {
-    panic("an empty server refused a book")
-  }
+  editor.submit("many", [chapter("only", passages: names, cites: ["p0"])])
 
-  worker = net.connect("127.0.0.1", port)
-  first = take_job(worker)
-  _ = fill(edit editor, 1 << 20)
+  var worker = Client(port)
+  first = worker.take_job()
+  _ = editor.fill(1 << 20)
   report = Report { job: first.job, length: 1, passages: Map.of(names, name => (name, 1)) }
-  check_is(ask(worker, json.encode(Request.report(report))), "received")
-  second = Report { ..report, job: take_job(worker).job }
-  check_is(ask(worker, json.encode(Request.report(second))), "received")
+  check_is(worker.call(:report(report)), "received")
+  second = Report { ..report, job: worker.take_job().job }
+  check_is(worker.call(:report(second)), "received")
 
-  told = status(edit editor, "many")
+  told = editor.status("many")
   check_is(told, "finished")
   if told.at("passes").int() != 2 { panic("the book took the wrong number of passes") }
 }
@@ -81,60 +73,59 @@ fn Bulk.request(self, job: Int) -> Text {
   request + end
 }
 
+data Sender { worker: Client, bulk: Bulk, request: Text }
+
 // Each request comes from a worker whose job is for a book of its own. An editor's may be refused
 // as `full`, but a worker's has to be answered as if there were room.
 fn check_answers_all(port: net.Port, at_once: Int) {
-  socket = net.connect("127.0.0.1", port)
-  var editor = listener.wrap_outgoing(socket.id(), 60s)
-  var workers = List<net.Conn>(), requests = List<Text>()
+  var editor = Client(port)
+  var senders = List<Sender>()
   for at, bulk in Bulk.all {
-    if not submit(edit editor, "job {at + 1}", [chapter("c", passages: ["."], cites: ["."])]) {
-      panic("an empty server refused a book")
-    }
+    editor.submit("job {at + 1}", [chapter("c", passages: ["."], cites: ["."])])
 
-    worker = net.connect("127.0.0.1", port)
-    requests.push(bulk.request(take_job(worker).job))
-    workers.push(worker)
+    var worker = Client(port)
+    request = bulk.request(worker.take_job().job)
+    senders.push(Sender { worker, bulk, request })
   }
 
-  _ = fill(edit editor, 1 << 20)
-  answers =
-    tasks.map_index(requests.size, max_tasks: at_once, at => gist(ask(workers[at], requests[at])))
-  for at, bulk in Bulk.all {
+  _ = editor.fill(1 << 20)
+  tasks.each(edit senders, max_tasks: at_once, (_, sender) => {
+    sender.worker.send_text(sender.request)
+    answer = gist(sender.worker.receive())
+    bulk = sender.bulk
     may_be_full = bulk.answer == "submitted" or bulk.answer == "revised"
-    if answers[at] != bulk.answer and not (may_be_full and answers[at] == "full") {
+    if answer != bulk.answer and not (may_be_full and answer == "full") {
       Log.line("the bulk was {bulk.name}")
       panic("a request got the wrong answer")
     }
-  }
+  })
 }
 
 // A server that's too small for any book still says so.
 fn check_refuses_all(port: net.Port) {
   for bulk in [Bulk.passages, :citations, :source] {
-    check_is(ask(net.connect("127.0.0.1", port), bulk.request(1)), "full")
+    var editor = Client(port)
+    editor.send_text(bulk.request(1))
+    check_is(editor.receive(), "full")
   }
 }
 
 // Every worker asks before any reads its job, so the replies are in memory together.
 fn check_sends_escaped_jobs(port: net.Port, source: Str, least: Int) {
-  socket = net.connect("127.0.0.1", port)
-  var editor = listener.wrap_outgoing(socket.id(), 60s)
-  var workers = List<net.Conn>()
-  while submit(edit editor, "{workers.size}", [Chapter { ..chapter("c"), source }]) {
-    workers.push(net.connect("127.0.0.1", port))
+  var editor = Client(port)
+  var workers = List<Client>()
+  while editor.try_submit("{workers.size}", [Chapter { ..chapter("c"), source }]) {
+    workers.push(Client(port))
   }
 
   if workers.size < least { panic("the server was full too soon") }
   var thin = 0
-  while submit(edit editor, "thin {thin}", [chapter("c", source_size: 1_000_000)]) { thin += 1 }
+  while editor.try_submit("thin {thin}", [chapter("c", source_size: 1_000_000)]) { thin += 1 }
 
-  _ = tasks.map(workers, worker => {
-    var connection = listener.wrap_outgoing(worker.id(), 60s)
-    send(edit connection, json.encode(Request.next))
-    connection.flush()
+  tasks.each(edit workers, (_, worker) => {
+    worker.send(:next)
     _ = tasks.sleep(500ms)
-    check_is(receive(edit connection), "job")
+    check_is(worker.receive(), "job")
   })
 }
 

@@ -1,11 +1,9 @@
 // Fills the built server until it refuses more, and checks that it finishes all that it took.
 import json
 import net
-import server/listener
 import ./helpers/built_server { with_memory }
-import ./helpers/client {
-  Chapter, GiveUp, Job, Request, Revision, call, chapter, finish, max_request_size, status, submit,
-}
+import ./helpers/client { Client }
+import ./helpers/messages { Chapter, GiveUp, Request, Revision, chapter, gist, max_request_size }
 
 // ## The books
 
@@ -43,82 +41,77 @@ fn uncited_book() -> Chapters {
 
 // Whatever is submitted after a book mustn't take the room that it needs.
 fn check_finishes_all(port: net.Port, first: Chapters, filler: Chapters) {
-  socket = net.connect("127.0.0.1", port)
-  var connection = listener.wrap_outgoing(socket.id(), 60s)
-  if not submit(edit connection, "0", first) { panic("an empty server refused a book") }
+  var editor = Client(port)
+  editor.submit("0", first)
 
   // The thin books take up whatever room the others leave.
   var count = 1
   for chapters in [filler, [chapter("thin", source_size: 1_000_000)]] {
-    while submit(edit connection, "{count}", chapters) { count += 1 }
+    while editor.try_submit("{count}", chapters) { count += 1 }
   }
 
-  for book in 0..count { finish(edit connection, "{book}") }
+  for book in 0..count { editor.finish("{book}") }
 }
 
 // Every revision moves the first page, so that each chapter has to be set again.
-fn revise(edit editor: listener.Connection, revision: Int, entries: List<json.RawJson>) -> Text {
+fn revise(edit editor: Client, revision: Int, entries: List<json.RawJson>) -> Text {
   request = Revision { book: "0", revision, first_page: revision + 1, chapters: entries }
-  reply = call(edit editor, json.encode(Request.revise(request)))
-  reply.at("reason").opt_text() else reply.at("type").text()
+  gist(editor.call(:revise(request)))
 }
 
 // As the server fills up, a revision is either finished, or refused with nothing changed.
 fn check_revises_until_full(port: net.Port, chapters: Chapters) {
-  socket = net.connect("127.0.0.1", port)
-  var connection = listener.wrap_outgoing(socket.id(), 60s)
-  if not submit(edit connection, "0", chapters) { panic("an empty server refused a book") }
-  finish(edit connection, "0")
+  var editor = Client(port)
+  editor.submit("0", chapters)
+  editor.finish("0")
 
   var revision = 1, count = 1, has_room = true
   while has_room {
     for entries in [chapters.map(part => part.kept()), chapters.map(part => part.whole())] {
-      match revise(edit connection, revision, entries) {
+      match revise(edit editor, revision, entries) {
         "revised" => revision += 1
         "full" => {}
         else => panic("a sound revision was refused")
       }
 
-      finish(edit connection, "0")
-      told = status(edit connection, "0")
+      editor.finish("0")
+      told = editor.status("0")
       if told.at("chapters").item(0).at("start").int() != revision {
         panic("the wrong revision is held")
       }
     }
 
     for _ in 0..24 {
-      has_room = submit(edit connection, "{count}", [chapter("thin", source_size: 1_000_000)])
+      has_room = editor.try_submit("{count}", [chapter("thin", source_size: 1_000_000)])
       if not has_room { break }
-      finish(edit connection, "{count}")
+      editor.finish("{count}")
       count += 1
     }
   }
 
   if revision == 1 { panic("an empty server refused a revision") }
   entries = chapters.map(part => part.whole())
-  if revise(edit connection, revision, entries) != "full" {
+  if revise(edit editor, revision, entries) != "full" {
     panic("a full server took a large revision")
   }
 
-  if revise(edit connection, revision + 1, entries) != "out_of_date" { panic("`full` came first") }
-  if revise(edit connection, revision, [chapter("absent").kept()]) != "bad_book" {
+  if revise(edit editor, revision + 1, entries) != "out_of_date" { panic("`full` came first") }
+  if revise(edit editor, revision, [chapter("absent").kept()]) != "bad_book" {
     panic("`full` came first")
   }
 }
 
 // A reason may fill a whole request, and none of the part that's cut out stays in memory.
 fn check_takes_longest_reasons(port: net.Port) {
-  socket = net.connect("127.0.0.1", port)
-  var connection = listener.wrap_outgoing(socket.id(), 60s)
+  var editor = Client(port)
   var count = 0
-  while submit(edit connection, "{count}", [chapter("thin", source_size: 1_000_000)]) { count += 1 }
+  while editor.try_submit("{count}", [chapter("thin", source_size: 1_000_000)]) { count += 1 }
 
   for _ in 0..16 {
-    job = call(edit connection, json.encode(Request.next)).root().decode<Job>()
+    job = editor.take_job()
     room = max_request_size - json.encode(Request.give_up(GiveUp { job: job.job, reason: "" })).size
-    notice = GiveUp { job: job.job, reason: "a".repeat(room - 4_000) + "z".repeat(4_000) }
-    _ = call(edit connection, json.encode(Request.give_up(notice)))
-    told = status(edit connection, job.book).at("reason").text()
+    _ = editor.give_up(job, "a".repeat(room - 4_000) + "z".repeat(4_000))
+    told = editor.status(job.book).at("reason").text()
     if told != "a".repeat(4_000) + "[...]" + "z".repeat(4_000) { panic("a reason was cut wrongly") }
   }
 }

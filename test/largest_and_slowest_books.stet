@@ -4,9 +4,11 @@ import exec
 import json { Json }
 import net
 import tasks
-import server/listener
 import ./helpers/built_server { with_server }
-import ./helpers/client { Book, Chapter, Job, Report, Request, Revision, call, max_request_size }
+import ./helpers/client { Client }
+import ./helpers/messages {
+  Book, BookName, Chapter, Job, Report, Request, Revision, check_is, gist, max_request_size,
+}
 
 const chapter_count = 1_000
 const passages_per_chapter = 100
@@ -37,13 +39,12 @@ fn typeset(job: Job) -> Report {
 
 // Does some jobs, and then takes one more and vanishes.
 fn work_a_shift(port: net.Port) {
-  socket = net.connect("127.0.0.1", port)
-  var connection = listener.wrap_outgoing(socket.id(), 60s)
+  var worker = Client(port)
   for jobs_left in reverse 0..50 {
-    order = call(edit connection, json.encode(Request.next))
-    if order.at("type").text() == "no_job" or jobs_left == 0 { return }
+    order = worker.call(:next)
+    if gist(order) == "no_job" or jobs_left == 0 { return }
     report = typeset(order.root().decode<Job>())
-    reply = call(edit connection, json.encode(Request.report(report))).at("type").text()
+    reply = gist(worker.call(:report(report)))
     if reply != "received" and reply != "stale" { panic("a report was refused") }
   }
 }
@@ -84,17 +85,15 @@ fn slow_book() -> Book {
 }
 
 fn paginate(port: net.Port, book: Book) -> Finished {
-  socket = net.connect("127.0.0.1", port)
-  var editor = listener.wrap_outgoing(socket.id(), 60s)
-  reply = call(edit editor, json.encode(Request.submit(book)))
-  if reply.at("type").text() != "submitted" { panic("the book was refused") }
+  var editor = Client(port)
+  editor.submit(book.book, book.chapters)
   wait_for(edit editor, book.book)
 }
 
-fn wait_for(edit editor: listener.Connection, book: Str) -> Finished {
+fn wait_for(edit editor: Client, book: Str) -> Finished {
   for _ in 0..10 {
-    status = call(edit editor, `{"type":"wait","book":"` + book + `"}`)
-    if status.at("type").text() == "finished" { return status.root().decode<Finished>() }
+    status = editor.call(:wait(BookName { book }))
+    if gist(status) == "finished" { return status.root().decode<Finished>() }
   }
 
   panic("{book} didn't finish")
@@ -128,10 +127,8 @@ fn check_agrees(book: Book, finished: Finished, first_page: Int = 1) {
 }
 
 fn revise(port: net.Port, revision: Revision) -> Finished {
-  socket = net.connect("127.0.0.1", port)
-  var editor = listener.wrap_outgoing(socket.id(), 60s)
-  reply = call(edit editor, json.encode(Request.revise(revision)))
-  if reply.at("type").text() != "revised" { panic("the revision was refused") }
+  var editor = Client(port)
+  check_is(editor.call(:revise(revision)), "revised")
   wait_for(edit editor, revision.book)
 }
 

@@ -1,134 +1,95 @@
-// What the scripts use to talk to the built server.
-import json { Json }
+// A connection to the built server, which may act as an editor, a worker or both.
+import json
 import net
 import server/listener
+import ./messages { Book, BookName, Chapter, GiveUp, Job, Report, Request, chapter, check_is, gist }
 
-pub const max_request_size = 16 << 20
+// Dropping one closes its connection.
+pub type Client { socket: net.Conn, connection: listener.Connection }
 
-pub data Chapter {
-  name: Text,
-  source: Text,
-  passages: List<Text>,
-  cites: List<Text>,
-  estimated_length: Int? = none,
-  reserved_pages: Int? = none,
+pub fn Client.new(port: net.Port) -> Client {
+  socket = net.connect("127.0.0.1", port)
+  Client { connection: listener.wrap_outgoing(socket.id(), 60s), socket }
 }
 
-pub data Book { book: Text, chapters: List<Chapter> }
-pub data Report { job: Int, length: Int, passages: Map<Text, Int> }
-pub data GiveUp { job: Int, reason: Text }
-pub data Revision { book: Text, revision: Int, first_page: Int, chapters: List<json.RawJson> }
-pub type Request = submit(Book) | revise(Revision) | next | report(Report) | give_up(GiveUp)
-pub Request is Json { tag = :member("type") }
+// ## Any request
 
-pub data Job is Json {
-  job: Int,
-  book: Text,
-  start: Int,
-  references: Map<Text, Int?>,
-  passages: List<Text>,
+pub fn Client.call(edit self, request: Request) -> json.Doc {
+  @send(request)
+  @receive()
 }
 
-data Keep is Json { keep: Text }
-Chapter is Json
+pub fn Client.send(edit self, request: Request) { @send_text(json.encode(request)) }
 
-pub fn chapter(
-  name: Str,
-  source_size: Size = 0,
-  passages: [Text] = [],
-  cites: [Text] = [],
-) -> Chapter {
-  Chapter { name, source: "x".repeat(source_size), passages: copy passages, cites: copy cites }
+// For a request that no encoder would write.
+pub fn Client.send_text(edit self, request: Str) {
+  @connection.send(concat([u32(request.size).be_bytes(), request]))
+  @connection.flush()
 }
 
-// These two are the entries of a revision.
-pub fn Chapter.kept(self) -> json.RawJson {
-  json.decode<json.RawJson>(json.encode(Keep { keep: @name }))
+pub fn Client.stop_sending(self) { Net.shutdown(@socket.id()) }
+
+pub fn Client.receive(edit self) -> json.Doc {
+  size = @connection.read_exact(4).be32(0) else panic("four bytes were read")
+  json.parse(@connection.read_exact(size))
 }
 
-pub fn Chapter.whole(self) -> json.RawJson { json.decode<json.RawJson>(json.encode(self)) }
-
-pub fn call(edit connection: listener.Connection, request: Str) -> json.Doc {
-  send(edit connection, request)
-  receive(edit connection)
-}
-
-// For a client that has just one request under way at a time.
-pub fn ask(socket: net.Conn, request: Str) -> json.Doc {
-  var connection = listener.wrap_outgoing(socket.id(), 60s)
-  call(edit connection, request)
-}
-
-// A reply's type, or a refusal's reason.
-pub fn gist(reply: json.Doc) -> Text {
-  kind = reply.at("type").text()
-  if kind == "refused" { reply.at("reason").text() } else { kind }
-}
-
-pub fn check_is(reply: json.Doc, expected: Str) {
-  if gist(reply) != expected { panic("expected {expected}, but got {gist(reply)}") }
-}
-
-pub fn take_job(worker: net.Conn) -> Job {
-  ask(worker, json.encode(Request.next)).root().decode<Job>()
-}
-
-pub fn report(worker: net.Conn, job: Job, length: Int) -> json.Doc {
-  passages = Map.of(job.passages, name => (name, job.start))
-  ask(worker, json.encode(Request.report(Report { job: job.job, length, passages })))
-}
-
-pub fn remove(edit editor: listener.Connection, book: Str) {
-  check_is(call(edit editor, `{"type":"remove","book":"` + book + `"}`), "removed")
-}
-
-pub fn send(edit connection: listener.Connection, request: Str) {
-  connection.send(concat([u32(request.size).be_bytes(), request]))
-}
-
-pub fn receive(edit connection: listener.Connection) -> json.Doc {
-  size = connection.read_exact(4).be32(0) else panic("four bytes were read")
-  json.parse(connection.read_exact(size))
-}
+// ## As an editor
 
 // Returns false if the server is full.
-pub fn submit(edit editor: listener.Connection, book: Str, chapters: List<Chapter>) -> Bool {
-  reply = call(edit editor, json.encode(Request.submit(Book { book, chapters })))
-  if reply.at("type").text() == "submitted" { return true }
-  if reply.at("reason").text() != "full" { panic("{book} is a bad book") }
-  false
+pub fn Client.try_submit(edit self, book: Str, chapters: List<Chapter>) -> Bool {
+  reply = @call(:submit(Book { book, chapters }))
+  if gist(reply) == "full" { return false }
+  check_is(reply, "submitted")
+  true
 }
 
-fn do_a_job(edit worker: listener.Connection) {
-  order = call(edit worker, json.encode(Request.next))
-  if order.at("type").text() != "job" { panic("a book is waiting, but its job wasn't sent") }
-  job = order.root().decode<Job>()
-  passages = Map.of(job.passages, name => (name, job.start))
-  report = Report { job: job.job, length: 1, passages }
-  if call(edit worker, json.encode(Request.report(report))).at("type").text() != "received" {
-    panic("a report for {job.book} wasn't received")
-  }
+pub fn Client.submit(edit self, book: Str, chapters: List<Chapter>) {
+  if not @try_submit(book, chapters) { panic("the server had no room for {book}") }
 }
 
-pub fn status(edit editor: listener.Connection, book: Str) -> json.Doc {
-  call(edit editor, `{"type":"status","book":"` + book + `"}`)
+pub fn Client.status(edit self, book: Str) -> json.Doc { @call(:status(BookName { book })) }
+
+pub fn Client.remove(edit self, book: Str) {
+  check_is(@call(:remove(BookName { book })), "removed")
 }
 
-pub fn finish(edit connection: listener.Connection, book: Str) {
+// ## As a worker
+
+pub fn Client.take_job(edit self) -> Job {
+  order = @call(:next)
+  check_is(order, "job")
+  order.root().decode<Job>()
+}
+
+// Every passage is put on one page, which is `offset` pages into the chapter.
+pub fn Client.report(edit self, job: Job, length: Int, offset: Int = 0) -> json.Doc {
+  passages = Map.of(job.passages, name => (name, job.start + offset))
+  @call(:report(Report { job: job.job, length, passages }))
+}
+
+pub fn Client.give_up(edit self, job: Job, reason: Str) -> json.Doc {
+  @call(:give_up(GiveUp { job: job.job, reason }))
+}
+
+// ## As both
+
+// Does whatever jobs come, of any book, until this one has finished.
+pub fn Client.finish(edit self, book: Str) {
   loop {
-    match status(edit connection, book).at("type").text() {
+    match gist(@status(book)) {
       "finished" => return
-      "working" => do_a_job(edit connection)
+      "working" => check_is(@report(@take_job(), 1), "received")
       else => panic("{book} didn't finish")
     }
   }
 }
 
 // Submits and finishes books named 0, 1 and so on, until one is refused. Returns how many it took.
-pub fn fill(edit editor: listener.Connection, source_size: Size, most: Int = 1_000) -> Int {
+pub fn Client.fill(edit self, source_size: Size, most: Int = 1_000) -> Int {
   for count in 0..most {
-    if not submit(edit editor, "{count}", [chapter("thick", source_size)]) { return count }
-    finish(edit editor, "{count}")
+    if not @try_submit("{count}", [chapter("thick", source_size)]) { return count }
+    @finish("{count}")
   }
 
   most
