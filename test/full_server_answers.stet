@@ -2,7 +2,7 @@
 import net
 import tasks
 import ./helpers/built_server { with_memory }
-import ./helpers/client { Client }
+import ./helpers/client { Client, plain_book }
 import ./helpers/messages { Chapter, Report, chapter, check_is, gist, max_request_size }
 
 fn passages(from: Int, count: Size) -> List<Text> { List.filled_by(count, at => "p{from + at}") }
@@ -14,7 +14,7 @@ fn book_of_many_passages() -> List<Chapter> {
 // Returns whether the book was taken. If not, it was refused as `full`.
 fn offer_many_passages(port: net.Port, fills_first: Bool) -> Bool {
   var editor = Client(port)
-  if fills_first { _ = editor.fill(4 << 20) }
+  if fills_first { _ = editor.fill_and_finish(plain_book(4 << 20)) }
   is_taken = editor.try_submit("many", book_of_many_passages())
   check_is(editor.call(:list), "books")
   is_taken
@@ -27,7 +27,7 @@ fn check_takes_report_of_uncited_passages(port: net.Port) {
 
   var worker = Client(port)
   first = worker.take_job()
-  _ = editor.fill(1 << 20)
+  _ = editor.fill_and_finish(plain_book(1 << 20))
   report = Report { job: first.job, length: 1, passages: Map.of(names, name => (name, 1)) }
   check_is(worker.call(:report(report)), "received")
   second = Report { ..report, job: worker.take_job().job }
@@ -88,7 +88,7 @@ fn check_answers_all(port: net.Port, at_once: Int) {
     senders.push(Sender { worker, bulk, request })
   }
 
-  _ = editor.fill(1 << 20)
+  _ = editor.fill_and_finish(plain_book(1 << 20))
   tasks.each(edit senders, max_tasks: at_once, (_, sender) => {
     sender.worker.send_text(sender.request)
     answer = gist(sender.worker.receive())
@@ -113,14 +113,9 @@ fn check_refuses_all(port: net.Port) {
 // Every worker asks before any reads its job, so the replies are in memory together.
 fn check_sends_escaped_jobs(port: net.Port, source: Str, least: Int) {
   var editor = Client(port)
-  var workers = List<Client>()
-  while editor.try_submit("{workers.size}", [Chapter { ..chapter("c"), source }]) {
-    workers.push(Client(port))
-  }
-
+  var workers = editor.fill([Chapter { ..chapter("c"), source }]).map(_ => Client(port))
   if workers.size < least { panic("the server was full too soon") }
-  var thin = 0
-  while editor.try_submit("thin {thin}", [chapter("c", source_size: 1_000_000)]) { thin += 1 }
+  _ = editor.fill()
 
   tasks.each(edit workers, (_, worker) => {
     worker.send(:next)

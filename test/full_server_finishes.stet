@@ -42,30 +42,27 @@ fn uncited_book() -> Chapters {
 // Whatever is submitted after a book mustn't take the room that it needs.
 fn check_finishes_all(port: net.Port, first: Chapters, filler: Chapters) {
   var editor = Client(port)
-  editor.submit("0", first)
+  editor.submit("first", first)
+  fillers = editor.fill(filler)
+  thin = editor.fill()
 
-  // The thin books take up whatever room the others leave.
-  var count = 1
-  for chapters in [filler, [chapter("thin", source_size: 1_000_000)]] {
-    while editor.try_submit("{count}", chapters) { count += 1 }
-  }
-
-  for book in 0..count { editor.finish("{book}") }
+  editor.finish("first")
+  for book in fillers + thin { editor.finish(book) }
 }
 
 // Every revision moves the first page, so that each chapter has to be set again.
 fn revise(edit editor: Client, revision: Int, entries: List<json.RawJson>) -> Text {
-  request = Revision { book: "0", revision, first_page: revision + 1, chapters: entries }
+  request = Revision { book: "novel", revision, first_page: revision + 1, chapters: entries }
   gist(editor.call(:revise(request)))
 }
 
 // As the server fills up, a revision is either finished, or refused with nothing changed.
 fn check_revises_until_full(port: net.Port, chapters: Chapters) {
   var editor = Client(port)
-  editor.submit("0", chapters)
-  editor.finish("0")
+  editor.submit("novel", chapters)
+  editor.finish("novel")
 
-  var revision = 1, count = 1, has_room = true
+  var revision = 1, has_room = true
   while has_room {
     for entries in [chapters.map(part => part.kept()), chapters.map(part => part.whole())] {
       match revise(edit editor, revision, entries) {
@@ -74,19 +71,14 @@ fn check_revises_until_full(port: net.Port, chapters: Chapters) {
         else => panic("a sound revision was refused")
       }
 
-      editor.finish("0")
-      told = editor.status("0")
+      editor.finish("novel")
+      told = editor.status("novel")
       if told.at("chapters").item(0).at("start").int() != revision {
         panic("the wrong revision is held")
       }
     }
 
-    for _ in 0..24 {
-      has_room = editor.try_submit("{count}", [chapter("thin", source_size: 1_000_000)])
-      if not has_room { break }
-      editor.finish("{count}")
-      count += 1
-    }
+    has_room = editor.fill_and_finish(most: 24).size == 24
   }
 
   if revision == 1 { panic("an empty server refused a revision") }
@@ -104,8 +96,7 @@ fn check_revises_until_full(port: net.Port, chapters: Chapters) {
 // A reason may fill a whole request, and none of the part that's cut out stays in memory.
 fn check_takes_longest_reasons(port: net.Port) {
   var editor = Client(port)
-  var count = 0
-  while editor.try_submit("{count}", [chapter("thin", source_size: 1_000_000)]) { count += 1 }
+  _ = editor.fill()
 
   for _ in 0..16 {
     job = editor.take_job()

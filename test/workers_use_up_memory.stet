@@ -2,7 +2,7 @@
 import json
 import net
 import ./helpers/built_server { with_memory }
-import ./helpers/client { Client }
+import ./helpers/client { Client, plain_book }
 import ./helpers/messages { Chapter, Job, chapter, check_is, gist }
 
 fn long_book() -> List<Chapter> {
@@ -12,7 +12,8 @@ fn long_book() -> List<Chapter> {
 // Every `give_up` is for a start that then moves.
 fn check_outlasts_reasons(port: net.Port) {
   var editor = Client(port)
-  if editor.fill(4 << 20, most: 30) != 30 { panic("the server was full too soon") }
+  fillers = editor.fill_and_finish(plain_book(4 << 20), most: 30)
+  if fillers.size != 30 { panic("the server was full too soon") }
   books: List<Text> = ["a", "b", "c", "d", "e", "f"]
   for book in books { editor.submit(book, long_book()) }
 
@@ -33,7 +34,7 @@ fn check_outlasts_reasons(port: net.Port) {
     check_is(worker.report(job, 2), "received")
   }
 
-  for book in 0..30 { editor.remove("{book}") }
+  for book in fillers { editor.remove(book) }
   var finisher = Client(port)
   for _ in 6..6_000 {
     check_is(finisher.report(finisher.take_job(), 2), "received")
@@ -56,8 +57,8 @@ fn report_pass(edit worker: Client, job: Job, pass: Int) -> json.Doc {
 // The history of one book's passes grows until there's no room for more.
 fn check_outlasts_history(port: net.Port) {
   var editor = Client(port)
-  count = editor.fill(1 << 20)
-  editor.remove("0")
+  fillers = editor.fill_and_finish(plain_book(1 << 20))
+  editor.remove(fillers[0])
   for book in ["bystander", "slow"] {
     editor.submit(book, [chapter("only", passages: ["p"], cites: ["p"])])
   }
@@ -79,7 +80,7 @@ fn check_outlasts_history(port: net.Port) {
   editor.finish("bystander")
 
   // The slow book goes on once there's room.
-  for book in 1..count { editor.remove("{book}") }
+  for book in fillers[1..] { editor.remove(book) }
   check_is(report_pass(edit plodder, job, pass), "received")
   editor.finish("slow")
 }
@@ -88,25 +89,20 @@ fn check_outlasts_history(port: net.Port) {
 fn check_finishes_slow_dense_books(port: net.Port) {
   var editor = Client(port)
   names = List.filled_by(100_000, at => "{at}")
-  var count = 0
-  while editor.try_submit("{count}", [chapter("dense", passages: names, cites: names)]) {
-    count += 1
-  }
-
-  var total = count
-  while editor.try_submit("{total}", [chapter("thin", source_size: 1_000_000)]) { total += 1 }
+  dense = editor.fill([chapter("dense", passages: names, cites: names)])
+  books = dense + editor.fill()
 
   // The books take turns, so they all reach each pass together. The thin ones only take one.
   var worker = Client(port)
   for pass in 0..17 {
-    jobs = if pass == 0 { total } else { count }
+    jobs = if pass == 0 { books.size } else { dense.size }
     for _ in 0..jobs {
       job = worker.take_job()
       check_is(report_pass(edit worker, job, pass), "received")
     }
   }
 
-  for book in 0..total { editor.finish("{book}") }
+  for book in books { editor.finish(book) }
 }
 
 fn main() {

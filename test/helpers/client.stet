@@ -5,7 +5,7 @@ import server/listener
 import ./messages { Book, BookName, Chapter, GiveUp, Job, Report, Request, chapter, check_is, gist }
 
 // Dropping one closes its connection.
-pub type Client { socket: net.Conn, connection: listener.Connection }
+pub type Client { socket: net.Conn, connection: listener.Connection, fillers_sent: Int = 0 }
 
 pub fn Client.new(port: net.Port) -> Client {
   socket = net.connect("127.0.0.1", port)
@@ -85,12 +85,36 @@ pub fn Client.finish(edit self, book: Str) {
   }
 }
 
-// Submits and finishes books named 0, 1 and so on, until one is refused. Returns how many it took.
-pub fn Client.fill(edit self, source_size: Size, most: Int = 1_000) -> Int {
-  for count in 0..most {
-    if not @try_submit("{count}", [chapter("thick", source_size)]) { return count }
-    @finish("{count}")
+// ## Filling the server
+
+// Little but a source, so that it's quick to finish. By default it's thin enough to take up
+// whatever room larger books leave.
+pub fn plain_book(source_size: Size = 1_000_000) -> List<Chapter> { [chapter("only", source_size)] }
+
+// Submits copies of a book until one is refused. Returns the names of those that were taken.
+pub fn Client.fill(edit self, chapters: List<Chapter> = plain_book()) -> List<Text> {
+  var books = List<Text>()
+  while @submit_filler(chapters) is some(book) { books.push(book) }
+  books
+}
+
+// Like `fill`, but finishes each copy before the next, and stops at `most` of them.
+pub fn Client.fill_and_finish(
+  edit self,
+  chapters: List<Chapter> = plain_book(),
+  most: Int = 1_000,
+) -> List<Text> {
+  var books = List<Text>()
+  while books.size < most and @submit_filler(chapters) is some(book) {
+    @finish(book)
+    books.push(book)
   }
 
-  most
+  books
+}
+
+fn Client.submit_filler(edit self, chapters: List<Chapter>) -> Text? {
+  @fillers_sent += 1
+  book = "filler {@fillers_sent}"
+  if @try_submit(book, chapters) { book } else { none }
 }
