@@ -1,5 +1,4 @@
 // Has workers use up what memory the built server has left, and checks that no book is held up.
-import json
 import net
 import ./helpers/built_server { with_memory }
 import ./helpers/client { Client, plain_book }
@@ -49,11 +48,6 @@ fn check_outlasts_reasons(port: net.Port) {
   }
 }
 
-// No two passes end alike.
-fn report_pass(edit worker: Client, job: Job, pass: Int) -> json.Doc {
-  worker.report(job, 1_000 + pass / 1_000, offset: pass % 1_000)
-}
-
 // The history of one book's passes grows until there's no room for more.
 fn check_outlasts_history(port: net.Port) {
   var editor = Client(port)
@@ -67,13 +61,13 @@ fn check_outlasts_history(port: net.Port) {
   _ = vanisher.take_job()
   var plodder = Client(port)
   var job = plodder.take_job(), pass = 0
-  while gist(report_pass(edit plodder, job, pass)) == "received" {
+  while gist(plodder.report_pass(job, pass)) == "received" {
     job = plodder.take_job()
     pass += 1
   }
 
   if pass < 200_000 { panic("a full server only had room for {pass} passes") }
-  check_is(report_pass(edit plodder, job, pass), "full")
+  check_is(plodder.report_pass(job, pass), "full")
   _ = editor.status("slow").at("trouble").item(0).at("refusal").text()
 
   _ = take vanisher
@@ -81,32 +75,11 @@ fn check_outlasts_history(port: net.Port) {
 
   // The slow book goes on once there's room.
   for book in fillers[1..] { editor.remove(book) }
-  check_is(report_pass(edit plodder, job, pass), "received")
+  check_is(plodder.report_pass(job, pass), "received")
   editor.finish("slow")
-}
-
-// What these books use of the memory that's set aside for them mustn't pass for history.
-fn check_finishes_slow_dense_books(port: net.Port) {
-  var editor = Client(port)
-  names = List.filled_by(100_000, at => "{at}")
-  dense = editor.fill([chapter("dense", passages: names, cites: names)])
-  books = dense + editor.fill()
-
-  // The books take turns, so they all reach each pass together. The thin ones only take one.
-  var worker = Client(port)
-  for pass in 0..17 {
-    jobs = if pass == 0 { books.size } else { dense.size }
-    for _ in 0..jobs {
-      job = worker.take_job()
-      check_is(report_pass(edit worker, job, pass), "received")
-    }
-  }
-
-  for book in books { editor.finish(book) }
 }
 
 fn main() {
   with_memory("256M", check_outlasts_reasons)
   with_memory("96M", check_outlasts_history)
-  with_memory("320M", check_finishes_slow_dense_books)
 }

@@ -68,6 +68,11 @@ pub fn Client.report(edit self, job: Job, length: Int, offset: Int = 0) -> json.
   @call(:report(Report { job: job.job, length, passages }))
 }
 
+// For a book that's slow to settle. No two passes end alike.
+pub fn Client.report_pass(edit self, job: Job, pass: Int) -> json.Doc {
+  @report(job, 1_000 + pass / 1_000, offset: pass % 1_000)
+}
+
 pub fn Client.give_up(edit self, job: Job, reason: Str) -> json.Doc {
   @call(:give_up(GiveUp { job: job.job, reason }))
 }
