@@ -27,29 +27,26 @@ README.md and the comments on claims refer to these by number.
 
 ## Other rules
 - A book that keeps growing never cycles. It fails once a chapter is reported at over 100,000 pages,
-  even one with a reservation.
+  even one with a reservation. That `report` is `received`, so it clears its chapter's trouble.
 - A chapter may have no pages, but then no cited passage can be in it.
 - A chapter may cite itself, and a repeated citation counts once.
 - A passage that nobody cites is left out of jobs and of the finished book. A page that's reported
   for one is ignored.
 - Until a shifted chapter is set again, its passages are taken to have moved with it.
-- `received` doesn't mean that a result has entered the layout. It may still be dropped.
 - A book stays until it's removed. The removed book's jobs are stale. Removing one name again and
   again counts each time toward the 1,000 removals that are remembered.
 - A `revise` with no chapters or over 1,000 is a `bad_message`, as such a `submit` is. Any whole
   number but the current `revision` is `out_of_date`.
 - A revised book's 16 MiB count the names of its chapters, of all their passages, cited or not, and
   of their citations. A repeated citation counts once, and the book's own name doesn't count.
-- A `revise` without `first_page` keeps the latest revision's, whether or not that one finished.
 - A request that there's no memory even to read or check is `full`, though it may also be a bad
   message, a bad book or out of date.
 - The base has pages only for the passages that it cites, whatever an earlier revision knew.
 - Books take turns at the workers, and waiting workers are served in the order that they asked.
-- Any request renews a worker's lease, which runs from the reply.
+- Any request renews a worker's lease, which runs from the reply. A worker that stops reading a
+  large job for that long loses it, as a silent one does.
 - A job that goes back on offer counts in `lost` even if its worker never read it.
-- A `report` of over 100,000 pages is `received`, so it clears its chapter's trouble too.
 - A worker that closes just its sending side has left. An editor that does so is still answered.
-- A worker that stops reading a large job for as long as the lease loses it, as a silent one does.
 - A client with no job is disconnected after 10 minutes of silence, and any client if one request
   takes over a minute to arrive.
 - A shutdown answers `next` with `no_job`, and `wait` with the book's status.

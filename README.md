@@ -1,64 +1,113 @@
 # Chapter pagination work dispatcher
 
-A TCP coordinator that hands a book's chapters to typesetting workers until its page references
-settle. It discards stale results, gives a vanished worker's chapter to another, and stops a book
-whose layout cycles. When a book is revised, it sends out only the chapters that need it.
+A book that says "see page 214" is hard to typeset. A longer chapter moves the later ones, which
+changes the page numbers that it prints, which can change its length again. This TCP server sends a
+book's chapters out to be typeset, again and again, until nothing moves. If that will never happen,
+it stops and names the chapters to blame.
 
+It does no typesetting itself, and has two kinds of client. An *editor* submits a book and asks how
+it ended. A *worker* is your own program, which typesets (or *sets*) one chapter at a time.
+
+## Running it
     stet build
-    tmp/main --listen 127.0.0.1:7700 --lease 60s
+    tmp/main --listen 127.0.0.1:7700
 
-`--lease` is how long a worker that has a job may be silent, and is 60s by default. Books are kept
-in memory only, so submit them again after a restart. There's no sign-in, and whoever can reach the
-port may act as an editor or a worker, so listen on the team's own network.
+Books are kept in memory only, so submit them again after a restart. There's no sign-in, and whoever
+can reach the port may act as an editor or a worker, so listen on the team's own network. The exit
+code is 2 for a bad option, and 1 for any other failure, such as a port that's taken.
 
-With the server running, this plays an editor and three toy workers, on one book that settles and
-one that never will:
+With the server running, the demo plays an editor and a worker, and is a good start for your own.
+Its preface prints the page of the storm in its story, in Roman numerals. Each line shows the page
+numbers that the worker was given, and then what it reported.
 
     $ python3 examples/demo.py 7700
-    {"type": "finished", "passes": 3, "chapters": [{"name": "preface", "start": 6, "length": 2, "passages": {}}, {"name": "story", "start": 8, "length": 2, "passages": {"storm": 8}}]}
-    {"type": "flipping", "passes": 3, "period": 2, "chapters": ["preface"]}
+    steady, from page 6
+      pass 1  preface  start 6, storm on ?    -> length 1
+      pass 1  story    start 7                -> length 2, storm on 7
+      pass 2  preface  start 6, storm on 7    -> length 2
+      pass 2  story    start 8                -> length 2, storm on 8
+      pass 3  preface  start 6, storm on 8    -> length 2
+      finished after 3 passes: preface starts on 6, story starts on 8
+    restless, from page 7
+      pass 1  preface  start 7, storm on ?    -> length 1
+      pass 1  story    start 8                -> length 2, storm on 8
+      pass 2  preface  start 7, storm on 8    -> length 2
+      pass 2  story    start 9                -> length 2, storm on 9
+      pass 3  preface  start 7, storm on 9    -> length 1
+      pass 3  story    start 8                -> length 2, storm on 8
+      flipping after 3 passes: preface
+
+The second book can never finish. Printing "viii" takes a second page, which pushes the storm to
+page ix, and printing "ix" lets it back to page viii.
 
 ## How a book settles
+A *passage* is a named place in a chapter, such as the storm. A chapter that prints a passage's page
+*cites* it, and that page number is a *reference*. The *layout* is the server's current idea of how
+long each chapter is and where each cited passage lies. A *job* asks a worker to set one chapter,
+with the starting page and the references that the layout gives it.
+
 A *pass* gives each chapter a turn, in order, and skips those that already agree with the layout.
 Workers set later chapters ahead of their turns. Such a result is held until its turn, and is
-dropped if its starting page or references have moved by then. So a book ends the same way with
-one worker or fifty.
+dropped if its starting page or references have moved by then. So a book ends the same way with one
+worker or fifty. A job is *stale* once its book no longer waits for it.
 
-When a pass ends with every chapter in agreement, the book has settled. It's then finished, unless a
-chapter overruns its reservation. When a pass ends with the same layout as an earlier one, the book
-is flipping. Cycles are only judged at the ends of passes. The chapters that are named are those
-whose length, or the place of a cited passage within them, changes during the cycle. One that's only
-pushed about by others isn't named.
+When a pass ends with every chapter in agreement, the book has *settled*. When it ends instead with
+the same layout as an earlier pass, the book is *flipping*, and is stopped. Cycles are only judged
+at the ends of passes. The chapters that are named are those whose length, or the place of a cited
+passage within them, changes during the cycle, and not those that are only pushed about by others.
 
-There's no limit on passes, tries or time. A chapter is offered again however many workers it loses,
-and a worker that sends heartbeats is taken to be working. So a book that no worker can finish stays
-`working`, and goes on taking workers from other books, until the editor removes or revises it. Its
-`trouble` shows the jobs that were lost or refused.
-
-In the first pass, a chapter isn't handed out until each earlier one has a length, an
-`estimated_length` or a reservation, and the passages that it cites in earlier ones have pages. So
-without those, a new book's first pass takes one chapter at a time. Later passes, and different
-books, run side by side.
+There's no limit on passes, tries or time. If a worker vanishes, its job is *lost*, and the chapter
+is offered again, however often that happens. So a book that no worker can finish never ends, and
+goes on taking workers from other books until its editor removes it or sends a new text.
 
 ## Messages
 Each message is a JSON object, sent after its size in bytes as a 4-byte big-endian number. Each
 request gets one reply, in order. Any connection may send any request.
 
-### Editors
+### Submitting a book
     {"type":"submit","book":"novel","first_page":1,"chapters":[
       {"name":"preface","source":"See the storm.","cites":["storm"],"estimated_length":2},
       {"name":"story","source":"It rained.","passages":["storm"]}]}
 
 That's answered by `{"type":"submitted"}`. `passages` names the passages that are in a chapter, and
 `cites` those whose pages it prints. `source` is passed to workers as it is, so it can be the text
-or say where to find it. `first_page`, `passages`, `cites`, `estimated_length` and `reserved_pages`
-are optional.
+or say where to find it. `estimated_length` stands in for a chapter's length until it's set. You may
+leave out `first_page`, `passages`, `cites` and `estimated_length`.
 
-A book begins at revision 1, unless it has the name of one that was removed. It then begins at that
-book's last revision plus one, as in `{"type":"submitted","revision":2}`, so that a `revise` that
-was meant for the removed book is `out_of_date`. It takes nothing else from that book, and has no
-base. The server remembers the last 1,000 removals, until it's restarted.
+In the first pass, a chapter isn't handed out until each earlier one has a length or an estimate,
+and the passages that it cites in earlier ones have pages. So without estimates, a new book's first
+pass takes one chapter at a time. Later passes, and different books, run side by side.
 
+### Working on a book
+`{"type":"next"}` waits for a job, and is answered by `{"type":"no_job"}` after 30 s without one.
+
+    {"type":"job","job":1,"book":"novel","chapter":"preface","start":1,
+      "references":{"storm":null},"passages":[],"source":"See the storm."}
+    {"type":"job","job":2,"book":"novel","chapter":"story","start":3,
+      "references":{},"passages":["storm"],"source":"It rained."}
+
+A reference is null until its passage has a page, so print a placeholder. `passages` lists those to
+report. **Every worker has to give the same result for the same job,** and the server doesn't check.
+Workers with different fonts or versions can get a sound book called flipping.
+
+| Request | Reply |
+|-|-|
+| `{"type":"report","job":2,"length":10,"passages":{"storm":9}}` | `{"type":"received"}` or `{"type":"stale"}` |
+| `{"type":"give_up","job":1,"reason":"no font"}` | The same. The book fails, unless the job's page numbers move before its turn |
+| `{"type":"heartbeat","job":2}` | `{"type":"keep_going"}`, or `{"type":"stale"}` if the work can be abandoned |
+
+A `report` gives the chapter's length in pages, and each passage's page in the book, which has to be
+within the pages that the chapter fills. A result that's `received` may still be dropped before its
+turn. A `give_up` says that the chapter can't be set. A reason of up to 10,000 bytes is kept whole,
+and a longer one becomes its first 4,000 bytes, `[...]` and its last 4,000, with each part shortened
+where needed so that no code point is split.
+
+A connection has one job at a time, and may be silent for as long as its *lease*. That's 60 s,
+unless you start the server with another, as in `--lease 5m`. A worker that needs longer sends a
+`heartbeat` now and then, and is taken to be working for as long as it does. The job is lost if the
+connection closes, sends `next` again, or is silent for the lease, which also closes it.
+
+### Following a book
 | Request | Reply |
 |-|-|
 | `{"type":"status","book":"novel"}` | One of the four below |
@@ -73,28 +122,26 @@ base. The server remembers the last 1,000 removals, until it's restarted.
     {"type":"flipping","passes":3,"period":2,"chapters":["preface"]}
     {"type":"failed","chapter":"preface","reason":"no font"}
 
-`working` names the chapter whose turn it is. `period` is the number of passes in the cycle.
-
-A `working` reply also lists the chapters that are in trouble, if there are any, in chapter order:
+`working` names the chapter whose turn it is, and `period` is the number of passes in the cycle. A
+`working` reply also has `trouble`, if any chapter has had a job lost or its worker refused. It
+lists those chapters in order, whether or not it's their turn:
 
     {"type":"working","pass":1,"chapter":"preface","trouble":[
       {"chapter":"story","lost":3,"refusal":"there is no page for storm"}]}
 
-A chapter is listed once a job of it is lost or it has a `refusal`, whether or not it's that
-chapter's turn. `lost` counts its jobs that went back on offer because the connection ended, the
-lease ran out or the worker sent `next` again. `refusal` is null, or the `detail` of the latest
-`bad_report` or `bad_message` that its worker was sent, or of a `full` for want of memory for
-another pass. A job that was already stale counts for nothing. The entry stays when the chapter's
+`lost` counts the chapter's lost jobs. `refusal` is null, or says why the server last refused its
+worker for a bad report, a bad message or want of memory for another pass, in the words that the
+worker was sent. A job that was already stale counts for nothing. The entry stays when the chapter's
 page numbers move, and goes when a `report` or a `give_up` for it is answered `received`. Trouble
 doesn't end a `wait`.
 
 ### Reserving pages
     {"name":"contents","source":"2","cites":["map"],"reserved_pages":4}
 
-`reserved_pages` is a whole number from 1 to 100,000, and can't be null. The chapter takes that many
-pages of the book from the outset, in place of any estimate or length in the base. Those that it
-doesn't fill are left blank, at its end. In `finished`, such a chapter also has `blank`, even if
-that's 0:
+A chapter may have a *reservation*, which is a whole number of pages from 1 to 100,000, and can't be
+null. It takes that many pages of the book from the outset, in place of any estimate, so later
+chapters needn't wait for it. Those that it doesn't fill are left blank, at its end. In `finished`,
+such a chapter also has `blank`, even if that's 0:
 
     {"name":"contents","start":1,"length":4,"blank":2,"passages":{}}
 
@@ -102,29 +149,31 @@ How many of its pages it fills is no part of the layout when cycles are judged, 
 cure a chapter that flips. The places of its cited passages still count. Workers aren't told of a
 reservation, and report the pages that they filled.
 
-**A chapter has to fit its reservation in the end.** It may overrun on the way, and its report is
-`received` as usual. But if the book settles with a chapter that would run past its pages, it fails.
-`overruns` lists every such chapter, in order, and `chapter` and `reason` are about the first. No
-other failure has `overruns`. Revise the book with more pages or less text.
+**A chapter has to fit its reservation in the end.** It may *overrun*, or fill more pages, on the
+way, and its report is `received` as usual. But a book that settles with an overrun fails, and needs
+more pages or less text. `overruns` lists every such chapter, in order, and `chapter` and `reason`
+are about the first. No other failure has `overruns`.
 
     {"type":"failed","chapter":"text","reason":"the chapter fills 5 pages, but has 4 reserved",
       "overruns":[{"chapter":"text","filled":5,"reserved":4},
         {"chapter":"maps","filled":6,"reserved":3}]}
 
 ### Revising a book
+An editor can replace a book with a new *revision*, whatever its status. The server then sends out
+only the chapters that need it.
+
     {"type":"revise","book":"novel","revision":1,"chapters":[
       {"keep":"preface"},{"name":"story","source":"It poured.","passages":["storm"]}]}
 
-`chapters` is the whole new book, in order. An entry is a chapter as in `submit`, or `keep` alone,
-which carries a current chapter over with its reservation and all its passages, cited or not. To
-add, change or drop a reservation, give the chapter whole. Chapters that are left out are dropped.
-`first_page` is optional, and otherwise stays. A book can be revised whatever its status, and a
-refusal changes nothing.
+`chapters` is the whole new book, in order, so those that are left out are dropped. An entry is a
+chapter as in `submit`, or `keep` alone, which carries a current chapter over with its reservation
+and all its passages, cited or not. To add, change or drop a reservation, give the chapter whole.
+Without a `first_page`, the book keeps the latest revision's, whether or not that one finished.
 
-Each accepted `revise` adds one to the book's revision. The request's `revision` has to be the
-current one, so that editors can't overwrite each other unawares. The reply is
-
-    {"type":"revised","revision":2,"base":1}
+A book begins at revision 1, and each accepted `revise` adds one. The request's `revision` has to be
+the current one, so that editors can't overwrite each other unawares. A refusal changes nothing, and
+is the first that applies of `bad_message`, `no_such_book`, `out_of_date`, `bad_book` and `full`.
+Otherwise the reply is `{"type":"revised","revision":2,"base":1}`.
 
 The *base* is the book's latest revision that finished, or null. A chapter is *unedited* if the base
 has it and every revision since has kept it. One that's given whole is edited even if it looks the
@@ -156,34 +205,12 @@ answers for the newest revision. `finished` also has `changed`, the chapters to 
 It names, in chapter order, each chapter that's edited, or whose final start or references differ
 from the base's. Having been set again isn't enough. With no base, it names them all.
 
-### Workers
-`{"type":"next"}` waits for a job, and is answered by `{"type":"no_job"}` after 30 s without one.
+A book that has the name of a removed one begins at that book's last revision plus one, as in
+`{"type":"submitted","revision":2}`, so that a `revise` that was meant for the removed book is
+`out_of_date`. It takes nothing else from that book, and has no base. The server remembers the last
+1,000 removals, until it's restarted.
 
-    {"type":"job","job":1,"book":"novel","chapter":"preface","start":1,
-      "references":{"storm":null},"passages":[],"source":"See the storm."}
-    {"type":"job","job":2,"book":"novel","chapter":"story","start":3,
-      "references":{},"passages":["storm"],"source":"It rained."}
-
-A reference is null until its passage has a page, so print a placeholder. `passages` lists those to
-report.
-
-**Every worker has to give the same result for the same job,** and the server doesn't check. Workers
-with different fonts or versions can get a sound book called flipping.
-
-| Request | Reply |
-|-|-|
-| `{"type":"report","job":2,"length":10,"passages":{"storm":9}}` | `{"type":"received"}` or `{"type":"stale"}` |
-| `{"type":"give_up","job":1,"reason":"no font"}` | The same. The book fails, unless the job's page numbers move before its turn |
-| `{"type":"heartbeat","job":2}` | `{"type":"keep_going"}`, or `{"type":"stale"}` if the work can be abandoned |
-
-A `give_up` reason of up to 10,000 bytes is kept whole. A longer one becomes its first 4,000 bytes,
-`[...]` and its last 4,000, with each part shortened where needed so that no code point is split.
-
-A length is in pages, and a passage's page is the book's own page number, which has to be within
-the pages that the chapter fills. A connection has one job at a time. The job goes back on offer if
-the connection closes, sends `next` again, or is silent for the lease, which also closes it.
-
-### Refusals
+### Refusals and limits
 A refusal looks like `{"type":"refused","reason":"no_such_book","detail":"no book is named novel"}`.
 
 | Reason | When |
@@ -196,14 +223,11 @@ A refusal looks like `{"type":"refused","reason":"no_such_book","detail":"no boo
 | `bad_report` | A passage's page is missing or outside the chapter. The worker still has the job |
 | `full` | The server has no room for another book, revision or client, or to read the request. A worker whose report is refused still has the job, unless the connection is closed |
 
-A `revise` gets the first that applies of `bad_message`, `no_such_book`, `out_of_date`, `bad_book`
-and `full`.
-
 A request may take 16 MiB, and a name 200 bytes. A book may have 1,000 chapters and 100,000
 citations, and start on any page from 1 to 1,000,000. A chapter may have 100,000 pages. The server
 holds up to 1,000 books.
 
-### Memory
+## Memory
 A book or a revision is only taken if there's memory to finish it and those already held, and to
 take any report for them, however many uncited passages it gives. The limit is the container's or
 the machine's, unless you set one, as in `STET_MEMORY=2G`. This is what an empty server needs:
@@ -235,53 +259,39 @@ If there's no memory to give a lost job back at once, that's tried again every s
 
 ## What's proved, and what's tested
 These are proved for every book and any order of events, within the limits that follow the list. The
-numbers are those of the rules in NOTES.md. A job is *stale* once its book no longer waits for it.
-1. A result enters the layout only if the starting page and references that its job was sent with
-   are the layout's current ones. A report counts only for the job that its connection has. No job
-   id is used twice, and a stale job stays stale, even for a new book with the same name. Every job
-   of a book that was handed out before a revision is stale after it.
-2. An editor is told that a book is finished only if the pages in that reply agree. Each chapter
-   starts right after the one before it. A worker set it with that start, and with the reply's pages
-   for the passages that it cites. Each submitted citation leads to the passage that it names. In a
-   revision, only an unedited chapter can reuse its result from the base, and it has the same
-   source, citations and reservation as it had there.
+numbers are those of the rules in NOTES.md.
+1. A result enters the layout only if its job's start and references are still the current ones, and
+   only from the connection that has that job. A stale job stays stale, even for a new book of the
+   same name, and a revision makes all of its book's jobs stale.
+2. In a `finished` reply, each chapter starts right after the one before it. A worker set it with
+   that start, and with the reply's pages for the passages that it cites. Only an unedited chapter
+   can reuse a result from the base, and it has the same source, citations and reservation as there.
 3. A book never goes on after a pass that ends with an earlier pass's layout, and is only called
-   flipping after such a pass. The chapters that are named are exactly those that changed in
-   between, in the number of pages that they take or the place of a cited passage within them.
-4. A pass that settles a book finishes it, unless a chapter then overruns its reservation. In that
-   case the book fails, and the first such chapter is named. A book that's called flipping wouldn't
-   have settled in any number of further passes. The only other way to end is to fail by a `give_up`
-   or a chapter of over 100,000 pages, for the page numbers that hold at that chapter's turn.
-5. Until a book ends, the chapter whose turn it is is on offer or handed out. A book never waits for
-   a job that has already been reported. Once it's told that a job it's waiting for is lost, that
-   chapter goes back on offer. A book is in the queue for workers exactly when it has a job on
-   offer. Every job that a book is waiting for is on record, with a connection.
-6. If a book is paginated twice, with the same base and edits if it has any, and ends both times, it
-   ends the same way, with the same pages and after the same number of passes. That holds however
-   many jobs are lost or reports refused, and neither of those ends a book, moves it on or changes
-   its layout. How far an unfinished revision got makes no difference to what the next one starts
-   from, or to how that one ends.
-7. A book starts with no trouble, and so does each revision. A lost job adds one to its chapter's
-   `lost`, just once. A refusal that it's told of replaces its chapter's `refusal`, and a result
-   that's taken clears its chapter's entry. A stale job does none of these, and nothing else changes
-   a book's trouble. A `working` reply has exactly those entries, in chapter order.
-8. A revision's base is the latest that finished, and a chapter is unedited exactly when the base
-   has it and every revision since has kept it. From revision 2, `changed` has just the chapters
+   flipping after such a pass. Exactly the chapters that changed in between are named.
+4. A book that settles is finished, unless it has an overrun, and then it fails. One that's called
+   flipping would never have settled. The only other way to end is to fail by a `give_up` or a
+   chapter of over 100,000 pages, for the page numbers that hold at that chapter's turn.
+5. Until a book ends, the chapter whose turn it is is on offer, or with a connection that's on
+   record. A book never waits for a job that has been reported. Once it's told that a job that it's
+   waiting for is lost, that chapter is back on offer, and the book is in the queue for workers.
+6. If a book is paginated twice, with the same base and edits if any, and ends both times, it ends
+   the same way, with the same pages and after as many passes. Lost jobs, refused reports, reasons
+   that are forgotten for lack of memory and how far an unfinished revision got make no difference.
+7. Each book and revision starts with no `trouble`. A lost job or a refusal that the book is told of
+   is recorded once, unless the job is stale, and a result that's taken clears its chapter's entry.
+   Nothing else changes those entries, and a `working` reply has exactly them, in chapter order.
+8. The base is the latest revision that finished. From revision 2, `changed` has just the chapters
    that are edited, or whose start or references differ from the base's, in order.
-9. In a `finished` reply, a chapter that was sent or kept with a reservation has exactly that
-   `length`. Its `blank` is the reservation less the length that a worker reported for its final
-   start and references. That's never negative, so no chapter runs into the next. Any other chapter
-   has the length that its worker reported, and no `blank`.
+9. In a `finished` reply, a chapter with a reservation has exactly that `length`, and its `blank` is
+   what its worker left unfilled. No chapter runs into the next, and any other has the length that
+   its worker reported.
 10. A `failed` reply has `overruns` exactly if the book settled with a chapter that doesn't fit. It
-    names just those chapters, in order, each with its reservation and the length that a worker
-    reported for its final start and references.
-11. A book's revision is later than the last revision of every remembered book of its name. A
-    removal is remembered until 1,000 more have been made. A new book begins one past the latest of
-    those revisions, or at 1, and has no base.
+    names just those, in order, with each one's reservation and the length that its worker reported.
+11. A new book has no base, and its revisions are later than those of every removed book of its name
+    that's remembered. A removal is remembered until 1,000 more have been made.
 
 It's also proved that a `give_up` reason of up to 10,000 bytes is kept whole, and that none is kept
-at more than that. Forgetting reasons for lack of memory leaves a book with one at most, and rules 4
-and 6 hold whenever that happens.
+at more than that.
 
 Where those proofs stop:
 - They take a worker's word for how a chapter came out. The server never sees the pages, and can't
@@ -295,45 +305,40 @@ Where those proofs stop:
 - They don't say that a book ever ends, or that a request is answered, and they say nothing of how
   much memory anything takes. A panic or a lack of memory could end a connection with no reply.
 
-These are only tested:
-- Frames and JSON, passing each request to the right code and book, and which books and revisions
-  are accepted.
-- That a `revise` is only accepted from an editor who has seen the book's current text, in generated
-  runs of submissions, removals and revisions.
-- That a large report is read just as it would be with its uncited pages left in.
-- That a kept chapter has all its passages, that no chapter is sent out needlessly, and the
-  `revision` and `base` in replies. Generated runs of revisions, some of them cut short, are
-  compared with a plain model, job by job if there's one worker.
-- Whether a worker is answered `received`, `keep_going` or `stale`.
-- That a `give_up`, or a chapter of over 100,000 pages, does fail its book. Where a long `give_up`
-  reason is cut, and the `reason` that's given for an overrun.
-- That later chapters go out before one with a reservation is set.
-- That every lost job, `bad_report` and `bad_message` reaches its book. The `trouble` that an editor
-  is sent is compared with the workers' own tally, after each move of a generated run. That a job
-  that's lost while the state can't grow goes back on offer once it can.
-- Noticing a worker that has vanished, gone silent or stopped reading, and the other timeouts.
-  Getting a book that's in the queue to a waiting worker, and races between clients. These run on a
-  simulated network.
-- That books do end, and that the parts work together. Both one book's pagination and the whole
-  server are compared with a plain one-typesetter model. Its books are generated, with several
-  passages in a chapter and any first page, and the workers race, vanish and give up.
-- The largest book and two revisions of it, with and without reservations, and a book that takes
-  5,001 passes, on the built server with workers that keep vanishing.
-- That a server which is filled until it has no memory for another book can finish those it took,
-  and take a reason that fills a request. That as it fills, each revision is finished or refused.
-  That one with no room for another client still serves those it has.
-- That a full server answers the bulkiest requests of each kind, even all at once, and takes the
-  reports among them. That neither reasons nor one book's passes keep its other books from ending.
+The rest is only tested. These tests run on a simulated network, and many use generated books:
+- Books do end, as a plain model with one typesetter says, while workers race, vanish and give up.
+  A `give_up` or a chapter of over 100,000 pages does fail its book.
+- Options, frames and JSON are read rightly, even a large report with its uncited pages. Each
+  request reaches the right book, and the right books and revisions are accepted.
+- A `revise` is only accepted from an editor who has seen the book's current text. A kept chapter
+  has all its passages, and no chapter is sent out needlessly or held back by a reservation.
+- Replies have the right `revision`, `base` and `reason`, and a long reason is cut where it should
+  be. A worker is rightly told `received`, `keep_going` or `stale`.
+- A worker that vanishes, goes silent or stops reading is noticed, even when memory is short, and
+  the other timeouts hold. Every lost job, `bad_report` and `bad_message` reaches its book. A
+  waiting worker gets a job that's on offer, and clients who race get consistent answers.
+
+These run on the built server:
+- It finishes the largest book and two revisions of it, with and without reservations, and a book
+  that takes 5,001 passes, with workers that keep vanishing.
+- As it fills, each revision is finished or refused. Once it's full, it finishes the books that it
+  took, answers the bulkiest requests of each kind, even all at once, and takes the reports and
+  reasons among them. Neither reasons nor one book's passes keep its other books from ending.
+- With no room for another client, it still serves those that it has.
 
 ## The code
-src/layout.stet has the page numbers, pagination.stet the passes and jobs, and history.stet the
-cycles, which it finds by the fingerprints in shapes.stet. manuscript.stet and book.stet translate
-names, lineage.stet has what a revision takes from its base, book.stet also keeps the trouble, and
-state.stet holds the books. protocol.stet has the messages, which talk.stet reads and passes to
-editors.stet and workers.stet. line.stet keeps the workers who are waiting, and removals.stet the
-last revisions of removed books. room.stet decides what there's memory for, and uncited.stet slims a
-large report before it's read.
+| In src/ | What it has |
+|-|-|
+| main, talk | The options, and the loop that reads each connection's requests |
+| protocol, large_requests | The messages, and how a large report is read in little memory |
+| editors, workers, line | What each request does, and the line of workers who wait for a job |
+| state, removals | The books, and the last revisions of those that were removed |
+| book, manuscript, lineage | A book's replies and trouble, its checked text, and its base |
+| pagination, layout | A book's passes and jobs, and its page numbers |
+| history, shapes | Its earlier layouts, and the fingerprints by which a cycle is found |
+| memory, room | How much memory things take, and whether there's room for them |
+| answers, passes, endings, proofs/ | What only the proofs use. endings derives rules 4, 6 and 10 |
 
-Three modules are only for proofs. answers.stet says what workers have reported, passes.stet says
-what a pass is, and endings.stet derives rules 4, 6 and 10. The longer lemmas are in src/proofs/,
-and the tests' models are toys.tests and, for revisions, editions.tests.
+A module's own tests are beside it, and those in src/scenes/ run the whole server on a simulated
+network. Their plain models are toys.tests and, for revisions, editions.tests. The scripts in test/
+run the built server. To check everything, run `stet prove` and then `stet test --scripts`.

@@ -1,4 +1,4 @@
-"""Plays an editor and three toy workers against a running server.
+"""Plays an editor and a toy worker against a running server, and prints each job.
 
 usage: python3 examples/demo.py PORT
 """
@@ -6,7 +6,6 @@ import json
 import socket
 import struct
 import sys
-import threading
 
 
 class Client:
@@ -39,30 +38,40 @@ def typeset(job):
     return {"length": (len(text) + 9) // 10, "passages": passages}
 
 
-def work(port):
-    worker = Client(port)
-    while True:
-        job = worker.call("next")
-        if job["type"] == "job":
-            worker.call("report", job=job["job"], **typeset(job))
+def do_job(worker):
+    job = worker.call("next")
+    result = typeset(job)
+    worker.call("report", job=job["job"], **result)
+
+    given = [f"start {job['start']}"]
+    given += [f"{name} on {page or '?'}" for name, page in job["references"].items()]
+    found = [f"length {result['length']}"]
+    found += [f"{name} on {page}" for name, page in result["passages"].items()]
+    return f"{job['chapter']:8} {', '.join(given):22} -> {', '.join(found)}"
 
 
-def paginate(editor, book, first_page):
+def describe(ending):
+    if ending["type"] == "flipping":
+        return f"flipping after {ending['passes']} passes: {', '.join(ending['chapters'])}"
+    starts = [f"{chapter['name']} starts on {chapter['start']}" for chapter in ending["chapters"]]
+    return f"finished after {ending['passes']} passes: {', '.join(starts)}"
+
+
+def paginate(editor, worker, book, first_page):
     editor.call("submit", book=book, first_page=first_page, chapters=[
         {"name": "preface", "source": "Turn to p. [storm]", "cites": ["storm"]},
         {"name": "story", "source": "<storm> It rained all night.", "passages": ["storm"]},
     ])
-    while (status := editor.call("wait", book=book))["type"] == "working":
-        pass
+    print(f"{book}, from page {first_page}")
+    while (status := editor.call("status", book=book))["type"] == "working":
+        print(f"  pass {status['pass']}  {do_job(worker)}")
+    print(f"  {describe(status)}")
     editor.call("remove", book=book)
-    print(json.dumps(status))
 
 
 if __name__ == "__main__":
     port = int(sys.argv[1])
-    for _ in range(3):
-        threading.Thread(target=work, args=(port,), daemon=True).start()
-    editor = Client(port)
-    paginate(editor, "steady", first_page=6)
+    editor, worker = Client(port), Client(port)
+    paginate(editor, worker, "steady", first_page=6)
     # "viii" pushes the storm to page ix, and "ix" lets it back to page viii.
-    paginate(editor, "restless", first_page=7)
+    paginate(editor, worker, "restless", first_page=7)
